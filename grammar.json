@@ -1,0 +1,6 @@
+{
+  "commands": [
+    {"action": "save", "say": ["save", "save file"]},
+    {"action": "undo", "say": ["undo", "undo that"]}
+  ]
+}
