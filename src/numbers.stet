@@ -1,0 +1,55 @@
+// Reads a whole number that's written in digits or spoken in English.
+
+const below_twenty: List<Text> = [
+  "zero", "one", "two", "three", "four", "five", "six", "seven", "eight", "nine", "ten", "eleven",
+  "twelve", "thirteen", "fourteen", "fifteen", "sixteen", "seventeen", "eighteen", "nineteen",
+]
+
+const tens: List<Text> = [
+  "twenty", "thirty", "forty", "fifty", "sixty", "seventy", "eighty", "ninety",
+]
+
+// Takes words in lower case, and returns none unless all of them make up one number.
+pub fn parse(words: [Str]) -> Int? {
+  if words is [digits] and digits.parse_digits(10) is some(number) { return Int.of(number) }
+
+  // A recognizer may write "twenty-one" as one word.
+  parts = words.flat_map(word => word.split('-').list())
+  if parts == ["zero"] { return 0 }
+  if parts.has("thousand") { thousands(parts) } else { hundreds(parts, 100) }
+}
+
+fn thousands(words: [Str]) -> Int? {
+  at = try words.find("thousand")
+  rest = words[at + 1..]
+  low = if rest.is_empty() { 0 } else { try hundreds(without_and(rest), 10) }
+  (try hundreds(words[..at], 10)) * 1000 + low
+}
+
+// There must be fewer than `limit` hundreds. "Twelve hundred" is only a number by itself.
+fn hundreds(words: [Str], limit: Int) -> Int? {
+  at = words.find("hundred") else return below_hundred(words)
+  count = try below_hundred(words[..at])
+  rest = words[at + 1..]
+  low = if rest.is_empty() { 0 } else { try below_hundred(without_and(rest)) }
+  if count < limit { count * 100 + low } else { none }
+}
+
+fn without_and(words: [Str]) -> [Str] {
+  if words is ["and", ..] { words[1..] } else { words }
+}
+
+fn below_hundred(words: [Str]) -> Int? {
+  match words {
+    [word] => positive_below(20, word) else multiple_of_ten(word)
+    [first, second] => (try multiple_of_ten(first)) + (try positive_below(10, second))
+    else => none
+  }
+}
+
+fn positive_below(limit: Int, word: Str) -> Int? {
+  number = try below_twenty.find_where(each => each == word)
+  if 0 < number < limit { number } else { none }
+}
+
+fn multiple_of_ten(word: Str) -> Int? { (try tens.find_where(each => each == word)) * 10 + 20 }

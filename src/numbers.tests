@@ -1,0 +1,54 @@
+fn read(text: Str) -> Int? { parse(text.words().list()) }
+
+expect read("0") == 0 and read("zero") == 0
+expect read("4096") == 4096
+expect read("seventeen") == 17
+expect read("twenty-one") == 21
+expect read("one hundred and five") == 105
+expect read("twelve hundred thirty") == 1230
+expect read("two thousand and six") == 2006
+expect read("nine hundred and ninety nine thousand nine hundred and ninety nine") == 999_999
+
+test "what isn't exactly one number is refused" {
+  expect read(
+    each(
+      "",
+      "-5",
+      "+5",
+      "1.5",
+      "3-5",
+      "1 2",
+      "one two",
+      "twenty ten",
+      "twenty zero",
+      "hundred",
+      "one hundred and",
+      "and five",
+      "one thousand twelve hundred",
+      "one thousand one thousand",
+      "five apples",
+      "9223372036854775808",
+      "99999999999999999999999",
+    )
+  ) is none
+}
+
+// Says a number from 1 to 999.
+fn spell(number: Int) -> Text {
+  units = "- one two three four five six seven eight nine".words().list()
+  teens =
+    "ten eleven twelve thirteen fourteen fifteen sixteen seventeen eighteen nineteen".words().list()
+  decades = "- - twenty thirty forty fifty sixty seventy eighty ninety".words().list()
+  var text = if number >= 100 { "{units[number / 100]} hundred " } else { "" }
+  if number % 100 is 10..=19 { return text + teens[number % 10] }
+  if number % 100 >= 20 { text.add("{decades[number % 100 / 10]} ") }
+  if number % 10 > 0 { text.add(units[number % 10]) }
+  text
+}
+
+test "each spoken number reads back" {
+  for number in 1..1000 {
+    expect read(spell(number)) == number
+    expect read("{spell(number)} thousand {spell(1000 - number)}") == number * 1000 + 1000 - number
+  }
+}
