@@ -1,6 +1,9 @@
 {
   "commands": [
     {"action": "save", "say": ["save", "save file"]},
-    {"action": "undo", "say": ["undo", "undo that"]}
+    {"action": "undo", "say": ["undo", "undo that"]},
+    {"action": "go_to_line", "say": ["go to line {line:number}", "line {line:number}"]},
+    {"action": "insert", "say": ["type {text:text}"]},
+    {"action": "declare", "say": ["declare {name:camel}", "new constant {name:constant}"]}
   ]
 }

@@ -1,5 +1,6 @@
 // The user's commands, and the ways in which a transcript can match them.
 import json { Json }
+import ./pattern { Pattern, Slot }
 import ./speech { Score, Transcript }
 
 // The grammar file, as the user wrote it.
@@ -9,16 +10,16 @@ pub data Definition is Json { action: Text, say: List<Text> }
 pub type Grammar { rules: List<Rule> }
 
 // One way to say a command.
-data Rule { action: Text, words: List<Text> }
+data Rule { action: Text, pattern: Pattern }
 
-pub type Problem = repeated_action | nothing_to_say
-pub data Invalid { action: Text, problem: Problem }
+pub type Invalid = repeated_action(Text) | nothing_to_say(Text) | bad_phrase(Text, pattern.Problem)
 
 Invalid is Shown {
   fn text(self) -> LogLine {
-    match @problem {
-      :repeated_action => "the grammar defines {@action} twice"
-      :nothing_to_say => "the grammar's {@action} has nothing to say"
+    match self {
+      :repeated_action(action) => "the grammar defines {action} twice"
+      :nothing_to_say(action) => "the grammar has no phrase for {action}"
+      :bad_phrase(phrase, problem) => "the grammar's phrase {phrase} {problem.explanation}"
     }
   }
 }
@@ -27,13 +28,11 @@ pub fn compile(source: Source) -> Grammar fails Invalid {
   var rules = List<Rule>(), actions = Set<Text>()
   for definition in source.commands {
     action = definition.action
-    if not actions.add(action) { fail Invalid { action, problem: :repeated_action } }
-    if definition.say.is_empty() or definition.say.any(phrase => phrase.is_blank()) {
-      fail Invalid { action, problem: :nothing_to_say }
-    }
-
+    if not actions.add(action) { fail Invalid.repeated_action(action) }
+    if definition.say.is_empty() { fail Invalid.nothing_to_say(action) }
     for phrase in definition.say {
-      rules.push(Rule { action, words: speech.words(phrase).map(word => copy word.plain) })
+      compiled = pattern.compile(phrase) catch problem { fail Invalid.bad_phrase(phrase, problem) }
+      rules.push(Rule { action, pattern: compiled })
     }
   }
 
@@ -41,11 +40,10 @@ pub fn compile(source: Source) -> Grammar fails Invalid {
 }
 
 // One way in which a transcript matches a command.
-pub data Parse { action: Text, score: Score }
+pub data Parse { action: Text, slots: List<Slot>, score: Score }
 
 pub fn Grammar.parse(self, transcript: Transcript) -> List<Parse> {
-  words = speech.words(transcript.text).map(word => copy word.plain)
-  @rules
-    .filter(rule => rule.words == words)
-    .map(rule => Parse { action: rule.action, score: transcript.score() })
+  words = speech.words(transcript.text)
+  @rules.flat_map(rule => rule.pattern.fit(words)
+    .map(slots => Parse { action: rule.action, slots, score: transcript.score() }))
 }

@@ -34,8 +34,8 @@ fn utterance(transcripts: [(Str, F64)]) -> Text {
 
 fn say(text: Str) -> List<Text> { send(utterance([(text, 0.9)])) }
 
-fn action(number: Int, name: Str) -> Text {
-  "\{\"type\":\"action\",\"utterance\":{number},\"action\":\"{name}\"}"
+fn action(number: Int, name: Str, arguments: Str = "\{}") -> Text {
+  "\{\"type\":\"action\",\"utterance\":{number},\"action\":\"{name}\",\"arguments\":{arguments}}"
 }
 
 fn dropped(number: Int, reason: Str) -> Text {
@@ -54,6 +54,14 @@ test "each utterance is numbered, whether or not it's understood" {
 test "the likeliest transcript that's a command wins" {
   with_server(() => {
     expect send(utterance([("undo", 0.2), ("safe", 0.5), ("save", 0.3)])) == [action(1, "save")]
+  })
+}
+
+test "slots become arguments" {
+  with_server(() => {
+    expect say("go to line forty two") == [action(1, "go_to_line", `{"line":42}`)]
+    expect say("declare user count") == [action(2, "declare", `{"name":"userCount"}`)]
+    expect say(`type say "Hi"`) == [action(3, "insert", `{"text":"say \"Hi\""}`)]
   })
 }
 

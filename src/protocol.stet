@@ -1,5 +1,6 @@
 // The messages between an editor and the server. Each is one line of JSON.
 import json { Json }
+import ./actions { Value }
 import ./speech { Transcript }
 
 const max_transcripts = 32
@@ -14,7 +15,7 @@ pub data Spoken { transcripts: Transcripts }
 pub type Reply = action(Act) | dropped(Dropped) | closing(Closing)
 pub Reply is Json { tag = :member("type") }
 
-pub data Act { utterance: Int, action: Text }
+pub data Act { utterance: Int, action: Text, arguments: Map<Text, Value> }
 
 pub type DropReason = not_understood
 pub data Dropped { utterance: Int, reason: DropReason }

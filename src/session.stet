@@ -18,5 +18,6 @@ fn Session.hear(edit self, commands: Grammar, spoken: Spoken) -> Reply {
   parses = spoken.transcripts.flat_map(transcript => commands.parse(transcript))
   best = parses.max_by(parse => parse.score)
     else return :dropped(Dropped { utterance: @spoken, reason: :not_understood })
-  :action(Act { utterance: @spoken, action: best.action })
+  arguments = Map.of(best.slots, slot => (copy slot.label, copy slot.value))
+  :action(Act { utterance: @spoken, action: best.action, arguments })
 }

@@ -1,0 +1,5 @@
+expect coin(["user", "count"], :camel) == "userCount"
+expect coin(["user", "count"], :pascal) == "UserCount"
+expect coin(["user's", "read-only", "2"], :snake) == "users_read_only_2"
+expect coin(["max", "élan"], :constant) == "MAX_ÉLAN"
+expect coin(["+"], :camel) is none

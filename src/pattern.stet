@@ -1,0 +1,94 @@
+// A phrase with slots, such as "go to line {line:number}", and the ways in which words can fill it.
+import ./actions { Value }
+import ./names { Style }
+import ./numbers
+import ./speech { Word }
+
+// These keep down the number of ways to divide a transcript among the slots.
+const max_slots = 4
+const max_slot_words = 12
+
+type Kind = number | new_name(Style) | text
+type Part = word(Text) | slot(label: Text, kind: Kind)
+
+pub type Pattern { parts: List<Part> }
+
+pub table Problem | explanation: Literal {
+  empty           | "has no words"
+  bad_slot        | "has a slot that isn't a label and a known kind"
+  repeated_label  | "uses a label twice"
+  too_many_slots  | "has more than four slots"
+  text_not_last   | "goes on after a text slot"
+}
+
+pub fn compile(phrase: Str) -> Pattern fails Problem {
+  var parts = List<Part>(), labels = Set<Text>()
+  for word in speech.words(phrase) {
+    if parts.last() is some(:slot(_, :text)) { fail Problem.text_not_last }
+    if not word.written.has('{') and not word.written.has('}') {
+      parts.push(:word(word.plain))
+      continue
+    }
+
+    (label, kind) = read_slot(word.written) else fail Problem.bad_slot
+    if not labels.add(label) { fail Problem.repeated_label }
+    parts.push(:slot(label, kind))
+  }
+
+  if parts.is_empty() { fail Problem.empty }
+  if labels.size > max_slots { fail Problem.too_many_slots }
+  Pattern { parts }
+}
+
+fn read_slot(written: Str) -> (Text, Kind)? {
+  (label, kind_name) = (try (try written.strip_prefix("\{")).strip_suffix("}")).cut(':')
+  if label.is_empty() { return none }
+  kind: Kind = match try kind_name {
+    "number" => :number
+    "text" => :text
+    style => :new_name(try Style.from_name(style))
+  }
+
+  (label, kind)
+}
+
+pub data Slot { label: Text, value: Value }
+
+// Returns the slots' contents for each way in which all of the words fit the pattern.
+pub fn Pattern.fit(self, words: [Word]) -> List<List<Slot>> { fit_parts(@parts, words) }
+
+fn fit_parts(parts: [Part], words: [Word]) -> List<List<Slot>> {
+  part = parts.first() else return if words.is_empty() { [[]] } else { [] }
+  if words.is_empty() { return [] }
+  match part {
+    :word(plain) => if words[0].plain == plain { fit_parts(parts[1..], words[1..]) } else { [] }
+    :slot(label, kind) => {
+      var fits = List<List<Slot>>()
+      (fewest, most) = if kind is :text {
+        (words.size, words.size)
+      } else {
+        (1, min(words.size, max_slot_words))
+      }
+
+      for size in fewest..=most {
+        value = fill(kind, words[..size]) else continue
+        for rest in fit_parts(parts[1..], words[size..]) {
+          var slots: List<Slot> = [Slot { label, value }]
+          slots.extend(rest)
+          fits.push(slots)
+        }
+      }
+
+      fits
+    }
+  }
+}
+
+fn fill(kind: Kind, words: [Word]) -> Value? {
+  plain = words.map(word => word.plain[..])
+  match kind {
+    :number => :number(try numbers.parse(plain))
+    :new_name(style) => :text(try names.coin(plain, style))
+    :text => :text(words.map(word => word.written[..]).join(" "))
+  }
+}

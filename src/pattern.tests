@@ -1,0 +1,31 @@
+fn values(phrase: Str, said: Str) -> List<List<Value>> {
+  compile(phrase).fit(speech.words(said)).map(slots => slots.map(slot => copy slot.value))
+}
+
+expect values("save file", "Save file.") == [[]]
+expect values("save file", "save").is_empty() and values("save", "save file").is_empty()
+expect values(`line {n:number}`, "line forty two") == [[:number(42)]]
+expect values(`line {n:number}`, "line dance").is_empty()
+expect values(`type {words:text}`, "Type Hello,  a + B.") == [[:text("Hello, a + B.")]]
+expect values(`type {words:text}`, "type").is_empty()
+
+test "every way to divide the words is found" {
+  expect values(`map {a:camel} to {b:snake}`, "map time to live to ttl")
+    == [[:text("time"), :text("live_to_ttl")], [:text("timeToLive"), :text("ttl")]]
+}
+
+test "only a text slot takes more than twelve words" {
+  expect values(`{a:snake}`, "x ".repeat(12)).size == 1
+  expect values(`{a:snake}`, "x ".repeat(13)).is_empty()
+  expect values(`{a:text}`, "x ".repeat(500)).size == 1
+}
+
+test "a bad phrase is refused" {
+  expect compile(" ") fails :empty
+  expect compile(
+    each(`go {line}`, `go {:number}`, `go {a:color}`, `go {a:number`, `go a}`)
+  ) fails :bad_slot
+  expect compile(`{a:number} to {a:number}`) fails :repeated_label
+  expect compile(`{a:number} {b:number} {c:number} {d:number} {e:number}`) fails :too_many_slots
+  expect compile(`type {a:text} now`) fails :text_not_last
+}
