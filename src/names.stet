@@ -1,4 +1,4 @@
-// Converts spoken words to the names that a program uses.
+// Converts between spoken words and the names that a program uses.
 import unicode
 
 pub type Style = camel | pascal | snake | constant
@@ -26,4 +26,34 @@ pub fn coin(words: [Str], style: Style) -> Text? {
 fn capitalize(word: Str) -> Text {
   first = word.first_chars(1)
   unicode.upper(first) + word[first.size..]
+}
+
+// Returns what can be heard of a name: its letters and digits, without case.
+pub fn letters(name: Str) -> Text { unicode.name_key(pieces(name).join("")) }
+
+// Splits a name in any style into its words.
+pub fn split(name: Str) -> List<Text> {
+  var words = List<Text>()
+  for piece in pieces(name) {
+    chars = piece.char_list()
+    var word = ""
+    for at, c in chars {
+      if at > 0 and starts_word(chars[at - 1], c, chars.get(at + 1)) {
+        words.push(replace(edit word, ""))
+      }
+
+      word.push_char(c)
+    }
+
+    words.push(word)
+  }
+
+  words
+}
+
+fn starts_word(previous: Char, c: Char, next: Char?) -> Bool {
+  // The last capital of a run starts a word if lower case follows it, as in HTTPServer.
+  ends_capitals = next is some(following) and unicode.is_lower(following)
+  previous.is_digit() != c.is_digit()
+    or (unicode.is_upper(c) and (not unicode.is_upper(previous) or ends_capitals))
 }

@@ -58,6 +58,8 @@ pub data Slot { label: Text, value: Value }
 pub fn Pattern.fit(self, words: [Word]) -> List<List<Slot>> { fit_parts(@parts, words) }
 
 fn fit_parts(parts: [Part], words: [Word]) -> List<List<Slot>> {
+  claim terminates
+
   part = parts.first() else return if words.is_empty() { [[]] } else { [] }
   if words.is_empty() { return [] }
   match part {
