@@ -57,6 +57,7 @@ pub data Slot { label: Text, value: Value }
 // Returns the slots' contents for each way in which all of the words fit the pattern.
 pub fn Pattern.fit(self, words: [Word]) -> List<List<Slot>> { fit_parts(@parts, words) }
 
+// allow(deep-input): it goes one level deep for each part of a phrase in the grammar.
 fn fit_parts(parts: [Part], words: [Word]) -> List<List<Slot>> {
   claim terminates
 
