@@ -34,6 +34,12 @@ fn utterance(transcripts: [(Str, F64)]) -> Text {
 
 fn say(text: Str) -> List<Text> { send(utterance([(text, 0.9)])) }
 
+fn give_names(number: Int, names: List<Text>) -> List<Text> {
+  send("\{\"type\":\"names\",\"utterance\":{number},\"names\":{json.encode(names)}}")
+}
+
+fn asks_for_names(number: Int) -> Text { "\{\"type\":\"ask_for_names\",\"utterance\":{number}}" }
+
 fn action(number: Int, name: Str, arguments: Str = "\{}") -> Text {
   "\{\"type\":\"action\",\"utterance\":{number},\"action\":\"{name}\",\"arguments\":{arguments}}"
 }
@@ -62,6 +68,68 @@ test "slots become arguments" {
     expect say("go to line forty two") == [action(1, "go_to_line", `{"line":42}`)]
     expect say("declare user count") == [action(2, "declare", `{"name":"userCount"}`)]
     expect say(`type say "Hi"`) == [action(3, "insert", `{"text":"say \"Hi\""}`)]
+  })
+}
+
+test "the names in scope turn user count into userCount" {
+  with_server(() => {
+    expect say("rename user count to total") == [asks_for_names(1)]
+    expect give_names(1, ["users", "userCount"])
+      == [action(1, "rename", `{"from":"userCount","to":"total"}`)]
+  })
+}
+
+test "the names in scope settle which transcript was meant, and how it divides" {
+  with_server(() => {
+    expect send(utterance([("describe cash", 0.6), ("describe cache", 0.4)])) == [asks_for_names(1)]
+    expect give_names(1, ["cache"]) == [action(1, "describe", `{"name":"cache"}`)]
+
+    expect say("rename time to live to expiry") == [asks_for_names(2)]
+    expect give_names(2, ["timeToLive"])
+      == [action(2, "rename", `{"from":"timeToLive","to":"expiry"}`)]
+  })
+}
+
+test "names are asked for concurrently, and the actions keep their order" {
+  with_server(() => {
+    expect say("describe width") == [asks_for_names(1)]
+    expect say("describe height") == [asks_for_names(2)]
+    expect say("save").is_empty()
+    expect give_names(2, ["height"]).is_empty()
+    expect give_names(1, ["width"]) == [
+      action(1, "describe", `{"name":"width"}`),
+      action(2, "describe", `{"name":"height"}`),
+      action(3, "save"),
+    ]
+  })
+}
+
+test "an unknown name drops its utterance, and frees those behind it" {
+  with_server(() => {
+    expect say("describe width") == [asks_for_names(1)]
+    expect say("save").is_empty()
+    expect give_names(1, ["height"]) == [dropped(1, "unknown_name"), action(2, "save")]
+  })
+}
+
+test "names that weren't asked for, or were already given, are ignored" {
+  with_server(() => {
+    expect give_names(1, ["width"]).is_empty()
+    expect say("describe width") == [asks_for_names(1)]
+    expect say("describe height") == [asks_for_names(2)]
+    expect give_names(2, ["height"]).is_empty()
+    expect give_names(2, ["Height"]).is_empty()
+    expect give_names(1, [])
+      == [dropped(1, "unknown_name"), action(2, "describe", `{"name":"height"}`)]
+  })
+}
+
+test "only a hundred utterances may be open" {
+  with_server(() => {
+    expect send(List.filled(100, utterance([("describe x", 0.9)])).join("\n")).size == 100
+    expect say("save") == [dropped(101, "too_many_open")]
+    expect give_names(1, []) == [dropped(1, "unknown_name")]
+    expect say("describe x") == [asks_for_names(102)]
   })
 }
 

@@ -8,7 +8,7 @@ import ./speech { Word }
 const max_slots = 4
 const max_slot_words = 12
 
-type Kind = number | new_name(Style) | text
+type Kind = name | number | new_name(Style) | text
 type Part = word(Text) | slot(label: Text, kind: Kind)
 
 pub type Pattern { parts: List<Part> }
@@ -44,6 +44,7 @@ fn read_slot(written: Str) -> (Text, Kind)? {
   (label, kind_name) = (try (try written.strip_prefix("\{")).strip_suffix("}")).cut(':')
   if label.is_empty() { return none }
   kind: Kind = match try kind_name {
+    "name" => :name
     "number" => :number
     "text" => :text
     style => :new_name(try Style.from_name(style))
@@ -52,7 +53,9 @@ fn read_slot(written: Str) -> (Text, Kind)? {
   (label, kind)
 }
 
-pub data Slot { label: Text, value: Value }
+// A spoken name has no value until the editor says which names are in scope.
+pub type Content = value(Value) | spoken_name(List<Text>)
+pub data Slot { label: Text, content: Content }
 
 // Returns the slots' contents for each way in which all of the words fit the pattern.
 pub fn Pattern.fit(self, words: [Word]) -> List<List<Slot>> { fit_parts(@parts, words) }
@@ -74,9 +77,9 @@ fn fit_parts(parts: [Part], words: [Word]) -> List<List<Slot>> {
       }
 
       for size in fewest..=most {
-        value = fill(kind, words[..size]) else continue
+        content = fill(kind, words[..size]) else continue
         for rest in fit_parts(parts[1..], words[size..]) {
-          var slots: List<Slot> = [Slot { label, value }]
+          var slots: List<Slot> = [Slot { label, content }]
           slots.extend(rest)
           fits.push(slots)
         }
@@ -87,11 +90,12 @@ fn fit_parts(parts: [Part], words: [Word]) -> List<List<Slot>> {
   }
 }
 
-fn fill(kind: Kind, words: [Word]) -> Value? {
+fn fill(kind: Kind, words: [Word]) -> Content? {
   plain = words.map(word => word.plain[..])
   match kind {
-    :number => :number(try numbers.parse(plain))
-    :new_name(style) => :text(try names.coin(plain, style))
-    :text => :text(words.map(word => word.written[..]).join(" "))
+    :name => :spoken_name(words.map(word => copy word.plain))
+    :number => :value(:number(try numbers.parse(plain)))
+    :new_name(style) => :value(:text(try names.coin(plain, style)))
+    :text => :value(:text(words.map(word => word.written[..]).join(" ")))
   }
 }

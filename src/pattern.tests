@@ -1,7 +1,15 @@
-fn values(phrase: Str, said: Str) -> List<List<Value>> {
-  compile(phrase).fit(speech.words(said)).map(slots => slots.map(slot => copy slot.value))
+fn contents(phrase: Str, said: Str) -> List<List<Content>> {
+  compile(phrase).fit(speech.words(said)).map(slots => slots.map(slot => copy slot.content))
 }
 
+fn values(phrase: Str, said: Str) -> List<List<Value>> {
+  contents(phrase, said).map(fit => fit.map(content => {
+    :value(value) = content else panic("the slot has no value")
+    copy value
+  }))
+}
+
+expect contents(`show {it:name}`, "show User count.") == [[:spoken_name(["user", "count"])]]
 expect values("save file", "Save file.") == [[]]
 expect values("save file", "save").is_empty() and values("save", "save file").is_empty()
 expect values(`line {n:number}`, "line forty two") == [[:number(42)]]

@@ -5,19 +5,23 @@ import ./speech { Transcript }
 
 const max_transcripts = 32
 
-pub type Request = utterance(Spoken)
+pub type Request = utterance(Spoken) | names(Names)
 pub Request is Json { tag = :member("type") }
 
 pub type Transcripts = List<Transcript> where it.size <= max_transcripts
 pub data Spoken { transcripts: Transcripts }
 
+// The answer to `ask_for_names`, with the nearest names first.
+pub data Names { utterance: Int, names: List<Text> }
+
 // In a reply, `utterance` is a place in the spoken sequence, counted from 1 on each connection.
-pub type Reply = action(Act) | dropped(Dropped) | closing(Closing)
+pub type Reply = ask_for_names(AskForNames) | action(Act) | dropped(Dropped) | closing(Closing)
 pub Reply is Json { tag = :member("type") }
 
+pub data AskForNames { utterance: Int }
 pub data Act { utterance: Int, action: Text, arguments: Map<Text, Value> }
 
-pub type DropReason = not_understood
+pub type DropReason = not_understood | unknown_name | too_many_open
 pub data Dropped { utterance: Int, reason: DropReason }
 
 pub type CloseReason = bad_message | line_too_long | too_slow | server_full | shutting_down

@@ -1,23 +1,89 @@
 // One editor's conversation with the server. It does no input or output.
-import ./grammar { Grammar }
-import ./protocol { Act, Dropped, Reply, Request, Spoken }
+import ./actions { Action }
+import ./grammar { Grammar, Parse }
+import ./protocol { Act, AskForNames, DropReason, Dropped, Names, Reply, Request, Spoken }
+import ./readings
+import ./scope { Scope }
+import ./sequence { Sequence }
 
-pub type Session { spoken: Int = 0 }
+const max_open_utterances = 100
 
-pub fn Session.new() -> Session { Session {} }
+// How far an unfinished utterance has got.
+type Stage = heard(List<Parse>) | asking_for_names(List<Parse>) | ready(Action) | failed(DropReason)
+
+pub type Session { line: Sequence<Stage>, outbox: List<Reply> = [] }
+
+pub fn Session.new() -> Session { Session { line: Sequence.new() } }
 
 // Takes one message from the editor, and returns what to send back.
 pub fn Session.receive(edit self, commands: Grammar, request: Request) -> List<Reply> {
   match request {
-    :utterance(spoken) => [@hear(commands, spoken)]
+    :utterance(spoken) => @hear(commands, spoken)
+    :names(answer) => @take_names(answer)
   }
+
+  @advance()
 }
 
-fn Session.hear(edit self, commands: Grammar, spoken: Spoken) -> Reply {
-  @spoken += 1
+fn Session.hear(edit self, commands: Grammar, spoken: Spoken) {
   parses = spoken.transcripts.flat_map(transcript => commands.parse(transcript))
-  best = parses.max_by(parse => parse.score)
-    else return :dropped(Dropped { utterance: @spoken, reason: :not_understood })
-  arguments = Map.of(best.slots, slot => (copy slot.label, copy slot.value))
-  :action(Act { utterance: @spoken, action: best.action, arguments })
+  if parses.is_empty() { return @turn_away(:not_understood) }
+  if @line.unfinished.size >= max_open_utterances { return @turn_away(:too_many_open) }
+  _ = @line.add(:heard(parses))
+}
+
+fn Session.turn_away(edit self, reason: DropReason) {
+  @outbox.push(:dropped(Dropped { utterance: @line.count(), reason }))
+}
+
+// An answer that isn't awaited is ignored, since it may have crossed with a `dropped`.
+fn Session.take_names(edit self, answer: Names) {
+  at = @line.find(answer.utterance) else return
+  :asking_for_names(parses) = @line.unfinished[at].work else return
+  @set_stage(at, resolve(parses, Scope(answer.names)))
+}
+
+fn resolve(parses: [Parse], in_scope: Scope) -> Stage {
+  found = readings.list(parses, in_scope)
+  best = found.max_by(reading => reading.score) else return :failed(:unknown_name)
+  :ready(best.action)
+}
+
+fn Session.set_stage(edit self, at: Size, stage: Stage) {
+  @line.update(at, (edit work) => work = stage)
+}
+
+// Takes each utterance as far as it can go, and returns the replies that are due. An utterance
+// only waits for earlier ones, so one pass is enough.
+fn Session.advance(edit self) -> List<Reply> {
+  var at: Size = 0
+  while at < @line.unfinished.size {
+    if not @step(at) { at += 1 }
+  }
+
+  replace(edit @outbox, [])
+}
+
+// Moves the utterance at `at` on by one stage, or finishes it. Returns false if it has to wait.
+fn Session.step(edit self, at: Size) -> Bool {
+  number = @line.unfinished[at].number
+  match @line.unfinished[at].work {
+    :heard(parses) if readings.needs_names(parses) => {
+      @set_stage(at, :asking_for_names(parses))
+      @outbox.push(:ask_for_names(AskForNames { utterance: number }))
+    }
+    :heard(parses) => @set_stage(at, resolve(parses, Scope([])))
+    :asking_for_names(_) => return false
+    :ready(action) => {
+      act = Act { utterance: number, action: action.name, arguments: action.arguments }
+      if @line.release(at) is none { return false }
+      @outbox.push(:action(act))
+    }
+    :failed(reason) => {
+      @line.drop(at)
+      @outbox.push(:dropped(Dropped { utterance: number, reason }))
+    }
+  }
+
+  true
 }

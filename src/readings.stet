@@ -1,0 +1,49 @@
+// Turns the ways in which an utterance matches the grammar into the actions that it may mean.
+import ./actions { Action, Value }
+import ./grammar { Parse }
+import ./pattern { Slot }
+import ./scope { Scope }
+
+// What a reading loses for each name that's only close to what was said.
+const close_name_penalty = 150
+
+pub data Reading { action: Action, score: Int }
+
+pub fn needs_names(parses: [Parse]) -> Bool {
+  parses.any(parse => parse.slots.any(slot => slot.content is :spoken_name(_)))
+}
+
+// Returns a reading for each way to fill in each parse's names. An action may have several.
+pub fn list(parses: [Parse], in_scope: Scope) -> List<Reading> {
+  parses.flat_map(parse => {
+    var readings: List<Reading> = [
+      Reading { action: Action { name: parse.action, arguments: Map() }, score: parse.score },
+    ]
+    for slot in parse.slots {
+      if readings.is_empty() { break }
+      (values, is_exact) = values_for(slot, in_scope)
+      readings = readings.flat_map(reading => values.map(value => {
+        with_argument(reading, slot.label, value, is_exact)
+      }))
+    }
+
+    readings
+  })
+}
+
+// Returns what a slot may mean, and whether that's exactly what was said.
+fn values_for(slot: Slot, in_scope: Scope) -> (List<Value>, Bool) {
+  match slot.content {
+    :value(value) => ([copy value], true)
+    :spoken_name(words) => {
+      matches = in_scope.find(words.map(word => word[..]))
+      (matches.names.map(name => Value.text(name)), matches.is_exact)
+    }
+  }
+}
+
+fn with_argument(take reading: Reading, label: Str, value: Value, is_exact: Bool) -> Reading {
+  reading.action.arguments[label] = value
+  if not is_exact { reading.score -= close_name_penalty }
+  reading
+}
