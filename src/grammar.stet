@@ -5,12 +5,14 @@ import ./speech { Score, Transcript }
 
 // The grammar file, as the user wrote it.
 pub data Source is Json { commands: List<Definition> }
-pub data Definition is Json { action: Text, say: List<Text> }
+pub data Definition is Json { action: Text, say: List<Text>, destructive: Bool }
 
 pub type Grammar { rules: List<Rule> }
 
+pub data Command { action: Text, is_destructive: Bool }
+
 // One way to say a command.
-data Rule { action: Text, pattern: Pattern }
+data Rule { command: Command, pattern: Pattern }
 
 pub type Invalid = repeated_action(Text) | nothing_to_say(Text) | bad_phrase(Text, pattern.Problem)
 
@@ -30,20 +32,27 @@ pub fn compile(source: Source) -> Grammar fails Invalid {
     action = definition.action
     if not actions.add(action) { fail Invalid.repeated_action(action) }
     if definition.say.is_empty() { fail Invalid.nothing_to_say(action) }
+    command = Command { action, is_destructive: definition.destructive }
     for phrase in definition.say {
       compiled = pattern.compile(phrase) catch problem { fail Invalid.bad_phrase(phrase, problem) }
-      rules.push(Rule { action, pattern: compiled })
+      rules.push(Rule { command, pattern: compiled })
     }
   }
 
   Grammar { rules }
 }
 
-// One way in which a transcript matches a command.
-pub data Parse { action: Text, slots: List<Slot>, score: Score }
+// One way in which a transcript matches a command. It's a guess if the recognizer thought that
+// something else was more than twice as likely.
+pub data Parse { command: Command, slots: List<Slot>, score: Score, is_guess: Bool }
 
-pub fn Grammar.parse(self, transcript: Transcript) -> List<Parse> {
-  words = speech.words(transcript.text)
-  @rules.flat_map(rule => rule.pattern.fit(words)
-    .map(slots => Parse { action: rule.action, slots, score: transcript.score() }))
+pub fn Grammar.parse(self, transcripts: [Transcript]) -> List<Parse> {
+  top = transcripts.map(transcript => transcript.score()).max() else return []
+  transcripts.flat_map(transcript => {
+    words = speech.words(transcript.text)
+    score = transcript.score()
+    @rules.flat_map(rule => rule.pattern.fit(words).map(slots => {
+      Parse { command: rule.command, slots, score, is_guess: 2 * score < top }
+    }))
+  })
 }

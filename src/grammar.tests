@@ -1,4 +1,6 @@
-fn define(action: Str, say: List<Text>) -> Definition { Definition { action, say } }
+fn define(action: Str, say: List<Text>) -> Definition {
+  Definition { action, say, destructive: false }
+}
 
 test "an action is defined once" {
   source = Source { commands: [define("save", ["save"]), define("save", ["write"])] }

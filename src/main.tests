@@ -40,6 +40,20 @@ fn give_names(number: Int, names: List<Text>) -> List<Text> {
 
 fn asks_for_names(number: Int) -> Text { "\{\"type\":\"ask_for_names\",\"utterance\":{number}}" }
 
+fn choose(number: Int, option: Int) -> List<Text> {
+  send("\{\"type\":\"choose\",\"utterance\":{number},\"option\":{option}}")
+}
+
+fn bad_choice(number: Int, option: Int) -> Text {
+  "\{\"type\":\"bad_choice\",\"utterance\":{number},\"option\":{option}}"
+}
+
+// A choice of which of these names to delete.
+fn which_to_delete(number: Int, names: [Str]) -> Text {
+  options = names.map(name => "\{\"action\":\"delete\",\"arguments\":\{\"name\":\"{name}\"}}")
+  "\{\"type\":\"choice\",\"utterance\":{number},\"options\":[{options.join(",")}]}"
+}
+
 fn action(number: Int, name: Str, arguments: Str = "\{}") -> Text {
   "\{\"type\":\"action\",\"utterance\":{number},\"action\":\"{name}\",\"arguments\":{arguments}}"
 }
@@ -121,6 +135,49 @@ test "names that weren't asked for, or were already given, are ignored" {
     expect give_names(2, ["Height"]).is_empty()
     expect give_names(1, [])
       == [dropped(1, "unknown_name"), action(2, "describe", `{"name":"height"}`)]
+  })
+}
+
+test "a destructive tie asks first, and later actions wait for the answer" {
+  with_server(() => {
+    expect say("delete user count") == [asks_for_names(1)]
+    expect give_names(1, ["userCount", "user_count"])
+      == [which_to_delete(1, ["userCount", "user_count"])]
+    expect say("save").is_empty()
+    expect choose(1, 2) == [action(1, "delete", `{"name":"user_count"}`), action(2, "save")]
+    expect choose(1, 1) == [bad_choice(1, 1)]
+  })
+}
+
+test "two transcripts can tie, and the choice can be turned down" {
+  option = each(-1, 3, Int.min_value())
+  with_server(() => {
+    _ = send(utterance([("delete cash", 0.48), ("delete cache", 0.52)]))
+    expect give_names(1, ["cash", "cache"]) == [which_to_delete(1, ["cache", "cash"])]
+    expect choose(1, option) == [bad_choice(1, option)]
+    expect choose(1, 0) == [dropped(1, "declined")]
+  })
+}
+
+test "a choice is shown in its turn, and can't be answered sooner" {
+  with_server(() => {
+    _ = say("describe width")
+    _ = say("delete size")
+    expect give_names(2, ["size", "SIZE"]).is_empty()
+    expect choose(2, 1) == [bad_choice(2, 1)]
+    expect give_names(1, ["width"])
+      == [action(1, "describe", `{"name":"width"}`), which_to_delete(2, ["size", "SIZE"])]
+  })
+}
+
+test "deleting on a guess is confirmed, even with only one reading" {
+  with_server(() => {
+    _ = say("delete count")
+    expect give_names(1, ["userCount"]) == [which_to_delete(1, ["userCount"])]
+    _ = choose(1, 0)
+
+    _ = send(utterance([("the leet size", 0.9), ("delete size", 0.44)]))
+    expect give_names(2, ["size"]) == [which_to_delete(2, ["size"])]
   })
 }
 

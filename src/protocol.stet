@@ -1,11 +1,11 @@
 // The messages between an editor and the server. Each is one line of JSON.
 import json { Json }
-import ./actions { Value }
+import ./actions { Action, Value }
 import ./speech { Transcript }
 
 const max_transcripts = 32
 
-pub type Request = utterance(Spoken) | names(Names)
+pub type Request = utterance(Spoken) | names(Names) | choose(Choose)
 pub Request is Json { tag = :member("type") }
 
 pub type Transcripts = List<Transcript> where it.size <= max_transcripts
@@ -14,14 +14,25 @@ pub data Spoken { transcripts: Transcripts }
 // The answer to `ask_for_names`, with the nearest names first.
 pub data Names { utterance: Int, names: List<Text> }
 
+// The answer to a `choice`. Its options count from 1, and 0 turns them all down.
+pub data Choose { utterance: Int, option: Int }
+
 // In a reply, `utterance` is a place in the spoken sequence, counted from 1 on each connection.
-pub type Reply = ask_for_names(AskForNames) | action(Act) | dropped(Dropped) | closing(Closing)
+pub type Reply =
+  | ask_for_names(AskForNames)
+  | action(Act)
+  | choice(Choice)
+  | bad_choice(Choose)
+  | dropped(Dropped)
+  | closing(Closing)
+
 pub Reply is Json { tag = :member("type") }
 
 pub data AskForNames { utterance: Int }
 pub data Act { utterance: Int, action: Text, arguments: Map<Text, Value> }
+pub data Choice { utterance: Int, options: List<Action> }
 
-pub type DropReason = not_understood | unknown_name | too_many_open
+pub type DropReason = not_understood | unknown_name | declined | too_many_open
 pub data Dropped { utterance: Int, reason: DropReason }
 
 pub type CloseReason = bad_message | line_too_long | too_slow | server_full | shutting_down

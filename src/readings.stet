@@ -7,7 +7,7 @@ import ./scope { Scope }
 // What a reading loses for each name that's only close to what was said.
 const close_name_penalty = 150
 
-pub data Reading { action: Action, score: Int }
+pub data Reading { action: Action, score: Int, is_destructive: Bool, is_guess: Bool }
 
 pub fn needs_names(parses: [Parse]) -> Bool {
   parses.any(parse => parse.slots.any(slot => slot.content is :spoken_name(_)))
@@ -16,9 +16,7 @@ pub fn needs_names(parses: [Parse]) -> Bool {
 // Returns a reading for each way to fill in each parse's names. An action may have several.
 pub fn list(parses: [Parse], in_scope: Scope) -> List<Reading> {
   parses.flat_map(parse => {
-    var readings: List<Reading> = [
-      Reading { action: Action { name: parse.action, arguments: Map() }, score: parse.score },
-    ]
+    var readings: List<Reading> = [without_arguments(parse)]
     for slot in parse.slots {
       if readings.is_empty() { break }
       (values, is_exact) = values_for(slot, in_scope)
@@ -29,6 +27,15 @@ pub fn list(parses: [Parse], in_scope: Scope) -> List<Reading> {
 
     readings
   })
+}
+
+fn without_arguments(parse: Parse) -> Reading {
+  Reading {
+    action: Action { name: parse.command.action, arguments: Map() },
+    score: parse.score,
+    is_destructive: parse.command.is_destructive,
+    is_guess: parse.is_guess,
+  }
 }
 
 // Returns what a slot may mean, and whether that's exactly what was said.
@@ -44,6 +51,10 @@ fn values_for(slot: Slot, in_scope: Scope) -> (List<Value>, Bool) {
 
 fn with_argument(take reading: Reading, label: Str, value: Value, is_exact: Bool) -> Reading {
   reading.action.arguments[label] = value
-  if not is_exact { reading.score -= close_name_penalty }
+  if not is_exact {
+    reading.score -= close_name_penalty
+    reading.is_guess = true
+  }
+
   reading
 }

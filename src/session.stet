@@ -1,7 +1,10 @@
 // One editor's conversation with the server. It does no input or output.
 import ./actions { Action }
+import ./decision
 import ./grammar { Grammar, Parse }
-import ./protocol { Act, AskForNames, DropReason, Dropped, Names, Reply, Request, Spoken }
+import ./protocol {
+  Act, AskForNames, Choice, Choose, DropReason, Dropped, Names, Reply, Request, Spoken,
+}
 import ./readings
 import ./scope { Scope }
 import ./sequence { Sequence }
@@ -9,7 +12,13 @@ import ./sequence { Sequence }
 const max_open_utterances = 100
 
 // How far an unfinished utterance has got.
-type Stage = heard(List<Parse>) | asking_for_names(List<Parse>) | ready(Action) | failed(DropReason)
+type Stage =
+  | heard(List<Parse>)
+  | asking_for_names(List<Parse>)
+  | ambiguous(List<Action>)  // Its choice is shown when its turn comes.
+  | choosing(List<Action>)
+  | ready(Action)
+  | failed(DropReason)
 
 pub type Session { line: Sequence<Stage>, outbox: List<Reply> = [] }
 
@@ -20,13 +29,14 @@ pub fn Session.receive(edit self, commands: Grammar, request: Request) -> List<R
   match request {
     :utterance(spoken) => @hear(commands, spoken)
     :names(answer) => @take_names(answer)
+    :choose(answer) => if not @choose(answer) { @outbox.push(:bad_choice(answer)) }
   }
 
   @advance()
 }
 
 fn Session.hear(edit self, commands: Grammar, spoken: Spoken) {
-  parses = spoken.transcripts.flat_map(transcript => commands.parse(transcript))
+  parses = commands.parse(spoken.transcripts)
   if parses.is_empty() { return @turn_away(:not_understood) }
   if @line.unfinished.size >= max_open_utterances { return @turn_away(:too_many_open) }
   _ = @line.add(:heard(parses))
@@ -44,9 +54,23 @@ fn Session.take_names(edit self, answer: Names) {
 }
 
 fn resolve(parses: [Parse], in_scope: Scope) -> Stage {
-  found = readings.list(parses, in_scope)
-  best = found.max_by(reading => reading.score) else return :failed(:unknown_name)
-  :ready(best.action)
+  match decision.decide(readings.list(parses, in_scope)) {
+    :act(action) => :ready(action)
+    :ask(options) => :ambiguous(options)
+    :no_reading => :failed(:unknown_name)
+  }
+}
+
+// Returns false if that choice isn't open, or has no such option.
+fn Session.choose(edit self, answer: Choose) -> Bool {
+  at = @line.find(answer.utterance) else return false
+  :choosing(options) = @line.unfinished[at].work else return false
+  if not (0 <= answer.option <= options.size) { return false }
+  @set_stage(
+    at,
+    if answer.option == 0 { :failed(:declined) } else { :ready(options[answer.option - 1]) },
+  )
+  true
 }
 
 fn Session.set_stage(edit self, at: Size, stage: Stage) {
@@ -73,7 +97,12 @@ fn Session.step(edit self, at: Size) -> Bool {
       @outbox.push(:ask_for_names(AskForNames { utterance: number }))
     }
     :heard(parses) => @set_stage(at, resolve(parses, Scope([])))
-    :asking_for_names(_) => return false
+    :ambiguous(options) if at == 0 => {
+      choice = Choice { utterance: number, options }
+      @set_stage(at, :choosing(choice.options))
+      @outbox.push(:choice(choice))
+    }
+    :asking_for_names(_) | :ambiguous(_) | :choosing(_) => return false
     :ready(action) => {
       act = Act { utterance: number, action: action.name, arguments: action.arguments }
       if @line.release(at) is none { return false }

@@ -2,6 +2,7 @@
 import json { Json }
 import unicode
 
+const tie_margin = 50
 const sentence_punctuation = ascii_set(".,;:!?")
 
 pub type Confidence = F64 where 0.0 <= it <= 1.0
@@ -14,6 +15,9 @@ pub data Transcript is Json { text: Text, confidence: Confidence }
 pub fn Transcript.score(self) -> Score {
   (@confidence * 1000.0).round().to_int(0, 1000) else panic("a confidence is from 0 to 1")
 }
+
+// Whether `score` is too close to `best` to say which is right.
+pub fn is_about_as_good(score: Int, best: Int) -> Bool { score >= best - tie_margin }
 
 // `plain` is for comparing. It lacks the capitals and the punctuation that a recognizer may add.
 pub data Word { written: Text, plain: Text }
