@@ -62,6 +62,14 @@ fn dropped(number: Int, reason: Str) -> Text {
   "\{\"type\":\"dropped\",\"utterance\":{number},\"reason\":\"{reason}\"}"
 }
 
+// The replies when utterance `number` cancels `canceled`.
+fn scratched(number: Int, canceled: Int) -> List<Text> {
+  [
+    dropped(canceled, "scratched"),
+    "\{\"type\":\"scratched\",\"utterance\":{number},\"canceled\":{canceled}}",
+  ]
+}
+
 test "each utterance is numbered, whether or not it's understood" {
   with_server(() => {
     expect say("Save file.") == [action(1, "save")]
@@ -181,12 +189,44 @@ test "deleting on a guess is confirmed, even with only one reading" {
   })
 }
 
+test "scratch that cancels the latest unfinished utterance, and no other" {
+  with_server(() => {
+    _ = say("describe width")
+    _ = say("describe height")
+    expect say("scratch that") == scratched(3, 2)
+    expect give_names(2, ["height"]).is_empty()
+    expect give_names(1, ["width"]) == [action(1, "describe", `{"name":"width"}`)]
+    expect say("scratch that") == [dropped(4, "nothing_to_scratch")]
+  })
+}
+
+test "each scratch goes back one further, through a held action and an open choice" {
+  with_server(() => {
+    _ = say("delete size")
+    expect give_names(1, ["size", "SIZE"]) == [which_to_delete(1, ["size", "SIZE"])]
+    expect say("save").is_empty()
+    expect say("good morning") == [dropped(3, "not_understood")]
+    expect say("scratch that") == scratched(4, 2)
+    expect say("scratch that") == scratched(5, 1)
+    expect choose(1, 1) == [bad_choice(1, 1)]
+  })
+}
+
+test "one editor can't scratch another's utterance" {
+  with_server(() => {
+    _ = say("describe width")
+    expect send(utterance([("scratch that", 0.9)]), "other") == [dropped(1, "nothing_to_scratch")]
+    expect give_names(1, ["width"]) == [action(1, "describe", `{"name":"width"}`)]
+  })
+}
+
 test "only a hundred utterances may be open" {
   with_server(() => {
     expect send(List.filled(100, utterance([("describe x", 0.9)])).join("\n")).size == 100
     expect say("save") == [dropped(101, "too_many_open")]
     expect give_names(1, []) == [dropped(1, "unknown_name")]
     expect say("describe x") == [asks_for_names(102)]
+    expect say("scratch that") == scratched(103, 102)
   })
 }
 

@@ -23,6 +23,7 @@ pub type Reply =
   | action(Act)
   | choice(Choice)
   | bad_choice(Choose)
+  | scratched(Scratched)
   | dropped(Dropped)
   | closing(Closing)
 
@@ -31,8 +32,16 @@ pub Reply is Json { tag = :member("type") }
 pub data AskForNames { utterance: Int }
 pub data Act { utterance: Int, action: Text, arguments: Map<Text, Value> }
 pub data Choice { utterance: Int, options: List<Action> }
+pub data Scratched { utterance: Int, canceled: Int }
 
-pub type DropReason = not_understood | unknown_name | declined | too_many_open
+pub type DropReason =
+  | not_understood
+  | unknown_name
+  | declined
+  | scratched
+  | nothing_to_scratch
+  | too_many_open
+
 pub data Dropped { utterance: Int, reason: DropReason }
 
 pub type CloseReason = bad_message | line_too_long | too_slow | server_full | shutting_down

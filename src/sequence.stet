@@ -6,7 +6,8 @@ pub data Utterance<Work> { number: Int, work: Work }
 pub type Sequence<Work> {
   pub readonly spoken: Size = 0,
   pub readonly unfinished: List<Utterance<Work>> = [],
-  acted: ProofOnly<List<Int>> = proof_only([]),  // every number that `release` has returned
+  acted: ProofOnly<List<Int>> = proof_only([]),    // every number that `release` has returned
+  dropped: ProofOnly<List<Int>> = proof_only([]),  // every number that was dropped or scratched
 }
   // Actions happen in spoken order, and none happens twice.
   claim every later in 0..@acted.size {
@@ -18,6 +19,12 @@ pub type Sequence<Work> {
   claim every utterance in @unfinished { utterance.number <= @spoken }
   claim every later in 0..@unfinished.size {
     every earlier in 0..later { @unfinished[earlier].number < @unfinished[later].number }
+  }
+  // An utterance that was dropped or scratched never acts, before or after.
+  claim every number in @dropped {
+    number <= @spoken
+      and not @acted.has(number)
+      and every utterance in @unfinished { utterance.number != number }
   }
 
 pub fn Sequence.new() -> Sequence<Work> { Sequence {} }
@@ -66,9 +73,29 @@ pub fn Sequence.release(edit self, at: Size) -> Int? {
   number
 }
 
-// Finishes the utterance at `at` with no action.
-pub fn Sequence.drop(edit self, at: Size) {
+// Finishes the utterance at `at` with no action, and returns its number.
+pub fn Sequence.drop(edit self, at: Size) -> Int {
   require at < @unfinished.size
+  claim result == (old @unfinished)[at].number and @dropped == old @dropped + [result]
 
-  _ = @unfinished.remove(at)
+  number = @unfinished.remove(at).number
+  @dropped = proof_only(@dropped + [number])
+  number
+}
+
+// Drops the latest unfinished utterance, if there is one, and returns its number.
+pub fn Sequence.scratch(edit self) -> Int? {
+  claim (result is none) == (old @unfinished).is_empty()
+  claim if result is some(number) {
+    @dropped == old @dropped + [number]
+      and (any utterance in old @unfinished { utterance.number == number })
+      and every utterance in old @unfinished { utterance.number <= number }
+  }
+
+  // All of the others are still in line, just as they were.
+  claim if result is not none {
+    identical(@unfinished[..], (old @unfinished)[..(old @unfinished).size - 1])
+  }
+
+  if @unfinished.is_empty() { none } else { @drop(@unfinished.size - 1) }
 }

@@ -3,7 +3,7 @@ test "an utterance acts only when all that came before it have finished" {
   expect line.add("a") == 1 and line.count() == 2 and line.add("b") == 3 and line.add("c") == 4
   expect line.release(2) is none
   expect line.release(0) == 1
-  line.drop(0)
+  expect line.drop(0) == 3
   expect line.find(3) is none and line.find(4) == 0
   expect line.release(0) == 4
 }

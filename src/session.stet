@@ -2,8 +2,9 @@
 import ./actions { Action }
 import ./decision
 import ./grammar { Grammar, Parse }
+import ./intent
 import ./protocol {
-  Act, AskForNames, Choice, Choose, DropReason, Dropped, Names, Reply, Request, Spoken,
+  Act, AskForNames, Choice, Choose, DropReason, Dropped, Names, Reply, Request, Scratched, Spoken,
 }
 import ./readings
 import ./scope { Scope }
@@ -36,10 +37,18 @@ pub fn Session.receive(edit self, commands: Grammar, request: Request) -> List<R
 }
 
 fn Session.hear(edit self, commands: Grammar, spoken: Spoken) {
-  parses = commands.parse(spoken.transcripts)
-  if parses.is_empty() { return @turn_away(:not_understood) }
-  if @line.unfinished.size >= max_open_utterances { return @turn_away(:too_many_open) }
-  _ = @line.add(:heard(parses))
+  match intent.recognize(commands, spoken.transcripts) {
+    :command(_) if @line.unfinished.size >= max_open_utterances => @turn_away(:too_many_open)
+    :command(parses) => _ = @line.add(:heard(parses))
+    :scratch => @scratch()
+    :not_understood => @turn_away(:not_understood)
+  }
+}
+
+fn Session.scratch(edit self) {
+  canceled = @line.scratch() else return @turn_away(:nothing_to_scratch)
+  @outbox.push(:dropped(Dropped { utterance: canceled, reason: :scratched }))
+  @outbox.push(:scratched(Scratched { utterance: @line.count(), canceled }))
 }
 
 fn Session.turn_away(edit self, reason: DropReason) {
@@ -109,7 +118,7 @@ fn Session.step(edit self, at: Size) -> Bool {
       @outbox.push(:action(act))
     }
     :failed(reason) => {
-      @line.drop(at)
+      _ = @line.drop(at)
       @outbox.push(:dropped(Dropped { utterance: number, reason }))
     }
   }

@@ -1,0 +1,26 @@
+import json
+
+const sample_grammar: [u8] = embed "../grammar.json"
+
+fn hear(transcripts: [(Str, F64)]) -> Intent {
+  recognize(
+    grammar.compile(json.decode_strict<grammar.Source>(sample_grammar)),
+    transcripts.map(((text, confidence)) => Transcript { text, confidence }),
+  )
+}
+
+expect hear([("Scratch that!", 0.9)]) is :scratch
+expect hear([("scratch the", 0.9), ("scratch that", 0.1)]) is :scratch
+expect hear([("scratch that one", 0.9)]) is :not_understood
+expect hear([("type scratch that", 0.9)]) is :command(_)
+
+test "scratch that wins unless a command is clearly likelier" {
+  expect hear([("delete hat", 0.5), ("scratch that", 0.45)]) is :scratch
+  expect hear([("delete hat", 0.5), ("scratch that", 0.44)]) is :command([parse])
+    and not parse.is_guess
+}
+
+test "a command that's no likelier than scratch that is a guess" {
+  heard = hear([("delete hat", 0.4), ("delete cat", 0.3), ("scratch that", 0.3)])
+  expect heard is :command([hat, cat]) and not hat.is_guess and cat.is_guess
+}
