@@ -5,11 +5,18 @@ import ./speech { Score, Transcript }
 
 // The grammar file, as the user wrote it.
 pub data Source is Json { commands: List<Definition> }
-pub data Definition is Json { action: Text, say: List<Text>, destructive: Bool }
+
+pub data Definition is Json {
+  action: Text,
+  say: List<Text>,
+  destructive: Bool,
+  changes_context: Bool,        // It may move the cursor, or change the text or the names in scope.
+  needs_context: Bool = false,  // It relies on those. A phrase with a name in it always does.
+}
 
 pub type Grammar { rules: List<Rule> }
 
-pub data Command { action: Text, is_destructive: Bool }
+pub data Command { action: Text, is_destructive: Bool, changes_context: Bool, needs_context: Bool }
 
 // One way to say a command.
 data Rule { command: Command, pattern: Pattern }
@@ -32,7 +39,13 @@ pub fn compile(source: Source) -> Grammar fails Invalid {
     action = definition.action
     if not actions.add(action) { fail Invalid.repeated_action(action) }
     if definition.say.is_empty() { fail Invalid.nothing_to_say(action) }
-    command = Command { action, is_destructive: definition.destructive }
+    command = Command {
+      action,
+      is_destructive: definition.destructive,
+      changes_context: definition.changes_context,
+      needs_context: definition.needs_context,
+    }
+
     for phrase in definition.say {
       compiled = pattern.compile(phrase) catch problem { fail Invalid.bad_phrase(phrase, problem) }
       rules.push(Rule { command, pattern: compiled })

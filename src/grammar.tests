@@ -1,5 +1,5 @@
 fn define(action: Str, say: List<Text>) -> Definition {
-  Definition { action, say, destructive: false }
+  Definition { action, say, destructive: false, changes_context: false }
 }
 
 test "an action is defined once" {

@@ -44,6 +44,10 @@ fn choose(number: Int, option: Int) -> List<Text> {
   send("\{\"type\":\"choose\",\"utterance\":{number},\"option\":{option}}")
 }
 
+fn report(number: Int, ok: Bool) -> List<Text> {
+  send("\{\"type\":\"outcome\",\"utterance\":{number},\"ok\":{ok}}")
+}
+
 fn bad_choice(number: Int, option: Int) -> Text {
   "\{\"type\":\"bad_choice\",\"utterance\":{number},\"option\":{option}}"
 }
@@ -88,7 +92,9 @@ test "the likeliest transcript that's a command wins" {
 test "slots become arguments" {
   with_server(() => {
     expect say("go to line forty two") == [action(1, "go_to_line", `{"line":42}`)]
+    _ = report(1, true)
     expect say("declare user count") == [action(2, "declare", `{"name":"userCount"}`)]
+    _ = report(2, true)
     expect say(`type say "Hi"`) == [action(3, "insert", `{"text":"say \"Hi\""}`)]
   })
 }
@@ -217,6 +223,38 @@ test "one editor can't scratch another's utterance" {
     _ = say("describe width")
     expect send(utterance([("scratch that", 0.9)]), "other") == [dropped(1, "nothing_to_scratch")]
     expect give_names(1, ["width"]) == [action(1, "describe", `{"name":"width"}`)]
+  })
+}
+
+test "names aren't asked for until every earlier change has worked" {
+  with_server(() => {
+    expect say("go to line nine") == [action(1, "go_to_line", `{"line":9}`)]
+    expect say("rename user count to total").is_empty()
+    expect say("describe total").is_empty()
+    expect report(2, true).is_empty()  // It hasn't been sent, so this means nothing.
+    expect report(1, true) == [asks_for_names(2)]
+    expect give_names(2, ["userCount"])
+      == [action(2, "rename", `{"from":"userCount","to":"total"}`)]
+    expect report(2, true) == [asks_for_names(3)]
+    expect give_names(3, ["total"]) == [action(3, "describe", `{"name":"total"}`)]
+  })
+}
+
+test "a failure drops the commands that were waiting for it, and no others" {
+  with_server(() => {
+    _ = say("go to line nine")
+    expect say("type return").is_empty()
+    expect say("save").is_empty()
+    expect report(1, false) == [dropped(2, "dependency_failed"), action(3, "save")]
+    expect say("undo") == [action(4, "undo")]
+  })
+}
+
+test "a command that's dropped takes those that depend on it along" {
+  with_server(() => {
+    _ = say("rename user count to total")
+    expect say("delete total").is_empty()
+    expect give_names(1, ["total"]) == [dropped(1, "unknown_name"), dropped(2, "dependency_failed")]
   })
 }
 

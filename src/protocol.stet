@@ -5,7 +5,7 @@ import ./speech { Transcript }
 
 const max_transcripts = 32
 
-pub type Request = utterance(Spoken) | names(Names) | choose(Choose)
+pub type Request = utterance(Spoken) | names(Names) | choose(Choose) | outcome(Outcome)
 pub Request is Json { tag = :member("type") }
 
 pub type Transcripts = List<Transcript> where it.size <= max_transcripts
@@ -16,6 +16,9 @@ pub data Names { utterance: Int, names: List<Text> }
 
 // The answer to a `choice`. Its options count from 1, and 0 turns them all down.
 pub data Choose { utterance: Int, option: Int }
+
+// The answer to an `action`, once the editor has tried it.
+pub data Outcome { utterance: Int, ok: Bool }
 
 // In a reply, `utterance` is a place in the spoken sequence, counted from 1 on each connection.
 pub type Reply =
@@ -38,6 +41,7 @@ pub type DropReason =
   | not_understood
   | unknown_name
   | declined
+  | dependency_failed
   | scratched
   | nothing_to_scratch
   | too_many_open

@@ -1,13 +1,21 @@
 // Numbers a speaker's utterances, and lets them act only in the order that they were spoken.
 // `Work` is whatever the caller needs to remember about each one.
 
-pub data Utterance<Work> { number: Int, work: Work }
+pub data Utterance<Work> {
+  number: Int,
+  work: Work,
+  // the utterances that it depends on, and that aren't yet known to have worked
+  awaited: List<Int>,
+  depends_on: ProofOnly<List<Int>>,
+}
 
 pub type Sequence<Work> {
   pub readonly spoken: Size = 0,
   pub readonly unfinished: List<Utterance<Work>> = [],
   acted: ProofOnly<List<Int>> = proof_only([]),    // every number that `release` has returned
   dropped: ProofOnly<List<Int>> = proof_only([]),  // every number that was dropped or scratched
+  // Every number that was reported to have worked.
+  worked: ProofOnly<List<Int>> = proof_only([]),
 }
   // Actions happen in spoken order, and none happens twice.
   claim every later in 0..@acted.size {
@@ -26,6 +34,10 @@ pub type Sequence<Work> {
       and not @acted.has(number)
       and every utterance in @unfinished { utterance.number != number }
   }
+  // An utterance keeps waiting for each one that it depends on, until that one has worked.
+  claim every utterance in @unfinished {
+    every number in utterance.depends_on { utterance.awaited.has(number) or @worked.has(number) }
+  }
 
 pub fn Sequence.new() -> Sequence<Work> { Sequence {} }
 
@@ -39,11 +51,18 @@ pub fn Sequence.count(edit self) -> Int {
 }
 
 // Numbers an utterance, and puts it at the end of the line.
-pub fn Sequence.add(edit self, take work: Work) -> Int {
+pub fn Sequence.add(edit self, take work: Work, depends_on: [Int]) -> Int {
   claim result == old @spoken + 1 and @spoken == result
+  claim @unfinished.last() is some(last) and last.number == result and last.depends_on == depends_on
 
   @spoken += 1
-  @unfinished.push(Utterance { number: @spoken, work })
+  @unfinished.push(Utterance {
+    number: @spoken,
+    work,
+    awaited: copy depends_on,
+    depends_on: proof_only(copy depends_on),
+  })
+
   @spoken
 }
 
@@ -59,18 +78,32 @@ pub fn Sequence.update(edit self, at: Size, change: fn(edit Work)) {
 }
 
 // Finishes the utterance at `at` so that its action can be sent, and returns its number. Returns
-// none if it isn't that utterance's turn.
+// none if it isn't that utterance's turn, or it's still waiting for an outcome.
 pub fn Sequence.release(edit self, at: Size) -> Int? {
   require at < @unfinished.size
-  claim (result is not none) == (at == 0)
+  claim (result is not none) == (at == 0 and (old @unfinished)[at].awaited.is_empty())
   claim if result is some(number) {
     number == (old @unfinished)[at].number and @acted == old @acted + [number]
   }
 
-  if at > 0 { return none }
+  // Nothing acts until all that it depends on has worked.
+  claim if result is not none {
+    every number in (old @unfinished)[at].depends_on { @worked.has(number) }
+  }
+
+  if at > 0 or not @unfinished[at].awaited.is_empty() { return none }
   number = @unfinished.remove(0).number
   @acted = proof_only(@acted + [number])
   number
+}
+
+// Records that an utterance's action has worked, so that nothing waits for it any longer.
+pub fn Sequence.report_success(edit self, number: Int) {
+  claim @worked == old @worked + [number]
+  claim every utterance in @unfinished { not utterance.awaited.has(number) }
+
+  @worked = proof_only(@worked + [number])
+  for edit utterance in @unfinished { utterance.awaited.retain(each => each != number) }
 }
 
 // Finishes the utterance at `at` with no action, and returns its number.

@@ -4,7 +4,8 @@ import ./decision
 import ./grammar { Grammar, Parse }
 import ./intent
 import ./protocol {
-  Act, AskForNames, Choice, Choose, DropReason, Dropped, Names, Reply, Request, Scratched, Spoken,
+  Act, AskForNames, Choice, Choose, DropReason, Dropped, Names, Outcome, Reply, Request, Scratched,
+  Spoken,
 }
 import ./readings
 import ./scope { Scope }
@@ -21,7 +22,12 @@ type Stage =
   | ready(Action)
   | failed(DropReason)
 
-pub type Session { line: Sequence<Stage>, outbox: List<Reply> = [] }
+data Progress { stage: Stage, changes_context: Bool }
+
+// An utterance whose action has been sent, and whose outcome isn't known yet.
+data Running { number: Int, changes_context: Bool }
+
+pub type Session { line: Sequence<Progress>, running: List<Running> = [], outbox: List<Reply> = [] }
 
 pub fn Session.new() -> Session { Session { line: Sequence.new() } }
 
@@ -31,6 +37,7 @@ pub fn Session.receive(edit self, commands: Grammar, request: Request) -> List<R
     :utterance(spoken) => @hear(commands, spoken)
     :names(answer) => @take_names(answer)
     :choose(answer) => if not @choose(answer) { @outbox.push(:bad_choice(answer)) }
+    :outcome(outcome) => @take_outcome(outcome)
   }
 
   @advance()
@@ -38,11 +45,34 @@ pub fn Session.receive(edit self, commands: Grammar, request: Request) -> List<R
 
 fn Session.hear(edit self, commands: Grammar, spoken: Spoken) {
   match intent.recognize(commands, spoken.transcripts) {
-    :command(_) if @line.unfinished.size >= max_open_utterances => @turn_away(:too_many_open)
-    :command(parses) => _ = @line.add(:heard(parses))
+    :command(_) if @line.unfinished.size + @running.size >= max_open_utterances =>
+      @turn_away(:too_many_open)
+    :command(parses) => @enqueue(parses)
     :scratch => @scratch()
     :not_understood => @turn_away(:not_understood)
   }
+}
+
+// Until it's resolved, an utterance may be any of its parses, so it has the needs of them all.
+fn Session.enqueue(edit self, parses: [Parse]) {
+  needs_context = readings.needs_names(parses) or parses.any(parse => parse.command.needs_context)
+  depends_on = if needs_context { @context_changers() } else { [] }
+  changes_context = parses.any(parse => parse.command.changes_context)
+  _ = @line.add(Progress { stage: :heard(copy parses), changes_context }, depends_on)
+}
+
+// Returns the utterances that may yet change the editor's context.
+fn Session.context_changers(self) -> List<Int> {
+  var numbers = List<Int>()
+  for sent in @running {
+    if sent.changes_context { numbers.push(sent.number) }
+  }
+
+  for queued in @line.unfinished {
+    if queued.work.changes_context { numbers.push(queued.number) }
+  }
+
+  numbers
 }
 
 fn Session.scratch(edit self) {
@@ -58,7 +88,7 @@ fn Session.turn_away(edit self, reason: DropReason) {
 // An answer that isn't awaited is ignored, since it may have crossed with a `dropped`.
 fn Session.take_names(edit self, answer: Names) {
   at = @line.find(answer.utterance) else return
-  :asking_for_names(parses) = @line.unfinished[at].work else return
+  :asking_for_names(parses) = @line.unfinished[at].work.stage else return
   @set_stage(at, resolve(parses, Scope(answer.names)))
 }
 
@@ -73,7 +103,7 @@ fn resolve(parses: [Parse], in_scope: Scope) -> Stage {
 // Returns false if that choice isn't open, or has no such option.
 fn Session.choose(edit self, answer: Choose) -> Bool {
   at = @line.find(answer.utterance) else return false
-  :choosing(options) = @line.unfinished[at].work else return false
+  :choosing(options) = @line.unfinished[at].work.stage else return false
   if not (0 <= answer.option <= options.size) { return false }
   @set_stage(
     at,
@@ -82,8 +112,25 @@ fn Session.choose(edit self, answer: Choose) -> Bool {
   true
 }
 
+// Only an action that was sent can have an outcome, and only one.
+fn Session.take_outcome(edit self, outcome: Outcome) {
+  at = @running.find_where(sent => sent.number == outcome.utterance) else return
+  _ = @running.remove(at)
+  if outcome.ok {
+    @line.report_success(outcome.utterance)
+  } else {
+    @fail_dependents(outcome.utterance)
+  }
+}
+
+fn Session.fail_dependents(edit self, number: Int) {
+  for at in 0..@line.unfinished.size {
+    if @line.unfinished[at].awaited.has(number) { @set_stage(at, :failed(:dependency_failed)) }
+  }
+}
+
 fn Session.set_stage(edit self, at: Size, stage: Stage) {
-  @line.update(at, (edit work) => work = stage)
+  @line.update(at, (edit progress) => progress.stage = stage)
 }
 
 // Takes each utterance as far as it can go, and returns the replies that are due. An utterance
@@ -100,7 +147,8 @@ fn Session.advance(edit self) -> List<Reply> {
 // Moves the utterance at `at` on by one stage, or finishes it. Returns false if it has to wait.
 fn Session.step(edit self, at: Size) -> Bool {
   number = @line.unfinished[at].number
-  match @line.unfinished[at].work {
+  match @line.unfinished[at].work.stage {
+    :heard(_) if not @line.unfinished[at].awaited.is_empty() => return false
     :heard(parses) if readings.needs_names(parses) => {
       @set_stage(at, :asking_for_names(parses))
       @outbox.push(:ask_for_names(AskForNames { utterance: number }))
@@ -114,11 +162,13 @@ fn Session.step(edit self, at: Size) -> Bool {
     :asking_for_names(_) | :ambiguous(_) | :choosing(_) => return false
     :ready(action) => {
       act = Act { utterance: number, action: action.name, arguments: action.arguments }
+      sent = Running { number, changes_context: @line.unfinished[at].work.changes_context }
       if @line.release(at) is none { return false }
+      @running.push(sent)
       @outbox.push(:action(act))
     }
     :failed(reason) => {
-      _ = @line.drop(at)
+      @fail_dependents(@line.drop(at))
       @outbox.push(:dropped(Dropped { utterance: number, reason }))
     }
   }
