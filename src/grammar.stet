@@ -59,6 +59,14 @@ pub fn compile(source: Source) -> Grammar fails Invalid {
 // something else was more than twice as likely.
 pub data Parse { command: Command, slots: List<Slot>, score: Score, is_guess: Bool }
 
+pub fn Parse.needs_names(self) -> Bool { @slots.any(slot => slot.content is :spoken_name(_)) }
+
+pub fn Parse.says_that(self) -> Bool { @slots.any(slot => slot.content is :that) }
+
+pub fn Parse.needs_context(self) -> Bool {
+  @command.needs_context or @needs_names() or @says_that()
+}
+
 pub fn Grammar.parse(self, transcripts: [Transcript]) -> List<Parse> {
   top = transcripts.map(transcript => transcript.score()).max() else return []
   transcripts.flat_map(transcript => {

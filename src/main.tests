@@ -48,6 +48,10 @@ fn report(number: Int, ok: Bool) -> List<Text> {
   send("\{\"type\":\"outcome\",\"utterance\":{number},\"ok\":{ok}}")
 }
 
+fn report_subject(number: Int, subject: Str) -> List<Text> {
+  send("\{\"type\":\"outcome\",\"utterance\":{number},\"ok\":true,\"subject\":\"{subject}\"}")
+}
+
 fn bad_choice(number: Int, option: Int) -> Text {
   "\{\"type\":\"bad_choice\",\"utterance\":{number},\"option\":{option}}"
 }
@@ -255,6 +259,47 @@ test "a command that's dropped takes those that depend on it along" {
     _ = say("rename user count to total")
     expect say("delete total").is_empty()
     expect give_names(1, ["total"]) == [dropped(1, "unknown_name"), dropped(2, "dependency_failed")]
+  })
+}
+
+test "that waits for the command before, and means its subject" {
+  with_server(() => {
+    _ = say("describe width")
+    expect say("rename that to size").is_empty()
+    expect say("delete that").is_empty()
+    expect give_names(1, ["width"]) == [action(1, "describe", `{"name":"width"}`)]
+    expect report_subject(1, "width") == [action(2, "rename", `{"from":"width","to":"size"}`)]
+    expect report_subject(2, "size") == [action(3, "delete", `{"name":"size"}`)]
+  })
+}
+
+test "that is dropped if the command before fails" {
+  with_server(() => {
+    _ = say("save")
+    expect say("delete that").is_empty()
+    expect report(1, false) == [dropped(2, "dependency_failed")]
+  })
+}
+
+test "that never reaches back past the command before" {
+  between = each("good morning", "save")
+  with_server(() => {
+    _ = say("declare width")
+    _ = report_subject(1, "width")
+    expect say("describe that") == [action(2, "describe", `{"name":"width"}`)]
+    _ = say(between)
+    _ = report(3, true)
+    _ = report_subject(2, "width")
+    expect say("delete that") == [dropped(4, "nothing_to_refer_to")]
+  })
+}
+
+test "a that which means nothing doesn't fall back on a less likely name" {
+  with_server(() => {
+    _ = send(utterance([("delete that", 0.6), ("delete hat", 0.4)]))
+    expect give_names(1, ["hat"]) == [dropped(1, "nothing_to_refer_to")]
+    _ = send(utterance([("delete that", 0.4), ("delete hat", 0.6)]))
+    expect give_names(2, ["hat"]) == [action(2, "delete", `{"name":"hat"}`)]
   })
 }
 

@@ -53,8 +53,9 @@ fn read_slot(written: Str) -> (Text, Kind)? {
   (label, kind)
 }
 
-// A spoken name has no value until the editor says which names are in scope.
-pub type Content = value(Value) | spoken_name(List<Text>)
+// A spoken name has no value until the editor says which names are in scope, and "that" has none
+// until it reports the subject of the command before.
+pub type Content = value(Value) | spoken_name(List<Text>) | that
 pub data Slot { label: Text, content: Content }
 
 // Returns the slots' contents for each way in which all of the words fit the pattern.
@@ -93,6 +94,7 @@ fn fit_parts(parts: [Part], words: [Word]) -> List<List<Slot>> {
 fn fill(kind: Kind, words: [Word]) -> Content? {
   plain = words.map(word => word.plain[..])
   match kind {
+    :name if plain is ["that"] => :that
     :name => :spoken_name(words.map(word => copy word.plain))
     :number => :value(:number(try numbers.parse(plain)))
     :new_name(style) => :value(:text(try names.coin(plain, style)))

@@ -10,6 +10,7 @@ fn values(phrase: Str, said: Str) -> List<List<Value>> {
 }
 
 expect contents(`show {it:name}`, "show User count.") == [[:spoken_name(["user", "count"])]]
+expect contents(`show {it:name}`, "show that") == [[:that]]
 expect values("save file", "Save file.") == [[]]
 expect values("save file", "save").is_empty() and values("save", "save file").is_empty()
 expect values(`line {n:number}`, "line forty two") == [[:number(42)]]

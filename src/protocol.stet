@@ -17,8 +17,9 @@ pub data Names { utterance: Int, names: List<Text> }
 // The answer to a `choice`. Its options count from 1, and 0 turns them all down.
 pub data Choose { utterance: Int, option: Int }
 
-// The answer to an `action`, once the editor has tried it.
-pub data Outcome { utterance: Int, ok: Bool }
+// The answer to an `action`, once the editor has tried it. `subject` is the name that the action
+// was about, which the next command may call "that".
+pub data Outcome { utterance: Int, ok: Bool, subject: Text? = none }
 
 // In a reply, `utterance` is a place in the spoken sequence, counted from 1 on each connection.
 pub type Reply =
@@ -40,6 +41,7 @@ pub data Scratched { utterance: Int, canceled: Int }
 pub type DropReason =
   | not_understood
   | unknown_name
+  | nothing_to_refer_to
   | declined
   | dependency_failed
   | scratched

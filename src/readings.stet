@@ -9,17 +9,14 @@ const close_name_penalty = 150
 
 pub data Reading { action: Action, score: Int, is_destructive: Bool, is_guess: Bool }
 
-pub fn needs_names(parses: [Parse]) -> Bool {
-  parses.any(parse => parse.slots.any(slot => slot.content is :spoken_name(_)))
-}
-
 // Returns a reading for each way to fill in each parse's names. An action may have several.
-pub fn list(parses: [Parse], in_scope: Scope) -> List<Reading> {
+// `subject` is what "that" means, if it means anything.
+pub fn list(parses: [Parse], in_scope: Scope, subject: Text?) -> List<Reading> {
   parses.flat_map(parse => {
     var readings: List<Reading> = [without_arguments(parse)]
     for slot in parse.slots {
       if readings.is_empty() { break }
-      (values, is_exact) = values_for(slot, in_scope)
+      (values, is_exact) = values_for(slot, in_scope, subject)
       readings = readings.flat_map(reading => values.map(value => {
         with_argument(reading, slot.label, value, is_exact)
       }))
@@ -39,9 +36,10 @@ fn without_arguments(parse: Parse) -> Reading {
 }
 
 // Returns what a slot may mean, and whether that's exactly what was said.
-fn values_for(slot: Slot, in_scope: Scope) -> (List<Value>, Bool) {
+fn values_for(slot: Slot, in_scope: Scope, subject: Text?) -> (List<Value>, Bool) {
   match slot.content {
     :value(value) => ([copy value], true)
+    :that => if subject is some(name) { ([Value.text(name)], true) } else { ([], true) }
     :spoken_name(words) => {
       matches = in_scope.find(words.map(word => word[..]))
       (matches.names.map(name => Value.text(name)), matches.is_exact)

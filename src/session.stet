@@ -22,12 +22,30 @@ type Stage =
   | ready(Action)
   | failed(DropReason)
 
-data Progress { stage: Stage, changes_context: Bool }
+// What "that" means. It stays `subject_of` if that command doesn't work, or has no subject.
+type Referent = nothing | subject_of(Int) | name(Text)
+
+fn Referent.learn(edit self, outcome: Outcome) {
+  if self == :subject_of(outcome.utterance) and outcome.subject is some(subject) {
+    self = :name(subject)
+  }
+}
+
+fn Referent.subject(self) -> Text? {
+  if self is :name(name) { name } else { none }
+}
+
+data Progress { stage: Stage, changes_context: Bool, that: Referent }
 
 // An utterance whose action has been sent, and whose outcome isn't known yet.
 data Running { number: Int, changes_context: Bool }
 
-pub type Session { line: Sequence<Progress>, running: List<Running> = [], outbox: List<Reply> = [] }
+pub type Session {
+  line: Sequence<Progress>,
+  running: List<Running> = [],
+  that: Referent = :nothing,  // for the next command
+  outbox: List<Reply> = [],
+}
 
 pub fn Session.new() -> Session { Session { line: Sequence.new() } }
 
@@ -46,19 +64,28 @@ pub fn Session.receive(edit self, commands: Grammar, request: Request) -> List<R
 fn Session.hear(edit self, commands: Grammar, spoken: Spoken) {
   match intent.recognize(commands, spoken.transcripts) {
     :command(_) if @line.unfinished.size + @running.size >= max_open_utterances =>
-      @turn_away(:too_many_open)
+      @lose_command(:too_many_open)
     :command(parses) => @enqueue(parses)
     :scratch => @scratch()
-    :not_understood => @turn_away(:not_understood)
+    :not_understood => @lose_command(:not_understood)
   }
 }
 
 // Until it's resolved, an utterance may be any of its parses, so it has the needs of them all.
 fn Session.enqueue(edit self, parses: [Parse]) {
-  needs_context = readings.needs_names(parses) or parses.any(parse => parse.command.needs_context)
-  depends_on = if needs_context { @context_changers() } else { [] }
+  var depends_on = if parses.any(parse => parse.needs_context()) { @context_changers() } else { [] }
+  if parses.any(parse => parse.says_that()) and @that is :subject_of(number) and @is_open(number) {
+    depends_on.push_unique(number)
+  }
+
   changes_context = parses.any(parse => parse.command.changes_context)
-  _ = @line.add(Progress { stage: :heard(copy parses), changes_context }, depends_on)
+  progress = Progress { stage: :heard(copy parses), changes_context, that: @that }
+  @that = :subject_of(@line.add(progress, depends_on))
+}
+
+// Whether an utterance may still have an outcome.
+fn Session.is_open(self, number: Int) -> Bool {
+  @line.find(number) is not none or @running.any(sent => sent.number == number)
 }
 
 // Returns the utterances that may yet change the editor's context.
@@ -81,6 +108,12 @@ fn Session.scratch(edit self) {
   @outbox.push(:scratched(Scratched { utterance: @line.count(), canceled }))
 }
 
+// She may go on to say "that" for this command, so it mustn't mean the one before.
+fn Session.lose_command(edit self, reason: DropReason) {
+  @that = :nothing
+  @turn_away(reason)
+}
+
 fn Session.turn_away(edit self, reason: DropReason) {
   @outbox.push(:dropped(Dropped { utterance: @line.count(), reason }))
 }
@@ -89,11 +122,19 @@ fn Session.turn_away(edit self, reason: DropReason) {
 fn Session.take_names(edit self, answer: Names) {
   at = @line.find(answer.utterance) else return
   :asking_for_names(parses) = @line.unfinished[at].work.stage else return
-  @set_stage(at, resolve(parses, Scope(answer.names)))
+  @set_stage(at, resolve(parses, Scope(answer.names), @line.unfinished[at].work.that))
 }
 
-fn resolve(parses: [Parse], in_scope: Scope) -> Stage {
-  match decision.decide(readings.list(parses, in_scope)) {
+fn resolve(parses: [Parse], in_scope: Scope, that: Referent) -> Stage {
+  // If she most likely said "delete that", she doesn't want "delete hat" in its place.
+  subject = that.subject()
+  if subject is none
+      and parses.max_by(parse => (parse.score, parse.says_that())) is some(likeliest)
+      and likeliest.says_that() {
+    return :failed(:nothing_to_refer_to)
+  }
+
+  match decision.decide(readings.list(parses, in_scope, subject)) {
     :act(action) => :ready(action)
     :ask(options) => :ambiguous(options)
     :no_reading => :failed(:unknown_name)
@@ -116,10 +157,12 @@ fn Session.choose(edit self, answer: Choose) -> Bool {
 fn Session.take_outcome(edit self, outcome: Outcome) {
   at = @running.find_where(sent => sent.number == outcome.utterance) else return
   _ = @running.remove(at)
-  if outcome.ok {
-    @line.report_success(outcome.utterance)
-  } else {
-    @fail_dependents(outcome.utterance)
+  if not outcome.ok { return @fail_dependents(outcome.utterance) }
+
+  @line.report_success(outcome.utterance)
+  @that.learn(outcome)
+  for queued in 0..@line.unfinished.size {
+    @line.update(queued, (edit progress) => progress.that.learn(outcome))
   }
 }
 
@@ -149,11 +192,11 @@ fn Session.step(edit self, at: Size) -> Bool {
   number = @line.unfinished[at].number
   match @line.unfinished[at].work.stage {
     :heard(_) if not @line.unfinished[at].awaited.is_empty() => return false
-    :heard(parses) if readings.needs_names(parses) => {
+    :heard(parses) if parses.any(parse => parse.needs_names()) => {
       @set_stage(at, :asking_for_names(parses))
       @outbox.push(:ask_for_names(AskForNames { utterance: number }))
     }
-    :heard(parses) => @set_stage(at, resolve(parses, Scope([])))
+    :heard(parses) => @set_stage(at, resolve(parses, Scope([]), @line.unfinished[at].work.that))
     :ambiguous(options) if at == 0 => {
       choice = Choice { utterance: number, options }
       @set_stage(at, :choosing(choice.options))
