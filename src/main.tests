@@ -1,7 +1,7 @@
 // These tests run the real main, with the sample grammar, on a simulated network and clock.
 import json
 import tasks
-import server/scenarios { checkpoint, send_sigterm, write_bytes }
+import server/scenarios { checkpoint, send_sigterm, wait, write_bytes }
 
 with scenarios
 
@@ -20,6 +20,9 @@ fn with_server(scene: fn()) {
 fn send(line: Str, editor: Str = "editor") -> List<Text> {
   replies(write_bytes(editor, "{line}\n", 200ms))
 }
+
+// Returns the lines that the server sends by itself within this time.
+fn listen(limit: Duration) -> List<Text> { replies(write_bytes("editor", "", limit)) }
 
 fn replies(reply: scenarios.Reply) -> List<Text> {
   reply.bytes().utf8_lossy().lines().map(line => copy line)
@@ -300,6 +303,36 @@ test "a that which means nothing doesn't fall back on a less likely name" {
     expect give_names(1, ["hat"]) == [dropped(1, "nothing_to_refer_to")]
     _ = send(utterance([("delete that", 0.4), ("delete hat", 0.6)]))
     expect give_names(2, ["hat"]) == [action(2, "delete", `{"name":"hat"}`)]
+  })
+}
+
+test "an editor has five seconds to give the names" {
+  with_server(() => {
+    _ = say("describe width")
+    expect say("save").is_empty()
+    expect listen(4s).is_empty()
+    expect listen(1s) == [dropped(1, "names_timed_out"), action(2, "save")]
+    expect give_names(1, ["width"]).is_empty()
+  })
+}
+
+test "an action with no outcome after thirty seconds counts as failed" {
+  with_server(() => {
+    _ = say("line nine")
+    expect say("delete width").is_empty()
+    expect listen(29s).is_empty()
+    expect listen(1s) == [dropped(2, "dependency_failed")]
+    expect report(1, true).is_empty()
+    expect say("delete width") == [asks_for_names(3)]
+  })
+}
+
+test "a choice stays open for as long as she takes" {
+  with_server(() => {
+    _ = say("delete size")
+    _ = give_names(1, ["size", "SIZE"])
+    wait(2h)
+    expect choose(1, 1) == [action(1, "delete", `{"name":"size"}`)]
   })
 }
 

@@ -42,6 +42,7 @@ pub type DropReason =
   | not_understood
   | unknown_name
   | nothing_to_refer_to
+  | names_timed_out
   | declined
   | dependency_failed
   | scratched

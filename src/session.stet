@@ -12,11 +12,13 @@ import ./scope { Scope }
 import ./sequence { Sequence }
 
 const max_open_utterances = 100
+const names_timeout = 5s
+const outcome_timeout = 30s
 
 // How far an unfinished utterance has got.
 type Stage =
   | heard(List<Parse>)
-  | asking_for_names(List<Parse>)
+  | asking_for_names(List<Parse>, deadline: MonotonicTime)
   | ambiguous(List<Action>)  // Its choice is shown when its turn comes.
   | choosing(List<Action>)
   | ready(Action)
@@ -38,7 +40,7 @@ fn Referent.subject(self) -> Text? {
 data Progress { stage: Stage, changes_context: Bool, that: Referent }
 
 // An utterance whose action has been sent, and whose outcome isn't known yet.
-data Running { number: Int, changes_context: Bool }
+data Running { number: Int, changes_context: Bool, deadline: MonotonicTime }
 
 pub type Session {
   line: Sequence<Progress>,
@@ -50,7 +52,12 @@ pub type Session {
 pub fn Session.new() -> Session { Session { line: Sequence.new() } }
 
 // Takes one message from the editor, and returns what to send back.
-pub fn Session.receive(edit self, commands: Grammar, request: Request) -> List<Reply> {
+pub fn Session.receive(
+  edit self,
+  commands: Grammar,
+  request: Request,
+  now: MonotonicTime,
+) -> List<Reply> {
   match request {
     :utterance(spoken) => @hear(commands, spoken)
     :names(answer) => @take_names(answer)
@@ -58,7 +65,32 @@ pub fn Session.receive(edit self, commands: Grammar, request: Request) -> List<R
     :outcome(outcome) => @take_outcome(outcome)
   }
 
-  @advance()
+  @advance(now)
+}
+
+// Returns when `expire` will next have something to do.
+pub fn Session.next_deadline(self) -> MonotonicTime? {
+  var deadlines = @running.map(sent => sent.deadline)
+  for queued in @line.unfinished {
+    if queued.work.stage is :asking_for_names(_, deadline) { deadlines.push(deadline) }
+  }
+
+  deadlines.min()
+}
+
+// Gives up on the answers that the editor is late with, and returns what to send it.
+pub fn Session.expire(edit self, now: MonotonicTime) -> List<Reply> {
+  for at in 0..@line.unfinished.size {
+    if @line.unfinished[at].work.stage is :asking_for_names(_, deadline) and deadline <= now {
+      @set_stage(at, :failed(:names_timed_out))
+    }
+  }
+
+  for late in @running.filter(sent => sent.deadline <= now) {
+    @take_outcome(Outcome { utterance: late.number, ok: false })
+  }
+
+  @advance(now)
 }
 
 fn Session.hear(edit self, commands: Grammar, spoken: Spoken) {
@@ -121,7 +153,7 @@ fn Session.turn_away(edit self, reason: DropReason) {
 // An answer that isn't awaited is ignored, since it may have crossed with a `dropped`.
 fn Session.take_names(edit self, answer: Names) {
   at = @line.find(answer.utterance) else return
-  :asking_for_names(parses) = @line.unfinished[at].work.stage else return
+  :asking_for_names(parses, _) = @line.unfinished[at].work.stage else return
   @set_stage(at, resolve(parses, Scope(answer.names), @line.unfinished[at].work.that))
 }
 
@@ -178,22 +210,22 @@ fn Session.set_stage(edit self, at: Size, stage: Stage) {
 
 // Takes each utterance as far as it can go, and returns the replies that are due. An utterance
 // only waits for earlier ones, so one pass is enough.
-fn Session.advance(edit self) -> List<Reply> {
+fn Session.advance(edit self, now: MonotonicTime) -> List<Reply> {
   var at: Size = 0
   while at < @line.unfinished.size {
-    if not @step(at) { at += 1 }
+    if not @step(at, now) { at += 1 }
   }
 
   replace(edit @outbox, [])
 }
 
 // Moves the utterance at `at` on by one stage, or finishes it. Returns false if it has to wait.
-fn Session.step(edit self, at: Size) -> Bool {
+fn Session.step(edit self, at: Size, now: MonotonicTime) -> Bool {
   number = @line.unfinished[at].number
   match @line.unfinished[at].work.stage {
     :heard(_) if not @line.unfinished[at].awaited.is_empty() => return false
     :heard(parses) if parses.any(parse => parse.needs_names()) => {
-      @set_stage(at, :asking_for_names(parses))
+      @set_stage(at, :asking_for_names(parses, now + names_timeout))
       @outbox.push(:ask_for_names(AskForNames { utterance: number }))
     }
     :heard(parses) => @set_stage(at, resolve(parses, Scope([]), @line.unfinished[at].work.that))
@@ -202,12 +234,12 @@ fn Session.step(edit self, at: Size) -> Bool {
       @set_stage(at, :choosing(choice.options))
       @outbox.push(:choice(choice))
     }
-    :asking_for_names(_) | :ambiguous(_) | :choosing(_) => return false
+    :asking_for_names(_, _) | :ambiguous(_) | :choosing(_) => return false
     :ready(action) => {
       act = Act { utterance: number, action: action.name, arguments: action.arguments }
-      sent = Running { number, changes_context: @line.unfinished[at].work.changes_context }
+      changes_context = @line.unfinished[at].work.changes_context
       if @line.release(at) is none { return false }
-      @running.push(sent)
+      @running.push(Running { number, changes_context, deadline: now + outcome_timeout })
       @outbox.push(:action(act))
     }
     :failed(reason) => {

@@ -8,6 +8,7 @@ import ./protocol { CloseReason, Closing, Reply, Request }
 import ./session { Session }
 
 const max_line_size = 4 << 20
+const never_woken = tasks.Notify.new()
 
 pub const options: listener.Options = listener.Options {
   idle_timeout: forever,  // A programmer may think for hours between commands.
@@ -22,6 +23,10 @@ pub fn handle_connection(edit connection: listener.Connection, commands: Grammar
   var conversation = Session()
   loop {
     connection.mark_idle()
+    if not wait_for_input(edit connection, conversation.next_deadline()) {
+      send_all(edit connection, conversation.expire(Clock.monotonic()))
+      continue
+    }
 
     // A bad line ends the connection. It may have been an utterance, and then the editor and the
     // server would no longer agree on the numbers.
@@ -29,8 +34,19 @@ pub fn handle_connection(edit connection: listener.Connection, commands: Grammar
       return connection.send(Reply.closing(Closing { reason: :bad_message, detail: "{e}" }).line())
     }
 
-    for reply in conversation.receive(commands, request) { connection.send(reply.line()) }
+    send_all(edit connection, conversation.receive(commands, request, Clock.monotonic()))
   }
+}
+
+// Returns false if the deadline passes first. Input that has already arrived comes before any
+// deadline, so the editor isn't blamed for time that the server took.
+fn wait_for_input(edit connection: listener.Connection, deadline: MonotonicTime?) -> Bool {
+  timeout = if deadline is some(time) { time - Clock.monotonic() } else { forever }
+  connection.wait_for_input_or(never_woken, timeout, () => false) is :input
+}
+
+fn send_all(edit connection: listener.Connection, replies: [Reply]) {
+  for reply in replies { connection.send(reply.line()) }
 }
 
 pub fn send_goodbye(socket: net.Conn, end: listener.EndReason) {
