@@ -55,8 +55,7 @@ pub fn compile(source: Source) -> Grammar fails Invalid {
   Grammar { rules }
 }
 
-// One way in which a transcript matches a command. It's a guess if the recognizer thought that
-// something else was more than twice as likely.
+// One way in which a transcript matches a command. A guess is too doubtful to destroy anything on.
 pub data Parse { command: Command, slots: List<Slot>, score: Score, is_guess: Bool }
 
 pub fn Parse.needs_names(self) -> Bool { @slots.any(slot => slot.content is :spoken_name(_)) }
@@ -68,12 +67,11 @@ pub fn Parse.needs_context(self) -> Bool {
 }
 
 pub fn Grammar.parse(self, transcripts: [Transcript]) -> List<Parse> {
-  top = transcripts.map(transcript => transcript.score()).max() else return []
   transcripts.flat_map(transcript => {
     words = speech.words(transcript.text)
     score = transcript.score()
-    @rules.flat_map(rule => rule.pattern.fit(words).map(slots => {
-      Parse { command: rule.command, slots, score, is_guess: 2 * score < top }
-    }))
+    is_guess = speech.is_long_shot(score, transcripts)
+    @rules.flat_map(rule => rule.pattern.fit(words)
+      .map(slots => { Parse { command: rule.command, slots, score, is_guess } }))
   })
 }

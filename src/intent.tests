@@ -24,3 +24,16 @@ test "a command that's no likelier than scratch that is a guess" {
   heard = hear([("delete hat", 0.4), ("delete cat", 0.3), ("scratch that", 0.3)])
   expect heard is :command([hat, cat]) and not hat.is_guess and cat.is_guess
 }
+
+expect hear([("Choose three.", 0.9)]) is :choose(3)
+expect hear([("choose none", 0.9)]) is :choose(0)
+expect hear([("choose to", 0.5), ("choose 2", 0.5)]) is :choose(2)
+expect hear([("choose one", 0.6), ("choose none", 0.4)]) is :choose(1)
+
+test "an option isn't chosen on a toss-up or a long shot" {
+  expect hear([("choose one", 0.52), ("choose none", 0.48)]) is :unclear
+  expect hear([("choose one", 0.52), ("line one", 0.48)]) is :unclear
+  expect hear([("choose one", 0.48), ("line one", 0.52)]) is :unclear
+  expect hear([("shoes on", 0.9), ("choose one", 0.1)]) is :unclear
+  expect hear([("choose one", 0.52), ("scratch that", 0.48)]) is :scratch
+}

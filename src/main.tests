@@ -37,6 +37,11 @@ fn utterance(transcripts: [(Str, F64)]) -> Text {
 
 fn say(text: Str) -> List<Text> { send(utterance([(text, 0.9)])) }
 
+// Speaks while the choice for utterance `showing` is on the screen.
+fn say_at_choice(showing: Int, text: Str) -> List<Text> {
+  send(utterance([(text, 0.9)]).replace(`"transcripts"`, "\"showing\":{showing},\"transcripts\""))
+}
+
 fn give_names(number: Int, names: List<Text>) -> List<Text> {
   send("\{\"type\":\"names\",\"utterance\":{number},\"names\":{json.encode(names)}}")
 }
@@ -177,6 +182,26 @@ test "two transcripts can tie, and the choice can be turned down" {
     expect give_names(1, ["cash", "cache"]) == [which_to_delete(1, ["cache", "cash"])]
     expect choose(1, option) == [bad_choice(1, option)]
     expect choose(1, 0) == [dropped(1, "declined")]
+  })
+}
+
+test "a choice can be answered by voice, but only the one that she saw" {
+  with_server(() => {
+    _ = say("delete size")
+    _ = give_names(1, ["size", "SIZE"])
+    expect say("choose two") == [dropped(2, "no_such_option")]
+    expect say_at_choice(1, "choose three") == [dropped(3, "no_such_option")]
+    expect say("delete width").is_empty()
+    expect say_at_choice(1, "choose two") == [
+      `{"type":"chose","utterance":5,"choice":1,"option":2}`,
+      action(1, "delete", `{"name":"SIZE"}`),
+    ]
+
+    _ = report(1, true)
+    expect give_names(4, ["width", "WIDTH"]) == [which_to_delete(4, ["width", "WIDTH"])]
+    expect say_at_choice(1, "choose two") == [dropped(6, "no_such_option")]
+    expect say_at_choice(4, "choose none")
+      == [`{"type":"chose","utterance":7,"choice":4,"option":0}`, dropped(4, "declined")]
   })
 }
 

@@ -9,7 +9,10 @@ pub type Request = utterance(Spoken) | names(Names) | choose(Choose) | outcome(O
 pub Request is Json { tag = :member("type") }
 
 pub type Transcripts = List<Transcript> where it.size <= max_transcripts
-pub data Spoken { transcripts: Transcripts }
+
+// `showing` is the number of the choice that was on the screen when she began to speak. Without it,
+// a repeated "choose one" could answer a choice that she hasn't seen.
+pub data Spoken { transcripts: Transcripts, showing: Int? = none }
 
 // The answer to `ask_for_names`, with the nearest names first.
 pub data Names { utterance: Int, names: List<Text> }
@@ -27,6 +30,7 @@ pub type Reply =
   | action(Act)
   | choice(Choice)
   | bad_choice(Choose)
+  | chose(Chose)
   | scratched(Scratched)
   | dropped(Dropped)
   | closing(Closing)
@@ -36,6 +40,7 @@ pub Reply is Json { tag = :member("type") }
 pub data AskForNames { utterance: Int }
 pub data Act { utterance: Int, action: Text, arguments: Map<Text, Value> }
 pub data Choice { utterance: Int, options: List<Action> }
+pub data Chose { utterance: Int, choice: Int, option: Int }
 pub data Scratched { utterance: Int, canceled: Int }
 
 pub type DropReason =
@@ -43,6 +48,8 @@ pub type DropReason =
   | unknown_name
   | nothing_to_refer_to
   | names_timed_out
+  | unclear
+  | no_such_option
   | declined
   | dependency_failed
   | scratched

@@ -4,8 +4,8 @@ import ./decision
 import ./grammar { Grammar, Parse }
 import ./intent
 import ./protocol {
-  Act, AskForNames, Choice, Choose, DropReason, Dropped, Names, Outcome, Reply, Request, Scratched,
-  Spoken,
+  Act, AskForNames, Choice, Choose, Chose, DropReason, Dropped, Names, Outcome, Reply, Request,
+  Scratched, Spoken,
 }
 import ./readings
 import ./scope { Scope }
@@ -99,6 +99,8 @@ fn Session.hear(edit self, commands: Grammar, spoken: Spoken) {
       @lose_command(:too_many_open)
     :command(parses) => @enqueue(parses)
     :scratch => @scratch()
+    :choose(option) => @choose_by_voice(spoken.showing, option)
+    :unclear => @lose_command(:unclear)
     :not_understood => @lose_command(:not_understood)
   }
 }
@@ -138,6 +140,14 @@ fn Session.scratch(edit self) {
   canceled = @line.scratch() else return @turn_away(:nothing_to_scratch)
   @outbox.push(:dropped(Dropped { utterance: canceled, reason: :scratched }))
   @outbox.push(:scratched(Scratched { utterance: @line.count(), canceled }))
+}
+
+fn Session.choose_by_voice(edit self, showing: Int?, option: Int) {
+  if showing is some(choice) and @choose(Choose { utterance: choice, option }) {
+    @outbox.push(:chose(Chose { utterance: @line.count(), choice, option }))
+  } else {
+    @turn_away(:no_such_option)
+  }
 }
 
 // She may go on to say "that" for this command, so it mustn't mean the one before.

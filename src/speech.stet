@@ -19,6 +19,11 @@ pub fn Transcript.score(self) -> Score {
 // Whether `score` is too close to `best` to say which is right.
 pub fn is_about_as_good(score: Int, best: Int) -> Bool { score >= best - tie_margin }
 
+// Whether the recognizer thought that some transcript was more than twice as likely.
+pub fn is_long_shot(score: Score, transcripts: [Transcript]) -> Bool {
+  transcripts.any(transcript => transcript.score() > 2 * score)
+}
+
 // `plain` is for comparing. It lacks the capitals and the punctuation that a recognizer may add.
 pub data Word { written: Text, plain: Text }
 
