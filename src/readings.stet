@@ -1,7 +1,7 @@
 // Turns the ways in which an utterance matches the grammar into the actions that it may mean.
 import ./actions { Action, Value }
 import ./grammar { Parse }
-import ./pattern { Slot }
+import ./pattern { Content }
 import ./scope { Scope }
 
 // What a reading loses for each name that's only close to what was said.
@@ -12,18 +12,23 @@ pub data Reading { action: Action, score: Int, is_destructive: Bool, is_guess: B
 // Returns a reading for each way to fill in each parse's names. An action may have several.
 // `subject` is what "that" means, if it means anything.
 pub fn list(parses: [Parse], in_scope: Scope, subject: Text?) -> List<Reading> {
-  parses.flat_map(parse => {
-    var readings: List<Reading> = [without_arguments(parse)]
+  var readings = List<Reading>()
+  var meanings = Map<Content, Meaning>()  // Transcripts share words, and a search is slow.
+  for parse in parses {
+    var partial: List<Reading> = [without_arguments(parse)]
     for slot in parse.slots {
-      if readings.is_empty() { break }
-      (values, is_exact) = values_for(slot, in_scope, subject)
-      readings = readings.flat_map(reading => values.map(value => {
-        with_argument(reading, slot.label, value, is_exact)
+      if partial.is_empty() { break }
+      meaning =
+        meanings.get_or_insert_by(slot.content, () => look_up(slot.content, in_scope, subject))
+      partial = partial.flat_map(reading => meaning.values.map(value => {
+        with_argument(reading, slot.label, value, meaning.is_exact)
       }))
     }
 
-    readings
-  })
+    readings.append(partial)
+  }
+
+  readings
 }
 
 fn without_arguments(parse: Parse) -> Reading {
@@ -35,14 +40,19 @@ fn without_arguments(parse: Parse) -> Reading {
   }
 }
 
-// Returns what a slot may mean, and whether that's exactly what was said.
-fn values_for(slot: Slot, in_scope: Scope, subject: Text?) -> (List<Value>, Bool) {
-  match slot.content {
-    :value(value) => ([copy value], true)
-    :that => if subject is some(name) { ([Value.text(name)], true) } else { ([], true) }
+// What a slot may mean, and whether that's exactly what was said.
+data Meaning { values: List<Value>, is_exact: Bool }
+
+fn look_up(content: Content, in_scope: Scope, subject: Text?) -> Meaning {
+  match content {
+    :value(value) => Meaning { values: [value], is_exact: true }
+    :that => Meaning {
+      values: if subject is some(name) { [:text(name)] } else { [] },
+      is_exact: true,
+    }
     :spoken_name(words) => {
       matches = in_scope.find(words.map(word => word[..]))
-      (matches.names.map(name => Value.text(name)), matches.is_exact)
+      Meaning { values: matches.names.map(name => Value.text(name)), is_exact: matches.is_exact }
     }
   }
 }

@@ -52,6 +52,8 @@ fn as_digits(word: Str) -> Text {
 
 // Whether the two differ by at most one letter that's added, lost or changed.
 fn is_misheard(said: Str, letters: Str) -> Bool {
+  if (said.size - letters.size).abs() > 4 { return false }  // A letter has at most four bytes.
+
   start = said.common_prefix(letters).size
   end = said[start..].common_suffix(letters[start..]).size
   said[start..said.size - end].char_count() <= 1
@@ -61,7 +63,8 @@ fn is_misheard(said: Str, letters: Str) -> Bool {
 
 // Whether what was said is one or more whole words in a row, as "count" is in userCount.
 fn is_part_of(said: Str, entry: Entry) -> Bool {
-  if not entry.letters.contains(said) { return false }  // This is only for speed.
+  // Splitting a name is slow, so rule out most of them first.
+  if entry.letters.size <= said.size or not entry.letters.contains(said) { return false }
 
   words = names.split(entry.name).map(names.letters)
   for first in 0..words.size {

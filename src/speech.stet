@@ -2,6 +2,7 @@
 import json { Json }
 import unicode
 
+const max_transcript_size = 8 << 10  // This is about ten minutes of talking.
 const tie_margin = 50
 const sentence_punctuation = ascii_set(".,;:!?")
 
@@ -10,7 +11,9 @@ pub type Confidence = F64 where 0.0 <= it <= 1.0
 // A confidence in thousandths, so that scores compare exactly.
 pub type Score = Int where 0 <= it <= 1000
 
-pub data Transcript is Json { text: Text, confidence: Confidence }
+pub type Speech = Text where it.size <= max_transcript_size
+
+pub data Transcript is Json { text: Speech, confidence: Confidence }
 
 pub fn Transcript.score(self) -> Score {
   (@confidence * 1000.0).round().to_int(0, 1000) else panic("a confidence is from 0 to 1")

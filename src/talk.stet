@@ -7,7 +7,7 @@ import ./grammar { Grammar }
 import ./protocol { CloseReason, Closing, Reply, Request }
 import ./session { Session }
 
-const max_line_size = 4 << 20
+const max_line_size = 1 << 20  // This holds about 60,000 names.
 const never_woken = tasks.Notify.new()
 
 pub const options: listener.Options = listener.Options {

@@ -1,0 +1,134 @@
+#!/usr/bin/env python3
+"""Tries the built server on real sockets, at the largest sizes and with many editors."""
+import json
+import os
+import socket
+import subprocess
+import time
+from concurrent.futures import ThreadPoolExecutor
+from pathlib import Path
+
+PROGRAM, PORT = os.environ["PROGRAM"], os.environ["PORT"]
+GRAMMAR = Path(__file__).resolve().parent.parent / "grammar.json"
+MAX_LINE = 1 << 20
+MAX_TRANSCRIPT = 8 << 10
+
+
+class Editor:
+    def __init__(self):
+        self.socket = socket.create_connection(("127.0.0.1", int(PORT)), timeout=60)
+        self.socket.setsockopt(socket.IPPROTO_TCP, socket.TCP_NODELAY, 1)
+        self.lines = self.socket.makefile("rb")
+
+    def send(self, **message):
+        self.socket.sendall(json.dumps(message, separators=(",", ":")).encode() + b"\n")
+
+    def say(self, *texts):
+        self.send(type="utterance", transcripts=[{"text": t, "confidence": 0.5} for t in texts])
+
+    def expect(self, **fields):
+        reply = json.loads(self.lines.readline())
+        assert all(reply.get(key) == value for key, value in fields.items()), (fields, reply)
+        return reply
+
+
+def bad_grammars_are_refused():
+    command = {"action": "go", "say": ["go {to:place}"], "destructive": False, "changes_context": True}
+    misspelled = {**command, "say": ["go"], "need_context": True}
+    for bad, complaint in [(command, "has a slot that isn't"), (misspelled, "need_context")]:
+        Path("bad.json").write_text(json.dumps({"commands": [bad]}))
+        arguments = [PROGRAM, "--port", PORT, "--grammar", "bad.json"]
+        ended = subprocess.run(arguments, capture_output=True, text=True, timeout=30)
+        assert ended.returncode == 2 and complaint in ended.stderr, ended
+
+
+def many_editors_answer_in_reverse():
+    def converse(_):
+        editor = Editor()
+        for number in range(1, 101):
+            editor.say(f"describe item {number}")
+        for number in range(1, 101):
+            editor.expect(type="ask_for_names", utterance=number)
+        for number in range(100, 0, -1):
+            editor.send(type="names", utterance=number, names=["other", f"item{number}"])
+        for number in range(1, 101):
+            editor.expect(type="action", utterance=number, arguments={"name": f"item{number}"})
+
+    with ThreadPoolExecutor(50) as pool:
+        list(pool.map(converse, range(50)))
+
+
+def the_most_names_meet_the_most_readings():
+    # Each "to" is another way to divide the transcript, and none of them names anything exactly.
+    editor = Editor()
+    editor.say(*[f"rename w{i} " + "to " * 12 + "end" for i in range(31)], "rename user count to n")
+    editor.expect(type="ask_for_names")
+    names = [f"someName{i:06}" for i in range(MAX_LINE // 17 - 10)]
+    editor.send(type="names", utterance=1, names=names + ["userCount"])
+    editor.expect(type="action", arguments={"from": "userCount", "to": "n"})
+
+
+def the_shortest_names_fill_a_line():
+    editor = Editor()
+    editor.say(*[f"rename w{i} " + "to " * 12 + "end" for i in range(31)], "delete b")
+    editor.expect(type="ask_for_names")
+    editor.send(type="names", utterance=1, names=["a"] * (MAX_LINE // 4 - 20) + ["b"])
+    editor.expect(type="action", arguments={"name": "b"})
+
+
+def every_name_nearly_matches():
+    editor = Editor()
+    editor.say(*["describe a"] * 32)
+    editor.expect(type="ask_for_names")
+    editor.send(type="names", utterance=1, names=["ab"] * (MAX_LINE // 5 - 20))
+    editor.expect(type="dropped", reason="unknown_name")
+
+
+def the_longest_dictations_fill_the_backlog():
+    editor = Editor()
+    text = "x " * (MAX_TRANSCRIPT // 2 - 3) + "x"
+    for _ in range(100):
+        editor.say(*["type " + text] * 32)
+    for number in range(1, 101):
+        editor.expect(type="action", utterance=number, arguments={"text": text})
+        editor.send(type="outcome", utterance=number, ok=True)
+
+
+def larger_input_is_refused():
+    editor = Editor()
+    editor.say("x" * (MAX_TRANSCRIPT + 1))
+    editor.expect(type="closing", reason="bad_message")
+    editor = Editor()
+    editor.socket.sendall(b" " * (MAX_LINE + 1) + b"\n")
+    editor.expect(type="closing", reason="line_too_long")
+
+
+def main():
+    bad_grammars_are_refused()
+    arguments = [PROGRAM, "--port", PORT, "--grammar", GRAMMAR]
+    server = subprocess.Popen(arguments, stdout=subprocess.PIPE, text=True)
+    try:
+        assert server.stdout.readline() == f"listening on 127.0.0.1:{PORT}\n"
+        for check in [
+            many_editors_answer_in_reverse,
+            the_most_names_meet_the_most_readings,
+            the_shortest_names_fill_a_line,
+            every_name_nearly_matches,
+            the_longest_dictations_fill_the_backlog,
+            larger_input_is_refused,
+        ]:
+            start = time.monotonic()
+            check()
+            print(f"{check.__name__}: {time.monotonic() - start:.2f} s")
+
+        waiting = Editor()
+        waiting.say("describe width")
+        waiting.expect(type="ask_for_names")
+        server.terminate()
+        waiting.expect(type="closing", reason="shutting_down")
+        assert server.wait(10) == 0
+    finally:
+        server.kill()
+
+
+main()
