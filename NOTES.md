@@ -18,3 +18,23 @@
 4. "Scratch that" cancels my latest unfinished utterance and no other, and that one never runs.
 5. Nothing that I say vanishes: each utterance gets exactly one final reply, with its number.
 6. A command only names something that my editor told the server about.
+
+## Other rules that a user would notice
+- A reading's score is its transcript's confidence, less 0.15 for each name that's only close.
+- A name matches exactly whatever its case, separators and spacing, and "utf eight" matches `utf8`.
+- Only if no name matches exactly, one is close if she said whole words from it ("count" for
+  `userCount`), or four or more letters with one of them wrong, added or missing.
+- Two transcripts that lead to the same action aren't a tie.
+- A tie between harmless readings goes to the higher score, and then to the first transcript, the
+  first command in the grammar and the editor's first name.
+- A destructive reading is confirmed even with no rival if it's a guess: a name is only close, some
+  transcript is more than twice as likely, or a built-in phrase is about as likely.
+- "Scratch that" wins unless another command leads it by more than 0.05, even if that command is
+  destructive. Nothing is destroyed, and she can say the canceled command again.
+- "That" means nothing after a command that failed, was scratched, wasn't understood or had no
+  subject. It never reaches further back, and a name slot can't take it for a variable called `that`.
+- An utterance waits, and is waited for, as any of its transcripts would be, however unlikely.
+- A failure only drops the commands that were already waiting for it. Later ones run as usual.
+- Names and outcomes that the server isn't waiting for are ignored.
+- A choice and an idle connection stay open for any length of time. Half a line gets 10 seconds.
+- An unknown field in a message or in the grammar is an error.
