@@ -130,6 +130,72 @@ test "the names in scope settle which transcript was meant, and how it divides" 
   })
 }
 
+// Returns the replies to a connection's first utterance, once the editor has given these names.
+fn replies_among(text: Str, names: List<Text>) -> List<Text> {
+  expect say(text) == [asks_for_names(1)]
+  give_names(1, names)
+}
+
+test "twenty one in a name is 21" {
+  with_server(() => {
+    expect replies_among("delete test twenty one", ["test20", "test201", "test21"])
+      == [action(1, "delete", `{"name":"test21"}`)]
+  })
+}
+
+test "a name with another number isn't found" {
+  (said, names): (Str, List<Text>) = each(
+    ("delete test twenty one", ["test201", "test22"]),
+    ("describe base sixty four", ["base640", "base65"]),
+  )
+  with_server(() => {
+    expect replies_among(said, names) == [dropped(1, "unknown_name")]
+  })
+}
+
+test "a name's number ends with its slot" {
+  with_server(() => {
+    expect replies_among("rename read int thirty two to read word", ["readInt16", "readInt32"])
+      == [action(1, "rename", `{"from":"readInt32","to":"readWord"}`)]
+  })
+}
+
+test "a name's number can be said whole or in parts" {
+  (said, other, meant) = each(
+    ("base sixty four", "base604", "base64"),
+    ("sha two fifty six", "sha2506", "SHA_256"),
+    ("sha two five six", "sha2506", "SHA_256"),
+    ("sha two hundred and fifty six", "sha2506", "SHA_256"),
+    ("buffer ten twenty four", "buffer10204", "buffer1024"),
+    ("limit one hundred", "limit1", "limit100"),
+    ("utf eight", "utf16Decoder", "utf8Decoder"),
+  )
+  with_server(() => {
+    expect replies_among("describe {said}", [other, meant])
+      == [action(1, "describe", "\{\"name\":\"{meant}\"}")]
+  })
+}
+
+test "a name in digits ties with one that's spelled out" {
+  with_server(() => {
+    expect replies_among("delete item twenty one", ["item21", "itemTwentyOne"])
+      == [which_to_delete(1, ["item21", "itemTwentyOne"])]
+  })
+}
+
+test "part of a name with a number is a guess" {
+  with_server(() => {
+    expect replies_among("delete base sixty four", ["base64Encode"])
+      == [which_to_delete(1, ["base64Encode"])]
+  })
+}
+
+test "a new name keeps its number in words" {
+  with_server(() => {
+    expect say("declare base sixty four") == [action(1, "declare", `{"name":"baseSixtyFour"}`)]
+  })
+}
+
 test "names are asked for concurrently, and the actions keep their order" {
   with_server(() => {
     expect say("describe width") == [asks_for_names(1)]
