@@ -1,3 +1,5 @@
+import ./spelling { spell }
+
 fn read(text: Str) -> Int? { parse(text.words().list()) }
 
 expect read("0") == 0 and read("zero") == 0
@@ -31,19 +33,6 @@ test "what isn't exactly one number is refused" {
       "99999999999999999999999",
     )
   ) is none
-}
-
-// Says a number from 1 to 999.
-fn spell(number: Int) -> Text {
-  units = "- one two three four five six seven eight nine".words().list()
-  teens =
-    "ten eleven twelve thirteen fourteen fifteen sixteen seventeen eighteen nineteen".words().list()
-  decades = "- - twenty thirty forty fifty sixty seventy eighty ninety".words().list()
-  var text = if number >= 100 { "{units[number / 100]} hundred " } else { "" }
-  if number % 100 is 10..=19 { return text + teens[number % 10] }
-  if number % 100 >= 20 { text.add("{decades[number % 100 / 10]} ") }
-  if number % 10 > 0 { text.add(units[number % 10]) }
-  text
 }
 
 test "each spoken number reads back" {

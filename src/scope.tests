@@ -1,3 +1,5 @@
+import ./spelling { Manner, Sayable, say_number }
+
 fn lookup(said: Str, in_scope: List<Text>) -> Matches { Scope(in_scope).find(said.words().list()) }
 
 fn exact(found: List<Text>) -> Matches { Matches { names: found, is_exact: true } }
@@ -39,4 +41,53 @@ expect lookup("+", ["_", ""]).names.is_empty()
 
 test "any words can be looked up among any names" (said: Text, in_scope: List<Text>) {
   expect lookup(said, in_scope).names.all(name => in_scope.has(name))
+}
+
+// Returns the numbers that a digit added, lost or changed would turn this one into.
+fn near_misses(number: Int) -> List<Text> {
+  digits = "{number}"
+  var misses = List<Text>()
+  for at in 0..=digits.size {
+    for digit in ["", "0", "1", "9"] {
+      misses.push("{digits[..at]}{digit}{digits[at..]}")
+      if at < digits.size { misses.push("{digits[..at]}{digit}{digits[at + 1..]}") }
+    }
+  }
+
+  misses.filter(miss => miss != digits and miss != "")
+}
+
+test "a number finds the name that has it, however it's said" (number: Sayable, manner: Manner) {
+  said = "test {say_number(number, manner)}"
+  numbers = near_misses(number) + ["{number}"]
+  expect lookup(said, numbers.map(each => "test{each}")) == exact(["test{number}"])
+  expect lookup(said, numbers.map(each => "myTest{each}Case")) == close(["myTest{number}Case"])
+}
+
+test "each number up to 1100 finds its own name among them all" {
+  in_scope = Scope(List.filled_by(1101, number => "v{number}"))
+  manner = each(Manner.all)
+  for number in 0..=1100 {
+    expect in_scope.find("v {say_number(number, manner)}".words().list()) == exact(["v{number}"])
+  }
+}
+
+type Pair = Int where 10 <= it <= 99
+
+test "numbers in a row are joined, and those apart stay apart" (
+  first: Sayable,
+  high: Pair,
+  low: Pair,
+  manner: Manner,
+) {
+  said = "from {say_number(first, manner)} to {say_number(high, manner)} {say_number(low, :whole)}"
+  name = "from{first}To{high}{low}"
+  expect lookup(said, [name]) == exact([name])
+}
+
+test "a spelled-out name and one with digits fit equally" (number: Sayable, manner: Manner) {
+  said = "item {say_number(number, manner)}"
+  both: List<Text> = [said.replace(" ", "_"), "item{number}"]
+  expect lookup(said, both) == exact(both)
+  expect lookup(said, both.reversed()) == exact(both.reversed())
 }
