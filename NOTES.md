@@ -18,10 +18,12 @@
 4. "Scratch that" cancels my latest unfinished utterance and no other, and that one never runs.
 5. Nothing that I say vanishes: each utterance gets exactly one final reply, with its number.
 6. A command only names something that my editor told the server about.
+7. A number that I speak in a name means that number, and never another.
+8. If a spelled-out name and one with digits both fit, I'm asked before either is destroyed.
 
 ## Other rules that a user would notice
 - A reading's score is its transcript's confidence, less 0.15 for each name that's only close.
-- A name matches exactly whatever its case, separators and spacing, and "utf eight" matches `utf8`.
+- A name matches exactly whatever its case, separators and spacing.
 - Only if no name matches exactly, one is close if she said whole words from it ("count" for
   `userCount`), or four or more letters with one of them wrong, added or missing.
 - Two transcripts that lead to the same action aren't a tie.

@@ -9,6 +9,23 @@ const tens: List<Text> = [
   "twenty", "thirty", "forty", "fifty", "sixty", "seventy", "eighty", "ninety",
 ]
 
+// The longest is "nine hundred and ninety nine thousand and nine hundred and ninety nine".
+const max_number_words = 12
+
+// Divides words in lower case into groups, from the left. Each group is the most words that make
+// one number, or else a word by itself.
+pub fn group(words: [Str]) -> List<[Str]> {
+  var groups = List<[Str]>(), rest = words
+  while not rest.is_empty() {
+    var size = min(rest.size, max_number_words)
+    while size > 1 and parse(rest[..size]) is none { size -= 1 }
+    groups.push(rest[..size])
+    rest = rest[size..]
+  }
+
+  groups
+}
+
 // Takes words in lower case, and returns none unless all of them make up one number.
 pub fn parse(words: [Str]) -> Int? {
   if words is [digits] and digits.parse_digits(10) is some(number) { return Int.of(number) }

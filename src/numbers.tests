@@ -35,6 +35,23 @@ test "what isn't exactly one number is refused" {
   ) is none
 }
 
+fn groups(text: Str) -> Text {
+  group(text.words().list()).map(words => words.join(" ")).join("|")
+}
+
+expect groups("sha two fifty six") == "sha|two|fifty six"
+expect groups("four hundred and four") == "four hundred and four"
+expect groups("four hundred and more") == "four hundred|and|more"
+expect groups("one and two") == "one|and|two"
+expect groups("twenty one two") == "twenty one|two"
+expect groups("twenty twenty-one") == "twenty|twenty-one"
+expect groups("") == ""
+
+test "the longest number is one group" {
+  longest = "nine hundred and ninety nine thousand and nine hundred and ninety nine"
+  expect groups("{longest} nine") == "{longest}|nine"
+}
+
 test "each spoken number reads back" {
   for number in 1..1000 {
     expect read(spell(number)) == number

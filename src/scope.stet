@@ -19,8 +19,8 @@ pub fn Scope.new(in_scope: [Text]) -> Scope {
 
 pub data Matches { names: List<Text>, is_exact: Bool }
 
-// Takes words in lower case. Returns the names that sound just like them, or else those that are
-// close, in the editor's order.
+// Takes words in lower case. Returns the names that sound just like them, as said or with their
+// numbers in digits, or else those that are close, in the editor's order.
 pub fn Scope.find(self, words: [Str]) -> Matches {
   // No name is made up.
   claim every name in result.names { @entries.any(entry => entry.name == name) }
@@ -28,11 +28,16 @@ pub fn Scope.find(self, words: [Str]) -> Matches {
   said = names.letters(words.join(""))
   if said.is_empty() { return Matches { names: [], is_exact: false } }
 
-  with_digits = names.letters(words.map(as_digits).join(""))
+  with_digits = names.letters(numbers.group(words).map(as_digits).join(""))
   exact = @first_few(entry => entry.letters == said or entry.letters == with_digits)
   if not exact.is_empty() { return Matches { names: exact, is_exact: true } }
 
-  close = @first_few(entry => is_misheard(said, entry.letters) or is_part_of(said, entry))
+  close = @first_few(entry => {
+    is_misheard(said, entry.letters)
+      or is_part_of(said, entry)
+      or (with_digits != said and is_part_of(with_digits, entry))
+  })
+
   Matches { names: close, is_exact: false }
 }
 
@@ -46,8 +51,8 @@ fn Scope.first_few(self, is_match: fn(Entry) -> Bool) -> List<Text> {
   found
 }
 
-fn as_digits(word: Str) -> Text {
-  if numbers.parse([word]) is some(number) { "{number}" } else { word }
+fn as_digits(group: [Str]) -> Text {
+  if numbers.parse(group) is some(number) { "{number}" } else { group.join("") }
 }
 
 // Whether the two differ by at most one letter that's added, lost or changed.

@@ -32,6 +32,23 @@ test "one wrong letter is close, except in a short word" {
   expect lookup("cat", ["hat"]) == close([])
 }
 
+test "a wrong letter is only forgiven in the words as said" {
+  expect lookup("bass sixty four", ["base64", "baseSixtyFour"]) == close(["baseSixtyFour"])
+  expect lookup("base sixty for", ["base64", "baseSixtyFour"]) == close(["baseSixtyFour"])
+  expect lookup("bass 64", ["base64", "baseSixtyFour"]) == close(["base64"])
+}
+
+test "close names in words and in digits keep the editor's order" {
+  both: List<Text> = ["utf8Decoder", "utfEightDecoder"]
+  expect lookup("utf eight", both) == close(both)
+  expect lookup("utf eight", both.reversed()) == close(both.reversed())
+}
+
+test "oh isn't zero, and numbers are found all in words or all in digits" {
+  expect lookup("error four oh four", ["error404", "error44"]) == close([])
+  expect lookup("one to two", ["oneTo2", "_1ToTwo"]) == close([])
+}
+
 test "a name that's listed twice is one match, and doesn't crowd out another" {
   expect lookup("a", ["a", "a", "a", "a", "a", "a", "A"]) == exact(["a", "A"])
 }
