@@ -49,6 +49,27 @@ test "oh isn't zero, and numbers are found all in words or all in digits" {
   expect lookup("one to two", ["oneTo2", "_1ToTwo"]) == close([])
 }
 
+test "a name with another number isn't close" {
+  (said, name) = each(
+    ("test 21", "test201"),
+    ("test 21", "test22"),
+    ("test 21", "test2a"),
+    ("test 21", "test2x1"),
+    ("item eighty", "itemEight"),
+    ("item six ten", "itemSixteen"),
+    ("item twenty", "itemTwentyOne"),
+    ("one more", "twentyOneMore"),
+  )
+  expect lookup(said, [name]) == close([])
+}
+
+test "the way that a recognizer writes a number doesn't change it" {
+  expect lookup("report 20 07", ["report207", "report2007"]) == exact(["report2007"])
+  expect lookup("limit one 000", ["limit10", "limit1000"]) == exact(["limit1000"])
+  expect lookup("test twenty - one", ["test201", "test21"]) == exact(["test21"])
+  expect lookup("agent 007", ["agent7", "agent007"]) == exact(["agent7", "agent007"])
+}
+
 test "a name that's listed twice is one match, and doesn't crowd out another" {
   expect lookup("a", ["a", "a", "a", "a", "a", "a", "A"]) == exact(["a", "A"])
 }
