@@ -129,3 +129,32 @@ test "a spelled-out name and one with digits fit equally" (number: Sayable, mann
   expect lookup(said, both) == exact(both)
   expect lookup(said, both.reversed()) == exact(both.reversed())
 }
+
+test "a number never finds a name with another" (number: Sayable, other: Sayable, manner: Manner) {
+  others = (near_misses(number).filter_map(miss => Sayable.of(try miss.to_int())) + [other]).filter(
+    each => each != number
+  )
+  in_scope = others.flat_map(each => Manner.all.map(written => "test {say_number(each, written)}"))
+  expect lookup("test {say_number(number, manner)}", in_scope) == close([])
+}
+
+test "no number below 100 finds a name with another, in words or in digits" {
+  (manner, written) = (each(Manner.all), each(Manner.whole, Manner.in_digits))
+  for number in 0..100 {
+    others = List.filled_by(100, other => other).filter(other => other != number)
+    in_scope = others.map(other => "item {say_number(other, written)}")
+    expect lookup("item {say_number(number, manner)}", in_scope) == close([])
+  }
+}
+
+test "digits in a row are all kept" (first: Sayable, second: Sayable, zeros: Bool, manner: Manner) {
+  digits = second.zero_pad(if zeros { 7 } else { 1 })
+  name = "row{first}{digits}"
+  expect lookup("row {say_number(first, manner)} {digits}", [name, "row{first}{second}"]).names
+    == [name]
+}
+
+test "punctuation between the words changes nothing" (number: Sayable, manner: Manner) {
+  said = "test {say_number(number, manner)}".replace(" ", each(" - ", " / "))
+  expect lookup(said, ["test{number}"]) == exact(["test{number}"])
+}
