@@ -26,6 +26,8 @@
 - A name matches exactly whatever its case, separators and spacing.
 - Only if no name matches exactly, one is close if she said whole words from it ("count" for
   `userCount`), or four or more letters with one of them wrong, added or missing.
+- A leading zero only counts after another number: "agent 007" also matches `agent7`, but "20 07" is
+  2007 and never 207. Punctuation between the words of a number in a name is ignored.
 - Two transcripts that lead to the same action aren't a tie.
 - A tie between harmless readings goes to the higher score, and then to the first transcript, the
   first command in the grammar and the editor's first name.

@@ -1,4 +1,5 @@
 // The names that the editor says are in scope, and which of them some spoken words may mean.
+import unicode
 import ./names
 import ./numbers
 
@@ -28,14 +29,15 @@ pub fn Scope.find(self, words: [Str]) -> Matches {
   said = names.letters(words.join(""))
   if said.is_empty() { return Matches { names: [], is_exact: false } }
 
-  with_digits = names.letters(numbers.group(words).map(as_digits).join(""))
+  with_digits = letters_with_digits(words)
   exact = @first_few(entry => entry.letters == said or entry.letters == with_digits)
   if not exact.is_empty() { return Matches { names: exact, is_exact: true } }
 
+  has_number_words = with_digits != said
   close = @first_few(entry => {
-    is_misheard(said, entry.letters)
-      or is_part_of(said, entry)
-      or (with_digits != said and is_part_of(with_digits, entry))
+    (is_misheard(said, entry.letters) and not changes_number(said, with_digits, entry))
+      or is_part_of(said, entry, keep_numbers_whole: has_number_words)
+      or (has_number_words and is_part_of(with_digits, entry, keep_numbers_whole: false))
   })
 
   Matches { names: close, is_exact: false }
@@ -51,8 +53,20 @@ fn Scope.first_few(self, is_match: fn(Entry) -> Bool) -> List<Text> {
   found
 }
 
-fn as_digits(group: [Str]) -> Text {
-  if numbers.parse(group) is some(number) { "{number}" } else { group.join("") }
+// Returns what can be heard of some words in lower case, with all of their numbers in digits.
+fn letters_with_digits(words: [Str]) -> Text {
+  var text = ""
+  for group in numbers.group(words.filter(word => not names.letters(word).is_empty())) {
+    written = group.join("")
+
+    // After another number a leading zero counts, so that "20 07" isn't 207.
+    keeps_zero = written.starts_with("0") and text.bytes.last() is some('0'..='9')
+    text.add(
+      if not keeps_zero and numbers.parse(group) is some(number) { "{number}" } else { written }
+    )
+  }
+
+  names.letters(text)
 }
 
 // Whether the two differ by at most one letter that's added, lost or changed.
@@ -66,12 +80,31 @@ fn is_misheard(said: Str, letters: Str) -> Bool {
     and said.char_count() >= min_misheard_letters
 }
 
+// Whether the one letter by which a name differs changes a number that she said, as it does from
+// "test 21" to test201, or from "item eight" to itemEighty.
+fn changes_number(said: Str, with_digits: Str, entry: Entry) -> Bool {
+  said_digits = runs_of_digits(said)
+  if not said_digits.is_empty() and said_digits != runs_of_digits(entry.letters) { return true }
+  if with_digits == said { return false }
+
+  name = letters_with_digits(words_of(entry).map(word => word[..]))
+  without_digits(name) == without_digits(with_digits)
+}
+
+fn runs_of_digits(text: Str) -> List<Str> {
+  unicode.split_where(text, c => not c.is_digit()).filter(run => not run.is_empty())
+}
+
+fn without_digits(text: Str) -> List<u8> { text.bytes.filter(byte => not byte.is_digit()) }
+
+fn words_of(entry: Entry) -> List<Text> { names.split(entry.name).map(names.letters) }
+
 // Whether what was said is one or more whole words in a row, as "count" is in userCount.
-fn is_part_of(said: Str, entry: Entry) -> Bool {
+fn is_part_of(said: Str, entry: Entry, keep_numbers_whole: Bool) -> Bool {
   // Splitting a name is slow, so rule out most of them first.
   if entry.letters.size <= said.size or not entry.letters.contains(said) { return false }
 
-  words = names.split(entry.name).map(names.letters)
+  words = if keep_numbers_whole { join_number_words(words_of(entry)) } else { words_of(entry) }
   for first in 0..words.size {
     var rest = said
     for word in words[first..] {
@@ -81,4 +114,17 @@ fn is_part_of(said: Str, entry: Entry) -> Bool {
   }
 
   false
+}
+
+// Makes one word of each number that's spelled out, so that "twenty" isn't part of twentyOne.
+fn join_number_words(words: [Text]) -> List<Text> {
+  var joined = List<Text>(), follows_number = false
+  for group in numbers.group(words.map(word => word[..])) {
+    word = group.join("")
+    is_number = numbers.parse(group) is not none and runs_of_digits(word).is_empty()
+    if is_number and follows_number { joined[joined.size - 1].add(word) } else { joined.push(word) }
+    follows_number = is_number
+  }
+
+  joined
 }

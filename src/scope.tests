@@ -63,6 +63,19 @@ test "a name with another number isn't close" {
   expect lookup(said, [name]) == close([])
 }
 
+test "a name with a number is still close if the number isn't changed" {
+  (said, name) = each(
+    ("item twenty one", "itemTwentyOneCount"),
+    ("count", "itemTwentyOneCount"),
+    ("x eighty six", "x86_64"),
+    ("some one", "someoneElse"),
+    ("time one", "timeZone"),
+    ("item for", "itemFour"),
+    ("user count", "user2Count"),
+  )
+  expect lookup(said, [name]) == close([name])
+}
+
 test "the way that a recognizer writes a number doesn't change it" {
   expect lookup("report 20 07", ["report207", "report2007"]) == exact(["report2007"])
   expect lookup("limit one 000", ["limit10", "limit1000"]) == exact(["limit1000"])
