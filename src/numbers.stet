@@ -17,13 +17,26 @@ const max_number_words = 12
 pub fn group(words: [Str]) -> List<[Str]> {
   var groups = List<[Str]>(), rest = words
   while not rest.is_empty() {
-    var size = min(rest.size, max_number_words)
-    while size > 1 and parse(rest[..size]) is none { size -= 1 }
+    size = first_group_size(rest)
     groups.push(rest[..size])
     rest = rest[size..]
   }
 
   groups
+}
+
+fn first_group_size(words: [Str]) -> Size {
+  var size: Size = 1
+  for end in 1..=min(words.size, max_number_words) {
+    // The start of a number is a number too, unless it ends in "and".
+    if parse(words[..end]) is not none {
+      size = end
+    } else if not words[end - 1].ends_with("and") {
+      break
+    }
+  }
+
+  size
 }
 
 // Takes words in lower case, and returns none unless all of them make up one number.

@@ -1,4 +1,4 @@
-import ./spelling { spell }
+import ./spelling { Manner, Sayable, say_number, spell }
 
 fn read(text: Str) -> Int? { parse(text.words().list()) }
 
@@ -50,6 +50,42 @@ expect groups("") == ""
 test "the longest number is one group" {
   longest = "nine hundred and ninety nine thousand and nine hundred and ninety nine"
   expect groups("{longest} nine") == "{longest}|nine"
+}
+
+// Tries every size of group, as the README puts the rule.
+fn plain_groups(words: [Str]) -> List<[Str]> {
+  var found = List<[Str]>(), start = 0
+  while start < words.size {
+    var end = words.size
+    while end > start + 1 and parse(words[start..end]) is none { end -= 1 }
+    found.push(words[start..end])
+    start = end
+  }
+
+  found
+}
+
+const vocabulary: List<Text> = [
+  "zero", "two", "twelve", "twenty", "hundred", "thousand", "and", "7", "two-hundred-and", "x",
+]
+
+test "any four words are grouped as the plain rule says" {
+  first = each(vocabulary)
+  for code in 0..1000 {
+    words: List<Str> = [
+      first,
+      vocabulary[code / 100],
+      vocabulary[code / 10 % 10],
+      vocabulary[code % 10],
+    ]
+    expect group(words) == plain_groups(words)
+  }
+}
+
+test "numbers in a row are grouped as the plain rule says" (said: List<(Sayable, Manner)>) {
+  text = said.first_items(4).map(((number, manner)) => say_number(number, manner)).join(" ")
+  words = text.words().list()
+  expect group(words) == plain_groups(words)
 }
 
 test "each spoken number reads back" {

@@ -104,7 +104,11 @@ fn is_part_of(said: Str, entry: Entry, keep_numbers_whole: Bool) -> Bool {
   // Splitting a name is slow, so rule out most of them first.
   if entry.letters.size <= said.size or not entry.letters.contains(said) { return false }
 
-  words = if keep_numbers_whole { join_number_words(words_of(entry)) } else { words_of(entry) }
+  words = words_of(entry)
+  is_run_of(said, words) and (not keep_numbers_whole or is_run_of(said, join_number_words(words)))
+}
+
+fn is_run_of(said: Str, words: [Text]) -> Bool {
   for first in 0..words.size {
     var rest = said
     for word in words[first..] {

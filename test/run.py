@@ -84,6 +84,22 @@ def every_name_nearly_matches():
     editor.expect(type="dropped", reason="unknown_name")
 
 
+def every_name_has_another_number():
+    editor = Editor()
+    editor.say(*[f"describe item {number}" for number in range(10, 41)], "describe eight")
+    editor.expect(type="ask_for_names")
+    editor.send(type="names", utterance=1, names=["item1", "eighty"] * (MAX_LINE // 17 - 10))
+    editor.expect(type="dropped", reason="unknown_name")
+
+
+def one_spelled_number_fills_a_line():
+    editor = Editor()
+    editor.say("describe one", "describe one one")
+    editor.expect(type="ask_for_names")
+    editor.send(type="names", utterance=1, names=["one_" * (MAX_LINE // 4 - 20)])
+    editor.expect(type="dropped", reason="unknown_name")
+
+
 def the_longest_dictations_fill_the_backlog():
     editor = Editor()
     text = "x " * (MAX_TRANSCRIPT // 2 - 3) + "x"
@@ -114,6 +130,8 @@ def main():
             the_most_names_meet_the_most_readings,
             the_shortest_names_fill_a_line,
             every_name_nearly_matches,
+            every_name_has_another_number,
+            one_spelled_number_fills_a_line,
             the_longest_dictations_fill_the_backlog,
             larger_input_is_refused,
         ]:
