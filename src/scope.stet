@@ -26,6 +26,18 @@ pub fn Scope.find(self, words: [Str]) -> Matches {
   // No name is made up.
   claim every name in result.names { @entries.any(entry => entry.name == name) }
 
+  // A name that fits as said never hides one that fits with digits, or the other way around.
+  claim every entry in @entries {
+    if fits(entry, words) {
+      result.is_exact and (result.names.has(entry.name) or result.names.size == 5)
+    }
+  }
+
+  // No other name passes for an exact match.
+  claim if result.is_exact {
+    every name in result.names { @entries.any(entry => entry.name == name and fits(entry, words)) }
+  }
+
   said = names.letters(words.join(""))
   if said.is_empty() { return Matches { names: [], is_exact: false } }
 
@@ -43,7 +55,14 @@ pub fn Scope.find(self, words: [Str]) -> Matches {
   Matches { names: close, is_exact: false }
 }
 
+spec fn fits(entry: Entry, words: [Str]) -> Bool {
+  said = names.letters(words.join(""))
+  not said.is_empty() and (entry.letters == said or entry.letters == letters_with_digits(words))
+}
+
 fn Scope.first_few(self, is_match: fn(Entry) -> Bool) -> List<Text> {
+  claim every name in result { @entries.any(entry => entry.name == name) }
+
   var found = List<Text>()
   for entry in @entries {
     if found.size == max_matches { break }
