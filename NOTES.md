@@ -1,15 +1,8 @@
 # Notes
 
 ## Open questions about the spec
-- **When is an utterance finished?** Here, once its action has been sent or it has been dropped. So
-  "scratch that" is never an undo. It also passes over an utterance that wasn't understood, and
-  cancels the one before it if that's still unfinished.
-- **How close is "equally good"?** Here, within 0.05 on the recognizer's scale of 0 to 1, since two
-  confidences are hardly ever exactly equal.
-- **What does a command depend on?** Here, "that" depends on the command before it, and a command
-  that needs the names or the cursor depends on the earlier ones that may change them.
-- **What if the earlier command doesn't work?** Here, the commands that were waiting for it are
-  dropped, because she said them expecting it to work.
+- **Does a separator between digits matter?** Here it doesn't, as anywhere else in a name, so that
+  "one thousand" matches `limit_1_000`. But then "twenty one" matches `test2_1` exactly too.
 
 ## Rules that must always hold
 1. My actions happen in the order that I spoke them, and none happens twice.
@@ -22,10 +15,18 @@
 8. If a spelled-out name and one with digits both fit, I'm asked before either is destroyed.
 
 ## Other rules that a user would notice
+- An utterance is finished once its action is sent or it's dropped, so "scratch that" is never an
+  undo. It passes over an utterance that wasn't understood, and cancels the one before it if that's
+  still unfinished.
+- Two readings are "equally good" if they're within 0.05 on the recognizer's scale of 0 to 1.
+- Commands depend on each other as README.md says, and a failure drops the commands that were already
+  waiting for it. Later ones run as usual.
 - A reading's score is its transcript's confidence, less 0.15 for each name that's only close.
 - A name matches exactly whatever its case, separators and spacing.
 - Only if no name matches exactly, one is close if she said whole words from it ("count" for
   `userCount`), or four or more letters with one of them wrong, added or missing.
+- A wrong letter isn't forgiven in digits that she said, or if it turns one spelled-out number into
+  another. So "item 2" doesn't find `item`, but "item for" finds `itemFour`.
 - A leading zero only counts after another number: "agent 007" also matches `agent7`, but "20 07" is
   2007 and never 207. Punctuation between the words of a number in a name is ignored.
 - Two transcripts that lead to the same action aren't a tie.
@@ -38,7 +39,6 @@
 - "That" means nothing after a command that failed, was scratched, wasn't understood or had no
   subject. It never reaches further back, and a name slot can't take it for a variable called `that`.
 - An utterance waits, and is waited for, as any of its transcripts would be, however unlikely.
-- A failure only drops the commands that were already waiting for it. Later ones run as usual.
 - Names and outcomes that the server isn't waiting for are ignored.
 - A choice and an idle connection stay open for any length of time. Half a line gets 10 seconds.
 - An unknown field in a message or in the grammar is an error.
