@@ -35,7 +35,9 @@ pub fn Scope.find(self, words: [Str]) -> Matches {
 
   // No other name passes for an exact match.
   claim if result.is_exact {
-    every name in result.names { @entries.any(entry => entry.name == name and fits(entry, words)) }
+    every name in result.names {
+      @entries.any(entry => entry.name == name and fits(entry, words))
+    }
   }
 
   said = names.letters(words.join(""))
