@@ -43,8 +43,8 @@ pub fn Sequence.new() -> Sequence<Work> { Sequence {} }
 
 // Numbers an utterance that has no action to wait for.
 pub fn Sequence.count(edit self) -> Int {
-  claim result == old @spoken + 1 and @spoken == result
-  claim identical(@unfinished, old @unfinished)
+  claim result == old @spoken + 1
+  claim identical(self, Sequence { ..old self, spoken: @spoken }) and @spoken == result
 
   @spoken += 1
   @spoken
@@ -53,7 +53,15 @@ pub fn Sequence.count(edit self) -> Int {
 // Numbers an utterance, and puts it at the end of the line.
 pub fn Sequence.add(edit self, take work: Work, depends_on: [Int]) -> Int {
   claim result == old @spoken + 1 and @spoken == result
-  claim @unfinished.last() is some(last) and last.number == result and last.depends_on == depends_on
+  claim @unfinished.last() is some(last)
+    and last.number == result
+    and identical(last.work, old work)
+    and last.depends_on == depends_on
+    and last.awaited == depends_on
+
+  // Nothing else changes.
+  claim identical(@unfinished[..@unfinished.size - 1], (old @unfinished)[..])
+  claim identical(self, Sequence { ..old self, spoken: @spoken, unfinished: @unfinished })
 
   @spoken += 1
   @unfinished.push(Utterance {
@@ -74,6 +82,14 @@ pub fn Sequence.find(self, number: Int) -> Size? {
 pub fn Sequence.update(edit self, at: Size, change: fn(edit Work)) {
   require at < @unfinished.size
 
+  // Only that utterance's work changes.
+  claim identical(@unfinished[..], (old @unfinished).with_item_at(at, Utterance {
+    ..(old @unfinished)[at],
+    work: @unfinished[at].work,
+  }))
+
+  claim identical(self, Sequence { ..old self, unfinished: @unfinished })
+
   change(edit @unfinished[at].work)
 }
 
@@ -91,6 +107,14 @@ pub fn Sequence.release(edit self, at: Size) -> Int? {
     every number in (old @unfinished)[at].depends_on { @worked.has(number) }
   }
 
+  // Nothing else changes.
+  claim if result is none {
+    identical(self, old self)
+  } else {
+    identical(@unfinished[..], (old @unfinished)[1..])
+      and identical(self, Sequence { ..old self, unfinished: @unfinished, acted: @acted })
+  }
+
   if at > 0 or not @unfinished[at].awaited.is_empty() { return none }
   number = @unfinished.remove(0).number
   @acted = proof_only(@acted + [number])
@@ -102,6 +126,15 @@ pub fn Sequence.report_success(edit self, number: Int) {
   claim @worked == old @worked + [number]
   claim every utterance in @unfinished { not utterance.awaited.has(number) }
 
+  // Each utterance keeps its place and its work, and still waits for all the others.
+  claim @unfinished.size == (old @unfinished).size
+  claim every at, was in old @unfinished {
+    identical(@unfinished[at], Utterance { ..was, awaited: @unfinished[at].awaited })
+      and @unfinished[at].awaited == was.awaited.filter(each => each != number)
+  }
+
+  claim identical(self, Sequence { ..old self, unfinished: @unfinished, worked: @worked })
+
   @worked = proof_only(@worked + [number])
   for edit utterance in @unfinished { utterance.awaited.retain(each => each != number) }
 }
@@ -110,6 +143,10 @@ pub fn Sequence.report_success(edit self, number: Int) {
 pub fn Sequence.drop(edit self, at: Size) -> Int {
   require at < @unfinished.size
   claim result == (old @unfinished)[at].number and @dropped == old @dropped + [result]
+
+  // All of the others are still in line, just as they were.
+  claim identical(@unfinished[..], (old @unfinished).without(at))
+  claim identical(self, Sequence { ..old self, unfinished: @unfinished, dropped: @dropped })
 
   number = @unfinished.remove(at).number
   @dropped = proof_only(@dropped + [number])
@@ -126,8 +163,11 @@ pub fn Sequence.scratch(edit self) -> Int? {
   }
 
   // All of the others are still in line, just as they were.
-  claim if result is not none {
+  claim if result is none {
+    identical(self, old self)
+  } else {
     identical(@unfinished[..], (old @unfinished)[..(old @unfinished).size - 1])
+      and identical(self, Sequence { ..old self, unfinished: @unfinished, dropped: @dropped })
   }
 
   if @unfinished.is_empty() { none } else { @drop(@unfinished.size - 1) }
