@@ -41,14 +41,47 @@ pub fn decide(readings: [Reading]) -> Decision {
       }
   }
 
+  // A choice has only the best readings, each action once, with the likeliest first. One of them is
+  // left out only if the choice is full, and then none that's offered is less likely.
+  claim if result is :ask(options) {
+    (every option in options {
+      any reading in readings {
+        reading.action == option and is_among_best(reading, readings)
+      }
+    })
+      and is_ranked(options, readings)
+      and every reading in readings {
+        if is_among_best(reading, readings) and not options.has(reading.action) {
+          options.size == 5 and every option in options { outranks(option, reading, readings) }
+        }
+      }
+  }
+
   claim (result is :no_reading) == readings.is_empty()
 
   best = readings.max_by(reading => reading.score) else return :no_reading
   contenders = readings.filter(reading => speech.is_about_as_good(reading.score, best.score))
+  prove every reading in readings {
+    is_among_best(reading, readings) == (reading.score >= best.score - 50)
+  }
+
   is_risky = contenders.any(reading => reading.is_destructive)
   has_rival = contenders.any(reading => reading.action != best.action)
   if (is_risky and has_rival) or (best.is_destructive and best.is_guess) {
-    :ask(shortlist(contenders))
+    options = shortlist(contenders)
+    prove every option in options {
+      every rival in readings {
+        if outranks(option, rival, contenders) { outranks(option, rival, readings) }
+      }
+    }
+
+    prove every option in options {
+      every rival in readings {
+        is_among_best(rival, readings) or outranks(option, rival, readings)
+      }
+    }
+
+    :ask(options)
   } else {
     :act(best.action)
   }
@@ -58,13 +91,73 @@ spec fn is_among_best(reading: Reading, readings: [Reading]) -> Bool {
   every other in readings { other.score - reading.score <= 50 }
 }
 
+// Whether some reading of `action` is at least as likely as `rival`.
+spec fn outranks(action: Action, rival: Reading, readings: [Reading]) -> Bool {
+  any reading in readings {
+    identical(reading.action, action) and reading.score >= rival.score
+  }
+}
+
+// Whether no action is listed twice, or after a less likely one.
+spec fn is_ranked(options: [Action], readings: [Reading]) -> Bool {
+  every later in 0..options.size {
+    every earlier in 0..later {
+      options[earlier] != options[later] and every rival in readings {
+        if rival.action == options[later] { outranks(options[earlier], rival, readings) }
+      }
+    }
+  }
+}
+
 // Returns the best few actions, each once. Equal ones keep their order.
 fn shortlist(readings: [Reading]) -> List<Action> {
+  claim result.size <= 5 and is_ranked(result, readings)
+  claim every option in result {
+    any reading in readings { identical(reading.action, option) }
+  }
+
+  claim every rival in readings {
+    result.has(rival.action)
+      or (result.size == 5 and every option in result { outranks(option, rival, readings) })
+  }
+
   var options = List<Action>()
-  for reading in readings.sorted_by(each => -each.score) {
+  ranked = readings.sorted_by(each => -each.score)
+  for at, reading in ranked {
+    invariant every done in ranked[..at] { options.has(done.action) }
+    invariant every option in options {
+      any done in ranked[..at] { identical(done.action, option) }
+    }
+
+    invariant options.size <= 5 and is_ranked(options, readings)
+
+    prove every rival in readings { options.has(rival.action) or rival.score <= reading.score }
+    prove every option in options { outranks(option, reading, readings) }
+    prove every option in options {
+      every rival in readings {
+        options.has(rival.action) or outranks(option, rival, readings)
+      }
+    }
+
     if options.size == max_options { break }
+    proof stays_ranked(options, reading.action, readings)
     options.push_unique(reading.action)
   }
 
   options
+}
+
+proof fn stays_ranked(options: [Action], next: Action, readings: [Reading]) {
+  require is_ranked(options, readings)
+  require every option in options {
+    every rival in readings {
+      options.has(rival.action) or outranks(option, rival, readings)
+    }
+  }
+
+  claim options.has(next) or is_ranked(options + [next], readings)
+
+  prove options.has(next) or every rival in readings {
+    if rival.action == next { not options.has(rival.action) }
+  }
 }
