@@ -9,6 +9,8 @@ const tens: List<Text> = [
   "twenty", "thirty", "forty", "fifty", "sixty", "seventy", "eighty", "ninety",
 ]
 
+const number_words: List<Text> = below_twenty + tens + ["hundred", "thousand", "and"]
+
 // The longest is "nine hundred and ninety nine thousand and nine hundred and ninety nine".
 const max_number_words = 12
 
@@ -37,6 +39,21 @@ fn first_group_size(words: [Str]) -> Size {
   }
 
   size
+}
+
+// Whether some letters are nothing but the words of numbers, run together, as "sixtyfour" is.
+pub fn is_spelled_out(letters: Str) -> Bool {
+  var rest = letters
+  while not rest.is_empty() {
+    // The longest word is always right, since no word starts with "teen", "ty" or "y".
+    size = number_words
+        .filter_map(word => if rest.starts_with(word) { word.size } else { none })
+        .max()
+      else return false
+    rest = rest[size..]
+  }
+
+  not letters.is_empty()
 }
 
 // Takes words in lower case, and returns none unless all of them make up one number.

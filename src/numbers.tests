@@ -94,3 +94,9 @@ test "each spoken number reads back" {
     expect read("{spell(number)} thousand {spell(1000 - number)}") == number * 1000 + 1000 - number
   }
 }
+
+test "a number's words are known when they're run together" (number: Sayable) {
+  letters = say_number(number, :with_and).replace(" ", "")
+  expect is_spelled_out(letters)
+  expect not is_spelled_out(each("", "w{letters}", "{letters}s", "{number}"))
+}

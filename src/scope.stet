@@ -48,8 +48,9 @@ pub fn Scope.find(self, words: [Str]) -> Matches {
   if not exact.is_empty() { return Matches { names: exact, is_exact: true } }
 
   has_number_words = with_digits != said
+  gaps = if has_number_words { gaps_for_numbers(words) } else { [] }
   close = @first_few(entry => {
-    (is_misheard(said, entry.letters) and not changes_number(said, with_digits, entry))
+    (is_misheard(said, entry.letters) and not changes_number(said, with_digits, gaps, entry))
       or is_part_of(said, entry, keep_numbers_whole: has_number_words)
       or (has_number_words and is_part_of(with_digits, entry, keep_numbers_whole: false))
   })
@@ -103,13 +104,39 @@ fn is_misheard(said: Str, letters: Str) -> Bool {
 
 // Whether the one letter by which a name differs changes a number that she said, as it does from
 // "test 21" to test201, or from "item eight" to itemEighty.
-fn changes_number(said: Str, with_digits: Str, entry: Entry) -> Bool {
+fn changes_number(said: Str, with_digits: Str, gaps: [Gap], entry: Entry) -> Bool {
   said_digits = runs_of_digits(said)
   if not said_digits.is_empty() and said_digits != runs_of_digits(entry.letters) { return true }
   if with_digits == said { return false }
 
+  // A name such as itemeighty doesn't show where its number starts, but her words do.
+  if gaps.any(gap => gap.holds_number(entry.letters)) { return true }
+
   name = letters_with_digits(words_of(entry).map(word => word[..]))
   without_digits(name) == without_digits(with_digits)
+}
+
+// The letters that she said on each side of a number that she spelled out.
+data Gap { before: Text, after: Text }
+
+fn gaps_for_numbers(words: [Str]) -> List<Gap> {
+  heard = words.map(names.letters).filter(word => not word.is_empty())
+  var gaps = List<Gap>(), start: Size = 0
+  for run in heard.chunks_by(word => numbers.is_spelled_out(word)) {
+    end = start + run.size
+    if numbers.is_spelled_out(run[0]) {
+      gaps.push(Gap { before: heard[..start].join(""), after: heard[end..].join("") })
+    }
+
+    start = end
+  }
+
+  gaps
+}
+
+fn Gap.holds_number(self, letters: Str) -> Bool {
+  letters.strip_prefix(@before)?.strip_suffix(@after) is some(middle)
+    and numbers.is_spelled_out(middle)
 }
 
 fn runs_of_digits(text: Str) -> List<Str> {

@@ -57,6 +57,9 @@ test "a name with another number isn't close" {
     ("test 21", "test2x1"),
     ("item eighty", "itemEight"),
     ("item six ten", "itemSixteen"),
+    ("item eight", "itemeighty"),
+    ("item eighty", "ITEMEIGHT"),
+    ("someone eight", "someOneEighty"),
     ("item twenty", "itemTwentyOne"),
     ("one more", "twentyOneMore"),
   )
@@ -71,6 +74,8 @@ test "a name with a number is still close if the number isn't changed" {
     ("some one", "someoneElse"),
     ("time one", "timeZone"),
     ("item for", "itemFour"),
+    ("item eight", "itemsEight"),
+    ("item eight", "itemweight"),
     ("user count", "user2Count"),
   )
   expect lookup(said, [name]) == close([name])
@@ -157,6 +162,18 @@ test "no number below 100 finds a name with another, in words or in digits" {
     others = List.filled_by(100, other => other).filter(other => other != number)
     in_scope = others.map(other => "item {say_number(other, written)}")
     expect lookup("item {say_number(number, manner)}", in_scope) == close([])
+  }
+}
+
+test "a name that doesn't mark its words keeps its number too" {
+  manner = each(Manner.whole, Manner.hyphenated)
+  (before, after) = each(("item", ""), ("some one", "count"), ("row 2", "to five"))
+  numbers = List.filled_by(100, number => say_number(number, manner))
+    + ["six ten", "eight ten", "one hundred and eight", "one hundred and eighty"]
+  for number in numbers {
+    others = numbers.filter(other => other != number)
+    in_scope = others.map(other => names.letters("{before} {other} {after}"))
+    expect lookup("{before} {number} {after}", in_scope) == close([])
   }
 }
 

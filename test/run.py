@@ -92,6 +92,14 @@ def every_name_has_another_number():
     editor.expect(type="dropped", reason="unknown_name")
 
 
+def every_name_hides_another_number():
+    editor = Editor()
+    editor.say(*[f"describe {letter} eight" for letter in "abcdefghijklmnopqrstuvwxyz"])
+    editor.expect(type="ask_for_names")
+    editor.send(type="names", utterance=1, names=["aeighty"] * (MAX_LINE // 10 - 10))
+    editor.expect(type="dropped", reason="unknown_name")
+
+
 def one_spelled_number_fills_a_line():
     editor = Editor()
     editor.say("describe one", "describe one one")
@@ -131,6 +139,7 @@ def main():
             the_shortest_names_fill_a_line,
             every_name_nearly_matches,
             every_name_has_another_number,
+            every_name_hides_another_number,
             one_spelled_number_fills_a_line,
             the_longest_dictations_fill_the_backlog,
             larger_input_is_refused,
