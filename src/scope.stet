@@ -10,10 +10,13 @@ const max_matches = 5
 const min_misheard_letters = 4
 
 pub type Scope { pub readonly entries: List<Entry> }
+  claim every entry in @entries { entry.letters == names.letters(entry.name) }
+
 pub data Entry { name: Text, letters: Text }
 
 pub fn Scope.new(in_scope: [Text]) -> Scope {
-  claim every entry in result.entries { in_scope.has(entry.name) }
+  claim result.entries.size == in_scope.size
+  claim every at, name in in_scope { result.entries[at].name == name }
 
   Scope { entries: in_scope.map(name => Entry { name, letters: names.letters(name) }) }
 }
@@ -40,6 +43,16 @@ pub fn Scope.find(self, words: [Str]) -> Matches {
     }
   }
 
+  // It returns the editor's first five names that fit, or else its first five that are close.
+  claim result.is_exact == any entry in @entries { fits(entry, words) }
+  claim if result.is_exact {
+    are_first_few(result.names, @entries, entry => fits(entry, words))
+  }
+
+  claim if not result.is_exact {
+    are_first_few(result.names, @entries, entry => nearly_fits(entry, words))
+  }
+
   said = names.letters(words.join(""))
   if said.is_empty() { return Matches { names: [], is_exact: false } }
 
@@ -47,15 +60,8 @@ pub fn Scope.find(self, words: [Str]) -> Matches {
   exact = @first_few(entry => entry.letters == said or entry.letters == with_digits)
   if not exact.is_empty() { return Matches { names: exact, is_exact: true } }
 
-  has_number_words = with_digits != said
-  gaps = if has_number_words { gaps_for_numbers(words) } else { [] }
-  close = @first_few(entry => {
-    (is_misheard(said, entry.letters) and not changes_number(said, with_digits, gaps, entry))
-      or is_part_of(said, entry, keep_numbers_whole: has_number_words)
-      or (has_number_words and is_part_of(with_digits, entry, keep_numbers_whole: false))
-  })
-
-  Matches { names: close, is_exact: false }
+  gaps = gaps_for_numbers(words)
+  Matches { names: @first_few(entry => is_close(said, with_digits, gaps, entry)), is_exact: false }
 }
 
 spec fn fits(entry: Entry, words: [Str]) -> Bool {
@@ -63,11 +69,41 @@ spec fn fits(entry: Entry, words: [Str]) -> Bool {
   not said.is_empty() and (entry.letters == said or entry.letters == letters_with_digits(words))
 }
 
+spec fn nearly_fits(entry: Entry, words: [Str]) -> Bool {
+  said = names.letters(words.join(""))
+  not said.is_empty() and is_close(said, letters_with_digits(words), gaps_for_numbers(words), entry)
+}
+
+// Whether `found` has the first five names that match, each once, in the editor's order.
+spec fn are_first_few(found: [Text], entries: [Entry], is_match: fn(Entry) -> Bool) -> Bool {
+  found.size <= 5
+    and (every entry in entries {
+      not is_match(entry) or found.has(entry.name) or found.size == 5
+    })
+    and every place, name in found {
+      not found[..place].has(name) and any at, entry in entries {
+        entry.name == name and is_match(entry) and every nearer in entries[..at] {
+          not is_match(nearer) or found[..place].has(nearer.name)
+        }
+      }
+    }
+}
+
 fn Scope.first_few(self, is_match: fn(Entry) -> Bool) -> List<Text> {
-  claim every name in result { @entries.any(entry => entry.name == name) }
+  claim are_first_few(result, @entries, is_match)
 
   var found = List<Text>()
-  for entry in @entries {
+  for at, entry in @entries {
+    invariant found.size <= 5
+    invariant every done in @entries[..at] { not is_match(done) or found.has(done.name) }
+    invariant every place, name in found {
+      not found[..place].has(name) and any k, first in @entries {
+        first.name == name and is_match(first) and every nearer in @entries[..k] {
+          not is_match(nearer) or found[..place].has(nearer.name)
+        }
+      }
+    }
+
     if found.size == max_matches { break }
     if is_match(entry) { found.push_unique(entry.name) }
   }
@@ -89,6 +125,13 @@ fn letters_with_digits(words: [Str]) -> Text {
   }
 
   names.letters(text)
+}
+
+fn is_close(said: Str, with_digits: Str, gaps: [Gap], entry: Entry) -> Bool {
+  has_number_words = with_digits != said
+  (is_misheard(said, entry.letters) and not changes_number(said, with_digits, gaps, entry))
+    or is_part_of(said, entry, keep_numbers_whole: has_number_words)
+    or (has_number_words and is_part_of(with_digits, entry, keep_numbers_whole: false))
 }
 
 // Whether the two differ by at most one letter that's added, lost or changed.
