@@ -128,18 +128,57 @@ fn letters_with_digits(words: [Str]) -> Text {
 }
 
 fn is_close(said: Str, with_digits: Str, gaps: [Gap], entry: Entry) -> Bool {
+  // A close name has what she said as whole words, or is one letter off and keeps her digits.
+  claim if result {
+    spells_run(said, words_of(entry))
+      or spells_run(with_digits, words_of(entry))
+      or (is_one_letter_off(said, entry.letters)
+        and said.char_count() >= 4
+        and (runs_of_digits(said).is_empty()
+          or runs_of_digits(said) == runs_of_digits(entry.letters)))
+  }
+
   has_number_words = with_digits != said
   (is_misheard(said, entry.letters) and not changes_number(said, with_digits, gaps, entry))
     or is_part_of(said, entry, keep_numbers_whole: has_number_words)
     or (has_number_words and is_part_of(with_digits, entry, keep_numbers_whole: false))
 }
 
+// Whether the two are the same but for at most one letter of each, in the same place.
+spec fn is_one_letter_off(a: [u8], b: [u8]) -> Bool {
+  any start in 0..=a.size {
+    any end in 0..=a.size { are_alike_around_letter(a, b, start, end) }
+  }
+}
+
+spec fn are_alike_around_letter(a: [u8], b: [u8], start: Size, end: Size) -> Bool {
+  opaque
+  start + end <= min(a.size, b.size)
+    and a[..start] == b[..start]
+    and a[a.size - end..] == b[b.size - end..]
+    and a[start..a.size - end].char_count() <= 1
+    and b[start..b.size - end].char_count() <= 1
+}
+
+// Whether `said` is the letters of one or more of the words in a row.
+spec fn spells_run(said: [u8], words: [Text]) -> Bool {
+  any first in 0..words.size {
+    any end in first + 1..=words.size { words[first..end].flat_map(word => word.bytes) == said }
+  }
+}
+
 // Whether the two differ by at most one letter that's added, lost or changed.
 fn is_misheard(said: Str, letters: Str) -> Bool {
+  claim if result { is_one_letter_off(said, letters) and said.char_count() >= 4 }
+
   if (said.size - letters.size).abs() > 4 { return false }  // A letter has at most four bytes.
 
   start = said.common_prefix(letters).size
   end = said[start..].common_suffix(letters[start..]).size
+  prove said.bytes[said.size - end..] == letters.bytes[letters.size - end..]
+  prove are_alike_around_letter(said, letters, start, end)
+    == (said[start..said.size - end].char_count() <= 1
+      and letters[start..letters.size - end].char_count() <= 1)
   said[start..said.size - end].char_count() <= 1
     and letters[start..letters.size - end].char_count() <= 1
     and said.char_count() >= min_misheard_letters
@@ -200,9 +239,13 @@ fn is_part_of(said: Str, entry: Entry, keep_numbers_whole: Bool) -> Bool {
 }
 
 fn is_run_of(said: Str, words: [Text]) -> Bool {
+  claim if result { spells_run(said, words) }
+
   for first in 0..words.size {
     var rest = said
-    for word in words[first..] {
+    for at, word in words[first..] {
+      invariant said == words[first..first + at].flat_map(each => each.bytes) + rest.bytes
+
       rest = rest.strip_prefix(word) else break
       if rest.is_empty() { return true }
     }

@@ -99,6 +99,65 @@ test "any words can be looked up among any names" (said: Text, in_scope: List<Te
   expect lookup(said, in_scope).names.all(name => in_scope.has(name))
 }
 
+// With so few words, and such similar ones, names often fit or nearly fit.
+const syllables: List<Text> = ["ab", "abb", "ba", "bab", "bé"]
+
+// Returns each list of one to three syllables.
+fn phrases() -> List<List<Text>> {
+  var found: List<List<Text>> = [[]]
+  for at in 0..31 {
+    for syllable in syllables { found.push(found[at] + [syllable]) }
+  }
+
+  copy found[1..]
+}
+
+fn in_camel_case(words: [Text]) -> Text {
+  words[0] + words[1..].map(word => word[..1].upper_ascii() + word[1..]).join("")
+}
+
+// Returns the fewest letters that have to be added, removed or changed to make one into the other.
+fn edit_distance(a: [Char], b: [Char]) -> Int {
+  var row = List.filled_by(b.size + 1, at => Int(at))
+  for done, from in a {
+    var next: List<Int> = [done + 1]
+    for at, to in b {
+      next.push(min(row[at] + if from == to { 0 } else { 1 }, min(row[at + 1], next[at]) + 1))
+    }
+
+    row = next
+  }
+
+  row[b.size]
+}
+
+// The rule in NOTES.md, for words with no numbers in them.
+fn is_close_in_model(said: Str, name: [Text]) -> Bool {
+  for first in 0..name.size {
+    for end in first + 1..=name.size {
+      if name[first..end].join("") == said { return true }
+    }
+  }
+
+  said.char_count() >= 4 and edit_distance(said.char_list(), name.join("").char_list()) == 1
+}
+
+test "the close names are those that a plain model finds" {
+  all_phrases = phrases()
+  said = all_phrases[each(0..155)]
+  letters = said.join("")
+  for name in all_phrases {
+    for written in [in_camel_case(name), name.join("_")] {
+      expect lookup(said.join(" "), [written])
+        == if name.join("") == letters {
+          exact([written])
+        } else {
+          close(if is_close_in_model(letters, name) { [written] } else { [] })
+        }
+    }
+  }
+}
+
 // Returns the numbers that a digit added, lost or changed would turn this one into.
 fn near_misses(number: Int) -> List<Text> {
   digits = "{number}"
