@@ -56,7 +56,13 @@ pub fn compile(source: Source) -> Grammar fails Invalid {
 }
 
 // One way in which a transcript matches a command. A guess is too doubtful to destroy anything on.
-pub data Parse { command: Command, slots: List<Slot>, score: Score, is_guess: Bool }
+pub type Parse {
+  pub readonly command: Command,
+  pub readonly slots: List<Slot>,
+  pub readonly score: Score,
+  pub is_guess: Bool,
+}
+  claim pattern.are_labeled_apart(@slots)
 
 pub fn Parse.needs_names(self) -> Bool { @slots.any(slot => slot.content is :spoken_name(_)) }
 

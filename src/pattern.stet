@@ -12,6 +12,17 @@ type Kind = name | number | new_name(Style) | text
 type Part = word(Text) | slot(label: Text, kind: Kind)
 
 pub type Pattern { parts: List<Part> }
+  claim has_no_repeated_label(@parts)
+
+spec fn has_label(parts: [Part], label: Str) -> Bool {
+  any part in parts { part is :slot(each, _) and each == label }
+}
+
+spec fn has_no_repeated_label(parts: [Part]) -> Bool {
+  every at, part in parts {
+    if part is :slot(label, _) { not has_label(parts[at + 1..], label) }
+  }
+}
 
 pub table Problem | explanation: Literal {
   empty           | "has no words"
@@ -24,6 +35,11 @@ pub table Problem | explanation: Literal {
 pub fn compile(phrase: Str) -> Pattern fails Problem {
   var parts = List<Part>(), labels = Set<Text>()
   for word in speech.words(phrase) {
+    invariant has_no_repeated_label(parts)
+    invariant every part in parts {
+      if part is :slot(label, _) { labels.has(label) }
+    }
+
     if parts.last() is some(:slot(_, :text)) { fail Problem.text_not_last }
     if not word.written.has('{') and not word.written.has('}') {
       parts.push(:word(word.plain))
@@ -58,12 +74,27 @@ fn read_slot(written: Str) -> (Text, Kind)? {
 pub type Content = value(Value) | spoken_name(List<Text>) | that
 pub data Slot { label: Text, content: Content }
 
+// A label is the name of an argument, so one that's repeated would overwrite a value.
+pub spec fn are_labeled_apart(slots: [Slot]) -> Bool {
+  every later in 0..slots.size {
+    every earlier in 0..later { slots[earlier].label != slots[later].label }
+  }
+}
+
 // Returns the slots' contents for each way in which all of the words fit the pattern.
-pub fn Pattern.fit(self, words: [Word]) -> List<List<Slot>> { fit_parts(@parts, words) }
+pub fn Pattern.fit(self, words: [Word]) -> List<List<Slot>> {
+  claim every slots in result { are_labeled_apart(slots) }
+
+  fit_parts(@parts, words)
+}
 
 // allow(deep-input): it goes one level deep for each part of a phrase in the grammar.
 fn fit_parts(parts: [Part], words: [Word]) -> List<List<Slot>> {
+  proved require has_no_repeated_label(parts)
   claim terminates
+  claim every slots in result {
+    are_labeled_apart(slots) and every slot in slots { has_label(parts, slot.label) }
+  }
 
   part = parts.first() else return if words.is_empty() { [[]] } else { [] }
   if words.is_empty() { return [] }
