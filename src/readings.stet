@@ -1,7 +1,7 @@
 // Turns the ways in which an utterance matches the grammar into the actions that it may mean.
 import ./actions { Action, Value }
 import ./grammar { Parse }
-import ./pattern { Content }
+import ./pattern { Content, Slot, are_labeled_apart }
 import ./scope { Scope }
 
 // What a reading loses for each name that's only close to what was said.
@@ -12,23 +12,132 @@ pub data Reading { action: Action, score: Int, is_destructive: Bool, is_guess: B
 // Returns a reading for each way to fill in each parse's names. An action may have several.
 // `subject` is what "that" means, if it means anything.
 pub fn list(parses: [Parse], in_scope: Scope, subject: Text?) -> List<Reading> {
+  // Each reading comes from a parse, and has that parse's score and its warnings.
+  claim every reading in result {
+    any parse in parses {
+      is_reading_of(reading, parse, parse.slots, in_scope, subject)
+    }
+  }
+
+  // No way to fill in a parse is left out.
+  claim every parse in parses {
+    every arguments: Map<Text, Value> {
+      if fills(arguments, parse.slots, in_scope, subject) {
+        any reading in result {
+          is_reading_of(reading, parse, parse.slots, in_scope, subject)
+            and agree_on(parse.slots, reading.action.arguments, arguments)
+        }
+      }
+    }
+  }
+
   var readings = List<Reading>()
   var meanings = Map<Content, Meaning>()  // Transcripts share words, and a search is slow.
   for parse in parses {
-    var partial: List<Reading> = [without_arguments(parse)]
-    for slot in parse.slots {
-      if partial.is_empty() { break }
-      meaning =
-        meanings.get_or_insert_by(slot.content, () => look_up(slot.content, in_scope, subject))
-      partial = partial.flat_map(reading => meaning.values.map(value => {
-        with_argument(reading, slot.label, value, meaning.is_exact)
-      }))
-    }
-
-    readings.append(partial)
+    readings.append(fill_in(parse, in_scope, subject, edit meanings))
   }
 
   readings
+}
+
+// Whether `reading` is `parse` with these of its slots filled in.
+pub spec fn is_reading_of(
+  reading: Reading,
+  parse: Parse,
+  slots: [Slot],
+  in_scope: Scope,
+  subject: Text?,
+) -> Bool {
+  close_names = slots.count(slot => not look_up(slot.content, in_scope, subject).is_exact)
+  reading.action.name == parse.command.action
+    and fills(reading.action.arguments, slots, in_scope, subject)
+    and (every label, _ in reading.action.arguments {
+      any slot in slots { slot.label == label }
+    })
+    and reading.score == parse.score - 150 * close_names
+    and reading.is_destructive == parse.command.is_destructive
+    and reading.is_guess == (parse.is_guess or close_names > 0)
+}
+
+// Whether each slot's argument is one of the things that it may mean.
+pub spec fn fills(
+  arguments: Map<Text, Value>,
+  slots: [Slot],
+  in_scope: Scope,
+  subject: Text?,
+) -> Bool {
+  every slot in slots {
+    arguments.get(slot.label) is some(value)
+      and look_up(slot.content, in_scope, subject).values.has(value)
+  }
+}
+
+pub spec fn agree_on(slots: [Slot], a: Map<Text, Value>, b: Map<Text, Value>) -> Bool {
+  every slot in slots { a.get(slot.label) == b.get(slot.label) }
+}
+
+// Returns the readings of one parse. `meanings` remembers what has been looked up.
+fn fill_in(
+  parse: Parse,
+  in_scope: Scope,
+  subject: Text?,
+  edit meanings: Map<Content, Meaning>,
+) -> List<Reading> {
+  proved require are_current(meanings, in_scope, subject)
+  claim are_current(meanings, in_scope, subject)
+  claim every reading in result {
+    is_reading_of(reading, parse, parse.slots, in_scope, subject)
+  }
+
+  claim every arguments: Map<Text, Value> {
+    if fills(arguments, parse.slots, in_scope, subject) {
+      any reading in result { agree_on(parse.slots, reading.action.arguments, arguments) }
+    }
+  }
+
+  var partial: List<Reading> = [without_arguments(parse)]
+  for at, slot in parse.slots {
+    invariant are_current(meanings, in_scope, subject)
+    invariant every reading in partial {
+      is_reading_of(reading, parse, parse.slots[..at], in_scope, subject)
+    }
+
+    invariant every arguments: Map<Text, Value> {
+      if fills(arguments, parse.slots, in_scope, subject) {
+        any reading in partial {
+          agree_on(parse.slots[..at], reading.action.arguments, arguments)
+        }
+      }
+    }
+
+    if partial.is_empty() { break }
+    meaning =
+      meanings.get_or_insert_by(slot.content, () => look_up(slot.content, in_scope, subject))
+    spec before = partial
+    prove meaning == look_up(slot.content, in_scope, subject)
+    partial = with_each_value(partial, slot.label, meaning)
+    prove every arguments: Map<Text, Value> {
+      if fills(arguments, parse.slots, in_scope, subject) {
+        any next in partial {
+          agree_on(parse.slots[..at + 1], next.action.arguments, arguments)
+        }
+      }
+    } by {
+      prove arguments.get(slot.label) is some(value) and meaning.values.has(value)
+      prove any reading in before {
+        agree_on(parse.slots[..at], reading.action.arguments, arguments)
+      }
+
+      prove are_labeled_apart(parse.slots)
+      keeps_agreeing(parse.slots, at, meaning.values, before, partial, arguments)
+    }
+  }
+
+  partial
+}
+
+spec fn are_current(meanings: Map<Content, Meaning>, in_scope: Scope, subject: Text?) -> Bool {
+  every content, meaning in meanings { meaning == look_up(content, in_scope, subject) }
 }
 
 fn without_arguments(parse: Parse) -> Reading {
@@ -41,9 +150,9 @@ fn without_arguments(parse: Parse) -> Reading {
 }
 
 // What a slot may mean, and whether that's exactly what was said.
-data Meaning { values: List<Value>, is_exact: Bool }
+pub data Meaning { values: List<Value>, is_exact: Bool }
 
-fn look_up(content: Content, in_scope: Scope, subject: Text?) -> Meaning {
+pub fn look_up(content: Content, in_scope: Scope, subject: Text?) -> Meaning {
   match content {
     :value(value) => Meaning { values: [value], is_exact: true }
     :that => Meaning {
@@ -57,6 +166,14 @@ fn look_up(content: Content, in_scope: Scope, subject: Text?) -> Meaning {
   }
 }
 
+fn with_each_value(partial: [Reading], label: Text, meaning: Meaning) -> List<Reading> {
+  claim has_each_value(result, partial, label, meaning.values)
+
+  partial.flat_map(reading => meaning.values.map(value => {
+    with_argument(reading, label, value, meaning.is_exact)
+  }))
+}
+
 fn with_argument(take reading: Reading, label: Str, value: Value, is_exact: Bool) -> Reading {
   reading.action.arguments[label] = value
   if not is_exact {
@@ -65,4 +182,39 @@ fn with_argument(take reading: Reading, label: Str, value: Value, is_exact: Bool
   }
 
   reading
+}
+
+spec fn has_each_value(after: [Reading], before: [Reading], label: Text, values: [Value]) -> Bool {
+  every reading in before {
+    every value in values {
+      any next in after {
+        is_extended(next.action.arguments, reading.action.arguments, label, value)
+      }
+    }
+  }
+}
+
+spec fn is_extended(
+  after: Map<Text, Value>,
+  before: Map<Text, Value>,
+  label: Text,
+  value: Value,
+) -> Bool {
+  after.get(label) == value
+    and every other: Text { other == label or after.get(other) == before.get(other) }
+}
+
+proof fn keeps_agreeing(
+  slots: [Slot],
+  at: Size,
+  values: [Value],
+  before: [Reading],
+  after: [Reading],
+  arguments: Map<Text, Value>,
+) {
+  require at < slots.size and arguments.get(slots[at].label) is some(value) and values.has(value)
+  require are_labeled_apart(slots)
+  require any reading in before { agree_on(slots[..at], reading.action.arguments, arguments) }
+  require has_each_value(after, before, slots[at].label, values)
+  claim any next in after { agree_on(slots[..at + 1], next.action.arguments, arguments) }
 }
