@@ -11,7 +11,7 @@ pub fn decide(readings: [Reading]) -> Decision {
   // Nothing is destroyed on a guess, or if any other action is within 0.05 of it.
   claim if result is :act(action) {
     any best in readings {
-      best.action == action
+      identical(best.action, action)
         and (every other in readings { other.score <= best.score })
         and if best.is_destructive {
           not best.is_guess
@@ -46,7 +46,7 @@ pub fn decide(readings: [Reading]) -> Decision {
   claim if result is :ask(options) {
     (every option in options {
       any reading in readings {
-        reading.action == option and is_among_best(reading, readings)
+        identical(reading.action, option) and is_among_best(reading, readings)
       }
     })
       and is_ranked(options, readings)

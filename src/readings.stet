@@ -9,6 +9,9 @@ const close_name_penalty = 150
 
 pub data Reading { action: Action, score: Int, is_destructive: Bool, is_guess: Bool }
 
+// For claims about any way to fill in some slots.
+pub type Arguments = SpecMap<Text, Value>
+
 // Returns a reading for each way to fill in each parse's names. An action may have several.
 // `subject` is what "that" means, if it means anything.
 pub fn list(parses: [Parse], in_scope: Scope, subject: Text?) -> List<Reading> {
@@ -20,16 +23,7 @@ pub fn list(parses: [Parse], in_scope: Scope, subject: Text?) -> List<Reading> {
   }
 
   // No way to fill in a parse is left out.
-  claim every parse in parses {
-    every arguments: Map<Text, Value> {
-      if fills(arguments, parse.slots, in_scope, subject) {
-        any reading in result {
-          is_reading_of(reading, parse, parse.slots, in_scope, subject)
-            and agree_on(parse.slots, reading.action.arguments, arguments)
-        }
-      }
-    }
-  }
+  claim every parse in parses { has_all_readings(result, parse, in_scope, subject) }
 
   var readings = List<Reading>()
   var meanings = Map<Content, Meaning>()  // Transcripts share words, and a search is slow.
@@ -38,6 +32,22 @@ pub fn list(parses: [Parse], in_scope: Scope, subject: Text?) -> List<Reading> {
   }
 
   readings
+}
+
+pub spec fn has_all_readings(
+  found: [Reading],
+  parse: Parse,
+  in_scope: Scope,
+  subject: Text?,
+) -> Bool {
+  every arguments: Arguments {
+    if fills(arguments, parse.slots, in_scope, subject) {
+      any reading in found {
+        is_reading_of(reading, parse, parse.slots, in_scope, subject)
+          and agree_on(parse.slots, reading.action.arguments, arguments)
+      }
+    }
+  }
 }
 
 // Whether `reading` is `parse` with these of its slots filled in.
@@ -50,7 +60,10 @@ pub spec fn is_reading_of(
 ) -> Bool {
   close_names = slots.count(slot => not look_up(slot.content, in_scope, subject).is_exact)
   reading.action.name == parse.command.action
-    and fills(reading.action.arguments, slots, in_scope, subject)
+    and fills(SpecMap.of(reading.action.arguments), slots, in_scope, subject)
+    and (every slot in slots {
+      is_true_to(look_up(slot.content, in_scope, subject), slot.content, in_scope, subject)
+    })
     and (every label, _ in reading.action.arguments {
       any slot in slots { slot.label == label }
     })
@@ -60,19 +73,14 @@ pub spec fn is_reading_of(
 }
 
 // Whether each slot's argument is one of the things that it may mean.
-pub spec fn fills(
-  arguments: Map<Text, Value>,
-  slots: [Slot],
-  in_scope: Scope,
-  subject: Text?,
-) -> Bool {
+pub spec fn fills(arguments: Arguments, slots: [Slot], in_scope: Scope, subject: Text?) -> Bool {
   every slot in slots {
     arguments.get(slot.label) is some(value)
       and look_up(slot.content, in_scope, subject).values.has(value)
   }
 }
 
-pub spec fn agree_on(slots: [Slot], a: Map<Text, Value>, b: Map<Text, Value>) -> Bool {
+pub spec fn agree_on(slots: [Slot], a: Map<Text, Value>, b: Arguments) -> Bool {
   every slot in slots { a.get(slot.label) == b.get(slot.label) }
 }
 
@@ -89,7 +97,7 @@ fn fill_in(
     is_reading_of(reading, parse, parse.slots, in_scope, subject)
   }
 
-  claim every arguments: Map<Text, Value> {
+  claim every arguments: Arguments {
     if fills(arguments, parse.slots, in_scope, subject) {
       any reading in result { agree_on(parse.slots, reading.action.arguments, arguments) }
     }
@@ -102,7 +110,7 @@ fn fill_in(
       is_reading_of(reading, parse, parse.slots[..at], in_scope, subject)
     }
 
-    invariant every arguments: Map<Text, Value> {
+    invariant every arguments: Arguments {
       if fills(arguments, parse.slots, in_scope, subject) {
         any reading in partial {
           agree_on(parse.slots[..at], reading.action.arguments, arguments)
@@ -116,7 +124,7 @@ fn fill_in(
     spec before = partial
     prove meaning == look_up(slot.content, in_scope, subject)
     partial = with_each_value(partial, slot.label, meaning)
-    prove every arguments: Map<Text, Value> {
+    prove every arguments: Arguments {
       if fills(arguments, parse.slots, in_scope, subject) {
         any next in partial {
           agree_on(parse.slots[..at + 1], next.action.arguments, arguments)
@@ -137,7 +145,10 @@ fn fill_in(
 }
 
 spec fn are_current(meanings: Map<Content, Meaning>, in_scope: Scope, subject: Text?) -> Bool {
-  every content, meaning in meanings { meaning == look_up(content, in_scope, subject) }
+  every content, meaning in meanings {
+    meaning == look_up(content, in_scope, subject)
+      and is_true_to(meaning, content, in_scope, subject)
+  }
 }
 
 fn without_arguments(parse: Parse) -> Reading {
@@ -153,6 +164,8 @@ fn without_arguments(parse: Parse) -> Reading {
 pub data Meaning { values: List<Value>, is_exact: Bool }
 
 pub fn look_up(content: Content, in_scope: Scope, subject: Text?) -> Meaning {
+  claim is_true_to(result, content, in_scope, subject)
+
   match content {
     :value(value) => Meaning { values: [value], is_exact: true }
     :that => Meaning {
@@ -160,9 +173,34 @@ pub fn look_up(content: Content, in_scope: Scope, subject: Text?) -> Meaning {
       is_exact: true,
     }
     :spoken_name(words) => {
-      matches = in_scope.find(words.map(word => word[..]))
+      matches = in_scope.find(words)
       Meaning { values: matches.names.map(name => Value.text(name)), is_exact: matches.is_exact }
     }
+  }
+}
+
+// Whether `meaning` has only what the editor told the server of, and hides no name that fits.
+pub spec fn is_true_to(
+  meaning: Meaning,
+  content: Content,
+  in_scope: Scope,
+  subject: Text?,
+) -> Bool {
+  opaque
+  match content {
+    :value(value) => meaning.is_exact and meaning.values == [value]
+    :that => meaning.is_exact
+      and every value in meaning.values { value is :text(name) and subject == name }
+    :spoken_name(words) => (every value in meaning.values {
+      value is :text(name) and any entry in in_scope.entries { entry.name == name }
+    })
+      and meaning.is_exact == (any entry in in_scope.entries { scope.fits(entry, words) })
+      and every entry in in_scope.entries {
+        if scope.fits(entry, words) {
+          (any value in meaning.values { value is :text(name) and name == entry.name })
+            or (meaning.values.size == 5 and meaning.values[0] != meaning.values[1])
+        }
+      }
   }
 }
 
@@ -210,7 +248,7 @@ proof fn keeps_agreeing(
   values: [Value],
   before: [Reading],
   after: [Reading],
-  arguments: Map<Text, Value>,
+  arguments: Arguments,
 ) {
   require at < slots.size and arguments.get(slots[at].label) is some(value) and values.has(value)
   require are_labeled_apart(slots)

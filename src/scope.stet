@@ -25,7 +25,7 @@ pub data Matches { names: List<Text>, is_exact: Bool }
 
 // Takes words in lower case. Returns the names that sound just like them, as said or with their
 // numbers in digits, or else those that are close, in the editor's order.
-pub fn Scope.find(self, words: [Str]) -> Matches {
+pub fn Scope.find(self, words: [Text]) -> Matches {
   // No name is made up.
   claim every name in result.names { @entries.any(entry => entry.name == name) }
 
@@ -53,7 +53,7 @@ pub fn Scope.find(self, words: [Str]) -> Matches {
     are_first_few(result.names, @entries, entry => nearly_fits(entry, words))
   }
 
-  said = names.letters(words.join(""))
+  said = letters_as_said(words)
   if said.is_empty() { return Matches { names: [], is_exact: false } }
 
   with_digits = letters_with_digits(words)
@@ -64,13 +64,14 @@ pub fn Scope.find(self, words: [Str]) -> Matches {
   Matches { names: @first_few(entry => is_close(said, with_digits, gaps, entry)), is_exact: false }
 }
 
-spec fn fits(entry: Entry, words: [Str]) -> Bool {
-  said = names.letters(words.join(""))
+// Whether a name sounds just like the words, as said or with their numbers in digits.
+pub spec fn fits(entry: Entry, words: [Text]) -> Bool {
+  said = letters_as_said(words)
   not said.is_empty() and (entry.letters == said or entry.letters == letters_with_digits(words))
 }
 
-spec fn nearly_fits(entry: Entry, words: [Str]) -> Bool {
-  said = names.letters(words.join(""))
+spec fn nearly_fits(entry: Entry, words: [Text]) -> Bool {
+  said = letters_as_said(words)
   not said.is_empty() and is_close(said, letters_with_digits(words), gaps_for_numbers(words), entry)
 }
 
@@ -111,10 +112,13 @@ fn Scope.first_few(self, is_match: fn(Entry) -> Bool) -> List<Text> {
   found
 }
 
+fn letters_as_said(words: [Text]) -> Text { names.letters(words.join("")) }
+
 // Returns what can be heard of some words in lower case, with all of their numbers in digits.
-fn letters_with_digits(words: [Str]) -> Text {
+fn letters_with_digits(words: [Text]) -> Text {
+  heard = words.map(word => word[..]).filter(word => not names.letters(word).is_empty())
   var text = ""
-  for group in numbers.group(words.filter(word => not names.letters(word).is_empty())) {
+  for group in numbers.group(heard) {
     written = group.join("")
 
     // After another number a leading zero counts, so that "20 07" isn't 207.
@@ -194,14 +198,14 @@ fn changes_number(said: Str, with_digits: Str, gaps: [Gap], entry: Entry) -> Boo
   // A name such as itemeighty doesn't show where its number starts, but her words do.
   if gaps.any(gap => gap.holds_number(entry.letters)) { return true }
 
-  name = letters_with_digits(words_of(entry).map(word => word[..]))
+  name = letters_with_digits(words_of(entry))
   without_digits(name) == without_digits(with_digits)
 }
 
 // The letters that she said on each side of a number that she spelled out.
 data Gap { before: Text, after: Text }
 
-fn gaps_for_numbers(words: [Str]) -> List<Gap> {
+fn gaps_for_numbers(words: [Text]) -> List<Gap> {
   heard = words.map(names.letters).filter(word => not word.is_empty())
   var gaps = List<Gap>(), start: Size = 0
   for run in heard.chunks_by(word => numbers.is_spelled_out(word)) {

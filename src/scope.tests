@@ -1,6 +1,8 @@
 import ./spelling { Manner, Sayable, say_number }
 
-fn lookup(said: Str, in_scope: List<Text>) -> Matches { Scope(in_scope).find(said.words().list()) }
+fn words_in(said: Str) -> List<Text> { said.words().map(word => copy word) }
+
+fn lookup(said: Str, in_scope: List<Text>) -> Matches { Scope(in_scope).find(words_in(said)) }
 
 fn exact(found: List<Text>) -> Matches { Matches { names: found, is_exact: true } }
 
@@ -183,7 +185,7 @@ test "each number up to 1100 finds its own name among them all" {
   in_scope = Scope(List.filled_by(1101, number => "v{number}"))
   manner = each(Manner.all)
   for number in 0..=1100 {
-    expect in_scope.find("v {say_number(number, manner)}".words().list()) == exact(["v{number}"])
+    expect in_scope.find(words_in("v {say_number(number, manner)}")) == exact(["v{number}"])
   }
 }
 

@@ -1,13 +1,12 @@
 // One editor's conversation with the server. It does no input or output.
 import ./actions { Action }
-import ./decision
 import ./grammar { Grammar, Parse }
 import ./intent
+import ./interpretation
 import ./protocol {
   Act, AskForNames, Choice, Choose, Chose, DropReason, Dropped, Names, Outcome, Reply, Request,
   Scratched, Spoken,
 }
-import ./readings
 import ./scope { Scope }
 import ./sequence { Sequence }
 
@@ -176,7 +175,7 @@ fn resolve(parses: [Parse], in_scope: Scope, that: Referent) -> Stage {
     return :failed(:nothing_to_refer_to)
   }
 
-  match decision.decide(readings.list(parses, in_scope, subject)) {
+  match interpretation.interpret(parses, in_scope, subject) {
     :act(action) => :ready(action)
     :ask(options) => :ambiguous(options)
     :no_reading => :failed(:unknown_name)
