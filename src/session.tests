@@ -1,24 +1,20 @@
 // Random conversations, watched by a listener who knows only the rules and the messages.
 import json
 import random
-import ./speech { Transcript }
+import ./actions { Value }
+import ./speaker { Candidate, Likelihood, Phrase, Purpose, Verdict }
 
 const sample_grammar: [u8] = embed "../grammar.json"
 
-table Phrase    | words: Str       | needs_context: Bool | changes_context: Bool {
-  save          | "save"           | false               | false
-  move          | "line nine"      | false               | true
-  dictate       | "type hello"     | true                | true
-  describe      | "describe width" | true                | false
-  delete        | "delete size"    | true                | true
-  describe_that | "describe that"  | true                | false
-  mumble        | "good morning"   | false               | false
-  scratch       | "scratch that"   | false               | false
-}
+type Candidates = List<Candidate> where it.size <= 4
+
+// What was on the screen when she began to speak.
+type Screen = open_choice | earlier_choice | no_choice
 
 // `which` picks one of the editor's open jobs. `:stray` sends answers that may not be awaited.
 type Step =
   | say(Phrase)
+  | say_unclearly(Candidates, Screen)
   | give_names(which: u8, are_known: Bool)
   | choose(option: u8)
   | report(which: u8, ok: Bool)
@@ -28,15 +24,23 @@ type Step =
 type Fate = unfinished | acted(at: MonotonicTime) | worked | came_to_nothing
 
 data Record {
-  phrase: Phrase,
-  depends_on: List<Int>,
+  said: List<Candidate>,
+  purpose: Purpose,
+  depends_on: List<Int> = [],
   previous_command: Int?,
   fate: Fate = :unfinished,
-  was_asked: Bool = false,
-  was_answered: Bool = false,
+  refusal: DropReason? = none,  // Why it has to be dropped, whatever it means.
+  asked_at: MonotonicTime? = none,
+  has_names: Bool? = none,
   was_offered: Bool = false,
   chosen: Int? = none,
 }
+
+fn Record.may_be(self, test: fn(Phrase) -> Bool) -> Bool { @said.any(each => test(each.phrase)) }
+
+fn Record.needs_names(self) -> Bool { @may_be(phrase => phrase.role is :exact_name | :close_name) }
+
+fn Record.awaits_names(self) -> Bool { @asked_at is not none and @has_names is none }
 
 type Watcher {
   commands: Grammar,
@@ -44,6 +48,8 @@ type Watcher {
   now: MonotonicTime,
   records: Map<Int, Record> = Map(),
   last_action: Int = 0,
+  reasons: Set<DropReason> = Set(),
+  spoken_choices: Int = 0,
 }
 
 fn Watcher.new() -> Watcher {
@@ -57,32 +63,60 @@ fn Watcher.numbers(self, test: fn(Record) -> Bool) -> List<Int> {
 
 fn Watcher.unfinished(self) -> List<Int> { @numbers(record => record.fate is :unfinished) }
 
+fn Watcher.open(self) -> List<Int> { @numbers(record => record.fate is :unfinished | :acted(_)) }
+
+fn Watcher.open_choice(self) -> Int? {
+  @numbers(record => record.was_offered and record.fate is :unfinished).first()
+}
+
+// Returns what's to become of an utterance, or none if that can't be known yet.
+fn Watcher.verdict(self, number: Int) -> Verdict? {
+  record = @records[number]
+  if record.refusal is some(reason) { return :drop(reason) }
+  if record.depends_on.any(earlier => @records[earlier].fate is :came_to_nothing) {
+    return :drop(:dependency_failed)
+  }
+
+  if not @may_start(number) or (record.needs_names() and record.has_names is none) { return none }
+  that = if record.previous_command is some(previous) and @records[previous].fate is :worked {
+    "subject{previous}"
+  } else {
+    none
+  }
+
+  verdict = speaker.verdict_on(record.said, record.has_names else false, that)
+  match (verdict, record.chosen) {
+    (:offer(_), some(0)) => :drop(:declined)
+    (:offer(options), some(option)) => :send(options[option - 1])
+    else => verdict
+  }
+}
+
 fn Watcher.may_start(self, number: Int) -> Bool {
   @records[number].depends_on.all(earlier => @records[earlier].fate is :worked)
 }
 
-fn Watcher.is_doomed(self, number: Int) -> Bool {
-  @records[number].depends_on.any(earlier => @records[earlier].fate is :came_to_nothing)
-}
-
 fn Watcher.take_step(edit self, step: Step) {
   match step {
-    :say(phrase) => @say(phrase)
+    :say(phrase) => @say([Candidate { phrase, likelihood: :top }], :open_choice)
+    :say_unclearly(said, screen) => @say(said, screen)
     :give_names(which, are_known) => {
-      asked = @numbers(record => record.was_asked and not record.was_answered)
+      asked = @numbers(record => record.awaits_names())
       if asked.is_empty() { return }
       number = asked[which % asked.size]
-      @records[number].was_answered = true
+      @records[number].has_names = are_known
       @send(:names(Names {
         utterance: number,
-        names: if are_known { ["width", "size", "SIZE"] } else { [] },
+        names: if are_known { speaker.known_names } else { [] },
       }))
     }
-    :choose(option) => for number in @numbers(
-      record => record.was_offered and record.fate is :unfinished
-    ) {
-      @records[number].chosen = Int(option % 4)
-      @send(:choose(Choose { utterance: number, option: option % 4 }))
+    :choose(option) => {
+      answer = Choose { utterance: @open_choice() else return, option: option % 4 }
+      if @pick(answer.utterance, answer.option) {
+        @send(:choose(answer))
+      } else {
+        expect @receive(:choose(answer)) == [:bad_choice(answer)]
+      }
     }
     :report(which, ok) => {
       acted = @numbers(record => record.fate is :acted(_))
@@ -96,6 +130,9 @@ fn Watcher.take_step(edit self, step: Step) {
       @now += 1s * seconds
       for _, edit record in @records {
         if record.fate is :acted(at) and @now - at >= 30s { record.fate = :came_to_nothing }
+        if record.awaits_names() and record.asked_at is some(at) and @now - at >= 5s {
+          record.refusal = :names_timed_out
+        }
       }
 
       @watch(@session.expire(@now))
@@ -103,29 +140,68 @@ fn Watcher.take_step(edit self, step: Step) {
   }
 }
 
-fn Watcher.say(edit self, phrase: Phrase) {
-  number = @records.size + 1
-  previous_command = @numbers(record => record.phrase is not :scratch).last()
-  depends_on = @records.keys().filter(earlier => {
-    record = @records[earlier]
-    record.fate is :unfinished | :acted(_)
-      and ((phrase.needs_context and record.phrase.changes_context)
-        or (phrase is :describe_that and earlier == previous_command))
-  })
+// Notes her answer to a choice. Returns false if that isn't open, or has no such option.
+fn Watcher.pick(edit self, number: Int, option: Int) -> Bool {
+  is_valid = @open_choice() == number
+    and @verdict(number) is some(:offer(options))
+    and option <= options.size
+  if is_valid { @records[number].chosen = option }
+  is_valid
+}
 
-  before = @unfinished()
-  @records[number] = Record { phrase, depends_on, previous_command }
-  @send(:utterance(Spoken { transcripts: [Transcript { text: phrase.words, confidence: 0.9 }] }))
-  if phrase is :scratch {
-    expect @unfinished() == before.first_items(max(before.size - 1, 0))
-    if before.last() is some(latest) { expect @records[latest].fate is :came_to_nothing }
+fn Watcher.say(edit self, said: List<Candidate>, screen: Screen) {
+  number = @records.size + 1
+  showing = match screen {
+    :open_choice => @open_choice()
+    :earlier_choice =>
+      @numbers(record => record.was_offered and record.fate is not :unfinished).last()
+    :no_choice => none
   }
+
+  previous_command = @numbers(record => record.purpose is :command | :lost(_)).last()
+  var record = Record { said, purpose: speaker.purpose_of(said), previous_command }
+  var expected: Reply? = none
+  match record.purpose {
+    :command if @open().size >= 100 => record.refusal = :too_many_open
+    :command => record.depends_on = @dependencies(record)
+    :scratch => if @unfinished().last() is some(canceled) {
+      @records[canceled].refusal = :scratched
+      expected = :scratched(Scratched { utterance: number, canceled })
+    } else {
+      record.refusal = :nothing_to_scratch
+    }
+    :choose(option) => if showing is some(choice) and @pick(choice, option) {
+      expected = :chose(Chose { utterance: number, choice, option })
+      @spoken_choices += 1
+    } else {
+      record.refusal = :no_such_option
+    }
+    :lost(reason) => record.refusal = reason
+  }
+
+  if expected is not none { record.fate = :came_to_nothing }
+  @records[number] = record
+  var replies =
+    @receive(:utterance(Spoken { transcripts: said.map(each => each.transcript()), showing }))
+  if expected is some(reply) {
+    _ = replies.remove(replies.find(reply) else panic("a built-in phrase wasn't answered"))
+  }
+
+  @watch(replies)
+}
+
+fn Watcher.dependencies(self, record: Record) -> List<Int> {
+  @open().filter(earlier => {
+    (record.may_be(phrase => phrase.needs_context)
+        and @records[earlier].may_be(phrase => phrase.changes_context))
+      or (record.may_be(phrase => phrase.role is :that) and earlier == record.previous_command)
+  })
 }
 
 // Sends each answer that this utterance isn't waiting for. None of them may have any effect.
 fn Watcher.send_stray(edit self, number: Int) {
   record = @records.get(number) else return
-  if not record.was_asked or record.was_answered {
+  if not record.awaits_names() {
     expect @receive(:names(Names { utterance: number, names: ["size"] })).is_empty()
   }
 
@@ -150,53 +226,64 @@ fn Watcher.watch(edit self, replies: List<Reply>) {
   // Nothing waits without a reason.
   for place, number in @unfinished() {
     record = @records[number]
-    expect not @is_doomed(number)
-    if not @may_start(number) { continue }
-    if record.phrase is :describe | :delete { expect record.was_asked }
-    if place == 0 {
-      expect record.was_offered or (record.was_asked and not record.was_answered)
+    match @verdict(number) {
+      none => expect record.awaits_names() == @may_start(number)
+      some(:send(_)) => expect place > 0
+      some(:offer(_)) => expect record.was_offered == (place == 0)
+      some(:drop(reason)) => panic("utterance {number} wasn't dropped as {reason}")
     }
   }
+
+  // The server wakes up when an answer is late, and not otherwise.
+  deadlines = @records.filter_map((_, record) => match (record.fate, record.asked_at) {
+    (:acted(at), _) => at + 30s
+    (:unfinished, some(at)) if record.awaits_names() => at + 5s
+    else => none
+  })
+
+  expect @session.next_deadline() == deadlines.min()
+}
+
+fn describe(name: Str, arguments: Map<Text, Value>) -> Text {
+  var text = copy name
+  for _, value in arguments {
+    text.add(match value {
+      :number(number) => " {number}"
+      :text(words) => " {words}"
+    })
+  }
+
+  text
 }
 
 fn Watcher.check(edit self, reply: Reply) {
   match reply {
     :ask_for_names(ask) => {
-      expect @may_start(ask.utterance) and not @records[ask.utterance].was_asked
-      @records[ask.utterance].was_asked = true
+      record = @records[ask.utterance]
+      expect @may_start(ask.utterance) and record.needs_names() and record.asked_at is none
+      @records[ask.utterance].asked_at = @now
     }
     :choice(choice) => {
       expect @unfinished().first() == choice.utterance
         and not @records[choice.utterance].was_offered
+      options = choice.options.map(option => describe(option.name, option.arguments))
+      expect @verdict(choice.utterance) == :offer(options)
       @records[choice.utterance].was_offered = true
     }
-    :action(act) => @check_action(act)
+    :action(act) => {
+      expect act.utterance > @last_action and @unfinished().first() == act.utterance
+      expect @verdict(act.utterance) == :send(describe(act.action, act.arguments))
+      @last_action = act.utterance
+      @finish(act.utterance, :acted(@now))
+    }
     :dropped(dropped) => {
-      expect (dropped.reason is :dependency_failed) == @is_doomed(dropped.utterance)
+      expect @verdict(dropped.utterance) == :drop(dropped.reason)
+      @reasons.add(dropped.reason)
       @finish(dropped.utterance, :came_to_nothing)
     }
-    :scratched(scratched) => @finish(scratched.utterance, :came_to_nothing)
-    :bad_choice(answer) => expect answer.option == 3
-    :chose(_) | :closing(_) => panic("nothing calls for this reply")
+    :scratched(_) | :chose(_) | :bad_choice(_) | :closing(_) =>
+      panic("nothing calls for this reply")
   }
-}
-
-fn Watcher.check_action(edit self, act: Act) {
-  expect act.utterance > @last_action and @unfinished().first() == act.utterance
-  expect @may_start(act.utterance)
-  record = @records[act.utterance]
-  if record.phrase is :delete {
-    expect record.chosen is some(1 | 2)
-    expect act.arguments["name"] == :text(if record.chosen == 1 { "size" } else { "SIZE" })
-  }
-
-  if record.phrase is :describe_that {
-    expect record.previous_command is some(previous)
-      and act.arguments["name"] == :text("subject{previous}")
-  }
-
-  @last_action = act.utterance
-  @finish(act.utterance, :acted(@now))
 }
 
 fn Watcher.finish(edit self, number: Int, fate: Fate) {
@@ -222,13 +309,37 @@ test "the rules hold in any conversation" (steps: List<Step>) {
   watcher.wind_down()
 }
 
+test "the rules hold for any two transcripts" {
+  first = Candidate { phrase: each(Phrase.all), likelihood: each(Likelihood.top, Likelihood.lower) }
+  second = Candidate { phrase: each(Phrase.all), likelihood: each(Likelihood.all) }
+  var watcher = Watcher()
+  before: List<Step> = [:say(:delete_tie), :give_names(0, true)]
+  after: List<Step> = [:choose(1), :report(0, true), :give_names(0, true), :choose(1)]
+  for step in before + [:say_unclearly([first, second], :open_choice)] + after {
+    watcher.take_step(step)
+  }
+
+  watcher.wind_down()
+}
+
+fn draw_speech(edit rng: random.Rng) -> Step {
+  if rng.below(2) == 0 { return :say(Phrase.all[rng.below(Phrase.all.size)]) }
+
+  var said = List<Candidate>()
+  for _ in 0..2 + rng.below(3) {
+    phrase = Phrase.all[rng.below(Phrase.all.size)]
+    said.push(Candidate { phrase, likelihood: Likelihood.all[rng.below(Likelihood.all.size)] })
+  }
+
+  :say_unclearly(said, Screen.all[rng.below(Screen.all.size)])
+}
+
 // Generated lists are short, and their editor fails too often for a backlog to build up.
-test "the rules hold in long conversations with a slow editor" {
-  var watcher = Watcher(), rng = random.new(each(0..40))
-  for _ in 0..250 {
+fn Watcher.converse(edit self, edit rng: random.Rng, steps: Int) {
+  for _ in 0..steps {
     which = u8(rng.below(256))
-    watcher.take_step(match rng.below(20) {
-      0..=6 => :say(Phrase.all[rng.below(Phrase.all.size)])
+    @take_step(match rng.below(20) {
+      0..=6 => draw_speech(edit rng)
       7..=10 => :give_names(which, rng.below(10) > 0)
       11..=12 => :choose(which)
       13..=17 => :report(which, rng.below(10) > 0)
@@ -236,7 +347,28 @@ test "the rules hold in long conversations with a slow editor" {
       else => :pause(which % 7)
     })
   }
+}
 
+test "the rules hold in long conversations with a slow editor" {
+  var watcher = Watcher(), rng = random.new(each(0..40))
+  watcher.converse(edit rng, 250)
   expect watcher.last_action > 0
   watcher.wind_down()
+}
+
+test "the rules hold when the editor stalls until too many are open, and then goes on" {
+  var reasons = Set<DropReason>(), spoken_choices = 0
+  for seed in 0..4 {
+    var watcher = Watcher(), rng = random.new(seed)
+    watcher.converse(edit rng, 200)
+    while watcher.open().size < 100 { watcher.take_step(draw_speech(edit rng)) }
+    for _ in 0..20 { watcher.take_step(draw_speech(edit rng)) }
+    watcher.converse(edit rng, 200)
+    watcher.wind_down()
+    reasons.add_all(watcher.reasons)
+    spoken_choices += watcher.spoken_choices
+  }
+
+  // These conversations reach every way in which an utterance can end.
+  expect DropReason.all.filter(reason => not reasons.has(reason)).is_empty() and spoken_choices > 0
 }

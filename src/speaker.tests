@@ -1,0 +1,119 @@
+// A few things that she might say, and a plain model of what README.md and NOTES.md make of them.
+// It uses none of the code that works that out.
+import ./protocol { DropReason }
+import ./speech { Transcript }
+
+pub const known_names: List<Text> = ["width", "size", "SIZE", "maxHeight", "item2", "itemTwo"]
+
+pub type Role = plain | exact_name | close_name | that | scratch | choose | noise
+
+// `meanings` has each action that the phrase may be, among the known names.
+pub table Phrase | words: Str | role: Role | meanings: Str | needs_context: Bool
+    | changes_context: Bool {
+  save           | "save"            | :plain      | "save"                        | false | false
+  move           | "line nine"       | :plain      | "go_to_line 9"                | false | true
+  dictate        | "type hello"      | :plain      | "insert hello"                | true  | true
+  describe       | "describe width"  | :exact_name | "describe width"              | true  | false
+  describe_close | "describe height" | :close_name | "describe maxHeight"          | true  | false
+  describe_that  | "describe that"   | :that       | "describe"                    | true  | false
+  delete         | "delete width"    | :exact_name | "delete width"                | true  | true
+  delete_tie     | "delete size"     | :exact_name | "delete size,delete SIZE"     | true  | true
+  delete_number  | "delete item two" | :exact_name | "delete item2,delete itemTwo" | true  | true
+  delete_close   | "delete height"   | :close_name | "delete maxHeight"            | true  | true
+  delete_that    | "delete that"     | :that       | "delete"                      | true  | true
+  mumble         | "good morning"    | :noise      | ""                            | false | false
+  scratch        | "scratch that"    | :scratch    | ""                            | false | false
+  choose_none    | "choose none"     | :choose     | "0"                           | false | false
+  choose_one     | "choose one"      | :choose     | "1"                           | false | false
+  choose_two     | "choose two"      | :choose     | "2"                           | false | false
+}
+
+// These fall on each side of a tie, of a tie with a close name, and of a long shot.
+pub table Likelihood | score: Int {
+  top                | 900
+  tied               | 850
+  beaten             | 849
+  lower              | 700
+  half               | 450
+  long_shot          | 449
+}
+
+pub data Candidate { phrase: Phrase, likelihood: Likelihood }
+
+pub fn Candidate.transcript(self) -> Transcript {
+  Transcript { text: @phrase.words, confidence: F64(@likelihood.score) / 1000.0 }
+}
+
+fn Candidate.is_command(self) -> Bool { @phrase.role is not :scratch | :choose | :noise }
+
+fn is_long_shot(score: Int, said: [Candidate]) -> Bool {
+  said.any(other => other.likelihood.score > 2 * score)
+}
+
+pub type Purpose = command | scratch | choose(option: Int) | lost(DropReason)
+
+pub fn purpose_of(said: [Candidate]) -> Purpose {
+  understood = said.filter(each => each.phrase.role is not :noise)
+  best = understood.map(each => each.likelihood.score).max() else return :lost(:not_understood)
+  close = understood.filter(each => best - each.likelihood.score <= 50).map(each => each.phrase)
+  if close.has(:scratch) { return :scratch }
+  choice = close.first_where(phrase => phrase.role is :choose) else return :command
+  if close.any(phrase => phrase != choice) or is_long_shot(best, said) { return :lost(:unclear) }
+  :choose(choice.meanings.to_int() else panic("an option is a number"))
+}
+
+data Meaning { action: Text, score: Int, is_guess: Bool }
+
+fn Meaning.is_destructive(self) -> Bool { @action.starts_with("delete") }
+
+fn meanings_of(
+  candidate: Candidate,
+  said: [Candidate],
+  has_names: Bool,
+  that: Text?,
+) -> List<Meaning> {
+  (phrase, score) = (candidate.phrase, candidate.likelihood.score)
+  actions: List<Text> = match phrase.role {
+    :plain => [phrase.meanings]
+    :exact_name | :close_name if has_names => phrase.meanings.split(',').map(each => copy each)
+    :that if that is some(subject) => ["{phrase.meanings} {subject}"]
+    else => []
+  }
+
+  is_close = phrase.role is :close_name
+  may_be_built_in = said.any(
+    other => other.phrase.role is :scratch | :choose and other.likelihood.score >= score - 50
+  )
+  actions.map(action => Meaning {
+    action,
+    score: if is_close { score - 150 } else { score },
+    is_guess: is_close or may_be_built_in or is_long_shot(score, said),
+  })
+}
+
+pub type Verdict = send(Text) | offer(List<Text>) | drop(DropReason)
+
+// `has_names` says whether the editor gave the known names, or none.
+pub fn verdict_on(said: [Candidate], has_names: Bool, that: Text?) -> Verdict {
+  commands = said.filter(each => each.is_command())
+  if that is none
+      and commands.any(
+        each => each.phrase.role is :that
+          and commands.all(other => other.likelihood.score <= each.likelihood.score)
+      ) {
+    return :drop(:nothing_to_refer_to)
+  }
+
+  ranked = commands
+    .flat_map(each => meanings_of(each, said, has_names, that))
+    .sorted_by(each => -each.score)
+  best = ranked.first() else return :drop(:unknown_name)
+  close = ranked.filter(each => best.score - each.score <= 50)
+  options = Set.of(close.map(each => copy each.action)).keys()
+  is_toss_up = options.size > 1 and close.any(each => each.is_destructive())
+  if is_toss_up or (best.is_destructive() and best.is_guess) {
+    :offer(copy options.first_items(5))
+  } else {
+    :send(best.action)
+  }
+}
