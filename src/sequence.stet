@@ -12,31 +12,35 @@ pub data Utterance<Work> {
 pub type Sequence<Work> {
   pub readonly spoken: Size = 0,
   pub readonly unfinished: List<Utterance<Work>> = [],
-  acted: ProofOnly<List<Int>> = proof_only([]),    // every number that `release` has returned
+  // Every utterance that `release` has let act, as it was then.
+  pub readonly acted: ProofOnly<List<Utterance<Work>>> = proof_only([]),
   dropped: ProofOnly<List<Int>> = proof_only([]),  // every number that was dropped or scratched
   // Every number that was reported to have worked.
-  worked: ProofOnly<List<Int>> = proof_only([]),
+  pub readonly worked: ProofOnly<List<Int>> = proof_only([]),
 }
   // Actions happen in spoken order, and none happens twice.
   claim every later in 0..@acted.size {
-    every earlier in 0..later { @acted[earlier] < @acted[later] }
+    every earlier in 0..later { @acted[earlier].number < @acted[later].number }
   }
-  claim every number in @acted {
-    number <= @spoken and every utterance in @unfinished { number < utterance.number }
+  claim every done in @acted {
+    done.number <= @spoken and every utterance in @unfinished { done.number < utterance.number }
   }
-  claim every utterance in @unfinished { utterance.number <= @spoken }
+  claim every utterance in @unfinished { 1 <= utterance.number <= @spoken }
   claim every later in 0..@unfinished.size {
     every earlier in 0..later { @unfinished[earlier].number < @unfinished[later].number }
   }
   // An utterance that was dropped or scratched never acts, before or after.
   claim every number in @dropped {
     number <= @spoken
-      and not @acted.has(number)
+      and (every done in @acted { done.number != number })
       and every utterance in @unfinished { utterance.number != number }
   }
   // An utterance keeps waiting for each one that it depends on, until that one has worked.
   claim every utterance in @unfinished {
     every number in utterance.depends_on { utterance.awaited.has(number) or @worked.has(number) }
+  }
+  claim every done in @acted {
+    every number in done.depends_on { @worked.has(number) }
   }
 
 pub fn Sequence.new() -> Sequence<Work> { Sequence {} }
@@ -99,7 +103,8 @@ pub fn Sequence.release(edit self, at: Size) -> Int? {
   require at < @unfinished.size
   claim (result is not none) == (at == 0 and (old @unfinished)[at].awaited.is_empty())
   claim if result is some(number) {
-    number == (old @unfinished)[at].number and @acted == old @acted + [number]
+    number == (old @unfinished)[at].number
+      and identical(@acted, old @acted + [(old @unfinished)[at]])
   }
 
   // Nothing acts until all that it depends on has worked.
@@ -116,9 +121,8 @@ pub fn Sequence.release(edit self, at: Size) -> Int? {
   }
 
   if at > 0 or not @unfinished[at].awaited.is_empty() { return none }
-  number = @unfinished.remove(0).number
-  @acted = proof_only(@acted + [number])
-  number
+  @acted = proof_only(@acted + [@unfinished[0]])
+  @unfinished.remove(0).number
 }
 
 // Records that an utterance's action has worked, so that nothing waits for it any longer.

@@ -1,14 +1,17 @@
 // One editor's conversation with the server. It does no input or output.
+part session_rules
+
 import ./actions { Action }
 import ./grammar { Grammar, Parse }
 import ./intent
 import ./interpretation
+import ./outbox { Outbox }
 import ./protocol {
   Act, AskForNames, Choice, Choose, Chose, DropReason, Dropped, Names, Outcome, Reply, Request,
   Scratched, Spoken,
 }
 import ./scope { Scope }
-import ./sequence { Sequence }
+import ./sequence { Sequence, Utterance }
 
 const max_open_utterances = 100
 const names_timeout = 5s
@@ -45,10 +48,19 @@ pub type Session {
   line: Sequence<Progress>,
   running: List<Running> = [],
   that: Referent = :nothing,  // for the next command
-  outbox: List<Reply> = [],
+  outbox: Outbox,
 }
+  // Each utterance has had exactly one final reply, unless it's unfinished. No other number has
+  // any.
+  claim every number: Int {
+    @outbox.posted.count(reply => is_final_for(reply, number))
+      == if is_finished(number, @line) { 1 } else { 0 }
+  }
+  // The actions that are sent are those of the released utterances, so they're in spoken order.
+  claim are_actions_of(actions_in(@outbox.posted), @line.acted)
+  claim are_in_spoken_order(actions_in(@outbox.posted))
 
-pub fn Session.new() -> Session { Session { line: Sequence.new() } }
+pub fn Session.new() -> Session { Session { line: Sequence.new(), outbox: Outbox() } }
 
 // Takes one message from the editor, and returns what to send back.
 pub fn Session.receive(
@@ -57,10 +69,15 @@ pub fn Session.receive(
   request: Request,
   now: MonotonicTime,
 ) -> List<Reply> {
+  claim returns_all_replies(result, old @outbox, @outbox)
+
+  // Each utterance gets the next number.
+  claim @line.spoken == old @line.spoken + if request is :utterance(_) { 1 } else { 0 }
+
   match request {
     :utterance(spoken) => @hear(commands, spoken)
     :names(answer) => @take_names(answer)
-    :choose(answer) => if not @choose(answer) { @outbox.push(:bad_choice(answer)) }
+    :choose(answer) => if not @choose(answer) { @outbox.post(:bad_choice(answer)) }
     :outcome(outcome) => @take_outcome(outcome)
   }
 
@@ -79,6 +96,9 @@ pub fn Session.next_deadline(self) -> MonotonicTime? {
 
 // Gives up on the answers that the editor is late with, and returns what to send it.
 pub fn Session.expire(edit self, now: MonotonicTime) -> List<Reply> {
+  claim returns_all_replies(result, old @outbox, @outbox)
+  claim @line.spoken == old @line.spoken
+
   for at in 0..@line.unfinished.size {
     if @line.unfinished[at].work.stage is :asking_for_names(_, deadline) and deadline <= now {
       @set_stage(at, :failed(:names_timed_out))
@@ -137,13 +157,13 @@ fn Session.context_changers(self) -> List<Int> {
 
 fn Session.scratch(edit self) {
   canceled = @line.scratch() else return @turn_away(:nothing_to_scratch)
-  @outbox.push(:dropped(Dropped { utterance: canceled, reason: :scratched }))
-  @outbox.push(:scratched(Scratched { utterance: @line.count(), canceled }))
+  @outbox.post(:dropped(Dropped { utterance: canceled, reason: :scratched }))
+  @outbox.post(:scratched(Scratched { utterance: @line.count(), canceled }))
 }
 
 fn Session.choose_by_voice(edit self, showing: Int?, option: Int) {
   if showing is some(choice) and @choose(Choose { utterance: choice, option }) {
-    @outbox.push(:chose(Chose { utterance: @line.count(), choice, option }))
+    @outbox.post(:chose(Chose { utterance: @line.count(), choice, option }))
   } else {
     @turn_away(:no_such_option)
   }
@@ -156,7 +176,7 @@ fn Session.lose_command(edit self, reason: DropReason) {
 }
 
 fn Session.turn_away(edit self, reason: DropReason) {
-  @outbox.push(:dropped(Dropped { utterance: @line.count(), reason }))
+  @outbox.post(:dropped(Dropped { utterance: @line.count(), reason }))
 }
 
 // An answer that isn't awaited is ignored, since it may have crossed with a `dropped`.
@@ -225,7 +245,7 @@ fn Session.advance(edit self, now: MonotonicTime) -> List<Reply> {
     if not @step(at, now) { at += 1 }
   }
 
-  replace(edit @outbox, [])
+  @outbox.flush()
 }
 
 // Moves the utterance at `at` on by one stage, or finishes it. Returns false if it has to wait.
@@ -235,13 +255,13 @@ fn Session.step(edit self, at: Size, now: MonotonicTime) -> Bool {
     :heard(_) if not @line.unfinished[at].awaited.is_empty() => return false
     :heard(parses) if parses.any(parse => parse.needs_names()) => {
       @set_stage(at, :asking_for_names(parses, now + names_timeout))
-      @outbox.push(:ask_for_names(AskForNames { utterance: number }))
+      @outbox.post(:ask_for_names(AskForNames { utterance: number }))
     }
     :heard(parses) => @set_stage(at, resolve(parses, Scope([]), @line.unfinished[at].work.that))
     :ambiguous(options) if at == 0 => {
       choice = Choice { utterance: number, options }
       @set_stage(at, :choosing(choice.options))
-      @outbox.push(:choice(choice))
+      @outbox.post(:choice(choice))
     }
     :asking_for_names(_, _) | :ambiguous(_) | :choosing(_) => return false
     :ready(action) => {
@@ -249,11 +269,11 @@ fn Session.step(edit self, at: Size, now: MonotonicTime) -> Bool {
       changes_context = @line.unfinished[at].work.changes_context
       if @line.release(at) is none { return false }
       @running.push(Running { number, changes_context, deadline: now + outcome_timeout })
-      @outbox.push(:action(act))
+      @outbox.post(:action(act))
     }
     :failed(reason) => {
-      @fail_dependents(@line.drop(at))
-      @outbox.push(:dropped(Dropped { utterance: number, reason }))
+      @fail_dependents(number)
+      @outbox.post(:dropped(Dropped { utterance: @line.drop(at), reason }))
     }
   }
 
