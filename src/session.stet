@@ -39,7 +39,12 @@ fn Referent.subject(self) -> Text? {
   if self is :name(name) { name } else { none }
 }
 
-data Progress { stage: Stage, changes_context: Bool, that: Referent }
+data Progress {
+  stage: Stage,
+  changes_context: Bool,
+  that: Referent,
+  parses: ProofOnly<List<Parse>>,
+}
 
 // An utterance whose action has been sent, and whose outcome isn't known yet.
 data Running { number: Int, changes_context: Bool, deadline: MonotonicTime }
@@ -59,6 +64,38 @@ pub type Session {
   // The actions that are sent are those of the released utterances, so they're in spoken order.
   claim are_actions_of(actions_in(@outbox.posted), @line.acted)
   claim are_in_spoken_order(actions_in(@outbox.posted))
+  // An action that needs the context is never sent while an earlier change to it has no outcome.
+  claim every done in @line.acted {
+    if may_need_context(done.work.parses) {
+      every sent in @running { not sent.changes_context or sent.number >= done.number }
+    }
+  }
+  // That's because it waits for each of those, whether or not it has been sent yet.
+  claim every queued in @line.unfinished {
+    if may_need_context(queued.work.parses) {
+      (every sent in @running { not sent.changes_context or queued.awaited.has(sent.number) })
+        and every other in @line.unfinished {
+          if other.number < queued.number and other.work.changes_context {
+            queued.awaited.has(other.number)
+          }
+        }
+    }
+  }
+  // It doesn't ask for names or offer a choice until then, either.
+  claim every queued in @line.unfinished {
+    queued.awaited.is_empty() or queued.work.stage is :heard(_) | :failed(_)
+  }
+  claim every queued in @line.unfinished {
+    queued.work.changes_context == may_change_context(queued.work.parses)
+  }
+  claim every sent in @running {
+    any done in @line.acted {
+      done.number == sent.number and sent.changes_context == may_change_context(done.work.parses)
+    }
+  }
+  claim every later in 0..@running.size {
+    every earlier in 0..later { @running[earlier].number < @running[later].number }
+  }
 
 pub fn Session.new() -> Session { Session { line: Sequence.new(), outbox: Outbox() } }
 
@@ -73,6 +110,23 @@ pub fn Session.receive(
 
   // Each utterance gets the next number.
   claim @line.spoken == old @line.spoken + if request is :utterance(_) { 1 } else { 0 }
+
+  // An action only counts as having worked if the editor says so, while its outcome is awaited.
+  claim @line.worked
+    == old @line.worked
+      + if request is :outcome(outcome)
+          and outcome.ok
+          and is_running(outcome.utterance, old @running) {
+            [outcome.utterance]
+          } else {
+            []
+          }
+
+  // An action's outcome is awaited from when it's sent until the editor reports it.
+  claim every done in @line.acted[(old @line.acted).size..] { is_running(done.number, @running) }
+  claim every sent in old @running {
+    @running.has(sent) or (request is :outcome(outcome) and outcome.utterance == sent.number)
+  }
 
   match request {
     :utterance(spoken) => @hear(commands, spoken)
@@ -97,7 +151,9 @@ pub fn Session.next_deadline(self) -> MonotonicTime? {
 // Gives up on the answers that the editor is late with, and returns what to send it.
 pub fn Session.expire(edit self, now: MonotonicTime) -> List<Reply> {
   claim returns_all_replies(result, old @outbox, @outbox)
-  claim @line.spoken == old @line.spoken
+  claim @line.spoken == old @line.spoken and @line.worked == old @line.worked
+  claim every done in @line.acted[(old @line.acted).size..] { is_running(done.number, @running) }
+  claim every sent in old @running { @running.has(sent) or sent.deadline <= now }
 
   for at in 0..@line.unfinished.size {
     if @line.unfinished[at].work.stage is :asking_for_names(_, deadline) and deadline <= now {
@@ -126,13 +182,27 @@ fn Session.hear(edit self, commands: Grammar, spoken: Spoken) {
 
 // Until it's resolved, an utterance may be any of its parses, so it has the needs of them all.
 fn Session.enqueue(edit self, parses: [Parse]) {
+  claim @line.unfinished.last() is some(last)
+    and identical(last.work.parses[..], parses)
+    and last.work.that == old @that
+    and @that == :subject_of(last.number)
+    and every number: Int {
+      last.depends_on.has(number) == is_dependency(number, parses, old self)
+    }
+
   var depends_on = if parses.any(parse => parse.needs_context()) { @context_changers() } else { [] }
   if parses.any(parse => parse.says_that()) and @that is :subject_of(number) and @is_open(number) {
     depends_on.push_unique(number)
   }
 
   changes_context = parses.any(parse => parse.command.changes_context)
-  progress = Progress { stage: :heard(copy parses), changes_context, that: @that }
+  progress = Progress {
+    stage: :heard(copy parses),
+    changes_context,
+    that: @that,
+    parses: proof_only(copy parses),
+  }
+
   @that = :subject_of(@line.add(progress, depends_on))
 }
 
@@ -143,6 +213,8 @@ fn Session.is_open(self, number: Int) -> Bool {
 
 // Returns the utterances that may yet change the editor's context.
 fn Session.context_changers(self) -> List<Int> {
+  claim every number: Int { result.has(number) == is_context_changer(number, self) }
+
   var numbers = List<Int>()
   for sent in @running {
     if sent.changes_context { numbers.push(sent.number) }
@@ -217,8 +289,9 @@ fn Session.choose(edit self, answer: Choose) -> Bool {
 // Only an action that was sent can have an outcome, and only one.
 fn Session.take_outcome(edit self, outcome: Outcome) {
   at = @running.find_where(sent => sent.number == outcome.utterance) else return
+  if not outcome.ok { @fail_dependents(outcome.utterance) }
   _ = @running.remove(at)
-  if not outcome.ok { return @fail_dependents(outcome.utterance) }
+  if not outcome.ok { return }
 
   @line.report_success(outcome.utterance)
   @that.learn(outcome)
@@ -234,6 +307,9 @@ fn Session.fail_dependents(edit self, number: Int) {
 }
 
 fn Session.set_stage(edit self, at: Size, stage: Stage) {
+  proved require at < @line.unfinished.size
+    and (@line.unfinished[at].awaited.is_empty() or stage is :failed(_))
+
   @line.update(at, (edit progress) => progress.stage = stage)
 }
 

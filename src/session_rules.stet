@@ -16,7 +16,7 @@ spec fn is_final_for(reply: Reply, number: Int) -> Bool {
 }
 
 spec fn is_finished(number: Int, line: Sequence<Progress>) -> Bool {
-  1 <= number <= line.spoken and every queued in line.unfinished { queued.number != number }
+  1 <= number <= line.spoken and not is_unfinished(number, line)
 }
 
 spec fn actions_in(replies: [Reply]) -> [Act] {
@@ -36,4 +36,43 @@ spec fn are_in_spoken_order(acts: [Act]) -> Bool {
   every later in 0..acts.size {
     every earlier in 0..later { acts[earlier].utterance < acts[later].utterance }
   }
+}
+
+spec fn may_change_context(parses: [Parse]) -> Bool {
+  any parse in parses { parse.command.changes_context }
+}
+
+// A slot with no value yet is a name, or "that".
+spec fn may_need_context(parses: [Parse]) -> Bool {
+  any parse in parses {
+    parse.command.needs_context or any slot in parse.slots { slot.content is not :value(_) }
+  }
+}
+
+spec fn may_say_that(parses: [Parse]) -> Bool {
+  any parse in parses {
+    any slot in parse.slots { slot.content is :that }
+  }
+}
+
+spec fn is_running(number: Int, running: [Running]) -> Bool {
+  any sent in running { sent.number == number }
+}
+
+spec fn is_unfinished(number: Int, line: Sequence<Progress>) -> Bool {
+  any queued in line.unfinished { queued.number == number }
+}
+
+spec fn is_context_changer(number: Int, session: Session) -> Bool {
+  (any sent in session.running { sent.number == number and sent.changes_context })
+    or any queued in session.line.unfinished {
+      queued.number == number and queued.work.changes_context
+    }
+}
+
+// Whether a command that's spoken now depends on this earlier one.
+spec fn is_dependency(number: Int, parses: [Parse], session: Session) -> Bool {
+  is_open = is_running(number, session.running) or is_unfinished(number, session.line)
+  (may_need_context(parses) and is_context_changer(number, session))
+    or (may_say_that(parses) and session.that == :subject_of(number) and is_open)
 }
