@@ -96,8 +96,21 @@ pub type Session {
   claim every later in 0..@running.size {
     every earlier in 0..later { @running[earlier].number < @running[later].number }
   }
+  // It only waits for earlier utterances that may still have an outcome.
+  claim every queued in @line.unfinished {
+    every number in queued.awaited {
+      number < queued.number
+        and (queued.work.stage is :failed(_)
+          or is_running(number, @running)
+          or is_unfinished(number, @line))
+    }
+  }
 
-pub fn Session.new() -> Session { Session { line: Sequence.new(), outbox: Outbox() } }
+pub fn Session.new() -> Session {
+  claim result.is_at_rest() and result.line.spoken == 0
+
+  Session { line: Sequence.new(), outbox: Outbox() }
+}
 
 // Takes one message from the editor, and returns what to send back.
 pub fn Session.receive(
@@ -106,7 +119,8 @@ pub fn Session.receive(
   request: Request,
   now: MonotonicTime,
 ) -> List<Reply> {
-  claim returns_all_replies(result, old @outbox, @outbox)
+  proved require @is_at_rest()
+  claim @is_at_rest() and returns_all_replies(result, old @outbox, @outbox)
 
   // Each utterance gets the next number.
   claim @line.spoken == old @line.spoken + if request is :utterance(_) { 1 } else { 0 }
@@ -128,6 +142,12 @@ pub fn Session.receive(
     @running.has(sent) or (request is :outcome(outcome) and outcome.utterance == sent.number)
   }
 
+  // "Scratch that" cancels the latest unfinished utterance, and the others stay just as they were.
+  claim if request is :utterance(spoken)
+      and intent.recognize(commands, spoken.transcripts) is :scratch {
+    answers_scratch(result, old @line.unfinished, @line.unfinished)
+  }
+
   match request {
     :utterance(spoken) => @hear(commands, spoken)
     :names(answer) => @take_names(answer)
@@ -135,11 +155,24 @@ pub fn Session.receive(
     :outcome(outcome) => @take_outcome(outcome)
   }
 
-  @advance(now)
+  spec is_scratch =
+    request is :utterance(spoken) and intent.recognize(commands, spoken.transcripts) is :scratch
+  prove if is_scratch { are_waiting(@line.unfinished) }
+  spec due = @outbox.posted[@outbox.sent.size..]
+  prove if is_scratch { answers_scratch(due, old @line.unfinished, @line.unfinished) }
+  replies = @advance(now)
+  prove if is_scratch { identical(replies[..], due) }
+  replies
 }
 
 // Returns when `expire` will next have something to do.
 pub fn Session.next_deadline(self) -> MonotonicTime? {
+  // An unfinished utterance is only held up with no time limit by a choice that she hasn't
+  // answered.
+  claim if @is_at_rest() and result is none and @line.unfinished.first() is some(first) {
+    first.work.stage is :choosing(_)
+  }
+
   var deadlines = @running.map(sent => sent.deadline)
   for queued in @line.unfinished {
     if queued.work.stage is :asking_for_names(_, deadline) { deadlines.push(deadline) }
@@ -150,7 +183,7 @@ pub fn Session.next_deadline(self) -> MonotonicTime? {
 
 // Gives up on the answers that the editor is late with, and returns what to send it.
 pub fn Session.expire(edit self, now: MonotonicTime) -> List<Reply> {
-  claim returns_all_replies(result, old @outbox, @outbox)
+  claim @is_at_rest() and returns_all_replies(result, old @outbox, @outbox)
   claim @line.spoken == old @line.spoken and @line.worked == old @line.worked
   claim every done in @line.acted[(old @line.acted).size..] { is_running(done.number, @running) }
   claim every sent in old @running { @running.has(sent) or sent.deadline <= now }
@@ -169,6 +202,14 @@ pub fn Session.expire(edit self, now: MonotonicTime) -> List<Reply> {
 }
 
 fn Session.hear(edit self, commands: Grammar, spoken: Spoken) {
+  // A command joins the line unless 100 utterances are open.
+  claim if intent.recognize(commands, spoken.transcripts) is :command(parses)
+      and (old @line.unfinished).size + (old @running).size < 100 {
+    @line.unfinished.last() is some(last)
+      and last.number == @line.spoken
+      and identical(last.work.parses, parses)
+  }
+
   match intent.recognize(commands, spoken.transcripts) {
     :command(_) if @line.unfinished.size + @running.size >= max_open_utterances =>
       @lose_command(:too_many_open)
@@ -288,6 +329,17 @@ fn Session.choose(edit self, answer: Choose) -> Bool {
 
 // Only an action that was sent can have an outcome, and only one.
 fn Session.take_outcome(edit self, outcome: Outcome) {
+  claim @line.worked
+    == old @line.worked
+      + if outcome.ok and is_running(outcome.utterance, old @running) {
+        [outcome.utterance]
+      } else {
+        []
+      }
+
+  claim every sent in old @running { @running.has(sent) or sent.number == outcome.utterance }
+  claim identical(@line.acted, old @line.acted)
+
   at = @running.find_where(sent => sent.number == outcome.utterance) else return
   if not outcome.ok { @fail_dependents(outcome.utterance) }
   _ = @running.remove(at)
@@ -301,7 +353,25 @@ fn Session.take_outcome(edit self, outcome: Outcome) {
 }
 
 fn Session.fail_dependents(edit self, number: Int) {
+  claim @line.unfinished.size == (old @line.unfinished).size
+  claim every at, was in old @line.unfinished {
+    if was.awaited.has(number) {
+      @line.unfinished[at].work.stage is :failed(:dependency_failed)
+    } else {
+      identical(@line.unfinished[at], was)
+    }
+  }
+
   for at in 0..@line.unfinished.size {
+    invariant @line.unfinished.size == (old @line.unfinished).size
+    invariant every place, was in old @line.unfinished {
+      if place < at and was.awaited.has(number) {
+        @line.unfinished[place].work.stage is :failed(:dependency_failed)
+      } else {
+        identical(@line.unfinished[place], was)
+      }
+    }
+
     if @line.unfinished[at].awaited.has(number) { @set_stage(at, :failed(:dependency_failed)) }
   }
 }
@@ -309,6 +379,14 @@ fn Session.fail_dependents(edit self, number: Int) {
 fn Session.set_stage(edit self, at: Size, stage: Stage) {
   proved require at < @line.unfinished.size
     and (@line.unfinished[at].awaited.is_empty() or stage is :failed(_))
+  claim @line.unfinished.size == (old @line.unfinished).size
+  claim every place, was in old @line.unfinished {
+    if place == at {
+      identical(@line.unfinished[place].work.stage, stage)
+    } else {
+      identical(@line.unfinished[place], was)
+    }
+  }
 
   @line.update(at, (edit progress) => progress.stage = stage)
 }
@@ -316,8 +394,18 @@ fn Session.set_stage(edit self, at: Size, stage: Stage) {
 // Takes each utterance as far as it can go, and returns the replies that are due. An utterance
 // only waits for earlier ones, so one pass is enough.
 fn Session.advance(edit self, now: MonotonicTime) -> List<Reply> {
+  claim @is_at_rest() and returns_all_replies(result, old @outbox, @outbox)
+  claim @line.worked == old @line.worked and (old @running).is_prefix_of(@running)
+  claim every done in @line.acted[(old @line.acted).size..] { is_running(done.number, @running) }
+  claim if are_waiting(old @line.unfinished) {
+    identical(@line, old @line) and identical(@outbox.posted, old @outbox.posted)
+  }
+
   var at: Size = 0
   while at < @line.unfinished.size {
+    invariant at <= @line.unfinished.size and are_waiting(@line.unfinished[..at])
+    invariant if are_waiting(old @line.unfinished) { identical(self, old self) }
+
     if not @step(at, now) { at += 1 }
   }
 
@@ -326,6 +414,12 @@ fn Session.advance(edit self, now: MonotonicTime) -> List<Reply> {
 
 // Moves the utterance at `at` on by one stage, or finishes it. Returns false if it has to wait.
 fn Session.step(edit self, at: Size, now: MonotonicTime) -> Bool {
+  require at < @line.unfinished.size
+  claim result == not is_waiting((old @line.unfinished)[at], at)
+  claim result or identical(self, old self)
+  claim at <= @line.unfinished.size
+    and identical(@line.unfinished[..at], (old @line.unfinished)[..at])
+
   number = @line.unfinished[at].number
   match @line.unfinished[at].work.stage {
     :heard(_) if not @line.unfinished[at].awaited.is_empty() => return false

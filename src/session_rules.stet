@@ -2,7 +2,7 @@
 part of session
 
 spec fn returns_all_replies(replies: [Reply], before: Outbox, after: Outbox) -> Bool {
-  identical(after.sent, before.sent + replies) and identical(after.sent, after.posted)
+  identical(after.sent, before.sent + replies)
 }
 
 spec fn is_final_for(reply: Reply, number: Int) -> Bool {
@@ -75,4 +75,39 @@ spec fn is_dependency(number: Int, parses: [Parse], session: Session) -> Bool {
   is_open = is_running(number, session.running) or is_unfinished(number, session.line)
   (may_need_context(parses) and is_context_changer(number, session))
     or (may_say_that(parses) and session.that == :subject_of(number) and is_open)
+}
+
+// Whether every reply has been handed over, and nothing more can happen without the editor.
+pub spec fn Session.is_at_rest(self) -> Bool {
+  identical(@outbox.sent, @outbox.posted) and are_waiting(@line.unfinished)
+}
+
+spec fn are_waiting(unfinished: [Utterance<Progress>]) -> Bool {
+  every place, queued in unfinished { is_waiting(queued, place) }
+}
+
+spec fn is_waiting(queued: Utterance<Progress>, place: Size) -> Bool {
+  match queued.work.stage {
+    :heard(_) => not queued.awaited.is_empty()
+    :asking_for_names(_, _) | :choosing(_) => true
+    :ambiguous(_) | :ready(_) => place > 0
+    :failed(_) => false
+  }
+}
+
+// Whether the latest unfinished utterance was canceled, and nothing else happened.
+spec fn answers_scratch(
+  replies: [Reply],
+  before: [Utterance<Progress>],
+  after: [Utterance<Progress>],
+) -> Bool {
+  if before.last() is some(latest) {
+    replies is [:dropped(dropped), :scratched(scratched)]
+      and dropped.utterance == latest.number
+      and dropped.reason is :scratched
+      and scratched.canceled == latest.number
+      and identical(after, before[..before.size - 1])
+  } else {
+    replies is [:dropped(dropped)] and dropped.reason is :nothing_to_scratch
+  }
 }
