@@ -15,10 +15,14 @@ pub type Scope { pub readonly entries: List<Entry> }
 pub data Entry { name: Text, letters: Text }
 
 pub fn Scope.new(in_scope: [Text]) -> Scope {
-  claim result.entries.size == in_scope.size
-  claim every at, name in in_scope { result.entries[at].name == name }
+  claim result.lists(in_scope)
 
   Scope { entries: in_scope.map(name => Entry { name, letters: names.letters(name) }) }
+}
+
+// Whether it has just these names, in this order.
+pub spec fn Scope.lists(self, in_scope: [Text]) -> Bool {
+  @entries.size == in_scope.size and every at, name in in_scope { @entries[at].name == name }
 }
 
 pub data Matches { names: List<Text>, is_exact: Bool }

@@ -44,7 +44,11 @@ data Progress {
   changes_context: Bool,
   that: Referent,
   parses: ProofOnly<List<Parse>>,
+  resolved_in: ProofOnly<Context?> = proof_only(none),
 }
+
+// What the editor had told the server when an utterance was resolved.
+data Context { in_scope: Scope, subject: Text? }
 
 // An utterance whose action has been sent, and whose outcome isn't known yet.
 data Running { number: Int, changes_context: Bool, deadline: MonotonicTime }
@@ -54,6 +58,8 @@ pub type Session {
   running: List<Running> = [],
   that: Referent = :nothing,  // for the next command
   outbox: Outbox,
+  // Each list of names, option and success that it has accepted from the editor.
+  answers: ProofOnly<List<Request>> = proof_only([]),
 }
   // Each utterance has had exactly one final reply, unless it's unfinished. No other number has
   // any.
@@ -105,6 +111,15 @@ pub type Session {
           or is_unfinished(number, @line))
     }
   }
+  // An action names only what the editor gave, and is either beyond doubt or the option she picked.
+  claim every done in @line.acted {
+    is_justified(done.number, done.work, @answers, @outbox.posted)
+  }
+  claim every queued in @line.unfinished {
+    is_justified(queued.number, queued.work, @answers, @outbox.posted)
+  }
+  claim was_reported(@that.subject(), @answers)
+  claim every queued in @line.unfinished { was_reported(queued.work.that.subject(), @answers) }
 
 pub fn Session.new() -> Session {
   claim result.is_at_rest() and result.line.spoken == 0
@@ -125,6 +140,9 @@ pub fn Session.receive(
   // Each utterance gets the next number.
   claim @line.spoken == old @line.spoken + if request is :utterance(_) { 1 } else { 0 }
 
+  // It makes up no answers.
+  claim adds_only_answer(request, commands, old @answers, @answers)
+
   // An action only counts as having worked if the editor says so, while its outcome is awaited.
   claim @line.worked
     == old @line.worked
@@ -137,7 +155,7 @@ pub fn Session.receive(
           }
 
   // An action's outcome is awaited from when it's sent until the editor reports it.
-  claim every done in @line.acted[(old @line.acted).size..] { is_running(done.number, @running) }
+  claim @awaits_actions_after((old @line.acted).size)
   claim every sent in old @running {
     @running.has(sent) or (request is :outcome(outcome) and outcome.utterance == sent.number)
   }
@@ -155,6 +173,7 @@ pub fn Session.receive(
     :outcome(outcome) => @take_outcome(outcome)
   }
 
+  prove adds_only_answer(request, commands, old @answers, @answers)
   spec is_scratch =
     request is :utterance(spoken) and intent.recognize(commands, spoken.transcripts) is :scratch
   prove if is_scratch { are_waiting(@line.unfinished) }
@@ -184,17 +203,26 @@ pub fn Session.next_deadline(self) -> MonotonicTime? {
 // Gives up on the answers that the editor is late with, and returns what to send it.
 pub fn Session.expire(edit self, now: MonotonicTime) -> List<Reply> {
   claim @is_at_rest() and returns_all_replies(result, old @outbox, @outbox)
-  claim @line.spoken == old @line.spoken and @line.worked == old @line.worked
-  claim every done in @line.acted[(old @line.acted).size..] { is_running(done.number, @running) }
+  claim @line.spoken == old @line.spoken
+    and @line.worked == old @line.worked
+    and identical(@answers, old @answers)
+  claim @awaits_actions_after((old @line.acted).size)
   claim every sent in old @running { @running.has(sent) or sent.deadline <= now }
 
   for at in 0..@line.unfinished.size {
+    invariant identical(@line.acted, old @line.acted)
+
     if @line.unfinished[at].work.stage is :asking_for_names(_, deadline) and deadline <= now {
       @set_stage(at, :failed(:names_timed_out))
     }
   }
 
   for late in @running.filter(sent => sent.deadline <= now) {
+    invariant identical(@line.acted, old @line.acted)
+    invariant every sent in old @running { @running.has(sent) or sent.deadline <= now }
+
+    prove (old @running).has(late) and late.deadline <= now
+    prove every sent in old @running { sent.number != late.number or sent == late }
     @take_outcome(Outcome { utterance: late.number, ok: false })
   }
 
@@ -294,12 +322,44 @@ fn Session.turn_away(edit self, reason: DropReason) {
 
 // An answer that isn't awaited is ignored, since it may have crossed with a `dropped`.
 fn Session.take_names(edit self, answer: Names) {
+  claim identical(@answers, old @answers)
+    or identical(@answers, old @answers + [Request.names(answer)])
+
   at = @line.find(answer.utterance) else return
   :asking_for_names(parses, _) = @line.unfinished[at].work.stage else return
-  @set_stage(at, resolve(parses, Scope(answer.names), @line.unfinished[at].work.that))
+  in_scope = Scope(answer.names)
+  stage = resolve(parses, in_scope, @line.unfinished[at].work.that)
+  @answers = proof_only(@answers + [Request.names(answer)])
+  @settle(at, stage, proof_only(in_scope))
+}
+
+// Sets the stage that an utterance resolved to, and notes for proofs what that was based on.
+fn Session.settle(edit self, at: Size, stage: Stage, in_scope: ProofOnly<Scope>) {
+  proved require at < @line.unfinished.size and @line.unfinished[at].awaited.is_empty()
+  proved require was_listed(
+    in_scope,
+    @line.unfinished[at].number,
+    @line.unfinished[at].work.parses,
+    @answers,
+  )
+  proved require is_resolution(
+    stage,
+    @line.unfinished[at].work.parses,
+    in_scope,
+    @line.unfinished[at].work.that.subject(),
+  )
+
+  context: ProofOnly<Context?> =
+    proof_only(Context { in_scope, subject: @line.unfinished[at].work.that.subject() })
+  @line.update(at, (edit progress) => {
+    progress.stage = stage
+    progress.resolved_in = context
+  })
 }
 
 fn resolve(parses: [Parse], in_scope: Scope, that: Referent) -> Stage {
+  claim is_resolution(result, parses, in_scope, that.subject())
+
   // If she most likely said "delete that", she doesn't want "delete hat" in its place.
   subject = that.subject()
   if subject is none
@@ -320,6 +380,7 @@ fn Session.choose(edit self, answer: Choose) -> Bool {
   at = @line.find(answer.utterance) else return false
   :choosing(options) = @line.unfinished[at].work.stage else return false
   if not (0 <= answer.option <= options.size) { return false }
+  @answers = proof_only(@answers + [Request.choose(answer)])
   @set_stage(
     at,
     if answer.option == 0 { :failed(:declined) } else { :ready(options[answer.option - 1]) },
@@ -339,15 +400,21 @@ fn Session.take_outcome(edit self, outcome: Outcome) {
 
   claim every sent in old @running { @running.has(sent) or sent.number == outcome.utterance }
   claim identical(@line.acted, old @line.acted)
+  claim identical(@answers, old @answers)
+    or (outcome.ok and identical(@answers, old @answers + [Request.outcome(outcome)]))
 
   at = @running.find_where(sent => sent.number == outcome.utterance) else return
   if not outcome.ok { @fail_dependents(outcome.utterance) }
   _ = @running.remove(at)
   if not outcome.ok { return }
 
+  @answers = proof_only(@answers + [Request.outcome(outcome)])
   @line.report_success(outcome.utterance)
   @that.learn(outcome)
   for queued in 0..@line.unfinished.size {
+    invariant every each in @line.unfinished { was_reported(each.work.that.subject(), @answers) }
+
+    prove was_reported(outcome.subject, @answers)
     @line.update(queued, (edit progress) => progress.that.learn(outcome))
   }
 }
@@ -379,6 +446,12 @@ fn Session.fail_dependents(edit self, number: Int) {
 fn Session.set_stage(edit self, at: Size, stage: Stage) {
   proved require at < @line.unfinished.size
     and (@line.unfinished[at].awaited.is_empty() or stage is :failed(_))
+  proved require is_justified(
+    @line.unfinished[at].number,
+    Progress { ..@line.unfinished[at].work, stage },
+    @answers,
+    @outbox.posted,
+  )
   claim @line.unfinished.size == (old @line.unfinished).size
   claim every place, was in old @line.unfinished {
     if place == at {
@@ -396,7 +469,8 @@ fn Session.set_stage(edit self, at: Size, stage: Stage) {
 fn Session.advance(edit self, now: MonotonicTime) -> List<Reply> {
   claim @is_at_rest() and returns_all_replies(result, old @outbox, @outbox)
   claim @line.worked == old @line.worked and (old @running).is_prefix_of(@running)
-  claim every done in @line.acted[(old @line.acted).size..] { is_running(done.number, @running) }
+  claim @awaits_actions_after((old @line.acted).size)
+  claim identical(@answers, old @answers)
   claim if are_waiting(old @line.unfinished) {
     identical(@line, old @line) and identical(@outbox.posted, old @outbox.posted)
   }
@@ -427,11 +501,14 @@ fn Session.step(edit self, at: Size, now: MonotonicTime) -> Bool {
       @set_stage(at, :asking_for_names(parses, now + names_timeout))
       @outbox.post(:ask_for_names(AskForNames { utterance: number }))
     }
-    :heard(parses) => @set_stage(at, resolve(parses, Scope([]), @line.unfinished[at].work.that))
+    :heard(parses) => {
+      no_names = Scope([])
+      stage = resolve(parses, no_names, @line.unfinished[at].work.that)
+      @settle(at, stage, proof_only(no_names))
+    }
     :ambiguous(options) if at == 0 => {
-      choice = Choice { utterance: number, options }
-      @set_stage(at, :choosing(choice.options))
-      @outbox.post(:choice(choice))
+      @outbox.post(:choice(Choice { utterance: number, options }))
+      @set_stage(at, :choosing(options))
     }
     :asking_for_names(_, _) | :ambiguous(_) | :choosing(_) => return false
     :ready(action) => {

@@ -59,6 +59,11 @@ spec fn is_running(number: Int, running: [Running]) -> Bool {
   any sent in running { sent.number == number }
 }
 
+// Whether it's waiting for the outcome of each action but the first `count`.
+spec fn Session.awaits_actions_after(self, count: Int) -> Bool {
+  every at, done in @line.acted { at < count or is_running(done.number, @running) }
+}
+
 spec fn is_unfinished(number: Int, line: Sequence<Progress>) -> Bool {
   any queued in line.unfinished { queued.number == number }
 }
@@ -110,4 +115,99 @@ spec fn answers_scratch(
   } else {
     replies is [:dropped(dropped)] and dropped.reason is :nothing_to_scratch
   }
+}
+
+spec fn adds_only_answer(
+  request: Request,
+  commands: Grammar,
+  before: [Request],
+  after: [Request],
+) -> Bool {
+  identical(after, before)
+    or (after.last() is some(answer)
+      and identical(after, before + [answer])
+      and gives_answer(request, answer, commands))
+}
+
+// Whether the editor gave `answer` by sending `request`. She may pick an option by voice.
+spec fn gives_answer(request: Request, answer: Request, commands: Grammar) -> Bool {
+  if request is :utterance(spoken) {
+    answer is :choose(pick)
+      and spoken.showing == pick.utterance
+      and intent.recognize(commands, spoken.transcripts) is :choose(option)
+      and option == pick.option
+  } else {
+    identical(answer, request)
+  }
+}
+
+// Whether the names in scope are those that the editor gave for this utterance, if it needs any.
+spec fn was_listed(in_scope: Scope, number: Int, parses: [Parse], answers: [Request]) -> Bool {
+  needs_names = any parse in parses {
+    any slot in parse.slots { slot.content is :spoken_name(_) }
+  }
+
+  not needs_names or any answer in answers {
+    answer is :names(given) and given.utterance == number and in_scope.lists(given.names)
+  }
+}
+
+spec fn was_reported(subject: Text?, answers: [Request]) -> Bool {
+  subject is none
+    or any answer in answers { answer is :outcome(outcome) and outcome.subject == subject }
+}
+
+spec fn was_offered(options: [Action], number: Int, replies: [Reply]) -> Bool {
+  any reply in replies {
+    reply is :choice(choice)
+      and choice.utterance == number
+      and identical(choice.options[..], options)
+  }
+}
+
+spec fn was_picked(action: Action, number: Int, answers: [Request], replies: [Reply]) -> Bool {
+  any reply in replies {
+    reply is :choice(choice) and choice.utterance == number and any answer in answers {
+      answer is :choose(pick)
+        and pick.utterance == number
+        and 1 <= pick.option <= choice.options.size
+        and identical(choice.options[pick.option - 1], action)
+    }
+  }
+}
+
+spec fn is_grounded(action: Action, parses: [Parse], in_scope: Scope, subject: Text?) -> Bool {
+  any parse in parses { interpretation.carries_out(action, parse, in_scope, subject) }
+}
+
+spec fn is_resolution(stage: Stage, parses: [Parse], in_scope: Scope, subject: Text?) -> Bool {
+  match stage {
+    :ready(action) => interpretation.is_beyond_doubt(action, parses, in_scope, subject)
+    :ambiguous(options) => every option in options {
+      is_grounded(option, parses, in_scope, subject)
+    }
+    :failed(_) => true
+    :heard(_) | :asking_for_names(_, _) | :choosing(_) => false
+  }
+}
+
+// Whether an utterance's stage follows from what she said and what the editor has answered.
+spec fn is_justified(number: Int, work: Progress, answers: [Request], replies: [Reply]) -> Bool {
+  if work.stage is :heard(parses) | :asking_for_names(parses, _) {
+    return identical(parses, work.parses)
+  }
+
+  if work.stage is :failed(_) { return true }
+  context = work.resolved_in else return false
+  was_listed(context.in_scope, number, work.parses, answers)
+    and was_reported(context.subject, answers)
+    and (is_resolution(work.stage, work.parses, context.in_scope, context.subject)
+      or match work.stage {
+        :choosing(options) => was_offered(options, number, replies) and every option in options {
+          is_grounded(option, work.parses, context.in_scope, context.subject)
+        }
+        :ready(action) => was_picked(action, number, answers, replies)
+          and is_grounded(action, work.parses, context.in_scope, context.subject)
+        else => false
+      })
 }
