@@ -9,11 +9,59 @@ type Control = scratch | choose(option: Int)
 data Heard { control: Control, score: Score }
 
 pub fn recognize(commands: Grammar, transcripts: [Transcript]) -> Intent {
+  // It's "scratch that" just if that was heard, and nothing that's understood leads it by over
+  // 0.05.
+  claim (result is :scratch) == any transcript in transcripts {
+    read_control(transcript) is some(heard)
+      and heard.control is :scratch
+      and has_no_rival_above(heard.score + 50, commands, transcripts, _ => true)
+  }
+
+  // A spoken option may destroy something, so it has to lead all else by more than 0.05.
+  claim if result is :choose(option) {
+    any transcript in transcripts {
+      read_control(transcript) is some(heard)
+        and heard.control == :choose(option)
+        and has_no_rival_above(
+          heard.score - 51,
+          commands,
+          transcripts,
+          other => other != heard.control,
+        )
+    }
+  }
+
+  // A command keeps all of its parses, and none of them stops being a guess.
+  claim if result is :command(kept) {
+    kept.size == commands.parse(transcripts).size
+      and every at, parse in commands.parse(transcripts) {
+        kept[at].command == parse.command
+          and kept[at].slots == parse.slots
+          and kept[at].score == parse.score
+          and (kept[at].is_guess or not parse.is_guess)
+      }
+  }
+
   var parses = commands.parse(transcripts)
   controls = transcripts.filter_map(read_control)
   best = (parses.map(parse => parse.score) + controls.map(heard => heard.score)).max()
     else return :not_understood
   contenders = controls.filter(heard => speech.is_about_as_good(heard.score, best))
+  prove every transcript in transcripts {
+    if read_control(transcript) is some(heard) { controls.has(heard) and heard.score <= best }
+  }
+
+  prove every heard in controls {
+    any transcript in transcripts { read_control(transcript) == heard }
+  }
+
+  prove every parse in parses { parse.score <= best }
+  prove (any parse in parses { parse.score == best })
+    or any heard in controls { heard.score == best }
+  prove every heard in controls {
+    (heard.score + 50 >= best)
+      == has_no_rival_above(heard.score + 50, commands, transcripts, _ => true)
+  }
 
   // A close call goes to "scratch that", since it's easy to say a canceled command again.
   if contenders.any(heard => heard.control is :scratch) { return :scratch }
@@ -23,6 +71,14 @@ pub fn recognize(commands: Grammar, transcripts: [Transcript]) -> Intent {
     is_clear = contenders.all(heard => heard.control == first.control)
       and not parses.any(parse => speech.is_about_as_good(parse.score, best))
       and not speech.is_long_shot(best, transcripts)
+    prove if is_clear {
+      any heard in controls { heard.score == best and heard.control == first.control }
+    }
+
+    prove if is_clear {
+      has_no_rival_above(best - 51, commands, transcripts, other => other != first.control)
+    }
+
     return if is_clear { :choose(option) } else { :unclear }
   }
 
@@ -34,6 +90,21 @@ pub fn recognize(commands: Grammar, transcripts: [Transcript]) -> Intent {
   }
 
   :command(parses)
+}
+
+// Whether no command, and no built-in phrase that counts as a rival, scores more than `limit`.
+spec fn has_no_rival_above(
+  limit: Int,
+  commands: Grammar,
+  transcripts: [Transcript],
+  is_rival: fn(Control) -> Bool,
+) -> Bool {
+  (every parse in commands.parse(transcripts) { parse.score <= limit })
+    and every transcript in transcripts {
+      if read_control(transcript) is some(heard) and is_rival(heard.control) {
+        heard.score <= limit
+      }
+    }
 }
 
 fn read_control(transcript: Transcript) -> Heard? {
