@@ -4,7 +4,8 @@ import ./actions { Action }
 import ./decision { Decision }
 import ./grammar { Parse }
 import ./readings {
-  Arguments, Reading, agree_on, fills, has_all_readings, is_reading_of, is_true_to, look_up,
+  Arguments, Reading, agree_on, count_close, fills, has_all_readings, is_reading_of, is_true_to,
+  look_up,
 }
 import ./scope { Scope }
 
@@ -114,11 +115,7 @@ spec fn has_no_rival(
   every rival in parses {
     every arguments: Arguments {
       if fills(arguments, rival.slots, in_scope, subject)
-          and rival.score
-              - 150 * rival.slots.count(
-                slot => not look_up(slot.content, in_scope, subject).is_exact
-              )
-            >= score - 50 {
+          and rival.score - 150 * count_close(rival.slots, in_scope, subject) >= score - 50 {
         rival.command.action == action.name and agree_on(rival.slots, action.arguments, arguments)
       }
     }

@@ -58,7 +58,7 @@ pub spec fn is_reading_of(
   in_scope: Scope,
   subject: Text?,
 ) -> Bool {
-  close_names = slots.count(slot => not look_up(slot.content, in_scope, subject).is_exact)
+  close_names = count_close(slots, in_scope, subject)
   reading.action.name == parse.command.action
     and fills(SpecMap.of(reading.action.arguments), slots, in_scope, subject)
     and (every slot in slots {
@@ -70,6 +70,10 @@ pub spec fn is_reading_of(
     and reading.score == parse.score - 150 * close_names
     and reading.is_destructive == parse.command.is_destructive
     and reading.is_guess == (parse.is_guess or close_names > 0)
+}
+
+pub spec fn count_close(slots: [Slot], in_scope: Scope, subject: Text?) -> Int {
+  slots.count(slot => not look_up(slot.content, in_scope, subject).is_exact)
 }
 
 // Whether each slot's argument is one of the things that it may mean.

@@ -61,8 +61,7 @@ pub type Session {
   // Each list of names, option and success that it has accepted from the editor.
   answers: ProofOnly<List<Request>> = proof_only([]),
 }
-  // Each utterance has had exactly one final reply, unless it's unfinished. No other number has
-  // any.
+  // Each utterance has had one final reply, unless it's unfinished. No other number has had any.
   claim every number: Int {
     @outbox.posted.count(reply => is_final_for(reply, number))
       == if is_finished(number, @line) { 1 } else { 0 }
@@ -76,49 +75,22 @@ pub type Session {
       every sent in @running { not sent.changes_context or sent.number >= done.number }
     }
   }
-  // That's because it waits for each of those, whether or not it has been sent yet.
-  claim every queued in @line.unfinished {
-    if may_need_context(queued.work.parses) {
-      (every sent in @running { not sent.changes_context or queued.awaited.has(sent.number) })
-        and every other in @line.unfinished {
-          if other.number < queued.number and other.work.changes_context {
-            queued.awaited.has(other.number)
-          }
-        }
-    }
-  }
-  // It doesn't ask for names or offer a choice until then, either.
-  claim every queued in @line.unfinished {
-    queued.awaited.is_empty() or queued.work.stage is :heard(_) | :failed(_)
-  }
-  claim every queued in @line.unfinished {
-    queued.work.changes_context == may_change_context(queued.work.parses)
-  }
-  claim every sent in @running {
-    any done in @line.acted {
-      done.number == sent.number and sent.changes_context == may_change_context(done.work.parses)
-    }
-  }
-  claim every later in 0..@running.size {
-    every earlier in 0..later { @running[earlier].number < @running[later].number }
-  }
-  // It only waits for earlier utterances that may still have an outcome.
-  claim every queued in @line.unfinished {
-    every number in queued.awaited {
-      number < queued.number
-        and (queued.work.stage is :failed(_)
-          or is_running(number, @running)
-          or is_unfinished(number, @line))
-    }
-  }
   // An action names only what the editor gave, and is either beyond doubt or the option she picked.
   claim every done in @line.acted {
     is_justified(done.number, done.work, @answers, @outbox.posted)
   }
+  // The rest say why those stay true.
+  claim are_released_in_order(@running, @line.acted)
+  claim was_reported(@that.subject(), @answers)
+  claim every queued in @line.unfinished { awaits_earlier_changes(queued, @running, @line) }
+  claim every queued in @line.unfinished { awaits_only_open(queued, @running, @line) }
+  claim every queued in @line.unfinished {
+    queued.work.changes_context == may_change_context(queued.work.parses)
+      and (queued.awaited.is_empty() or queued.work.stage is :heard(_) | :failed(_))
+  }
   claim every queued in @line.unfinished {
     is_justified(queued.number, queued.work, @answers, @outbox.posted)
   }
-  claim was_reported(@that.subject(), @answers)
   claim every queued in @line.unfinished { was_reported(queued.work.that.subject(), @answers) }
 
 pub fn Session.new() -> Session {
@@ -146,13 +118,7 @@ pub fn Session.receive(
   // An action only counts as having worked if the editor says so, while its outcome is awaited.
   claim @line.worked
     == old @line.worked
-      + if request is :outcome(outcome)
-          and outcome.ok
-          and is_running(outcome.utterance, old @running) {
-            [outcome.utterance]
-          } else {
-            []
-          }
+      + if request is :outcome(outcome) { successes_in(outcome, old @running) } else { [] }
 
   // An action's outcome is awaited from when it's sent until the editor reports it.
   claim @awaits_actions_after((old @line.acted).size)
@@ -186,8 +152,7 @@ pub fn Session.receive(
 
 // Returns when `expire` will next have something to do.
 pub fn Session.next_deadline(self) -> MonotonicTime? {
-  // An unfinished utterance is only held up with no time limit by a choice that she hasn't
-  // answered.
+  // Only a choice that she hasn't answered holds up the line with no time limit.
   claim if @is_at_rest() and result is none and @line.unfinished.first() is some(first) {
     first.work.stage is :choosing(_)
   }
@@ -251,6 +216,7 @@ fn Session.hear(edit self, commands: Grammar, spoken: Spoken) {
 
 // Until it's resolved, an utterance may be any of its parses, so it has the needs of them all.
 fn Session.enqueue(edit self, parses: [Parse]) {
+  // It depends on just the utterances that README.md says, and becomes what "that" refers to.
   claim @line.unfinished.last() is some(last)
     and identical(last.work.parses[..], parses)
     and last.work.that == old @that
@@ -390,14 +356,7 @@ fn Session.choose(edit self, answer: Choose) -> Bool {
 
 // Only an action that was sent can have an outcome, and only one.
 fn Session.take_outcome(edit self, outcome: Outcome) {
-  claim @line.worked
-    == old @line.worked
-      + if outcome.ok and is_running(outcome.utterance, old @running) {
-        [outcome.utterance]
-      } else {
-        []
-      }
-
+  claim @line.worked == old @line.worked + successes_in(outcome, old @running)
   claim every sent in old @running { @running.has(sent) or sent.number == outcome.utterance }
   claim identical(@line.acted, old @line.acted)
   claim identical(@answers, old @answers)

@@ -1,23 +1,7 @@
-// The terms that the session's claims use.
+// The terms that the session's claims use, grouped by the rules in NOTES.md.
 part of session
 
-spec fn returns_all_replies(replies: [Reply], before: Outbox, after: Outbox) -> Bool {
-  identical(after.sent, before.sent + replies)
-}
-
-spec fn is_final_for(reply: Reply, number: Int) -> Bool {
-  match reply {
-    :action(act) => act.utterance == number
-    :scratched(scratched) => scratched.utterance == number
-    :chose(chose) => chose.utterance == number
-    :dropped(dropped) => dropped.utterance == number
-    :ask_for_names(_) | :choice(_) | :bad_choice(_) | :closing(_) => false
-  }
-}
-
-spec fn is_finished(number: Int, line: Sequence<Progress>) -> Bool {
-  1 <= number <= line.spoken and not is_unfinished(number, line)
-}
+// Rule 1: actions happen in spoken order, and none twice.
 
 spec fn actions_in(replies: [Reply]) -> [Act] {
   replies.flat_map(reply => if reply is :action(act) { [act] } else { [] })
@@ -37,6 +21,8 @@ spec fn are_in_spoken_order(acts: [Act]) -> Bool {
     every earlier in 0..later { acts[earlier].utterance < acts[later].utterance }
   }
 }
+
+// Rule 2: a command waits for those that it depends on.
 
 spec fn may_change_context(parses: [Parse]) -> Bool {
   any parse in parses { parse.command.changes_context }
@@ -59,15 +45,6 @@ spec fn is_running(number: Int, running: [Running]) -> Bool {
   any sent in running { sent.number == number }
 }
 
-// Whether it's waiting for the outcome of each action but the first `count`.
-spec fn Session.awaits_actions_after(self, count: Int) -> Bool {
-  every at, done in @line.acted { at < count or is_running(done.number, @running) }
-}
-
-spec fn is_unfinished(number: Int, line: Sequence<Progress>) -> Bool {
-  any queued in line.unfinished { queued.number == number }
-}
-
 spec fn is_context_changer(number: Int, session: Session) -> Bool {
   (any sent in session.running { sent.number == number and sent.changes_context })
     or any queued in session.line.unfinished {
@@ -80,6 +57,84 @@ spec fn is_dependency(number: Int, parses: [Parse], session: Session) -> Bool {
   is_open = is_running(number, session.running) or is_unfinished(number, session.line)
   (may_need_context(parses) and is_context_changer(number, session))
     or (may_say_that(parses) and session.that == :subject_of(number) and is_open)
+}
+
+// Whether it waits for each earlier change to the context, sent or not, if it needs the context.
+spec fn awaits_earlier_changes(
+  queued: Utterance<Progress>,
+  running: [Running],
+  line: Sequence<Progress>,
+) -> Bool {
+  if not may_need_context(queued.work.parses) { return true }
+  (every sent in running { not sent.changes_context or queued.awaited.has(sent.number) })
+    and every other in line.unfinished {
+      if other.number < queued.number and other.work.changes_context {
+        queued.awaited.has(other.number)
+      }
+    }
+}
+
+spec fn successes_in(outcome: Outcome, running: [Running]) -> [Int] {
+  if outcome.ok and is_running(outcome.utterance, running) { [outcome.utterance] } else { [] }
+}
+
+// Whether it's waiting for the outcome of each action but the first `count`.
+spec fn Session.awaits_actions_after(self, count: Int) -> Bool {
+  every at, done in @line.acted { at < count or is_running(done.number, @running) }
+}
+
+spec fn are_released_in_order(running: [Running], released: [Utterance<Progress>]) -> Bool {
+  (every later in 0..running.size {
+    every earlier in 0..later { running[earlier].number < running[later].number }
+  })
+    and every sent in running {
+      any done in released {
+        done.number == sent.number and sent.changes_context == may_change_context(done.work.parses)
+      }
+    }
+}
+
+// Rule 4: "scratch that" cancels the latest unfinished utterance and no other.
+
+// Whether the latest unfinished utterance was canceled, and nothing else happened.
+spec fn answers_scratch(
+  replies: [Reply],
+  before: [Utterance<Progress>],
+  after: [Utterance<Progress>],
+) -> Bool {
+  if before.last() is some(latest) {
+    replies is [:dropped(dropped), :scratched(scratched)]
+      and dropped.utterance == latest.number
+      and dropped.reason is :scratched
+      and scratched.canceled == latest.number
+      and identical(after, before[..before.size - 1])
+  } else {
+    replies is [:dropped(dropped)] and dropped.reason is :nothing_to_scratch
+  }
+}
+
+// Rule 5: nothing that she says vanishes, or waits without a reason.
+
+spec fn returns_all_replies(replies: [Reply], before: Outbox, after: Outbox) -> Bool {
+  identical(after.sent, before.sent + replies)
+}
+
+spec fn is_final_for(reply: Reply, number: Int) -> Bool {
+  match reply {
+    :action(act) => act.utterance == number
+    :scratched(scratched) => scratched.utterance == number
+    :chose(chose) => chose.utterance == number
+    :dropped(dropped) => dropped.utterance == number
+    :ask_for_names(_) | :choice(_) | :bad_choice(_) | :closing(_) => false
+  }
+}
+
+spec fn is_unfinished(number: Int, line: Sequence<Progress>) -> Bool {
+  any queued in line.unfinished { queued.number == number }
+}
+
+spec fn is_finished(number: Int, line: Sequence<Progress>) -> Bool {
+  1 <= number <= line.spoken and not is_unfinished(number, line)
 }
 
 // Whether every reply has been handed over, and nothing more can happen without the editor.
@@ -100,45 +155,56 @@ spec fn is_waiting(queued: Utterance<Progress>, place: Size) -> Bool {
   }
 }
 
-// Whether the latest unfinished utterance was canceled, and nothing else happened.
-spec fn answers_scratch(
-  replies: [Reply],
-  before: [Utterance<Progress>],
-  after: [Utterance<Progress>],
+// Whether it only waits for earlier utterances that may still have an outcome.
+spec fn awaits_only_open(
+  queued: Utterance<Progress>,
+  running: [Running],
+  line: Sequence<Progress>,
 ) -> Bool {
-  if before.last() is some(latest) {
-    replies is [:dropped(dropped), :scratched(scratched)]
-      and dropped.utterance == latest.number
-      and dropped.reason is :scratched
-      and scratched.canceled == latest.number
-      and identical(after, before[..before.size - 1])
-  } else {
-    replies is [:dropped(dropped)] and dropped.reason is :nothing_to_scratch
+  every number in queued.awaited {
+    number < queued.number
+      and (queued.work.stage is :failed(_)
+        or is_running(number, running)
+        or is_unfinished(number, line))
   }
 }
 
-spec fn adds_only_answer(
-  request: Request,
-  commands: Grammar,
-  before: [Request],
-  after: [Request],
-) -> Bool {
-  identical(after, before)
-    or (after.last() is some(answer)
-      and identical(after, before + [answer])
-      and gives_answer(request, answer, commands))
+// Rules 3, 6 and 8: an action names only what the editor gave, and she's asked if there's doubt.
+
+// Whether an utterance's stage follows from what she said and what the editor has answered.
+spec fn is_justified(number: Int, work: Progress, answers: [Request], replies: [Reply]) -> Bool {
+  if work.stage is :heard(parses) | :asking_for_names(parses, _) {
+    return identical(parses, work.parses)
+  }
+
+  if work.stage is :failed(_) { return true }
+  context = work.resolved_in else return false
+  was_listed(context.in_scope, number, work.parses, answers)
+    and was_reported(context.subject, answers)
+    and (is_resolution(work.stage, work.parses, context.in_scope, context.subject)
+      or match work.stage {
+        :choosing(options) => was_offered(options, number, replies) and every option in options {
+          is_grounded(option, work.parses, context.in_scope, context.subject)
+        }
+        :ready(action) => was_picked(action, number, answers, replies)
+          and is_grounded(action, work.parses, context.in_scope, context.subject)
+        else => false
+      })
 }
 
-// Whether the editor gave `answer` by sending `request`. She may pick an option by voice.
-spec fn gives_answer(request: Request, answer: Request, commands: Grammar) -> Bool {
-  if request is :utterance(spoken) {
-    answer is :choose(pick)
-      and spoken.showing == pick.utterance
-      and intent.recognize(commands, spoken.transcripts) is :choose(option)
-      and option == pick.option
-  } else {
-    identical(answer, request)
+spec fn is_resolution(stage: Stage, parses: [Parse], in_scope: Scope, subject: Text?) -> Bool {
+  match stage {
+    :ready(action) => interpretation.is_beyond_doubt(action, parses, in_scope, subject)
+    :ambiguous(options) => every option in options {
+      is_grounded(option, parses, in_scope, subject)
+    }
+    :failed(_) => true
+    :heard(_) | :asking_for_names(_, _) | :choosing(_) => false
   }
+}
+
+spec fn is_grounded(action: Action, parses: [Parse], in_scope: Scope, subject: Text?) -> Bool {
+  any parse in parses { interpretation.carries_out(action, parse, in_scope, subject) }
 }
 
 // Whether the names in scope are those that the editor gave for this utterance, if it needs any.
@@ -176,38 +242,26 @@ spec fn was_picked(action: Action, number: Int, answers: [Request], replies: [Re
   }
 }
 
-spec fn is_grounded(action: Action, parses: [Parse], in_scope: Scope, subject: Text?) -> Bool {
-  any parse in parses { interpretation.carries_out(action, parse, in_scope, subject) }
+spec fn adds_only_answer(
+  request: Request,
+  commands: Grammar,
+  before: [Request],
+  after: [Request],
+) -> Bool {
+  identical(after, before)
+    or (after.last() is some(answer)
+      and identical(after, before + [answer])
+      and gives_answer(request, answer, commands))
 }
 
-spec fn is_resolution(stage: Stage, parses: [Parse], in_scope: Scope, subject: Text?) -> Bool {
-  match stage {
-    :ready(action) => interpretation.is_beyond_doubt(action, parses, in_scope, subject)
-    :ambiguous(options) => every option in options {
-      is_grounded(option, parses, in_scope, subject)
-    }
-    :failed(_) => true
-    :heard(_) | :asking_for_names(_, _) | :choosing(_) => false
+// Whether the editor gave `answer` by sending `request`. She may pick an option by voice.
+spec fn gives_answer(request: Request, answer: Request, commands: Grammar) -> Bool {
+  if request is :utterance(spoken) {
+    answer is :choose(pick)
+      and spoken.showing == pick.utterance
+      and intent.recognize(commands, spoken.transcripts) is :choose(option)
+      and option == pick.option
+  } else {
+    identical(answer, request)
   }
-}
-
-// Whether an utterance's stage follows from what she said and what the editor has answered.
-spec fn is_justified(number: Int, work: Progress, answers: [Request], replies: [Reply]) -> Bool {
-  if work.stage is :heard(parses) | :asking_for_names(parses, _) {
-    return identical(parses, work.parses)
-  }
-
-  if work.stage is :failed(_) { return true }
-  context = work.resolved_in else return false
-  was_listed(context.in_scope, number, work.parses, answers)
-    and was_reported(context.subject, answers)
-    and (is_resolution(work.stage, work.parses, context.in_scope, context.subject)
-      or match work.stage {
-        :choosing(options) => was_offered(options, number, replies) and every option in options {
-          is_grounded(option, work.parses, context.in_scope, context.subject)
-        }
-        :ready(action) => was_picked(action, number, answers, replies)
-          and is_grounded(action, work.parses, context.in_scope, context.subject)
-        else => false
-      })
 }
