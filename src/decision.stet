@@ -129,15 +129,7 @@ fn shortlist(readings: [Reading]) -> List<Action> {
       any done in ranked[..at] { identical(done.action, option) }
     }
 
-    invariant options.size <= 5 and is_ranked(options, readings)
-
-    prove every rival in readings { options.has(rival.action) or rival.score <= reading.score }
     prove every option in options { outranks(option, reading, readings) }
-    prove every option in options {
-      every rival in readings {
-        options.has(rival.action) or outranks(option, rival, readings)
-      }
-    }
 
     if options.size == max_options { break }
     proof stays_ranked(options, reading.action, readings)
@@ -156,8 +148,4 @@ proof fn stays_ranked(options: [Action], next: Action, readings: [Reading]) {
   }
 
   claim options.has(next) or is_ranked(options + [next], readings)
-
-  prove options.has(next) or every rival in readings {
-    if rival.action == next { not options.has(rival.action) }
-  }
 }

@@ -71,9 +71,6 @@ pub fn recognize(commands: Grammar, transcripts: [Transcript]) -> Intent {
     is_clear = contenders.all(heard => heard.control == first.control)
       and not parses.any(parse => speech.is_about_as_good(parse.score, best))
       and not speech.is_long_shot(best, transcripts)
-    prove if is_clear {
-      any heard in controls { heard.score == best and heard.control == first.control }
-    }
 
     prove if is_clear {
       has_no_rival_above(best - 51, commands, transcripts, other => other != first.control)

@@ -147,7 +147,6 @@ proof fn lone_reading_has_sure_names(
       action.arguments.get(slot.label) == value
     }
   } by {
-    prove action.arguments.has(slot.label)
     prove fills(
       SpecMap.of(action.arguments).with_entry(slot.label, value),
       parse.slots,

@@ -35,7 +35,6 @@ pub table Problem | explanation: Literal {
 pub fn compile(phrase: Str) -> Pattern fails Problem {
   var parts = List<Part>(), labels = Set<Text>()
   for word in speech.words(phrase) {
-    invariant has_no_repeated_label(parts)
     invariant every part in parts {
       if part is :slot(label, _) { labels.has(label) }
     }

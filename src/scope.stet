@@ -98,17 +98,7 @@ fn Scope.first_few(self, is_match: fn(Entry) -> Bool) -> List<Text> {
   claim are_first_few(result, @entries, is_match)
 
   var found = List<Text>()
-  for at, entry in @entries {
-    invariant found.size <= 5
-    invariant every done in @entries[..at] { not is_match(done) or found.has(done.name) }
-    invariant every place, name in found {
-      not found[..place].has(name) and any k, first in @entries {
-        first.name == name and is_match(first) and every nearer in @entries[..k] {
-          not is_match(nearer) or found[..place].has(nearer.name)
-        }
-      }
-    }
-
+  for entry in @entries {
     if found.size == max_matches { break }
     if is_match(entry) { found.push_unique(entry.name) }
   }
@@ -183,7 +173,6 @@ fn is_misheard(said: Str, letters: Str) -> Bool {
 
   start = said.common_prefix(letters).size
   end = said[start..].common_suffix(letters[start..]).size
-  prove said.bytes[said.size - end..] == letters.bytes[letters.size - end..]
   prove are_alike_around_letter(said, letters, start, end)
     == (said[start..said.size - end].char_count() <= 1
       and letters[start..letters.size - end].char_count() <= 1)

@@ -175,19 +175,14 @@ pub fn Session.expire(edit self, now: MonotonicTime) -> List<Reply> {
   claim every sent in old @running { @running.has(sent) or sent.deadline <= now }
 
   for at in 0..@line.unfinished.size {
-    invariant identical(@line.acted, old @line.acted)
-
     if @line.unfinished[at].work.stage is :asking_for_names(_, deadline) and deadline <= now {
       @set_stage(at, :failed(:names_timed_out))
     }
   }
 
   for late in @running.filter(sent => sent.deadline <= now) {
-    invariant identical(@line.acted, old @line.acted)
     invariant every sent in old @running { @running.has(sent) or sent.deadline <= now }
 
-    prove (old @running).has(late) and late.deadline <= now
-    prove every sent in old @running { sent.number != late.number or sent == late }
     @take_outcome(Outcome { utterance: late.number, ok: false })
   }
 
