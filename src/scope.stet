@@ -64,8 +64,8 @@ pub fn Scope.find(self, words: [Text]) -> Matches {
   exact = @first_few(entry => entry.letters == said or entry.letters == with_digits)
   if not exact.is_empty() { return Matches { names: exact, is_exact: true } }
 
-  gaps = gaps_for_numbers(words)
-  Matches { names: @first_few(entry => is_close(said, with_digits, gaps, entry)), is_exact: false }
+  query = Query(words)
+  Matches { names: @first_few(entry => query.is_close(entry)), is_exact: false }
 }
 
 // Whether a name sounds just like the words, as said or with their numbers in digits.
@@ -75,8 +75,7 @@ pub spec fn fits(entry: Entry, words: [Text]) -> Bool {
 }
 
 spec fn nearly_fits(entry: Entry, words: [Text]) -> Bool {
-  said = letters_as_said(words)
-  not said.is_empty() and is_close(said, letters_with_digits(words), gaps_for_numbers(words), entry)
+  not letters_as_said(words).is_empty() and Query(words).is_close(entry)
 }
 
 // Whether `found` has the first five names that match, each once, in the editor's order.
@@ -125,21 +124,28 @@ fn letters_with_digits(words: [Text]) -> Text {
   names.letters(text)
 }
 
-fn is_close(said: Str, with_digits: Str, gaps: [Gap], entry: Entry) -> Bool {
+// What a search for close names needs to know of her words. It's worked out once for all the names.
+data Query { said: Text, with_digits: Text, has_number_words: Bool, gaps: List<Gap> }
+
+fn Query.new(words: [Text]) -> Query {
+  (said, with_digits) = (letters_as_said(words), letters_with_digits(words))
+  Query { has_number_words: with_digits != said, said, with_digits, gaps: gaps_for_numbers(words) }
+}
+
+inline fn Query.is_close(self, entry: Entry) -> Bool {
   // A close name has what she said as whole words, or is one letter off and keeps her digits.
   claim if result {
-    spells_run(said, words_of(entry))
-      or spells_run(with_digits, words_of(entry))
-      or (is_one_letter_off(said, entry.letters)
-        and said.char_count() >= 4
-        and (runs_of_digits(said).is_empty()
-          or runs_of_digits(said) == runs_of_digits(entry.letters)))
+    spells_run(@said, words_of(entry))
+      or spells_run(@with_digits, words_of(entry))
+      or (is_one_letter_off(@said, entry.letters)
+        and @said.char_count() >= 4
+        and (runs_of_digits(@said).is_empty()
+          or runs_of_digits(@said) == runs_of_digits(entry.letters)))
   }
 
-  has_number_words = with_digits != said
-  (is_misheard(said, entry.letters) and not changes_number(said, with_digits, gaps, entry))
-    or is_part_of(said, entry, keep_numbers_whole: has_number_words)
-    or (has_number_words and is_part_of(with_digits, entry, keep_numbers_whole: false))
+  (is_misheard(@said, entry.letters) and not @changes_number(entry))
+    or is_part_of(@said, entry, keep_numbers_whole: @has_number_words)
+    or (@has_number_words and is_part_of(@with_digits, entry, keep_numbers_whole: false))
 }
 
 // Whether the two are the same but for at most one letter of each, in the same place.
@@ -183,16 +189,16 @@ fn is_misheard(said: Str, letters: Str) -> Bool {
 
 // Whether the one letter by which a name differs changes a number that she said, as it does from
 // "test 21" to test201, or from "item eight" to itemEighty.
-fn changes_number(said: Str, with_digits: Str, gaps: [Gap], entry: Entry) -> Bool {
-  said_digits = runs_of_digits(said)
+fn Query.changes_number(self, entry: Entry) -> Bool {
+  said_digits = runs_of_digits(@said)
   if not said_digits.is_empty() and said_digits != runs_of_digits(entry.letters) { return true }
-  if with_digits == said { return false }
+  if not @has_number_words { return false }
 
   // A name such as itemeighty doesn't show where its number starts, but her words do.
-  if gaps.any(gap => gap.holds_number(entry.letters)) { return true }
+  if @gaps.any(gap => gap.holds_number(entry.letters)) { return true }
 
   name = letters_with_digits(words_of(entry))
-  without_digits(name) == without_digits(with_digits)
+  without_digits(name) == without_digits(@with_digits)
 }
 
 // The letters that she said on each side of a number that she spelled out.
