@@ -3,6 +3,8 @@
 ## Open questions about the spec
 - **Does a separator between digits matter?** Here it doesn't, as anywhere else in a name, so that
   "one thousand" matches `limit_1_000`. But then "twenty one" matches `test2_1` exactly too.
+  A separator does still end a word, so "x eighty six" is close to `x86_64`, and by the same rule
+  "limit one" is close to `limit_1_000`, which strains rule 7. She's asked before it's destroyed.
 
 ## Rules that must always hold
 1. My actions happen in the order that I spoke them, and none happens twice.
