@@ -183,6 +183,22 @@ test "a name in digits ties with one that's spelled out" {
   })
 }
 
+test "a hyphen beside a number doesn't hide the name in digits" {
+  (said, both): (Str, List<Text>) =
+    each(("utf-eight", ["utf8", "utfEight"]), ("sha two-fifty-six", ["sha256", "shaTwoFiftySix"]))
+  with_server(() => {
+    expect replies_among("delete {said}", both) == [which_to_delete(1, both.map(name => name[..]))]
+  })
+}
+
+test "a hyphen beside a number doesn't let it find another" {
+  (said, name) =
+    each(("item-eight", "itemEighty"), ("item-twenty", "itemTwentyOne"), ("row 20- 07", "row207"))
+  with_server(() => {
+    expect replies_among("describe {said}", [name]) == [dropped(1, "unknown_name")]
+  })
+}
+
 test "part of a name with a number is a guess" {
   with_server(() => {
     expect replies_among("delete base sixty four", ["base64Encode"])
