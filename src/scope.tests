@@ -249,3 +249,24 @@ test "punctuation between the words changes nothing" (number: Sayable, manner: M
   said = "test {say_number(number, manner)}".replace(" ", each(" - ", " / "))
   expect lookup(said, ["test{number}"]) == exact(["test{number}"])
 }
+
+// Each way to write the number, and some that are nearly the same, as a whole name and in a longer
+// one.
+fn names_around(number: Sayable) -> List<Text> {
+  others = [number, number * 10, number * 10 + 1, number + 1].filter_map(each => Sayable.of(each))
+  others.flat_map(each => Manner.all.flat_map(manner => {
+    name = "test {say_number(each, manner)}".replace(" ", "_")
+    [name, "{name}_case"]
+  }))
+}
+
+test "punctuation finds just what spaces do, wherever it's attached" (
+  number: Sayable,
+  manner: Manner,
+) {
+  spaced = "test {say_number(number, manner)}".replace("-", " ")
+  mark = each("-", "/", "_", "\"", ")")
+  for said in [mark, "{mark} ", " {mark}"].map(gap => spaced.replace(" ", gap)) + [spaced + mark] {
+    for name in names_around(number) { expect lookup(said, [name]) == lookup(spaced, [name]) }
+  }
+}
