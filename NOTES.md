@@ -30,7 +30,7 @@
 - A wrong letter isn't forgiven in digits that she said, or if it turns one spelled-out number into
   another. So "item 2" doesn't find `item`, but "item for" finds `itemFour`.
 - A leading zero only counts after another number: "agent 007" also matches `agent7`, but "20 07" is
-  2007 and never 207. Punctuation between the words of a number in a name is ignored.
+  2007 and never 207. Punctuation in a spoken name counts as a space, as in "utf-eight".
 - Two transcripts that lead to the same action aren't a tie.
 - A tie between harmless readings goes to the higher score, and then to the first transcript, the
   first command in the grammar and the editor's first name.

@@ -6,7 +6,8 @@ pub type Style = camel | pascal | snake | constant
 // Anything outside ASCII counts as a letter, so that an accent stays with its word.
 fn is_separator(c: Char) -> Bool { Int(c) < 128 and not (c.is_digit() or unicode.is_letter(c)) }
 
-fn pieces(text: Str) -> List<Str> {
+// Returns the runs of letters and digits.
+pub fn pieces(text: Str) -> List<Str> {
   unicode.split_where(text, is_separator).filter(piece => not piece.is_empty())
 }
 

@@ -107,11 +107,13 @@ fn Scope.first_few(self, is_match: fn(Entry) -> Bool) -> List<Text> {
 
 fn letters_as_said(words: [Text]) -> Text { names.letters(words.join("")) }
 
+// A recognizer may write several words as one, such as "utf-eight".
+fn without_punctuation(words: [Text]) -> List<Str> { words.flat_map(word => names.pieces(word)) }
+
 // Returns what can be heard of some words in lower case, with all of their numbers in digits.
 fn letters_with_digits(words: [Text]) -> Text {
-  heard = words.map(word => word[..]).filter(word => not names.letters(word).is_empty())
   var text = ""
-  for group in numbers.group(heard) {
+  for group in numbers.group(without_punctuation(words)) {
     written = group.join("")
 
     // After another number a leading zero counts, so that "20 07" isn't 207.
@@ -205,7 +207,7 @@ fn Query.changes_number(self, entry: Entry) -> Bool {
 data Gap { before: Text, after: Text }
 
 fn gaps_for_numbers(words: [Text]) -> List<Gap> {
-  heard = words.map(names.letters).filter(word => not word.is_empty())
+  heard = without_punctuation(words).map(names.letters)
   var gaps = List<Gap>(), start: Size = 0
   for run in heard.chunks_by(word => numbers.is_spelled_out(word)) {
     end = start + run.size
