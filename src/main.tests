@@ -206,6 +206,20 @@ test "part of a name with a number is a guess" {
   })
 }
 
+test "curly quotes and an ellipsis don't end up in a new name" {
+  with_server(() => {
+    expect replies_among("rename count to {each("“total”", "total…")}", ["count"])
+      == [action(1, "rename", `{"from":"count","to":"total"}`)]
+  })
+}
+
+test "a curly apostrophe or a long dash doesn't hide a name" {
+  (said, name) = each(("user’s count", "usersCount"), ("test twenty–one", "test21"))
+  with_server(() => {
+    expect replies_among("delete {said}", [name]) == [action(1, "delete", "\{\"name\":\"{name}\"}")]
+  })
+}
+
 test "a new name keeps its number in words" {
   with_server(() => {
     expect say("declare base sixty four") == [action(1, "declare", `{"name":"baseSixtyFour"}`)]
