@@ -3,8 +3,13 @@ import unicode
 
 pub type Style = camel | pascal | snake | constant
 
-// Anything outside ASCII counts as a letter, so that an accent stays with its word.
-fn is_separator(c: Char) -> Bool { Int(c) < 128 and not (c.is_digit() or unicode.is_letter(c)) }
+// Outside ASCII, only the punctuation of prose separates. An accent or a symbol stays in its word.
+fn is_separator(c: Char) -> Bool {
+  if Int(c) < 128 { return not (c.is_digit() or unicode.is_letter(c)) }
+  c == '…'
+    or unicode.category(c) is :dash_punctuation | :open_punctuation | :close_punctuation
+      | :initial_punctuation | :final_punctuation
+}
 
 // Returns the runs of letters and digits.
 pub fn pieces(text: Str) -> List<Str> {
@@ -13,7 +18,7 @@ pub fn pieces(text: Str) -> List<Str> {
 
 // Makes up a name from words in lower case. Returns none if they have no letters or digits.
 pub fn coin(words: [Str], style: Style) -> Text? {
-  phrase = words.join(" ").replace("'", "").replace("’", "")
+  phrase = words.join(" ").replace("'", "").replace("‘", "").replace("’", "")
   parts = pieces(phrase)
   first = try parts.first()
   match style {
