@@ -427,6 +427,28 @@ test "a that which means nothing doesn't fall back on a less likely name" {
   })
 }
 
+test "that isn't taken for a variable, whatever punctuation is around it" {
+  with_server(() => {
+    _ = say("declare width")
+    _ = report_subject(1, "width")
+    expect say(each("delete that .", "delete “that”")) == [action(2, "delete", `{"name":"width"}`)]
+  })
+}
+
+test "scratch that cancels, whatever punctuation is around it" {
+  with_server(() => {
+    _ = say("delete width")
+    expect say(each("Scratch that .", "Scratch that…", `"Scratch that."`)) == scratched(2, 1)
+  })
+}
+
+test "a period that stands apart doesn't hide a tie" {
+  with_server(() => {
+    expect replies_among("delete line 5 .", ["line5"]) is [reply]
+      and reply.starts_with(`{"type":"choice"`)
+  })
+}
+
 test "an editor has five seconds to give the names" {
   with_server(() => {
     _ = say("describe width")

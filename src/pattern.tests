@@ -29,6 +29,11 @@ test "only a text slot takes more than twelve words" {
   expect values(`{a:text}`, "x ".repeat(500)).size == 1
 }
 
+test "one mark in a phrase isn't taken for another" {
+  expect values("press .", "press .") == [[]]
+  expect values("press ,", "press .").is_empty()
+}
+
 test "a bad phrase is refused" {
   expect compile(" ") fails :empty
   expect compile(
