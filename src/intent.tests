@@ -37,3 +37,31 @@ test "an option isn't chosen on a toss-up or a long shot" {
   expect hear([("shoes on", 0.9), ("choose one", 0.1)]) is :unclear
   expect hear([("choose one", 0.52), ("scratch that", 0.48)]) is :scratch
 }
+
+// The ways in which a recognizer may dress up some words.
+fn punctuated(plain: Str) -> List<Text> {
+  var forms: List<Text> = ["\"{plain}.\"", "“{plain}”", "'{plain}'", "« {plain} »"]
+  for mark in [".", ",", ";", ":", "!", "?", "...", "…"] {
+    for gap in [mark, " {mark}"] {
+      forms.append([plain + gap, plain.replace(" ", "{gap} "), "{mark} {plain}"])
+    }
+  }
+
+  forms
+}
+
+test "a recognizer's punctuation never changes what's meant, outside dictation" {
+  plain = each(
+    "scratch that",
+    "choose two",
+    "save file",
+    "undo that",
+    "go to line forty two",
+    "declare user count",
+    "describe that",
+    "rename time to live to expiry",
+    "delete line 5",
+    "good morning",
+  )
+  for form in punctuated(plain) { expect hear([(form, 0.9)]) == hear([(plain, 0.9)]) }
+}

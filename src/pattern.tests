@@ -43,3 +43,15 @@ test "a bad phrase is refused" {
   expect compile(`{a:number} {b:number} {c:number} {d:number} {e:number}`) fails :too_many_slots
   expect compile(`type {a:text} now`) fails :text_not_last
 }
+
+const marks: List<Text> = [".", ",", ";", ":", "!", "?", "...", "…", "'", "\""]
+
+test "a mark in a phrase fits itself and no other" {
+  (written, said) = (each(marks), each(marks))
+  expect values("press {written}", "press {said}").size == if said == written { 1 } else { 0 }
+}
+
+test "dictation keeps each mark, wherever it stands" {
+  text = each("_", "_ a", "a _ b", "a _", "_a_").replace("_", each(marks))
+  expect values(`type {words:text}`, "type {text}") == [[:text(text)]]
+}
