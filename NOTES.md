@@ -24,6 +24,8 @@
 - Commands depend on each other as README.md says, and a failure drops the commands that were already
   waiting for it. Later ones run as usual.
 - A reading's score is its transcript's confidence, less 0.15 for each name that's only close.
+- Quotes around a word and sentence punctuation after it are ignored, except in dictated text. So is
+  a mark that stands by itself, unless the grammar's phrase has that very mark there.
 - A name matches exactly whatever its case, separators and spacing. Curly quotes, long dashes and
   "…" are separators too, and are left out of a new name.
 - Only if no name matches exactly, one is close if she said whole words from it ("count" for

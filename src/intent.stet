@@ -106,7 +106,7 @@ spec fn has_no_rival_above(
 
 fn read_control(transcript: Transcript) -> Heard? {
   words = speech.words(transcript.text)
-  control: Control = match words.map(word => word.plain[..]) {
+  control: Control = match speech.without_marks(words) {
     ["scratch", "that"] => :scratch
     ["choose", option] => :choose(try read_option(option))
     else => return none

@@ -80,7 +80,8 @@ pub spec fn are_labeled_apart(slots: [Slot]) -> Bool {
   }
 }
 
-// Returns the slots' contents for each way in which all of the words fit the pattern.
+// Returns the slots' contents for each way in which all of the words fit the pattern. A mark is
+// passed over, unless the pattern has it or it's in a text slot.
 pub fn Pattern.fit(self, words: [Word]) -> List<List<Slot>> {
   claim every slots in result { are_labeled_apart(slots) }
 
@@ -95,10 +96,13 @@ fn fit_parts(parts: [Part], words: [Word]) -> List<List<Slot>> {
     are_labeled_apart(slots) and every slot in slots { has_label(parts, slot.label) }
   }
 
-  part = parts.first() else return if words.is_empty() { [[]] } else { [] }
+  part = parts.first() else return if words.all(word => word.is_mark) { [[]] } else { [] }
   if words.is_empty() { return [] }
   match part {
-    :word(plain) => if words[0].plain == plain { fit_parts(parts[1..], words[1..]) } else { [] }
+    :word(plain) => {
+      at = words.find_where(word => word.plain == plain or not word.is_mark) else return []
+      if words[at].plain == plain { fit_parts(parts[1..], words[at + 1..]) } else { [] }
+    }
     :slot(label, kind) => {
       var fits = List<List<Slot>>()
       (fewest, most) = if kind is :text {
@@ -122,12 +126,13 @@ fn fit_parts(parts: [Part], words: [Word]) -> List<List<Slot>> {
 }
 
 fn fill(kind: Kind, words: [Word]) -> Content? {
-  plain = words.map(word => word.plain[..])
+  plain = speech.without_marks(words)
   match kind {
+    :text => :value(:text(words.map(word => word.written[..]).join(" ")))
+    _ if words.last() is some(last) and last.is_mark => none  // That's left for the next part.
     :name if plain is ["that"] => :that
-    :name => :spoken_name(words.map(word => copy word.plain))
+    :name => :spoken_name(plain.map(word => copy word))
     :number => :value(:number(try numbers.parse(plain)))
     :new_name(style) => :value(:text(try names.coin(plain, style)))
-    :text => :value(:text(words.map(word => word.written[..]).join(" ")))
   }
 }

@@ -4,7 +4,6 @@ import unicode
 
 const max_transcript_size = 8 << 10  // This is about ten minutes of talking.
 const tie_margin = 50
-const sentence_punctuation = ascii_set(".,;:!?")
 
 pub type Confidence = F64 where 0.0 <= it <= 1.0
 
@@ -28,13 +27,29 @@ pub fn is_long_shot(score: Score, transcripts: [Transcript]) -> Bool {
 }
 
 // `plain` is for comparing. It lacks the capitals and the punctuation that a recognizer may add.
-pub data Word { written: Text, plain: Text }
+// A mark is such punctuation standing by itself, and is compared as it's written.
+pub data Word { written: Text, plain: Text, is_mark: Bool }
 
 pub fn words(text: Str) -> List<Word> {
-  unicode.words(text).map(written => Word {
-    written,
-    plain: unicode.lower(unicode.nfc(written.trim_end_chars(sentence_punctuation))),
+  unicode.words(text).map(written => {
+    (_, unquoted) = unicode.split_prefix_where(written, is_quote)
+    (bare, _) = unicode.split_suffix_where(unquoted, c => is_quote(c) or ends_clause(c))
+    is_mark = bare.is_empty()
+    Word {
+      written,
+      plain: unicode.lower(unicode.nfc(if is_mark { written } else { bare })),
+      is_mark,
+    }
   })
+}
+
+fn is_quote(c: Char) -> Bool { c is '"' | '\'' | '“' | '”' | '‘' | '’' | '«' | '»' }
+
+fn ends_clause(c: Char) -> Bool { c is '.' | ',' | ';' | ':' | '!' | '?' | '…' }
+
+// Returns the plain form of each word that isn't a mark.
+pub fn without_marks(said: [Word]) -> List<Str> {
+  said.filter_map(word => if word.is_mark { none } else { word.plain[..] })
 }
 
 expect words(" Save,  FILE. ").map(word => copy word.plain) == ["save", "file"]
