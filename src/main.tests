@@ -418,6 +418,29 @@ test "that never reaches back past the command before" {
   })
 }
 
+test "that doesn't reach back past a command that may have been taken for scratch that" {
+  heard: List<(Str, F64)> = each(
+    [("describe hat", 0.52), ("scratch that", 0.48)],
+    [("the scribe hat", 0.9), ("scratch that", 0.05)],
+  )
+  with_server(() => {
+    _ = say("declare width")
+    _ = report_subject(1, "width")
+    expect send(utterance(heard)) == [dropped(2, "nothing_to_scratch")]
+    expect say("delete that") == [dropped(3, "nothing_to_refer_to")]
+  })
+}
+
+test "after a scratch that comes too late, she can still delete that" {
+  with_server(() => {
+    _ = say("declare width")
+    _ = report_subject(1, "width")
+    expect send(utterance([("scratch that", 0.5), ("scratch hat", 0.48)]))
+      == [dropped(2, "nothing_to_scratch")]
+    expect say("delete that") == [action(3, "delete", `{"name":"width"}`)]
+  })
+}
+
 test "a that which means nothing doesn't fall back on a less likely name" {
   with_server(() => {
     _ = send(utterance([("delete that", 0.6), ("delete hat", 0.4)]))
