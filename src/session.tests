@@ -322,6 +322,22 @@ test "the rules hold for any two transcripts" {
   watcher.wind_down()
 }
 
+// This states the harm, and doesn't rely on the model's idea of what she said.
+test "that never reaches back past what may have been another command" {
+  first = Candidate { phrase: each(Phrase.all), likelihood: :top }
+  second = Candidate { phrase: each(Phrase.all), likelihood: each(Likelihood.all) }
+  is_command = first.is_command() or (second.is_command() and second.likelihood is :top | :tied)
+  is_garbled = first.phrase is :mumble and second.likelihood is :long_shot
+  if not is_command and not is_garbled { return }
+
+  var watcher = Watcher()
+  steps: List<Step> = [:say(:move), :report(0, true), :say_unclearly([first, second], :no_choice)]
+  for step in steps { watcher.take_step(step) }
+  delete_that = Candidate { phrase: :delete_that, likelihood: :top }
+  replies = watcher.receive(:utterance(Spoken { transcripts: [delete_that.transcript()] }))
+  expect not replies.any(reply => reply is :action(_))
+}
+
 fn draw_speech(edit rng: random.Rng) -> Step {
   if rng.below(2) == 0 { return :say(Phrase.all[rng.below(Phrase.all.size)]) }
 

@@ -44,7 +44,7 @@ pub fn Candidate.transcript(self) -> Transcript {
   Transcript { text: @phrase.words, confidence: F64(@likelihood.score) / 1000.0 }
 }
 
-fn Candidate.is_command(self) -> Bool { @phrase.role is not :scratch | :choose | :noise }
+pub fn Candidate.is_command(self) -> Bool { @phrase.role is not :scratch | :choose | :noise }
 
 fn is_long_shot(score: Int, said: [Candidate]) -> Bool {
   said.any(other => other.likelihood.score > 2 * score)
