@@ -43,6 +43,8 @@
   destructive. Nothing is destroyed, and she can say the canceled command again.
 - "That" means nothing after a command that failed, was scratched, wasn't understood or had no
   subject. It never reaches further back, and a name slot can't take it for a variable called `that`.
+- "That" also means nothing after a "scratch that" which may have been a command: one was about as
+  likely, or some transcript was more than twice as likely.
 - An utterance waits, and is waited for, as any of its transcripts would be, however unlikely.
 - Names and outcomes that the server isn't waiting for are ignored.
 - A choice and an idle connection stay open for any length of time. Half a line gets 10 seconds.

@@ -3,7 +3,12 @@ import ./grammar { Grammar, Parse }
 import ./numbers
 import ./speech { Score, Transcript }
 
-pub type Intent = command(List<Parse>) | scratch | choose(option: Int) | unclear | not_understood
+pub type Intent =
+  | command(List<Parse>)
+  | scratch(may_be_command: Bool)
+  | choose(option: Int)
+  | unclear
+  | not_understood
 
 type Control = scratch | choose(option: Int)
 data Heard { control: Control, score: Score }
@@ -11,7 +16,7 @@ data Heard { control: Control, score: Score }
 pub fn recognize(commands: Grammar, transcripts: [Transcript]) -> Intent {
   // It's "scratch that" just if that was heard, and nothing that's understood leads it by over
   // 0.05.
-  claim (result is :scratch) == any transcript in transcripts {
+  claim (result is :scratch(_)) == any transcript in transcripts {
     read_control(transcript) is some(heard)
       and heard.control is :scratch
       and has_no_rival_above(heard.score + 50, commands, transcripts, _ => true)
@@ -63,14 +68,15 @@ pub fn recognize(commands: Grammar, transcripts: [Transcript]) -> Intent {
       == has_no_rival_above(heard.score + 50, commands, transcripts, _ => true)
   }
 
+  may_be_command = parses.any(parse => speech.is_about_as_good(parse.score, best))
+    or speech.is_long_shot(best, transcripts)
+
   // A close call goes to "scratch that", since it's easy to say a canceled command again.
-  if contenders.any(heard => heard.control is :scratch) { return :scratch }
+  if contenders.any(heard => heard.control is :scratch) { return :scratch(may_be_command) }
 
   // Choosing may destroy something, so it has to be the only good reading.
   if contenders.first() is some(first) and first.control is :choose(option) {
-    is_clear = contenders.all(heard => heard.control == first.control)
-      and not parses.any(parse => speech.is_about_as_good(parse.score, best))
-      and not speech.is_long_shot(best, transcripts)
+    is_clear = contenders.all(heard => heard.control == first.control) and not may_be_command
 
     prove if is_clear {
       has_no_rival_above(best - 51, commands, transcripts, other => other != first.control)

@@ -9,13 +9,13 @@ fn hear(transcripts: [(Str, F64)]) -> Intent {
   )
 }
 
-expect hear([("Scratch that!", 0.9)]) is :scratch
-expect hear([("scratch the", 0.9), ("scratch that", 0.1)]) is :scratch
+expect hear([("Scratch that!", 0.9)]) is :scratch(false)
+expect hear([("scratch the", 0.9), ("scratch that", 0.1)]) is :scratch(true)
 expect hear([("scratch that one", 0.9)]) is :not_understood
 expect hear([("type scratch that", 0.9)]) is :command(_)
 
 test "scratch that wins unless a command is clearly likelier" {
-  expect hear([("delete hat", 0.5), ("scratch that", 0.45)]) is :scratch
+  expect hear([("delete hat", 0.5), ("scratch that", 0.45)]) is :scratch(true)
   expect hear([("delete hat", 0.5), ("scratch that", 0.44)]) is :command([parse])
     and not parse.is_guess
 }
@@ -35,7 +35,7 @@ test "an option isn't chosen on a toss-up or a long shot" {
   expect hear([("choose one", 0.52), ("line one", 0.48)]) is :unclear
   expect hear([("choose one", 0.48), ("line one", 0.52)]) is :unclear
   expect hear([("shoes on", 0.9), ("choose one", 0.1)]) is :unclear
-  expect hear([("choose one", 0.52), ("scratch that", 0.48)]) is :scratch
+  expect hear([("choose one", 0.52), ("scratch that", 0.48)]) is :scratch(false)
 }
 
 // The ways in which a recognizer may dress up some words.

@@ -128,7 +128,7 @@ pub fn Session.receive(
 
   // "Scratch that" cancels the latest unfinished utterance, and the others stay just as they were.
   claim if request is :utterance(spoken)
-      and intent.recognize(commands, spoken.transcripts) is :scratch {
+      and intent.recognize(commands, spoken.transcripts) is :scratch(_) {
     answers_scratch(result, old @line.unfinished, @line.unfinished)
   }
 
@@ -141,7 +141,7 @@ pub fn Session.receive(
 
   prove adds_only_answer(request, commands, old @answers, @answers)
   spec is_scratch =
-    request is :utterance(spoken) and intent.recognize(commands, spoken.transcripts) is :scratch
+    request is :utterance(spoken) and intent.recognize(commands, spoken.transcripts) is :scratch(_)
   prove if is_scratch { are_waiting(@line.unfinished) }
   spec due = @outbox.posted[@outbox.sent.size..]
   prove if is_scratch { answers_scratch(due, old @line.unfinished, @line.unfinished) }
@@ -202,7 +202,7 @@ fn Session.hear(edit self, commands: Grammar, spoken: Spoken) {
     :command(_) if @line.unfinished.size + @running.size >= max_open_utterances =>
       @lose_command(:too_many_open)
     :command(parses) => @enqueue(parses)
-    :scratch => @scratch()
+    :scratch(may_be_command) => @scratch(may_be_command)
     :choose(option) => @choose_by_voice(spoken.showing, option)
     :unclear => @lose_command(:unclear)
     :not_understood => @lose_command(:not_understood)
@@ -257,7 +257,8 @@ fn Session.context_changers(self) -> List<Int> {
   numbers
 }
 
-fn Session.scratch(edit self) {
+fn Session.scratch(edit self, may_be_command: Bool) {
+  if may_be_command { @that = :nothing }  // As for any other command that's lost.
   canceled = @line.scratch() else return @turn_away(:nothing_to_scratch)
   @outbox.post(:dropped(Dropped { utterance: canceled, reason: :scratched }))
   @outbox.post(:scratched(Scratched { utterance: @line.count(), canceled }))

@@ -158,13 +158,14 @@ fn Watcher.say(edit self, said: List<Candidate>, screen: Screen) {
     :no_choice => none
   }
 
-  previous_command = @numbers(record => record.purpose is :command | :lost(_)).last()
+  previous_command =
+    @numbers(record => record.purpose is :command | :lost(_) | :scratch(true)).last()
   var record = Record { said, purpose: speaker.purpose_of(said), previous_command }
   var expected: Reply? = none
   match record.purpose {
     :command if @open().size >= 100 => record.refusal = :too_many_open
     :command => record.depends_on = @dependencies(record)
-    :scratch => if @unfinished().last() is some(canceled) {
+    :scratch(_) => if @unfinished().last() is some(canceled) {
       @records[canceled].refusal = :scratched
       expected = :scratched(Scratched { utterance: number, canceled })
     } else {

@@ -50,13 +50,17 @@ fn is_long_shot(score: Int, said: [Candidate]) -> Bool {
   said.any(other => other.likelihood.score > 2 * score)
 }
 
-pub type Purpose = command | scratch | choose(option: Int) | lost(DropReason)
+pub type Purpose = command | scratch(is_doubtful: Bool) | choose(option: Int) | lost(DropReason)
 
 pub fn purpose_of(said: [Candidate]) -> Purpose {
   understood = said.filter(each => each.phrase.role is not :noise)
   best = understood.map(each => each.likelihood.score).max() else return :lost(:not_understood)
   close = understood.filter(each => best - each.likelihood.score <= 50).map(each => each.phrase)
-  if close.has(:scratch) { return :scratch }
+  if close.has(:scratch) {
+    has_command = close.any(phrase => phrase.role is not :scratch | :choose)
+    return :scratch(has_command or is_long_shot(best, said))
+  }
+
   choice = close.first_where(phrase => phrase.role is :choose) else return :command
   if close.any(phrase => phrase != choice) or is_long_shot(best, said) { return :lost(:unclear) }
   :choose(choice.meanings.to_int() else panic("an option is a number"))
