@@ -199,6 +199,19 @@ test "a hyphen beside a number doesn't let it find another" {
   })
 }
 
+test "a number isn't found in two that a name keeps apart, or in the start of a longer one" {
+  (said, name) = each(
+    ("delete test twenty one", "test2_1"),
+    ("delete conv 11", "conv1_1"),
+    ("delete grid twelve three", "grid_1_23"),
+    ("describe test twenty one", "my_test_2_1"),
+    ("describe limit one", "limit_1_000"),
+  )
+  with_server(() => {
+    expect replies_among(said, [name]) == [dropped(1, "unknown_name")]
+  })
+}
+
 test "part of a name with a number is a guess" {
   with_server(() => {
     expect replies_among("delete base sixty four", ["base64Encode"])
