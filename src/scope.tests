@@ -270,3 +270,40 @@ test "punctuation finds just what spaces do, wherever it's attached" (
     for name in names_around(number) { expect lookup(said, [name]) == lookup(spaced, [name]) }
   }
 }
+
+type Small = Int where 1 <= it <= 9999
+
+// Returns the digits with a separator at each place in turn, but for one that marks the thousands.
+fn split_elsewhere(digits: Str, except: Int) -> List<Text> {
+  List
+    .filled_by(digits.size, at => at)
+    .filter(at => at > 0 and at != except and digits.size - at != 3)
+    .map(at => "{digits[..at]}_{digits[at..]}")
+}
+
+test "a name may keep two of her numbers apart, but never splits one" (first: Small, second: Pair) {
+  manner = each(Manner.whole, Manner.in_digits)
+  said = "grid {first} {say_number(second, manner)}"
+  for digits in ["{first}_{second}", "{first}{second}"] {
+    expect lookup(said, ["grid{digits}"]) == exact(["grid{digits}"])
+    expect lookup(said, ["my_grid_{digits}"]) == close(["my_grid_{digits}"])
+  }
+
+  for digits in split_elsewhere("{first}{second}", except: "{first}".size) {
+    expect lookup(said, ["grid{digits}", "my_grid_{digits}", "grids{digits}"]) == close([])
+  }
+}
+
+test "thousands that are set apart are still one number" (high: Small, low: Small, manner: Manner) {
+  number = (high % 999 + 1) * 1000 + low % 1000
+  name = "limit_{number.with_commas().replace(",", "_")}"
+  expect lookup("limit {say_number(number, manner)}", [name]) == exact([name])
+  expect lookup("limit {number.with_commas()}", [name]) == exact([name])
+  expect lookup("limit {say_number(number / 1000, manner)}", [name]) == close([])
+  expect lookup("{say_number(number % 1000, manner)} rows", ["{name}_rows"]) == close([])
+}
+
+expect lookup("x eighty six sixty four", ["x86_64"]) == exact(["x86_64"])
+expect lookup("x86 64", ["x86_64"]) == exact(["x86_64"])
+expect lookup("python 3.11", ["python3_11", "python31_1"]) == exact(["python3_11"])
+expect lookup("backup twenty twenty four", ["backup_2024_001"]) == close(["backup_2024_001"])
