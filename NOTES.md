@@ -1,10 +1,8 @@
 # Notes
 
 ## Open questions about the spec
-- **Does a separator between digits matter?** Here it doesn't, as anywhere else in a name, so that
-  "one thousand" matches `limit_1_000`. But then "twenty one" matches `test2_1` exactly too.
-  A separator does still end a word, so "x eighty six" is close to `x86_64`, and by the same rule
-  "limit one" is close to `limit_1_000`, which strains rule 7. She's asked before it's destroyed.
+- **Is `layer_1_128` one number or two?** Here a separator before exactly three digits sets off
+  thousands, so it's 1,128. Then "layer one" doesn't find it, and "layer eleven twenty eight" does.
 
 ## Rules that must always hold
 1. My actions happen in the order that I spoke them, and none happens twice.
@@ -26,8 +24,8 @@
 - A reading's score is its transcript's confidence, less 0.15 for each name that's only close.
 - Quotes around a word and sentence punctuation after it are ignored, except in dictated text. So is
   a mark that stands by itself, unless the grammar's phrase has that very mark there.
-- A name matches exactly whatever its case, separators and spacing. Curly quotes, long dashes and
-  "…" are separators too, and are left out of a new name.
+- A name matches exactly whatever its case, separators and spacing, unless a separator splits a
+  number. Curly quotes, long dashes and "…" are separators too, and are left out of a new name.
 - Only if no name matches exactly, one is close if she said whole words from it ("count" for
   `userCount`), or four or more letters with one of them wrong, added or missing.
 - A wrong letter isn't forgiven in digits that she said, or if it turns one spelled-out number into

@@ -57,11 +57,11 @@ pub fn Scope.find(self, words: [Text]) -> Matches {
     are_first_few(result.names, @entries, entry => nearly_fits(entry, words))
   }
 
-  said = letters_as_said(words)
-  if said.is_empty() { return Matches { names: [], is_exact: false } }
+  said = spell_as_said(words)
+  if said.letters.is_empty() { return Matches { names: [], is_exact: false } }
 
-  with_digits = letters_with_digits(words)
-  exact = @first_few(entry => entry.letters == said or entry.letters == with_digits)
+  with_digits = spell_with_digits(words)
+  exact = @first_few(entry => said.is_all_of(entry) or with_digits.is_all_of(entry))
   if not exact.is_empty() { return Matches { names: exact, is_exact: true } }
 
   query = Query(words)
@@ -70,12 +70,18 @@ pub fn Scope.find(self, words: [Text]) -> Matches {
 
 // Whether a name sounds just like the words, as said or with their numbers in digits.
 pub spec fn fits(entry: Entry, words: [Text]) -> Bool {
-  said = letters_as_said(words)
-  not said.is_empty() and (entry.letters == said or entry.letters == letters_with_digits(words))
+  said = spell_as_said(words)
+  not said.letters.is_empty()
+    and (has_spelling(entry, said) or has_spelling(entry, spell_with_digits(words)))
+}
+
+spec fn has_spelling(entry: Entry, spelling: Spelling) -> Bool {
+  splits_number = not spelling.number_ends.is_empty() and spelling.is_split_by(words_of(entry))
+  entry.letters == spelling.letters and not splits_number
 }
 
 spec fn nearly_fits(entry: Entry, words: [Text]) -> Bool {
-  not letters_as_said(words).is_empty() and Query(words).is_close(entry)
+  not spell_as_said(words).letters.is_empty() and Query(words).is_close(entry)
 }
 
 // Whether `found` has the first five names that match, each once, in the editor's order.
@@ -105,47 +111,85 @@ fn Scope.first_few(self, is_match: fn(Entry) -> Bool) -> List<Text> {
   found
 }
 
-fn letters_as_said(words: [Text]) -> Text { names.letters(words.join("")) }
+// What can be heard of some words. `number_ends` has the count of digits up to the end of each
+// number, so it's 2 and 4 for "x86 64".
+data Spelling { letters: Text, number_ends: Set<Int> }
+
+fn Spelling.new(pieces: [Str]) -> Spelling {
+  var number_ends = Set<Int>(), digits = 0
+  for run in pieces.flat_map(piece => runs_of_digits(piece)) {
+    digits += run.size
+    number_ends.add(digits)
+  }
+
+  Spelling { letters: names.letters(pieces.join("")), number_ends }
+}
 
 // A recognizer may write several words as one, such as "utf-eight".
 fn without_punctuation(words: [Text]) -> List<Str> { words.flat_map(word => names.pieces(word)) }
 
-// Returns what can be heard of some words in lower case, with all of their numbers in digits.
-fn letters_with_digits(words: [Text]) -> Text {
-  var text = ""
+fn spell_as_said(words: [Text]) -> Spelling { Spelling(without_punctuation(words)) }
+
+// Takes words in lower case, and puts all of their numbers in digits.
+fn spell_with_digits(words: [Text]) -> Spelling {
+  var pieces = List<Text>()
   for group in numbers.group(without_punctuation(words)) {
     written = group.join("")
 
     // After another number a leading zero counts, so that "20 07" isn't 207.
-    keeps_zero = written.starts_with("0") and text.bytes.last() is some('0'..='9')
-    text.add(
+    keeps_zero = written.starts_with("0")
+      and pieces.last() is some(previous)
+      and previous.bytes.last() is some('0'..='9')
+    pieces.push(
       if not keeps_zero and numbers.parse(group) is some(number) { "{number}" } else { written }
     )
   }
 
-  names.letters(text)
+  Spelling(pieces.map(piece => piece[..]))
+}
+
+fn Spelling.is_all_of(self, entry: Entry) -> Bool {
+  entry.letters == @letters and (@number_ends.is_empty() or not @is_split_by(words_of(entry)))
+}
+
+// Takes words that have the same digits. Returns whether one ends partway through a number, as the
+// 2 of test2_1 does in "test 21".
+fn Spelling.is_split_by(self, words: [Text]) -> Bool {
+  var digits = 0
+  for word in words {
+    if not is_digits(word) { continue }
+    digits += word.size
+    if not @number_ends.has(digits) { return true }
+  }
+
+  false
 }
 
 // What a search for close names needs to know of her words. It's worked out once for all the names.
-data Query { said: Text, with_digits: Text, has_number_words: Bool, gaps: List<Gap> }
+data Query { said: Spelling, with_digits: Spelling, has_number_words: Bool, gaps: List<Gap> }
 
 fn Query.new(words: [Text]) -> Query {
-  (said, with_digits) = (letters_as_said(words), letters_with_digits(words))
-  Query { has_number_words: with_digits != said, said, with_digits, gaps: gaps_for_numbers(words) }
+  (said, with_digits) = (spell_as_said(words), spell_with_digits(words))
+  Query {
+    has_number_words: with_digits.letters != said.letters,
+    said,
+    with_digits,
+    gaps: gaps_for_numbers(words),
+  }
 }
 
 inline fn Query.is_close(self, entry: Entry) -> Bool {
   // A close name has what she said as whole words, or is one letter off and keeps her digits.
   claim if result {
-    spells_run(@said, words_of(entry))
-      or spells_run(@with_digits, words_of(entry))
-      or (is_one_letter_off(@said, entry.letters)
-        and @said.char_count() >= 4
-        and (runs_of_digits(@said).is_empty()
-          or runs_of_digits(@said) == runs_of_digits(entry.letters)))
+    spells_run(@said.letters, words_of(entry))
+      or spells_run(@with_digits.letters, words_of(entry))
+      or (is_one_letter_off(@said.letters, entry.letters)
+        and @said.letters.char_count() >= 4
+        and (runs_of_digits(@said.letters).is_empty()
+          or runs_of_digits(@said.letters) == runs_of_digits(entry.letters)))
   }
 
-  (is_misheard(@said, entry.letters) and not @changes_number(entry))
+  (is_misheard(@said.letters, entry.letters) and not @changes_number(entry))
     or is_part_of(@said, entry, keep_numbers_whole: @has_number_words)
     or (@has_number_words and is_part_of(@with_digits, entry, keep_numbers_whole: false))
 }
@@ -192,15 +236,19 @@ fn is_misheard(said: Str, letters: Str) -> Bool {
 // Whether the one letter by which a name differs changes a number that she said, as it does from
 // "test 21" to test201, or from "item eight" to itemEighty.
 fn Query.changes_number(self, entry: Entry) -> Bool {
-  said_digits = runs_of_digits(@said)
-  if not said_digits.is_empty() and said_digits != runs_of_digits(entry.letters) { return true }
+  said_digits = runs_of_digits(@said.letters)
+  if not said_digits.is_empty()
+      and (said_digits != runs_of_digits(entry.letters) or @said.is_split_by(words_of(entry))) {
+    return true
+  }
+
   if not @has_number_words { return false }
 
   // A name such as itemeighty doesn't show where its number starts, but her words do.
   if @gaps.any(gap => gap.holds_number(entry.letters)) { return true }
 
-  name = letters_with_digits(words_of(entry))
-  without_digits(name) == without_digits(@with_digits)
+  name = spell_with_digits(words_of(entry))
+  without_digits(name.letters) == without_digits(@with_digits.letters)
 }
 
 // The letters that she said on each side of a number that she spelled out.
@@ -232,27 +280,44 @@ fn runs_of_digits(text: Str) -> List<Str> {
 
 fn without_digits(text: Str) -> List<u8> { text.bytes.filter(byte => not byte.is_digit()) }
 
-fn words_of(entry: Entry) -> List<Text> { names.split(entry.name).map(names.letters) }
+fn is_digits(word: Str) -> Bool { word.bytes.all(byte => byte.is_digit()) }
+
+// A number is one word, even if its thousands are set apart as in limit_1_000.
+fn words_of(entry: Entry) -> List<Text> {
+  var words = List<Text>(), may_have_thousands = false
+  for written in names.split(entry.name) {
+    if may_have_thousands and written.size == 3 and is_digits(written) {
+      words[words.size - 1].add(written)
+    } else {
+      words.push(names.letters(written))
+      may_have_thousands = written.size <= 3 and is_digits(written)
+    }
+  }
+
+  words
+}
 
 // Whether what was said is one or more whole words in a row, as "count" is in userCount.
-fn is_part_of(said: Str, entry: Entry, keep_numbers_whole: Bool) -> Bool {
+fn is_part_of(said: Spelling, entry: Entry, keep_numbers_whole: Bool) -> Bool {
   // Splitting a name is slow, so rule out most of them first.
-  if entry.letters.size <= said.size or not entry.letters.contains(said) { return false }
+  if entry.letters.size <= said.letters.size or not entry.letters.contains(said.letters) {
+    return false
+  }
 
   words = words_of(entry)
   is_run_of(said, words) and (not keep_numbers_whole or is_run_of(said, join_number_words(words)))
 }
 
-fn is_run_of(said: Str, words: [Text]) -> Bool {
-  claim if result { spells_run(said, words) }
+fn is_run_of(said: Spelling, words: [Text]) -> Bool {
+  claim if result { spells_run(said.letters, words) }
 
   for first in 0..words.size {
-    var rest = said
+    var rest = said.letters[..]
     for at, word in words[first..] {
-      invariant said == words[first..first + at].flat_map(each => each.bytes) + rest.bytes
+      invariant said.letters == words[first..first + at].flat_map(each => each.bytes) + rest.bytes
 
       rest = rest.strip_prefix(word) else break
-      if rest.is_empty() { return true }
+      if rest.is_empty() and not said.is_split_by(words[first..=first + at]) { return true }
     }
   }
 
