@@ -294,6 +294,13 @@ test "two transcripts can tie, and the choice can be turned down" {
   })
 }
 
+test "transcripts that are just 0.05 apart tie, even with four decimal places" {
+  with_server(() => {
+    _ = send(utterance([("delete cash", 0.5505), ("delete cache", 0.5005)]))
+    expect give_names(1, ["cash", "cache"]) == [which_to_delete(1, ["cash", "cache"])]
+  })
+}
+
 test "a choice can be answered by voice, but only the one that she saw" {
   with_server(() => {
     _ = say("delete size")
