@@ -18,7 +18,8 @@
 - An utterance is finished once its action is sent or it's dropped, so "scratch that" is never an
   undo. It passes over an utterance that wasn't understood, and cancels the one before it if that's
   still unfinished.
-- Two readings are "equally good" if they're within 0.05 on the recognizer's scale of 0 to 1.
+- Two readings are "equally good" if they're within 0.05 on the recognizer's scale of 0 to 1, once
+  each confidence is rounded to three places.
 - Commands depend on each other as README.md says, and a failure drops the commands that were already
   waiting for it. Later ones run as usual.
 - A reading's score is its transcript's confidence, less 0.15 for each name that's only close.

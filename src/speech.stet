@@ -15,7 +15,10 @@ pub type Speech = Text where it.size <= max_transcript_size
 pub data Transcript is Json { text: Speech, confidence: Confidence }
 
 pub fn Transcript.score(self) -> Score {
-  (@confidence * 1000.0).round().to_int(0, 1000) else panic("a confidence is from 0 to 1")
+  // A half such as 0.5005 may be a little more or less in binary, but it always has to round up.
+  billionths =
+    (@confidence * 1e9).round().to_int(0, 1_000_000_000) else panic("a confidence is from 0 to 1")
+  (billionths + 500_000) / 1_000_000
 }
 
 // Whether `score` is too close to `best` to say which is right.
