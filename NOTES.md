@@ -1,8 +1,20 @@
 # Notes
 
 ## Open questions about the spec
+- **Should digits in a transcript find a spelled-out name?** Here they don't. If the recognizer
+  writes "delete item 21", `item21` is deleted without asking, even with `itemTwentyOne` in scope.
+  That strains rule 8. The alternative is to read digits as words too, and ask.
+- **Should "delete that" ask if the command before was a toss-up?** Here it trusts the editor's
+  subject. So with `size` and `SIZE` in scope, "describe size, delete that" deletes the first, perhaps
+  before she has seen which it was. That strains rule 3. The alternative is to confirm it.
+- **Does a decimal point matter?** Here it's a space, so "py 3.11" matches `py311`. But "delete
+  timeout 1.5" then deletes `timeout15` without asking, which strains rule 7. The alternative is to
+  match only a name with a separator there.
 - **Is `layer_1_128` one number or two?** Here a separator before exactly three digits sets off
   thousands, so it's 1,128. Then "layer one" doesn't find it, and "layer eleven twenty eight" does.
+- **Should a number slot take "1,000"?** Here it doesn't, so "go to line 1,000" isn't understood.
+- **Should "choose two" beat a command with the same words?** Here they tie. With a phrase such as
+  `{words:text}` in the grammar, a spoken option is always `unclear`.
 
 ## Rules that must always hold
 1. My actions happen in the order that I spoke them, and none happens twice.
@@ -46,5 +58,8 @@
   likely, or some transcript was more than twice as likely.
 - An utterance waits, and is waited for, as any of its transcripts would be, however unlikely.
 - Names and outcomes that the server isn't waiting for are ignored.
-- A choice and an idle connection stay open for any length of time. Half a line gets 10 seconds.
+- A choice and an idle connection stay open for any length of time. A pause of 10 seconds in the
+  middle of a line closes the connection.
+- A connection that needs over 256 MiB, or 10 seconds of work at a stretch, is cut off with no
+  `closing`.
 - An unknown field in a message or in the grammar is an error.
