@@ -280,7 +280,9 @@ fn runs_of_digits(text: Str) -> List<Str> {
 
 fn without_digits(text: Str) -> List<u8> { text.bytes.filter(byte => not byte.is_digit()) }
 
-fn is_digits(word: Str) -> Bool { word.bytes.all(byte => byte.is_digit()) }
+fn is_digits(word: Str) -> Bool {
+  not word.is_empty() and word.bytes.all(byte => byte.is_digit())
+}
 
 // A number is one word, even if its thousands are set apart as in limit_1_000.
 fn words_of(entry: Entry) -> List<Text> {

@@ -307,3 +307,4 @@ expect lookup("x eighty six sixty four", ["x86_64"]) == exact(["x86_64"])
 expect lookup("x86 64", ["x86_64"]) == exact(["x86_64"])
 expect lookup("python 3.11", ["python3_11", "python31_1"]) == exact(["python3_11"])
 expect lookup("backup twenty twenty four", ["backup_2024_001"]) == close(["backup_2024_001"])
+expect lookup("row 21", ["row_\u{a0}_21"]) == close(["row_\u{a0}_21"])
