@@ -64,11 +64,16 @@ fn bad_choice(number: Int, option: Int) -> Text {
   "\{\"type\":\"bad_choice\",\"utterance\":{number},\"option\":{option}}"
 }
 
-// A choice of which of these names to delete.
-fn which_to_delete(number: Int, names: [Str]) -> Text {
-  options = names.map(name => "\{\"action\":\"delete\",\"arguments\":\{\"name\":\"{name}\"}}")
+fn choice(number: Int, options: List<Text>) -> Text {
   "\{\"type\":\"choice\",\"utterance\":{number},\"options\":[{options.join(",")}]}"
 }
+
+fn deletion(name: Str) -> Text {
+  "\{\"action\":\"delete\",\"arguments\":\{\"name\":\"{name}\"}}"
+}
+
+// A choice of which of these names to delete.
+fn which_to_delete(number: Int, names: [Str]) -> Text { choice(number, names.map(deletion)) }
 
 fn action(number: Int, name: Str, arguments: Str = "\{}") -> Text {
   "\{\"type\":\"action\",\"utterance\":{number},\"action\":\"{name}\",\"arguments\":{arguments}}"
@@ -414,6 +419,41 @@ test "that waits for the command before, and means its subject" {
     expect give_names(1, ["width"]) == [action(1, "describe", `{"name":"width"}`)]
     expect report_subject(1, "width") == [action(2, "rename", `{"from":"width","to":"size"}`)]
     expect report_subject(2, "size") == [action(3, "delete", `{"name":"size"}`)]
+  })
+}
+
+test "that is confirmed before it's destroyed, if the command before was a toss-up" {
+  with_server(() => {
+    expect say("describe size") == [asks_for_names(1)]
+    expect say("delete that").is_empty()
+    expect give_names(1, ["size", "SIZE"]) == [action(1, "describe", `{"name":"size"}`)]
+    expect report_subject(1, "size") == [which_to_delete(2, ["size"])]
+    expect choose(2, 1) == [action(2, "delete", `{"name":"size"}`)]
+  })
+}
+
+test "that is destroyed unasked if the command before was clear" {
+  with_server(() => {
+    expect say("describe size") == [asks_for_names(1)]
+    expect say("delete that").is_empty()
+    expect give_names(1, ["size"]) == [action(1, "describe", `{"name":"size"}`)]
+    expect report_subject(1, "size") == [action(2, "delete", `{"name":"size"}`)]
+  })
+}
+
+test "doubt outlasts a pause and a harmless command, and ends when she picks an option" {
+  with_server(() => {
+    expect replies_among("describe count", ["userCount"])
+      == [action(1, "describe", `{"name":"userCount"}`)]
+    _ = report_subject(1, "userCount")
+    expect say("describe that") == [action(2, "describe", `{"name":"userCount"}`)]
+    _ = report_subject(2, "userCount")
+    wait(2h)
+    rename = `{"action":"rename","arguments":{"from":"userCount","to":"total"}}`
+    expect say("rename that to total") == [choice(3, [rename])]
+    expect choose(3, 1) == [action(3, "rename", `{"from":"userCount","to":"total"}`)]
+    _ = report_subject(3, "total")
+    expect say("delete that") == [action(4, "delete", `{"name":"total"}`)]
   })
 }
 
