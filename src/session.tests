@@ -34,6 +34,7 @@ data Record {
   has_names: Bool? = none,
   was_offered: Bool = false,
   chosen: Int? = none,
+  is_doubtful: Bool = false,
 }
 
 fn Record.may_be(self, test: fn(Phrase) -> Bool) -> Bool { @said.any(each => test(each.phrase)) }
@@ -79,7 +80,7 @@ fn Watcher.verdict(self, number: Int) -> Verdict? {
 
   if not @may_start(number) or (record.needs_names() and record.has_names is none) { return none }
   that = if record.previous_command is some(previous) and @records[previous].fate is :worked {
-    "subject{previous}"
+    speaker.Subject { name: "subject{previous}", is_doubtful: @records[previous].is_doubtful }
   } else {
     none
   }
@@ -87,7 +88,7 @@ fn Watcher.verdict(self, number: Int) -> Verdict? {
   verdict = speaker.verdict_on(record.said, record.has_names else false, that)
   match (verdict, record.chosen) {
     (:offer(_), some(0)) => :drop(:declined)
-    (:offer(options), some(option)) => :send(options[option - 1])
+    (:offer(options), some(option)) => :send(options[option - 1], false)
     else => verdict
   }
 }
@@ -229,7 +230,7 @@ fn Watcher.watch(edit self, replies: List<Reply>) {
     record = @records[number]
     match @verdict(number) {
       none => expect record.awaits_names() == @may_start(number)
-      some(:send(_)) => expect place > 0
+      some(:send(_, _)) => expect place > 0
       some(:offer(_)) => expect record.was_offered == (place == 0)
       some(:drop(reason)) => panic("utterance {number} wasn't dropped as {reason}")
     }
@@ -273,7 +274,10 @@ fn Watcher.check(edit self, reply: Reply) {
     }
     :action(act) => {
       expect act.utterance > @last_action and @unfinished().first() == act.utterance
-      expect @verdict(act.utterance) == :send(describe(act.action, act.arguments))
+      some(:send(action, is_doubtful)) =
+        @verdict(act.utterance) else panic("nothing calls for this action")
+      expect action == describe(act.action, act.arguments)
+      @records[act.utterance].is_doubtful = is_doubtful
       @last_action = act.utterance
       @finish(act.utterance, :acted(@now))
     }
@@ -337,6 +341,44 @@ test "that never reaches back past what may have been another command" {
   delete_that = Candidate { phrase: :delete_that, likelihood: :top }
   replies = watcher.receive(:utterance(Spoken { transcripts: [delete_that.transcript()] }))
   expect not replies.any(reply => reply is :action(_))
+}
+
+// Says something and gives the known names. Returns whether that's carried out unasked, in which
+// case it works.
+fn runs_unasked(edit session: Session, commands: Grammar, said: [Candidate]) -> Bool {
+  now = Clock.monotonic()
+  spoken = Spoken { transcripts: said.map(each => each.transcript()) }
+  var replies = session.receive(commands, :utterance(spoken), now)
+  if replies is [:ask_for_names(ask)] {
+    names = Names { utterance: ask.utterance, names: speaker.known_names }
+    replies = session.receive(commands, :names(names), now)
+  }
+
+  [:action(act)] = replies else return false
+  outcome = Outcome { utterance: act.utterance, ok: true, subject: "width" }
+  session.receive(commands, :outcome(outcome), now).is_empty()
+}
+
+// This doesn't rely on the model either. It asks a server in which every command is destructive.
+test "that is destroyed unasked just if the command before could have destroyed it unasked" {
+  var source = json.decode_strict<grammar.Source>(sample_grammar)
+  commands = grammar.compile(source)
+  for edit definition in source.commands { definition.destructive = true }
+  all_destructive = grammar.compile(source)
+  first = Candidate { phrase: each(Phrase.all), likelihood: :top }
+  describe_that = Candidate { phrase: :describe_that, likelihood: :top }
+  delete_that = Candidate { phrase: :delete_that, likelihood: :top }
+  steps_between = each(0, 2)
+  for phrase in Phrase.all {
+    for likelihood in Likelihood.all {
+      said = [first, Candidate { phrase, likelihood }]
+      var session = Session(), cautious = Session()
+      if not runs_unasked(edit session, commands, said) { continue }
+      for _ in 0..steps_between { expect runs_unasked(edit session, commands, [describe_that]) }
+      expect runs_unasked(edit session, commands, [delete_that])
+        == runs_unasked(edit cautious, all_destructive, said)
+    }
+  }
 }
 
 fn draw_speech(edit rng: random.Rng) -> Step {

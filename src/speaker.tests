@@ -14,6 +14,7 @@ pub table Phrase | words: Str | role: Role | meanings: Str | needs_context: Bool
   move           | "line nine"       | :plain      | "go_to_line 9"                | false | true
   dictate        | "type hello"      | :plain      | "insert hello"                | true  | true
   describe       | "describe width"  | :exact_name | "describe width"              | true  | false
+  describe_tie   | "describe size"   | :exact_name | "describe size,describe SIZE" | true  | false
   describe_close | "describe height" | :close_name | "describe maxHeight"          | true  | false
   describe_that  | "describe that"   | :that       | "describe"                    | true  | false
   delete         | "delete width"    | :exact_name | "delete width"                | true  | true
@@ -66,6 +67,8 @@ pub fn purpose_of(said: [Candidate]) -> Purpose {
   :choose(choice.meanings.to_int() else panic("an option is a number"))
 }
 
+pub data Subject { name: Text, is_doubtful: Bool }
+
 data Meaning { action: Text, score: Int, is_guess: Bool }
 
 fn Meaning.is_destructive(self) -> Bool { @action.starts_with("delete") }
@@ -74,31 +77,32 @@ fn meanings_of(
   candidate: Candidate,
   said: [Candidate],
   has_names: Bool,
-  that: Text?,
+  that: Subject?,
 ) -> List<Meaning> {
   (phrase, score) = (candidate.phrase, candidate.likelihood.score)
   actions: List<Text> = match phrase.role {
     :plain => [phrase.meanings]
     :exact_name | :close_name if has_names => phrase.meanings.split(',').map(each => copy each)
-    :that if that is some(subject) => ["{phrase.meanings} {subject}"]
+    :that if that is some(subject) => ["{phrase.meanings} {subject.name}"]
     else => []
   }
 
   is_close = phrase.role is :close_name
+  takes_doubt = phrase.role is :that and that is some(subject) and subject.is_doubtful
   may_be_built_in = said.any(
     other => other.phrase.role is :scratch | :choose and other.likelihood.score >= score - 50
   )
   actions.map(action => Meaning {
     action,
     score: if is_close { score - 150 } else { score },
-    is_guess: is_close or may_be_built_in or is_long_shot(score, said),
+    is_guess: is_close or takes_doubt or may_be_built_in or is_long_shot(score, said),
   })
 }
 
-pub type Verdict = send(Text) | offer(List<Text>) | drop(DropReason)
+pub type Verdict = send(Text, is_doubtful: Bool) | offer(List<Text>) | drop(DropReason)
 
 // `has_names` says whether the editor gave the known names, or none.
-pub fn verdict_on(said: [Candidate], has_names: Bool, that: Text?) -> Verdict {
+pub fn verdict_on(said: [Candidate], has_names: Bool, that: Subject?) -> Verdict {
   commands = said.filter(each => each.is_command())
   if that is none
       and commands.any(
@@ -118,6 +122,6 @@ pub fn verdict_on(said: [Candidate], has_names: Bool, that: Text?) -> Verdict {
   if is_toss_up or (best.is_destructive() and best.is_guess) {
     :offer(copy options.first_items(5))
   } else {
-    :send(best.action)
+    :send(best.action, options.size > 1 or best.is_guess)
   }
 }
