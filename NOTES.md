@@ -4,9 +4,6 @@
 - **Should digits in a transcript find a spelled-out name?** Here they don't. If the recognizer
   writes "delete item 21", `item21` is deleted without asking, even with `itemTwentyOne` in scope.
   That strains rule 8. The alternative is to read digits as words too, and ask.
-- **Should "delete that" ask if the command before was a toss-up?** Here it trusts the editor's
-  subject. So with `size` and `SIZE` in scope, "describe size, delete that" deletes the first, perhaps
-  before she has seen which it was. That strains rule 3. The alternative is to confirm it.
 - **Does a decimal point matter?** Here it's a space, so "py 3.11" matches `py311`. But "delete
   timeout 1.5" then deletes `timeout15` without asking, which strains rule 7. The alternative is to
   match only a name with a separator there.
@@ -20,6 +17,7 @@
 1. My actions happen in the order that I spoke them, and none happens twice.
 2. A command that depends on an earlier one doesn't run until that one has worked.
 3. Nothing is destroyed on a toss-up: if there are two equally good readings, I'm asked first.
+   That goes even for one that "that" carries over from an earlier command.
 4. "Scratch that" cancels my latest unfinished utterance and no other, and that one never runs.
 5. Nothing that I say vanishes: each utterance gets exactly one final reply, with its number.
 6. A command only names something that my editor told the server about.
@@ -49,7 +47,8 @@
 - A tie between harmless readings goes to the higher score, and then to the first transcript, the
   first command in the grammar and the editor's first name.
 - A destructive reading is confirmed even with no rival if it's a guess: a name is only close, some
-  transcript is more than twice as likely, or a built-in phrase is about as likely.
+  transcript is more than twice as likely, a built-in phrase is about as likely, or it takes a
+  doubtful subject as "that". A doubtful subject doesn't lower its score.
 - "Scratch that" wins unless another command leads it by more than 0.05, even if that command is
   destructive. Nothing is destroyed, and she can say the canceled command again.
 - "That" means nothing after a command that failed, was scratched, wasn't understood or had no

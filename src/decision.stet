@@ -5,18 +5,20 @@ import ./speech
 
 const max_options = 5
 
-pub type Decision = act(Action) | ask(List<Action>) | no_reading
+// An action is doubtful if she'd have been asked about it, had it been destructive.
+pub type Decision = act(Action, is_doubtful: Bool) | ask(List<Action>) | no_reading
 
 pub fn decide(readings: [Reading]) -> Decision {
-  // Nothing is destroyed on a guess, or if any other action is within 0.05 of it.
-  claim if result is :act(action) {
+  // An action is doubtful just if it's a guess, or any other action is within 0.05 of it. Nothing
+  // is destroyed by one that is.
+  claim if result is :act(action, is_doubtful) {
     any best in readings {
       identical(best.action, action)
         and (every other in readings { other.score <= best.score })
-        and if best.is_destructive {
-          not best.is_guess
-            and every other in readings { other.action == action or other.score < best.score - 50 }
-        }
+        and is_doubtful
+          != (not best.is_guess
+            and every other in readings { other.action == action or other.score < best.score - 50 })
+        and not (best.is_destructive and is_doubtful)
     }
   }
 
@@ -83,7 +85,7 @@ pub fn decide(readings: [Reading]) -> Decision {
 
     :ask(options)
   } else {
-    :act(best.action)
+    :act(best.action, has_rival or best.is_guess)
   }
 }
 

@@ -15,7 +15,7 @@ expect decide([]) == :no_reading
 test "a destructive action needs a lead of more than 0.05" {
   expect decide([destructive("a", 500), destructive("b", 500)]) == asks(["a", "b"])
   expect decide([destructive("a", 450), destructive("b", 500)]) == asks(["b", "a"])
-  expect decide([destructive("a", 449), destructive("b", 500)]) == :act(named("b"))
+  expect decide([destructive("a", 449), destructive("b", 500)]) == :act(named("b"), false)
 }
 
 test "a tie is asked about if either side is destructive" {
@@ -24,16 +24,17 @@ test "a tie is asked about if either side is destructive" {
 }
 
 test "a harmless tie goes to the first" {
-  expect decide([harmless("a", 500), harmless("b", 500), destructive("c", 100)]) == :act(named("a"))
+  expect decide([harmless("a", 500), harmless("b", 500), destructive("c", 100)])
+    == :act(named("a"), true)
 }
 
 test "two ways to the same action aren't a tie" {
-  expect decide([destructive("a", 500), destructive("a", 500)]) == :act(named("a"))
+  expect decide([destructive("a", 500), destructive("a", 500)]) == :act(named("a"), false)
 }
 
 test "a guess is confirmed only if it's destructive" {
   expect decide([Reading { ..destructive("a", 500), is_guess: true }]) == asks(["a"])
-  expect decide([Reading { ..harmless("a", 500), is_guess: true }]) == :act(named("a"))
+  expect decide([Reading { ..harmless("a", 500), is_guess: true }]) == :act(named("a"), true)
 }
 
 test "a choice has the best five, each once" {

@@ -4,15 +4,17 @@ import ./actions { Action }
 import ./decision { Decision }
 import ./grammar { Parse }
 import ./readings {
-  Arguments, Reading, agree_on, count_close, fills, has_all_readings, is_reading_of, is_true_to,
-  look_up,
+  Arguments, Reading, Subject, agree_on, count_close, fills, has_all_readings, is_reading_of,
+  is_true_to, look_up,
 }
 import ./scope { Scope }
 
 // `subject` is what "that" means, if it means anything.
-pub fn interpret(parses: [Parse], in_scope: Scope, subject: Text?) -> Decision {
-  // It names only what the editor gave, and destroys nothing on a toss-up or a guess.
-  claim if result is :act(action) { is_beyond_doubt(action, parses, in_scope, subject) }
+pub fn interpret(parses: [Parse], in_scope: Scope, subject: Subject?) -> Decision {
+  // It names only what the editor gave. A toss-up or a guess is doubtful, and destroys nothing.
+  claim if result is :act(action, is_doubtful) {
+    may_run_unasked(action, is_doubtful, parses, in_scope, subject)
+  }
 
   // The options of a choice name only what the editor gave too.
   claim if result is :ask(options) {
@@ -40,10 +42,10 @@ pub fn interpret(parses: [Parse], in_scope: Scope, subject: Text?) -> Decision {
   prove every best in found {
     every parse in parses {
       if is_reading_of(best, parse, parse.slots, in_scope, subject)
-          and (not best.is_destructive
-            or not best.is_guess and every other in found {
-              other.action == best.action or other.score < best.score - 50
-            }) {
+          and not best.is_guess
+          and every other in found {
+            other.action == best.action or other.score < best.score - 50
+          } {
         is_beyond_doubt(best.action, parses, in_scope, subject)
       }
     }
@@ -55,7 +57,7 @@ pub fn interpret(parses: [Parse], in_scope: Scope, subject: Text?) -> Decision {
 }
 
 // Whether `action` is the parse's command, and names only what the editor has told the server of.
-pub spec fn carries_out(action: Action, parse: Parse, in_scope: Scope, subject: Text?) -> Bool {
+pub spec fn carries_out(action: Action, parse: Parse, in_scope: Scope, subject: Subject?) -> Bool {
   opaque
   action.name == parse.command.action
     and (every label, _ in action.arguments {
@@ -64,28 +66,43 @@ pub spec fn carries_out(action: Action, parse: Parse, in_scope: Scope, subject: 
     and every slot in parse.slots {
       action.arguments.get(slot.label) is some(argument) and match slot.content {
         :value(value) => argument == value
-        :that => argument is :text(name) and subject == name
+        :that => argument is :text(name) and subject is some(that) and that.name == name
         :spoken_name(_) => argument is :text(name)
           and any entry in in_scope.entries { entry.name == name }
       }
     }
 }
 
-// Whether `action` may be sent without asking her.
-pub spec fn is_beyond_doubt(
+// Whether `action` may be sent without asking her. Only a harmless one may be doubtful.
+pub spec fn may_run_unasked(
+  action: Action,
+  is_doubtful: Bool,
+  parses: [Parse],
+  in_scope: Scope,
+  subject: Subject?,
+) -> Bool {
+  opaque
+  if not is_doubtful { return is_beyond_doubt(action, parses, in_scope, subject) }
+  any parse in parses {
+    carries_out(action, parse, in_scope, subject) and not parse.command.is_destructive
+  }
+}
+
+spec fn is_beyond_doubt(
   action: Action,
   parses: [Parse],
   in_scope: Scope,
-  subject: Text?,
+  subject: Subject?,
 ) -> Bool {
   opaque
   any parse in parses {
     carries_out(action, parse, in_scope, subject)
-      and if parse.command.is_destructive {
-        not parse.is_guess
-          and has_only_sure_names(action, parse, in_scope)
-          and has_no_rival(action, parse.score, parses, in_scope, subject)
-      }
+      and not parse.is_guess
+      and (every slot in parse.slots {
+        if slot.content is :that { subject is some(that) and not that.is_doubtful }
+      })
+      and has_only_sure_names(action, parse, in_scope)
+      and has_no_rival(action, parse.score, parses, in_scope, subject)
   }
 }
 
@@ -110,7 +127,7 @@ spec fn has_no_rival(
   score: Int,
   parses: [Parse],
   in_scope: Scope,
-  subject: Text?,
+  subject: Subject?,
 ) -> Bool {
   every rival in parses {
     every arguments: Arguments {
@@ -126,7 +143,7 @@ proof fn lone_reading_has_sure_names(
   action: Action,
   parse: Parse,
   in_scope: Scope,
-  subject: Text?,
+  subject: Subject?,
 ) {
   require fills(SpecMap.of(action.arguments), parse.slots, in_scope, subject)
   require every slot in parse.slots {
@@ -162,24 +179,20 @@ proof fn clear_lead_is_beyond_doubt(
   found: [Reading],
   parses: [Parse],
   in_scope: Scope,
-  subject: Text?,
+  subject: Subject?,
 ) {
   require any each in parses { identical(each, parse) }
   require is_reading_of(best, parse, parse.slots, in_scope, subject)
   require every each in parses { has_all_readings(found, each, in_scope, subject) }
-  require if best.is_destructive {
-    not best.is_guess
-      and every other in found { other.action == best.action or other.score < best.score - 50 }
-  }
+  require not best.is_guess
+  require every other in found { other.action == best.action or other.score < best.score - 50 }
 
   claim is_beyond_doubt(best.action, parses, in_scope, subject)
 
   prove carries_out(best.action, parse, in_scope, subject)
+  prove every slot in parse.slots { look_up(slot.content, in_scope, subject).is_exact }
+  prove best.score == parse.score
+  prove has_no_rival(best.action, parse.score, parses, in_scope, subject)
 
-  if best.is_destructive {
-    prove every slot in parse.slots { look_up(slot.content, in_scope, subject).is_exact }
-    prove best.score == parse.score
-    prove has_no_rival(best.action, parse.score, parses, in_scope, subject)
-    lone_reading_has_sure_names(best.action, parse, in_scope, subject)
-  }
+  lone_reading_has_sure_names(best.action, parse, in_scope, subject)
 }

@@ -9,12 +9,15 @@ const close_name_penalty = 150
 
 pub data Reading { action: Action, score: Int, is_destructive: Bool, is_guess: Bool }
 
+// What "that" means. It's doubtful if the command that it comes from was.
+pub data Subject { name: Text, is_doubtful: Bool }
+
 // For claims about any way to fill in some slots.
 pub type Arguments = SpecMap<Text, Value>
 
 // Returns a reading for each way to fill in each parse's names. An action may have several.
 // `subject` is what "that" means, if it means anything.
-pub fn list(parses: [Parse], in_scope: Scope, subject: Text?) -> List<Reading> {
+pub fn list(parses: [Parse], in_scope: Scope, subject: Subject?) -> List<Reading> {
   // Each reading comes from a parse, and has that parse's score and its warnings.
   claim every reading in result {
     any parse in parses {
@@ -38,7 +41,7 @@ pub spec fn has_all_readings(
   found: [Reading],
   parse: Parse,
   in_scope: Scope,
-  subject: Text?,
+  subject: Subject?,
 ) -> Bool {
   every arguments: Arguments {
     if fills(arguments, parse.slots, in_scope, subject) {
@@ -56,7 +59,7 @@ pub spec fn is_reading_of(
   parse: Parse,
   slots: [Slot],
   in_scope: Scope,
-  subject: Text?,
+  subject: Subject?,
 ) -> Bool {
   close_names = count_close(slots, in_scope, subject)
   reading.action.name == parse.command.action
@@ -69,15 +72,15 @@ pub spec fn is_reading_of(
     })
     and reading.score == parse.score - 150 * close_names
     and reading.is_destructive == parse.command.is_destructive
-    and reading.is_guess == (parse.is_guess or close_names > 0)
+    and reading.is_guess == (parse.is_guess or takes_doubt(parse, subject) or close_names > 0)
 }
 
-pub spec fn count_close(slots: [Slot], in_scope: Scope, subject: Text?) -> Int {
+pub spec fn count_close(slots: [Slot], in_scope: Scope, subject: Subject?) -> Int {
   slots.count(slot => not look_up(slot.content, in_scope, subject).is_exact)
 }
 
 // Whether each slot's argument is one of the things that it may mean.
-pub spec fn fills(arguments: Arguments, slots: [Slot], in_scope: Scope, subject: Text?) -> Bool {
+pub spec fn fills(arguments: Arguments, slots: [Slot], in_scope: Scope, subject: Subject?) -> Bool {
   every slot in slots {
     arguments.get(slot.label) is some(value)
       and look_up(slot.content, in_scope, subject).values.has(value)
@@ -92,7 +95,7 @@ pub spec fn agree_on(slots: [Slot], a: Map<Text, Value>, b: Arguments) -> Bool {
 fn fill_in(
   parse: Parse,
   in_scope: Scope,
-  subject: Text?,
+  subject: Subject?,
   edit meanings: Map<Content, Meaning>,
 ) -> List<Reading> {
   proved require are_current(meanings, in_scope, subject)
@@ -107,7 +110,7 @@ fn fill_in(
     }
   }
 
-  var partial: List<Reading> = [without_arguments(parse)]
+  var partial: List<Reading> = [without_arguments(parse, subject)]
   for at, slot in parse.slots {
     invariant are_current(meanings, in_scope, subject)
     invariant every reading in partial {
@@ -148,32 +151,36 @@ fn fill_in(
   partial
 }
 
-spec fn are_current(meanings: Map<Content, Meaning>, in_scope: Scope, subject: Text?) -> Bool {
+spec fn are_current(meanings: Map<Content, Meaning>, in_scope: Scope, subject: Subject?) -> Bool {
   every content, meaning in meanings {
     meaning == look_up(content, in_scope, subject)
       and is_true_to(meaning, content, in_scope, subject)
   }
 }
 
-fn without_arguments(parse: Parse) -> Reading {
+fn without_arguments(parse: Parse, subject: Subject?) -> Reading {
   Reading {
     action: Action { name: parse.command.action, arguments: Map() },
     score: parse.score,
     is_destructive: parse.command.is_destructive,
-    is_guess: parse.is_guess,
+    is_guess: parse.is_guess or takes_doubt(parse, subject),
   }
+}
+
+fn takes_doubt(parse: Parse, subject: Subject?) -> Bool {
+  parse.says_that() and subject is some(that) and that.is_doubtful
 }
 
 // What a slot may mean, and whether that's exactly what was said.
 pub data Meaning { values: List<Value>, is_exact: Bool }
 
-pub fn look_up(content: Content, in_scope: Scope, subject: Text?) -> Meaning {
+pub fn look_up(content: Content, in_scope: Scope, subject: Subject?) -> Meaning {
   claim is_true_to(result, content, in_scope, subject)
 
   match content {
     :value(value) => Meaning { values: [value], is_exact: true }
     :that => Meaning {
-      values: if subject is some(name) { [:text(name)] } else { [] },
+      values: if subject is some(that) { [:text(that.name)] } else { [] },
       is_exact: true,
     }
     :spoken_name(words) => {
@@ -188,13 +195,14 @@ pub spec fn is_true_to(
   meaning: Meaning,
   content: Content,
   in_scope: Scope,
-  subject: Text?,
+  subject: Subject?,
 ) -> Bool {
   opaque
   match content {
     :value(value) => meaning.is_exact and meaning.values == [value]
-    :that => meaning.is_exact
-      and every value in meaning.values { value is :text(name) and subject == name }
+    :that => meaning.is_exact and every value in meaning.values {
+      value is :text(name) and subject is some(that) and that.name == name
+    }
     :spoken_name(words) => (every value in meaning.values {
       value is :text(name) and any entry in in_scope.entries { entry.name == name }
     })

@@ -10,6 +10,7 @@ import ./protocol {
   Act, AskForNames, Choice, Choose, Chose, DropReason, Dropped, Names, Outcome, Reply, Request,
   Scratched, Spoken,
 }
+import ./readings { Subject }
 import ./scope { Scope }
 import ./sequence { Sequence, Utterance }
 
@@ -23,20 +24,20 @@ type Stage =
   | asking_for_names(List<Parse>, deadline: MonotonicTime)
   | ambiguous(List<Action>)  // Its choice is shown when its turn comes.
   | choosing(List<Action>)
-  | ready(Action)
+  | ready(Action, is_doubtful: Bool)
   | failed(DropReason)
 
 // What "that" means. It stays `subject_of` if that command doesn't work, or has no subject.
-type Referent = nothing | subject_of(Int) | name(Text)
+type Referent = nothing | subject_of(Int) | known(Subject)
 
-fn Referent.learn(edit self, outcome: Outcome) {
-  if self == :subject_of(outcome.utterance) and outcome.subject is some(subject) {
-    self = :name(subject)
+fn Referent.learn(edit self, outcome: Outcome, is_doubtful: Bool) {
+  if self == :subject_of(outcome.utterance) and outcome.subject is some(name) {
+    self = :known(Subject { name, is_doubtful })
   }
 }
 
-fn Referent.subject(self) -> Text? {
-  if self is :name(name) { name } else { none }
+fn Referent.subject(self) -> Subject? {
+  if self is :known(subject) { subject } else { none }
 }
 
 data Progress {
@@ -48,10 +49,10 @@ data Progress {
 }
 
 // What the editor had told the server when an utterance was resolved.
-data Context { in_scope: Scope, subject: Text? }
+data Context { in_scope: Scope, subject: Subject? }
 
 // An utterance whose action has been sent, and whose outcome isn't known yet.
-data Running { number: Int, changes_context: Bool, deadline: MonotonicTime }
+data Running { number: Int, changes_context: Bool, is_doubtful: Bool, deadline: MonotonicTime }
 
 pub type Session {
   line: Sequence<Progress>,
@@ -331,7 +332,7 @@ fn resolve(parses: [Parse], in_scope: Scope, that: Referent) -> Stage {
   }
 
   match interpretation.interpret(parses, in_scope, subject) {
-    :act(action) => :ready(action)
+    :act(action, is_doubtful) => :ready(action, is_doubtful)
     :ask(options) => :ambiguous(options)
     :no_reading => :failed(:unknown_name)
   }
@@ -345,7 +346,7 @@ fn Session.choose(edit self, answer: Choose) -> Bool {
   @answers = proof_only(@answers + [Request.choose(answer)])
   @set_stage(
     at,
-    if answer.option == 0 { :failed(:declined) } else { :ready(options[answer.option - 1]) },
+    if answer.option == 0 { :failed(:declined) } else { :ready(options[answer.option - 1], false) },
   )
   true
 }
@@ -360,17 +361,16 @@ fn Session.take_outcome(edit self, outcome: Outcome) {
 
   at = @running.find_where(sent => sent.number == outcome.utterance) else return
   if not outcome.ok { @fail_dependents(outcome.utterance) }
-  _ = @running.remove(at)
+  is_doubtful = @running.remove(at).is_doubtful
   if not outcome.ok { return }
 
   @answers = proof_only(@answers + [Request.outcome(outcome)])
   @line.report_success(outcome.utterance)
-  @that.learn(outcome)
+  @that.learn(outcome, is_doubtful)
   for queued in 0..@line.unfinished.size {
     invariant every each in @line.unfinished { was_reported(each.work.that.subject(), @answers) }
 
-    prove was_reported(outcome.subject, @answers)
-    @line.update(queued, (edit progress) => progress.that.learn(outcome))
+    @line.update(queued, (edit progress) => progress.that.learn(outcome, is_doubtful))
   }
 }
 
@@ -466,11 +466,17 @@ fn Session.step(edit self, at: Size, now: MonotonicTime) -> Bool {
       @set_stage(at, :choosing(options))
     }
     :asking_for_names(_, _) | :ambiguous(_) | :choosing(_) => return false
-    :ready(action) => {
+    :ready(action, is_doubtful) => {
       act = Act { utterance: number, action: action.name, arguments: action.arguments }
       changes_context = @line.unfinished[at].work.changes_context
       if @line.release(at) is none { return false }
-      @running.push(Running { number, changes_context, deadline: now + outcome_timeout })
+      @running.push(Running {
+        number,
+        changes_context,
+        is_doubtful,
+        deadline: now + outcome_timeout,
+      })
+
       @outbox.post(:action(act))
     }
     :failed(reason) => {

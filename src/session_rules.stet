@@ -10,7 +10,7 @@ spec fn actions_in(replies: [Reply]) -> [Act] {
 spec fn are_actions_of(acts: [Act], released: [Utterance<Progress>]) -> Bool {
   acts.size == released.size and every at, act in acts {
     act.utterance == released[at].number
-      and released[at].work.stage is :ready(action)
+      and released[at].work.stage is :ready(action, _)
       and act.action == action.name
       and identical(act.arguments, action.arguments)
   }
@@ -150,7 +150,7 @@ spec fn is_waiting(queued: Utterance<Progress>, place: Size) -> Bool {
   match queued.work.stage {
     :heard(_) => not queued.awaited.is_empty()
     :asking_for_names(_, _) | :choosing(_) => true
-    :ambiguous(_) | :ready(_) => place > 0
+    :ambiguous(_) | :ready(_, _) => place > 0
     :failed(_) => false
   }
 }
@@ -186,15 +186,16 @@ spec fn is_justified(number: Int, work: Progress, answers: [Request], replies: [
         :choosing(options) => was_offered(options, number, replies) and every option in options {
           is_grounded(option, work.parses, context.in_scope, context.subject)
         }
-        :ready(action) => was_picked(action, number, answers, replies)
+        :ready(action, false) => was_picked(action, number, answers, replies)
           and is_grounded(action, work.parses, context.in_scope, context.subject)
         else => false
       })
 }
 
-spec fn is_resolution(stage: Stage, parses: [Parse], in_scope: Scope, subject: Text?) -> Bool {
+spec fn is_resolution(stage: Stage, parses: [Parse], in_scope: Scope, subject: Subject?) -> Bool {
   match stage {
-    :ready(action) => interpretation.is_beyond_doubt(action, parses, in_scope, subject)
+    :ready(action, is_doubtful) =>
+      interpretation.may_run_unasked(action, is_doubtful, parses, in_scope, subject)
     :ambiguous(options) => every option in options {
       is_grounded(option, parses, in_scope, subject)
     }
@@ -203,7 +204,7 @@ spec fn is_resolution(stage: Stage, parses: [Parse], in_scope: Scope, subject: T
   }
 }
 
-spec fn is_grounded(action: Action, parses: [Parse], in_scope: Scope, subject: Text?) -> Bool {
+spec fn is_grounded(action: Action, parses: [Parse], in_scope: Scope, subject: Subject?) -> Bool {
   any parse in parses { interpretation.carries_out(action, parse, in_scope, subject) }
 }
 
@@ -218,9 +219,9 @@ spec fn was_listed(in_scope: Scope, number: Int, parses: [Parse], answers: [Requ
   }
 }
 
-spec fn was_reported(subject: Text?, answers: [Request]) -> Bool {
-  subject is none
-    or any answer in answers { answer is :outcome(outcome) and outcome.subject == subject }
+spec fn was_reported(subject: Subject?, answers: [Request]) -> Bool {
+  that = subject else return true
+  any answer in answers { answer is :outcome(outcome) and outcome.subject == that.name }
 }
 
 spec fn was_offered(options: [Action], number: Int, replies: [Reply]) -> Bool {
