@@ -188,6 +188,34 @@ test "a name in digits ties with one that's spelled out" {
   })
 }
 
+test "a spelled-out name ties with one in digits when the recognizer writes digits too" {
+  with_server(() => {
+    expect replies_among("delete item 21", ["itemTwentyOne", "item21"])
+      == [which_to_delete(1, ["itemTwentyOne", "item21"])]
+  })
+}
+
+test "digits find a spelled-out name" {
+  with_server(() => {
+    expect replies_among("delete item 21", ["ITEM_TWENTY_ONE"])
+      == [action(1, "delete", `{"name":"ITEM_TWENTY_ONE"}`)]
+  })
+}
+
+test "digits don't find another spelled-out number, or part of a spelled-out name" {
+  with_server(() => {
+    expect replies_among("delete item 21", ["itemTwoOne", "itemTwenty", "itemTwentyOneCount"])
+      == [dropped(1, "unknown_name")]
+  })
+}
+
+test "a spelled-out name ties with a line number in digits" {
+  with_server(() => {
+    expect replies_among("delete line 5", ["lineFive"])
+      == [choice(1, [deletion("lineFive"), `{"action":"delete_line","arguments":{"line":5}}`])]
+  })
+}
+
 test "a hyphen beside a number doesn't hide the name in digits" {
   (said, both): (Str, List<Text>) =
     each(("utf-eight", ["utf8", "utfEight"]), ("sha two-fifty-six", ["sha256", "shaTwoFiftySix"]))
