@@ -209,6 +209,58 @@ test "a spelled-out name and one with digits fit equally" (number: Sayable, mann
   expect lookup(said, both.reversed()) == exact(both.reversed())
 }
 
+// Returns a name with these words in each style that shows where they start.
+fn in_each_style(words: Str) -> List<Text> {
+  parts = words_in(words.replace("-", " "))
+  [in_camel_case(parts), parts.join("_"), parts.join("_").upper_ascii()]
+}
+
+test "it makes no difference whether the recognizer writes a number in words or in digits" (
+  number: Sayable,
+) {
+  spoken = say_number(number, each(Manner.whole, Manner.with_and, Manner.hyphenated))
+  (before, after) =
+    each(("item", ""), ("", "rows"), ("from 007 to", "and back"), ("top ten of", ""))
+  in_scope = in_each_style("{before} {spoken} {after}")
+  for written in [spoken, "{number}", number.with_commas()] {
+    expect lookup("{before} {written} {after}", in_scope) == exact(in_scope)
+  }
+}
+
+test "digits find a spelled-out name and one with digits in the editor's order" (number: Sayable) {
+  both: List<Text> = [in_each_style("item {say_number(number, :whole)}")[0], "item{number}"]
+  expect lookup("item {number}", both) == exact(both)
+  expect lookup("item {number}", both.reversed()) == exact(both.reversed())
+}
+
+type Digit = Int where 1 <= it <= 9
+type BelowThousand = Int where 0 <= it <= 999
+
+test "a name's numbers in a row stay apart if one is spelled out" (
+  first: Digit,
+  second: BelowThousand,
+) {
+  (left, right) = each(
+    (Manner.whole, Manner.whole),
+    (Manner.whole, Manner.in_digits),
+    (Manner.in_digits, Manner.whole),
+  )
+  in_scope = in_each_style("grid {say_number(first, left)} {say_number(second, right)}")
+  expect lookup("grid {first} {second}", in_scope) == exact(in_scope)
+  expect lookup("grid {first}{second}", in_scope) == close([])
+}
+
+test "digits make no spelled-out name close" (number: Sayable) {
+  spelled = say_number(number, :whole)
+  in_scope = in_each_style(each("item {spelled} count", "my item {spelled}", "items {spelled}"))
+  expect lookup("item {number}", in_scope) == close([])
+}
+
+test "a spelled-out number leaves a name's own digits as they are" {
+  expect lookup("agent 7 take 2", ["agent007TakeTwo"]) == close([])
+  expect lookup("limit 1000 take 2", ["limit_1_000_take_two"]) == exact(["limit_1_000_take_two"])
+}
+
 test "a number never finds a name with another" (number: Sayable, other: Sayable, manner: Manner) {
   others = (near_misses(number).filter_map(miss => Sayable.of(try miss.to_int())) + [other]).filter(
     each => each != number

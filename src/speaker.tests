@@ -20,6 +20,7 @@ pub table Phrase | words: Str | role: Role | meanings: Str | needs_context: Bool
   delete         | "delete width"    | :exact_name | "delete width"                | true  | true
   delete_tie     | "delete size"     | :exact_name | "delete size,delete SIZE"     | true  | true
   delete_number  | "delete item two" | :exact_name | "delete item2,delete itemTwo" | true  | true
+  delete_digits  | "delete item 2"   | :exact_name | "delete item2,delete itemTwo" | true  | true
   delete_close   | "delete height"   | :close_name | "delete maxHeight"            | true  | true
   delete_that    | "delete that"     | :that       | "delete"                      | true  | true
   mumble         | "good morning"    | :noise      | ""                            | false | false
