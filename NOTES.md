@@ -1,9 +1,6 @@
 # Notes
 
 ## Open questions about the spec
-- **Should digits in a transcript find a spelled-out name?** Here they don't. If the recognizer
-  writes "delete item 21", `item21` is deleted without asking, even with `itemTwentyOne` in scope.
-  That strains rule 8. The alternative is to read digits as words too, and ask.
 - **Does a decimal point matter?** Here it's a space, so "py 3.11" matches `py311`. But "delete
   timeout 1.5" then deletes `timeout15` without asking, which strains rule 7. The alternative is to
   match only a name with a separator there.
@@ -22,7 +19,8 @@
 5. Nothing that I say vanishes: each utterance gets exactly one final reply, with its number.
 6. A command only names something that my editor told the server about.
 7. A number that I speak in a name means that number, and never another.
-8. If a spelled-out name and one with digits both fit, I'm asked before either is destroyed.
+8. If a spelled-out name and one with digits both fit, I'm asked before either is destroyed, whether
+   the recognizer wrote my number in words or in digits.
 
 ## Other rules that a user would notice
 - An utterance is finished once its action is sent or it's dropped, so "scratch that" is never an

@@ -57,6 +57,17 @@ pub fn split(name: Str) -> List<Text> {
   words
 }
 
+// A quick test, which passes `test` the rest of the name from each place where a word may start. It
+// only rules out a name that's in ASCII.
+pub fn may_have_word(name: Str, test: fn([u8]) -> Bool) -> Bool {
+  for at, byte in name.bytes {
+    continues_word = at > 0 and name[at - 1].is_letter() and byte is 'a'..='z'
+    if byte >= 128 or (not continues_word and test(name.bytes[at..])) { return true }
+  }
+
+  false
+}
+
 fn starts_word(previous: Char, c: Char, next: Char?) -> Bool {
   // The last capital of a run starts a word if lower case follows it, as in HTTPServer.
   ends_capitals = next is some(following) and unicode.is_lower(following)

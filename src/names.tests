@@ -24,3 +24,10 @@ test "an accent, a prime or a symbol outside ASCII stays in its name" {
   name = each("é", "x\u{302}", "x′", "∑", "数")
   expect pieces(name) == [name]
 }
+
+test "the quick test misses no word of a name" (start: Text) {
+  name = start + each("", "HTTPServer", "2nd_MAX_size")
+  for word in split(name) { expect may_have_word(name, rest => rest.starts_with(word)) }
+}
+
+expect not may_have_word("content", rest => rest.starts_with("ten"))

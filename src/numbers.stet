@@ -9,7 +9,8 @@ const tens: List<Text> = [
   "twenty", "thirty", "forty", "fifty", "sixty", "seventy", "eighty", "ninety",
 ]
 
-const number_words: List<Text> = below_twenty + tens + ["hundred", "thousand", "and"]
+const first_words: List<Text> = below_twenty + tens
+const number_words: List<Text> = first_words + ["hundred", "thousand", "and"]
 
 // The longest is "nine hundred and ninety nine thousand and nine hundred and ninety nine".
 const max_number_words = 12
@@ -54,6 +55,12 @@ pub fn is_spelled_out(letters: Str) -> Bool {
   }
 
   not letters.is_empty()
+}
+
+// Whether some text starts with a word that a number can start with, in upper or lower case.
+pub fn starts_spelled_out(text: [u8]) -> Bool {
+  first = (text.first() else return false).lower_ascii()
+  first_words.any(word => word[0] == first and text.starts_with_no_case_ascii(word))
 }
 
 // Takes words in lower case, and returns none unless all of them make up one number.

@@ -11,13 +11,44 @@ const min_misheard_letters = 4
 
 pub type Scope { pub readonly entries: List<Entry> }
   claim every entry in @entries { entry.letters == names.letters(entry.name) }
+  claim every entry in @entries { entry.in_digits == respell(entry.name) }
 
-pub data Entry { name: Text, letters: Text }
+pub data Entry { name: Text, letters: Text, in_digits: Box<Respelled>? }
+
+// A name with its number words written as digits.
+pub data Respelled { letters: Text, words: List<Text> }
 
 pub fn Scope.new(in_scope: [Text]) -> Scope {
   claim result.lists(in_scope)
 
-  Scope { entries: in_scope.map(name => Entry { name, letters: names.letters(name) }) }
+  Scope {
+    entries: in_scope.map(name => Entry {
+      name,
+      letters: names.letters(name),
+      in_digits: respell(name),
+    }),
+  }
+}
+
+// Returns none if the name has no number words.
+fn respell(name: Str) -> Box<Respelled>? {
+  // Splitting a name is slow, so rule out most of them first.
+  if not names.may_have_word(name, numbers.starts_spelled_out) { return none }
+
+  as_written = words_of(name)
+  words = put_in_digits(as_written)
+  if words == as_written { none } else { Box.of(Respelled { letters: words.join(""), words }) }
+}
+
+// Each number stays a word of its own, and digits that are already there stay as they are.
+fn put_in_digits(words: [Text]) -> List<Text> {
+  numbers.group(words.map(word => word[..])).map(group => {
+    if not is_digits(group[0]) and numbers.parse(group) is some(number) {
+      "{number}"
+    } else {
+      group.join("")
+    }
+  })
 }
 
 // Whether it has just these names, in this order.
@@ -27,8 +58,8 @@ pub spec fn Scope.lists(self, in_scope: [Text]) -> Bool {
 
 pub data Matches { names: List<Text>, is_exact: Bool }
 
-// Takes words in lower case. Returns the names that sound just like them, as said or with their
-// numbers in digits, or else those that are close, in the editor's order.
+// Takes words in lower case. Returns the names that sound just like them, or else those that are
+// close, in the editor's order.
 pub fn Scope.find(self, words: [Text]) -> Matches {
   // No name is made up.
   claim every name in result.names { @entries.any(entry => entry.name == name) }
@@ -61,23 +92,38 @@ pub fn Scope.find(self, words: [Text]) -> Matches {
   if said.letters.is_empty() { return Matches { names: [], is_exact: false } }
 
   with_digits = spell_with_digits(words)
-  exact = @first_few(entry => said.is_all_of(entry) or with_digits.is_all_of(entry))
+  has_digits = not said.number_ends.is_empty()
+  exact = @first_few(entry => {
+    said.is_all_of(entry)
+      or with_digits.is_all_of(entry)
+      or (has_digits and (said.is_respelling_of(entry) or with_digits.is_respelling_of(entry)))
+  })
+
   if not exact.is_empty() { return Matches { names: exact, is_exact: true } }
 
   query = Query(words)
   Matches { names: @first_few(entry => query.is_close(entry)), is_exact: false }
 }
 
-// Whether a name sounds just like the words, as said or with their numbers in digits.
+// Whether a name sounds just like the words, as said or with their numbers in digits. If they
+// have digits, the name's own number words may be read as digits too.
 pub spec fn fits(entry: Entry, words: [Text]) -> Bool {
-  said = spell_as_said(words)
+  (said, with_digits) = (spell_as_said(words), spell_with_digits(words))
   not said.letters.is_empty()
-    and (has_spelling(entry, said) or has_spelling(entry, spell_with_digits(words)))
+    and (has_spelling(entry, said)
+      or has_spelling(entry, with_digits)
+      or (not said.number_ends.is_empty()
+        and (has_respelling(entry, said) or has_respelling(entry, with_digits))))
 }
 
 spec fn has_spelling(entry: Entry, spelling: Spelling) -> Bool {
-  splits_number = not spelling.number_ends.is_empty() and spelling.is_split_by(words_of(entry))
+  splits_number = not spelling.number_ends.is_empty() and spelling.is_split_by(words_of(entry.name))
   entry.letters == spelling.letters and not splits_number
+}
+
+spec fn has_respelling(entry: Entry, spelling: Spelling) -> Bool {
+  name = entry.in_digits else return false
+  name.letters == spelling.letters and not spelling.is_split_by(name.words)
 }
 
 spec fn nearly_fits(entry: Entry, words: [Text]) -> Bool {
@@ -148,8 +194,12 @@ fn spell_with_digits(words: [Text]) -> Spelling {
   Spelling(pieces.map(piece => piece[..]))
 }
 
-fn Spelling.is_all_of(self, entry: Entry) -> Bool {
-  entry.letters == @letters and (@number_ends.is_empty() or not @is_split_by(words_of(entry)))
+inline fn Spelling.is_all_of(self, entry: Entry) -> Bool {
+  entry.letters == @letters and (@number_ends.is_empty() or not @is_split_by(words_of(entry.name)))
+}
+
+inline fn Spelling.is_respelling_of(self, entry: Entry) -> Bool {
+  entry.in_digits is some(name) and name.letters == @letters and not @is_split_by(name.words)
 }
 
 // Takes words that have the same digits. Returns whether one ends partway through a number, as the
@@ -181,8 +231,8 @@ fn Query.new(words: [Text]) -> Query {
 inline fn Query.is_close(self, entry: Entry) -> Bool {
   // A close name has what she said as whole words, or is one letter off and keeps her digits.
   claim if result {
-    spells_run(@said.letters, words_of(entry))
-      or spells_run(@with_digits.letters, words_of(entry))
+    spells_run(@said.letters, words_of(entry.name))
+      or spells_run(@with_digits.letters, words_of(entry.name))
       or (is_one_letter_off(@said.letters, entry.letters)
         and @said.letters.char_count() >= 4
         and (runs_of_digits(@said.letters).is_empty()
@@ -238,7 +288,8 @@ fn is_misheard(said: Str, letters: Str) -> Bool {
 fn Query.changes_number(self, entry: Entry) -> Bool {
   said_digits = runs_of_digits(@said.letters)
   if not said_digits.is_empty()
-      and (said_digits != runs_of_digits(entry.letters) or @said.is_split_by(words_of(entry))) {
+      and (said_digits != runs_of_digits(entry.letters)
+        or @said.is_split_by(words_of(entry.name))) {
     return true
   }
 
@@ -247,7 +298,7 @@ fn Query.changes_number(self, entry: Entry) -> Bool {
   // A name such as itemeighty doesn't show where its number starts, but her words do.
   if @gaps.any(gap => gap.holds_number(entry.letters)) { return true }
 
-  name = spell_with_digits(words_of(entry))
+  name = spell_with_digits(words_of(entry.name))
   without_digits(name.letters) == without_digits(@with_digits.letters)
 }
 
@@ -285,9 +336,9 @@ fn is_digits(word: Str) -> Bool {
 }
 
 // A number is one word, even if its thousands are set apart as in limit_1_000.
-fn words_of(entry: Entry) -> List<Text> {
+fn words_of(name: Str) -> List<Text> {
   var words = List<Text>(), may_have_thousands = false
-  for written in names.split(entry.name) {
+  for written in names.split(name) {
     if may_have_thousands and written.size == 3 and is_digits(written) {
       words[words.size - 1].add(written)
     } else {
@@ -306,7 +357,7 @@ fn is_part_of(said: Spelling, entry: Entry, keep_numbers_whole: Bool) -> Bool {
     return false
   }
 
-  words = words_of(entry)
+  words = words_of(entry.name)
   is_run_of(said, words) and (not keep_numbers_whole or is_run_of(said, join_number_words(words)))
 }
 

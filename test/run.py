@@ -100,6 +100,14 @@ def every_name_hides_another_number():
     editor.expect(type="dropped", reason="unknown_name")
 
 
+def every_name_spells_out_her_digits_apart():
+    editor = Editor()
+    editor.say(*[f"describe {'0' * zeros}21" for zeros in range(32)])
+    editor.expect(type="ask_for_names")
+    editor.send(type="names", utterance=1, names=["twoOne"] * (MAX_LINE // 9 - 10))
+    editor.expect(type="dropped", reason="unknown_name")
+
+
 def one_spelled_number_fills_a_line():
     editor = Editor()
     editor.say("describe one", "describe one one")
@@ -140,6 +148,7 @@ def main():
             every_name_nearly_matches,
             every_name_has_another_number,
             every_name_hides_another_number,
+            every_name_spells_out_her_digits_apart,
             one_spelled_number_fills_a_line,
             the_longest_dictations_fill_the_backlog,
             larger_input_is_refused,
