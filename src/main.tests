@@ -245,6 +245,32 @@ test "a number isn't found in two that a name keeps apart, or in the start of a 
   })
 }
 
+test "a name that runs her decimal's digits together is confirmed before it's destroyed" {
+  with_server(() => {
+    expect replies_among("delete timeout 1.5", ["timeout15"]) == [which_to_delete(1, ["timeout15"])]
+  })
+}
+
+test "a name with a separator at her point beats one without" {
+  with_server(() => {
+    expect replies_among("delete timeout 1.5", ["timeout15", "timeout1_5"])
+      == [action(1, "delete", `{"name":"timeout1_5"}`)]
+  })
+}
+
+test "a version still finds a name that leaves out its point" {
+  with_server(() => {
+    expect replies_among("describe py 3.11", ["py311"])
+      == [action(1, "describe", `{"name":"py311"}`)]
+  })
+}
+
+test "a zero after a point isn't lost" {
+  with_server(() => {
+    expect replies_among("delete alpha .05", ["alpha5"]) == [dropped(1, "unknown_name")]
+  })
+}
+
 test "part of a name with a number is a guess" {
   with_server(() => {
     expect replies_among("delete base sixty four", ["base64Encode"])
