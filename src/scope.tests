@@ -355,6 +355,86 @@ test "thousands that are set apart are still one number" (high: Small, low: Smal
   expect lookup("{say_number(number % 1000, manner)} rows", ["{name}_rows"]) == close([])
 }
 
+type Zeros = Int where 0 <= it <= 3
+
+test "a point needs a separator to match exactly, and is close without one" (
+  whole: BelowThousand,
+  zeros: Zeros,
+  last: BelowThousand,
+) {
+  fraction = "0".repeat(zeros) + "{last}"
+
+  // What she says on each side of the number, and what the name has there.
+  ((before, start), (after, end)) = (
+    each(
+      ("", "_"),
+      ("v", "v"),
+      ("gain ", "gain"),
+      ("top ten of ", "top10Of"),
+      ("top 10 of ", "topTenOf"),
+    ),
+    each(("", ""), ("x", "x"), (" of 2", "OfTwo")),
+  )
+  said = "{before}{whole}.{fraction}{after}"
+  joined = "{start}{whole}{fraction}{end}"
+  for separator in ["_", ".", "-"] {
+    apart = "{start}{whole}{separator}{fraction}{end}"
+    expect lookup(said, [joined, apart]) == exact([apart])
+  }
+
+  // Number words in a name never make it close.
+  expect lookup(said, [joined])
+    == close(if start == "topTenOf" or end == "OfTwo" { [] } else { [joined] })
+}
+
+test "each of several points needs its own separator" (first: Pair, second: Small, third: Small) {
+  said = "v {first}.{second}.{third}"
+  apart = "v{first}_{second}_{third}"
+  joined: List<Text> = [
+    "v{first}{second}_{third}",
+    "v{first}_{second}{third}",
+    "v{first}{second}{third}",
+  ]
+  expect lookup(said, joined + [apart]) == exact([apart])
+  expect not lookup(said, joined).is_exact
+}
+
+test "a point falls between two spelled-out numbers, and never inside one" (
+  whole: Digit,
+  fraction: Small,
+) {
+  said = "gain {whole}.{fraction}"
+  apart = in_each_style("gain {say_number(whole, :whole)} {say_number(fraction, :whole)}")
+  number =
+    Sayable.of("{whole}{fraction}".to_int() else panic("it's digits")) else panic("it's small")
+  expect lookup(said, apart) == exact(apart)
+  expect lookup(said, in_each_style("gain {say_number(number, :whole)}")) == close([])
+}
+
+test "no name is found without the zeros after her point" (zeros: Zeros, last: Small) {
+  (before, start) = each(
+    ("alpha ", "alpha"),
+    ("alpha", "alpha"),
+    ("", "_"),
+    ("top ten of ", "top10Of"),
+    ("alpha 0", "alpha0_"),
+  )
+  fraction = "0".repeat(zeros + 1) + "{last}"
+  said = "{before}.{fraction}"
+  expect lookup(said, ["{start}{fraction}"]) == exact(["{start}{fraction}"])
+  for lost in 1..=zeros + 1 {
+    name = "{start}{fraction[lost..]}"
+    expect lookup(said, [name, "my_{name}", "{name}Rate"]) == close([])
+  }
+
+  expect lookup(said, in_each_style("{before} {say_number(last, :whole)}")) == close([])
+}
+
+test "a point that isn't before a digit is only punctuation" {
+  expect lookup(each("self.item 2", "self item 2.", "self item. 02"), ["selfItem2"])
+    == exact(["selfItem2"])
+}
+
 expect lookup("x eighty six sixty four", ["x86_64"]) == exact(["x86_64"])
 expect lookup("x86 64", ["x86_64"]) == exact(["x86_64"])
 expect lookup("python 3.11", ["python3_11", "python31_1"]) == exact(["python3_11"])
