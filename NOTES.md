@@ -1,9 +1,6 @@
 # Notes
 
 ## Open questions about the spec
-- **Does a decimal point matter?** Here it's a space, so "py 3.11" matches `py311`. But "delete
-  timeout 1.5" then deletes `timeout15` without asking, which strains rule 7. The alternative is to
-  match only a name with a separator there.
 - **Is `layer_1_128` one number or two?** Here a separator before exactly three digits sets off
   thousands, so it's 1,128. Then "layer one" doesn't find it, and "layer eleven twenty eight" does.
 - **Should a number slot take "1,000"?** Here it doesn't, so "go to line 1,000" isn't understood.
@@ -34,13 +31,16 @@
 - Quotes around a word and sentence punctuation after it are ignored, except in dictated text. So is
   a mark that stands by itself, unless the grammar's phrase has that very mark there.
 - A name matches exactly whatever its case, separators and spacing, unless a separator splits a
-  number. Curly quotes, long dashes and "…" are separators too, and are left out of a new name.
+  number, or is missing at her point. Curly quotes, long dashes and "…" are separators too, and are
+  left out of a new name.
 - Only if no name matches exactly, one is close if she said whole words from it ("count" for
   `userCount`), or four or more letters with one of them wrong, added or missing.
 - A wrong letter isn't forgiven in digits that she said, or if it turns one spelled-out number into
   another. So "item 2" doesn't find `item`, but "item for" finds `itemFour`.
-- A leading zero only counts after another number: "agent 007" also matches `agent7`, but "20 07" is
-  2007 and never 207. Punctuation in a spoken name counts as a space, as in "utf-eight".
+- A leading zero only counts after a point or another number: "agent 007" also matches `agent7`, but
+  "20 07" is 2007 and never 207.
+- Punctuation in a spoken name counts as a space, as in "utf-eight", except for a point straight
+  before a digit. So "1 .5" is read as "1.5", but "1. 5" and "1 . 5" as "1 5".
 - Two transcripts that lead to the same action aren't a tie.
 - A tie between harmless readings goes to the higher score, and then to the first transcript, the
   first command in the grammar and the editor's first name.

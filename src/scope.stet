@@ -118,12 +118,16 @@ pub spec fn fits(entry: Entry, words: [Text]) -> Bool {
 
 spec fn has_spelling(entry: Entry, spelling: Spelling) -> Bool {
   splits_number = not spelling.number_ends.is_empty() and spelling.is_split_by(words_of(entry.name))
-  entry.letters == spelling.letters and not splits_number
+  entry.letters == spelling.letters
+    and not splits_number
+    and (spelling.points.is_empty() or spelling.has_points_in(parts_of(entry.name)))
 }
 
 spec fn has_respelling(entry: Entry, spelling: Spelling) -> Bool {
   name = entry.in_digits else return false
-  name.letters == spelling.letters and not spelling.is_split_by(name.words)
+  name.letters == spelling.letters
+    and not spelling.is_split_by(name.words)
+    and (spelling.points.is_empty() or spelling.has_points_in(put_in_digits(parts_of(entry.name))))
 }
 
 spec fn nearly_fits(entry: Entry, words: [Text]) -> Bool {
@@ -158,48 +162,86 @@ fn Scope.first_few(self, is_match: fn(Entry) -> Bool) -> List<Text> {
 }
 
 // What can be heard of some words. `number_ends` has the count of digits up to the end of each
-// number, so it's 2 and 4 for "x86 64".
-data Spelling { letters: Text, number_ends: Set<Int> }
+// number, so it's 2 and 4 for "x86 64". `points` has the count up to each point between two digits.
+data Spelling { letters: Text, number_ends: Set<Int>, points: Set<Int> }
 
-fn Spelling.new(pieces: [Str]) -> Spelling {
-  var number_ends = Set<Int>(), digits = 0
-  for run in pieces.flat_map(piece => runs_of_digits(piece)) {
-    digits += run.size
-    number_ends.add(digits)
+fn Spelling.new(pieces: [Text]) -> Spelling {
+  var number_ends = Set<Int>(), points = Set<Int>(), digits = 0
+  for at, piece in pieces {
+    if piece.starts_with(".") and ends_in_digit(pieces[..at]) { points.add(digits) }
+    for run in runs_of_digits(piece) {
+      digits += run.size
+      number_ends.add(digits)
+    }
   }
 
-  Spelling { letters: names.letters(pieces.join("")), number_ends }
+  Spelling { letters: names.letters(pieces.join("")), number_ends, points }
 }
 
-// A recognizer may write several words as one, such as "utf-eight".
-fn without_punctuation(words: [Text]) -> List<Str> { words.flat_map(word => names.pieces(word)) }
+fn ends_in_digit(pieces: [Text]) -> Bool {
+  pieces.last() is some(last) and last.bytes.last() is some('0'..='9')
+}
 
-fn spell_as_said(words: [Text]) -> Spelling { Spelling(without_punctuation(words)) }
+// A recognizer may write several words as one, such as "utf-eight". A point stays with the digits
+// after it, so that they aren't read as a whole number: "1.05" is "1" and ".05".
+fn split_at_punctuation(words: [Text]) -> List<Text> {
+  var pieces = List<Text>()
+  for word in words {
+    for at, part in word.split('.') {
+      has_point = at > 0 and part.get(0) is some('0'..='9')
+      for place, piece in names.pieces(part) {
+        pieces.push(if has_point and place == 0 { ".{piece}" } else { piece })
+      }
+    }
+  }
+
+  pieces
+}
+
+fn spell_as_said(words: [Text]) -> Spelling { Spelling(split_at_punctuation(words)) }
 
 // Takes words in lower case, and puts all of their numbers in digits.
 fn spell_with_digits(words: [Text]) -> Spelling {
   var pieces = List<Text>()
-  for group in numbers.group(without_punctuation(words)) {
+  heard = split_at_punctuation(words)
+  for group in numbers.group(heard.map(piece => piece[..])) {
     written = group.join("")
 
     // After another number a leading zero counts, so that "20 07" isn't 207.
-    keeps_zero = written.starts_with("0")
-      and pieces.last() is some(previous)
-      and previous.bytes.last() is some('0'..='9')
+    keeps_zero = written.starts_with("0") and ends_in_digit(pieces)
     pieces.push(
       if not keeps_zero and numbers.parse(group) is some(number) { "{number}" } else { written }
     )
   }
 
-  Spelling(pieces.map(piece => piece[..]))
+  Spelling(pieces)
 }
 
 inline fn Spelling.is_all_of(self, entry: Entry) -> Bool {
+  @is_all_but_points_of(entry) and (@points.is_empty() or @has_points_in(parts_of(entry.name)))
+}
+
+inline fn Spelling.is_all_but_points_of(self, entry: Entry) -> Bool {
   entry.letters == @letters and (@number_ends.is_empty() or not @is_split_by(words_of(entry.name)))
 }
 
 inline fn Spelling.is_respelling_of(self, entry: Entry) -> Bool {
-  entry.in_digits is some(name) and name.letters == @letters and not @is_split_by(name.words)
+  entry.in_digits is some(name)
+    and name.letters == @letters
+    and not @is_split_by(name.words)
+    and (@points.is_empty() or @has_points_in(put_in_digits(parts_of(entry.name))))
+}
+
+// Takes the parts of a name with the same letters. Returns whether one ends at each of her points.
+fn Spelling.has_points_in(self, parts: [Text]) -> Bool {
+  var digits = 0, found = 0
+  for part in parts {
+    if not is_digits(part) { continue }
+    digits += part.size
+    if @points.has(digits) { found += 1 }
+  }
+
+  found == @points.size
 }
 
 // Takes words that have the same digits. Returns whether one ends partway through a number, as the
@@ -229,9 +271,12 @@ fn Query.new(words: [Text]) -> Query {
 }
 
 inline fn Query.is_close(self, entry: Entry) -> Bool {
-  // A close name has what she said as whole words, or is one letter off and keeps her digits.
+  // A close name has what she said as whole words, or has just her letters where she had a point,
+  // or is one letter off and keeps her digits.
   claim if result {
-    spells_run(@said.letters, words_of(entry.name))
+    (not @with_digits.points.is_empty()
+        and (entry.letters == @said.letters or entry.letters == @with_digits.letters))
+      or spells_run(@said.letters, words_of(entry.name))
       or spells_run(@with_digits.letters, words_of(entry.name))
       or (is_one_letter_off(@said.letters, entry.letters)
         and @said.letters.char_count() >= 4
@@ -242,6 +287,8 @@ inline fn Query.is_close(self, entry: Entry) -> Bool {
   (is_misheard(@said.letters, entry.letters) and not @changes_number(entry))
     or is_part_of(@said, entry, keep_numbers_whole: @has_number_words)
     or (@has_number_words and is_part_of(@with_digits, entry, keep_numbers_whole: false))
+    or (not @with_digits.points.is_empty()
+      and (@said.is_all_but_points_of(entry) or @with_digits.is_all_but_points_of(entry)))
 }
 
 // Whether the two are the same but for at most one letter of each, in the same place.
@@ -306,7 +353,7 @@ fn Query.changes_number(self, entry: Entry) -> Bool {
 data Gap { before: Text, after: Text }
 
 fn gaps_for_numbers(words: [Text]) -> List<Gap> {
-  heard = without_punctuation(words).map(names.letters)
+  heard = split_at_punctuation(words).map(piece => names.letters(piece))
   var gaps = List<Gap>(), start: Size = 0
   for run in heard.chunks_by(word => numbers.is_spelled_out(word)) {
     end = start + run.size
@@ -334,6 +381,8 @@ fn without_digits(text: Str) -> List<u8> { text.bytes.filter(byte => not byte.is
 fn is_digits(word: Str) -> Bool {
   not word.is_empty() and word.bytes.all(byte => byte.is_digit())
 }
+
+fn parts_of(name: Str) -> List<Text> { names.split(name).map(part => names.letters(part)) }
 
 // A number is one word, even if its thousands are set apart as in limit_1_000.
 fn words_of(name: Str) -> List<Text> {
