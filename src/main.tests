@@ -116,6 +116,19 @@ test "slots become arguments" {
   })
 }
 
+test "a line number may have its thousands set off" {
+  with_server(() => {
+    expect say(each("go to line 1,204", "Go to line 1,204."))
+      == [action(1, "go_to_line", `{"line":1204}`)]
+  })
+}
+
+test "a comma anywhere else in a number isn't understood" {
+  with_server(() => {
+    expect say(each("line 1,20", "line 1204,000")) == [dropped(1, "not_understood")]
+  })
+}
+
 test "the names in scope turn user count into userCount" {
   with_server(() => {
     expect say("rename user count to total") == [asks_for_names(1)]
