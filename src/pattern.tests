@@ -18,6 +18,42 @@ expect values(`line {n:number}`, "line dance").is_empty()
 expect values(`type {words:text}`, "Type Hello,  a + B.") == [[:text("Hello, a + B.")]]
 expect values(`type {words:text}`, "type").is_empty()
 
+test "a number slot takes any number with its thousands set off" (number: Size) {
+  expect values(`line {n:number}`, "line {number.with_commas()}") == [[:number(number)]]
+}
+
+test "commas in a number are taken just if they set off its thousands" {
+  digits = "12045006"[..each(1..=8)]
+  number = digits.to_int() else panic("it's digits")
+
+  // Each bit of `places` puts a comma before a digit.
+  for places in 0..(1 << digits.size) {
+    var written = ""
+    for at, digit in digits.bytes {
+      if ((places >> at) & 1) == 1 { written.add(",") }
+      written.add("{Char(digit)}")
+    }
+
+    is_number = written == digits or written == number.with_commas()
+    expect values(`line {n:number}`, "line {written}")
+      == if is_number { [[:number(number)]] } else { [] }
+  }
+}
+
+test "commas don't make a number of anything else" {
+  said = each(
+    "1,,204",
+    "1, 204",
+    "1,204 five",
+    "-1,204",
+    "1,20x",
+    "one,204",
+    "1,204.5",
+    "9,223,372,036,854,775,808",
+  )
+  expect values(`line {n:number}`, "line {said}").is_empty()
+}
+
 test "every way to divide the words is found" {
   expect values(`map {a:camel} to {b:snake}`, "map time to live to ttl")
     == [[:text("time"), :text("live_to_ttl")], [:text("timeToLive"), :text("ttl")]]
