@@ -3,7 +3,6 @@
 ## Open questions about the spec
 - **Is `layer_1_128` one number or two?** Here a separator before exactly three digits sets off
   thousands, so it's 1,128. Then "layer one" doesn't find it, and "layer eleven twenty eight" does.
-- **Should a number slot take "1,000"?** Here it doesn't, so "go to line 1,000" isn't understood.
 - **Should "choose two" beat a command with the same words?** Here they tie. With a phrase such as
   `{words:text}` in the grammar, a spoken option is always `unclear`.
 

@@ -63,6 +63,15 @@ pub fn starts_spelled_out(text: [u8]) -> Bool {
   first_words.any(word => word[0] == first and text.starts_with_no_case_ascii(word))
 }
 
+// Like `parse`, but also takes digits with commas that set off their thousands, as in "1,204".
+pub fn parse_with_commas(words: [Str]) -> Int? {
+  if words is not [_] or not words[0].has(',') { return parse(words) }
+
+  groups = words[0].split(',').list()
+  if groups[0].size is not 1..=3 or groups[1..].any(digits => digits.size != 3) { return none }
+  groups.join("").parse_digits(10)
+}
+
 // Takes words in lower case, and returns none unless all of them make up one number.
 pub fn parse(words: [Str]) -> Int? {
   if words is [digits] and digits.parse_digits(10) is some(number) { return Int.of(number) }

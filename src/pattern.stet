@@ -132,7 +132,7 @@ fn fill(kind: Kind, words: [Word]) -> Content? {
     _ if words.last() is some(last) and last.is_mark => none  // That's left for the next part.
     :name if plain is ["that"] => :that
     :name => :spoken_name(plain.map(word => copy word))
-    :number => :value(:number(try numbers.parse(plain)))
+    :number => :value(:number(try numbers.parse_with_commas(plain)))
     :new_name(style) => :value(:text(try names.coin(plain, style)))
   }
 }
