@@ -7,11 +7,26 @@ with scenarios
 
 const sample_grammar: [u8] = embed "../grammar.json"
 
-fn with_server(scene: fn()) {
+fn with_server(scene: fn()) { with_grammar(sample_grammar, scene) }
+
+// The sample grammar, with a last command that takes any transcript as dictation.
+fn with_dictation(scene: fn()) {
+  var source = json.decode_strict<grammar.Source>(sample_grammar)
+  source.commands.push(grammar.Definition {
+    action: "dictate",
+    say: [`{words:text}`],
+    destructive: false,
+    changes_context: true,
+  })
+
+  with_grammar(json.encode(source), scene)
+}
+
+fn with_grammar(contents: [u8], scene: fn()) {
   scenarios.run(
     main,
     settings: ["--port", "8090", "--grammar", "grammar.json"],
-    files: [("grammar.json", sample_grammar)],
+    files: [("grammar.json", contents)],
     scene,
   )
 }
@@ -38,8 +53,10 @@ fn utterance(transcripts: [(Str, F64)]) -> Text {
 fn say(text: Str) -> List<Text> { send(utterance([(text, 0.9)])) }
 
 // Speaks while the choice for utterance `showing` is on the screen.
-fn say_at_choice(showing: Int, text: Str) -> List<Text> {
-  send(utterance([(text, 0.9)]).replace(`"transcripts"`, "\"showing\":{showing},\"transcripts\""))
+fn say_at_choice(showing: Int, text: Str) -> List<Text> { send_at_choice(showing, [(text, 0.9)]) }
+
+fn send_at_choice(showing: Int, transcripts: [(Str, F64)]) -> List<Text> {
+  send(utterance(transcripts).replace(`"transcripts"`, "\"showing\":{showing},\"transcripts\""))
 }
 
 fn give_names(number: Int, names: List<Text>) -> List<Text> {
@@ -390,6 +407,32 @@ test "a choice can be answered by voice, but only the one that she saw" {
     expect say_at_choice(1, "choose two") == [dropped(6, "no_such_option")]
     expect say_at_choice(4, "choose none")
       == [`{"type":"chose","utterance":7,"choice":4,"option":0}`, dropped(4, "declined")]
+  })
+}
+
+fn open_choice_with_dictation() {
+  dictation = `{"action":"dictate","arguments":{"words":"delete size"}}`
+  expect replies_among("delete size", ["size", "SIZE"])
+    == [choice(1, [deletion("size"), deletion("SIZE"), dictation])]
+}
+
+test "an option can be picked by voice when the grammar takes any words" {
+  with_dictation(() => {
+    open_choice_with_dictation()
+    expect say_at_choice(1, "choose two") == [
+      `{"type":"chose","utterance":2,"choice":1,"option":2}`,
+      action(1, "delete", `{"name":"SIZE"}`),
+    ]
+  })
+}
+
+test "another transcript still competes with a spoken option, which is never dictated" {
+  with_dictation(() => {
+    open_choice_with_dictation()
+    expect send_at_choice(1, [("choose two", 0.5), ("shoes too", 0.48)]) == [dropped(2, "unclear")]
+    expect say("choose two") == [dropped(3, "no_such_option")]
+    expect choose(1, 1) == [action(1, "delete", `{"name":"size"}`)]
+    expect report(1, true).is_empty()
   })
 }
 
