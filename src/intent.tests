@@ -2,9 +2,12 @@ import json
 
 const sample_grammar: [u8] = embed "../grammar.json"
 
-fn hear(transcripts: [(Str, F64)]) -> Intent {
+// `phrases` are more ways to say the sample grammar's last command, which is destructive.
+fn hear(transcripts: [(Str, F64)], phrases: List<Text> = []) -> Intent {
+  var source = json.decode_strict<grammar.Source>(sample_grammar)
+  source.commands[source.commands.size - 1].say.extend(phrases)
   recognize(
-    grammar.compile(json.decode_strict<grammar.Source>(sample_grammar)),
+    grammar.compile(source),
     transcripts.map(((text, confidence)) => Transcript { text, confidence }),
   )
 }
@@ -36,6 +39,36 @@ test "an option isn't chosen on a toss-up or a long shot" {
   expect hear([("choose one", 0.48), ("line one", 0.52)]) is :unclear
   expect hear([("shoes on", 0.9), ("choose one", 0.1)]) is :unclear
   expect hear([("choose one", 0.52), ("scratch that", 0.48)]) is :scratch(false)
+}
+
+const built_in: List<Text> = [
+  "scratch that", "Scratch that.", "choose two", "Choose 3", "choose none", "choose for",
+]
+
+test "no phrase in the grammar changes what a built-in one means, or how it competes" {
+  said = each(built_in)
+  phrase = each(
+    said,
+    `choose {what:name}`,
+    `choose {option:number}`,
+    `scratch {words:text}`,
+    `{verb:camel} that`,
+  )
+  for rival in built_in + ["save", "good morning"] {
+    for confidence in [0.0, 0.39, 0.4, 0.45, 0.46, 0.9] {
+      transcripts: List<(Str, F64)> = [(said, 0.4), (rival, confidence)]
+      expect hear(transcripts, [phrase]) == hear(transcripts)
+    }
+  }
+}
+
+test "a catch-all phrase takes the other transcripts, and never a built-in one" {
+  (said, catch_all) = (each(built_in), each(`{words:text}`, `{name:name}`, `{name:snake}`))
+  expect hear([(said, 0.9)], [catch_all]) == hear([(said, 0.9)])
+  expect hear([(said, 0.5), ("shoes too", 0.48)], [catch_all]) is :unclear | :scratch(true)
+  expect hear([(said, 0.5), ("shoes too", 0.9)], [catch_all])
+    == hear([("shoes too", 0.9)], [catch_all])
+  expect hear([("{said} again", 0.9)], [catch_all]) is :command([_])
 }
 
 // The ways in which a recognizer may dress up some words.
