@@ -3,8 +3,6 @@
 ## Open questions about the spec
 - **Is `layer_1_128` one number or two?** Here a separator before exactly three digits sets off
   thousands, so it's 1,128. Then "layer one" doesn't find it, and "layer eleven twenty eight" does.
-- **Should "choose two" beat a command with the same words?** Here they tie. With a phrase such as
-  `{words:text}` in the grammar, a spoken option is always `unclear`.
 
 ## Rules that must always hold
 1. My actions happen in the order that I spoke them, and none happens twice.

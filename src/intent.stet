@@ -36,10 +36,18 @@ pub fn recognize(commands: Grammar, transcripts: [Transcript]) -> Intent {
     }
   }
 
+  // A built-in phrase that's the only transcript is just that, whatever is in the grammar.
+  claim if transcripts is [only] and read_control(only) is some(heard) {
+    match heard.control {
+      :scratch => result is :scratch(false)
+      :choose(option) => result is :choose(chosen) and chosen == option
+    }
+  }
+
   // A command keeps all of its parses, and none of them stops being a guess.
   claim if result is :command(kept) {
-    kept.size == commands.parse(transcripts).size
-      and every at, parse in commands.parse(transcripts) {
+    kept.size == parse_commands(commands, transcripts).size
+      and every at, parse in parse_commands(commands, transcripts) {
         kept[at].command == parse.command
           and kept[at].slots == parse.slots
           and kept[at].score == parse.score
@@ -47,7 +55,7 @@ pub fn recognize(commands: Grammar, transcripts: [Transcript]) -> Intent {
       }
   }
 
-  var parses = commands.parse(transcripts)
+  var parses = parse_commands(commands, transcripts)
   controls = transcripts.filter_map(read_control)
   best = (parses.map(parse => parse.score) + controls.map(heard => heard.score)).max()
     else return :not_understood
@@ -95,6 +103,11 @@ pub fn recognize(commands: Grammar, transcripts: [Transcript]) -> Intent {
   :command(parses)
 }
 
+// A transcript that's a built-in phrase is never also a command.
+fn parse_commands(commands: Grammar, transcripts: [Transcript]) -> List<Parse> {
+  commands.parse(transcripts.filter(transcript => read_control(transcript) is none))
+}
+
 // Whether no command, and no built-in phrase that counts as a rival, scores more than `limit`.
 spec fn has_no_rival_above(
   limit: Int,
@@ -102,7 +115,7 @@ spec fn has_no_rival_above(
   transcripts: [Transcript],
   is_rival: fn(Control) -> Bool,
 ) -> Bool {
-  (every parse in commands.parse(transcripts) { parse.score <= limit })
+  (every parse in parse_commands(commands, transcripts) { parse.score <= limit })
     and every transcript in transcripts {
       if read_control(transcript) is some(heard) and is_rival(heard.control) {
         heard.score <= limit
