@@ -131,6 +131,17 @@ fn fill_in(
     spec before = partial
     prove meaning == look_up(slot.content, in_scope, subject)
     partial = with_each_value(partial, slot.label, meaning)
+    prove is_true_to(meaning, slot.content, in_scope, subject)
+    prove every next in partial {
+      every reading in before {
+        if adds_argument(next, reading, slot.label, meaning) {
+          is_reading_of(next, parse, parse.slots[..at + 1], in_scope, subject)
+        }
+      }
+    } by {
+      stays_reading(next, reading, parse, at, meaning, in_scope, subject)
+    }
+
     prove every arguments: Arguments {
       if fills(arguments, parse.slots, in_scope, subject) {
         any next in partial {
@@ -218,6 +229,9 @@ pub spec fn is_true_to(
 
 fn with_each_value(partial: [Reading], label: Text, meaning: Meaning) -> List<Reading> {
   claim has_each_value(result, partial, label, meaning.values)
+  claim every next in result {
+    any reading in partial { adds_argument(next, reading, label, meaning) }
+  }
 
   partial.flat_map(reading => meaning.values.map(value => {
     with_argument(reading, label, value, meaning.is_exact)
@@ -232,6 +246,18 @@ fn with_argument(take reading: Reading, label: Str, value: Value, is_exact: Bool
   }
 
   reading
+}
+
+// Whether `after` is `before` with one of the things that a slot may mean.
+spec fn adds_argument(after: Reading, before: Reading, label: Text, meaning: Meaning) -> Bool {
+  opaque
+  after.action.name == before.action.name
+    and after.is_destructive == before.is_destructive
+    and after.score == before.score - (if meaning.is_exact { 0 } else { 150 })
+    and after.is_guess == (before.is_guess or not meaning.is_exact)
+    and any value in meaning.values {
+      is_extended(after.action.arguments, before.action.arguments, label, value)
+    }
 }
 
 spec fn has_each_value(after: [Reading], before: [Reading], label: Text, values: [Value]) -> Bool {
@@ -252,6 +278,27 @@ spec fn is_extended(
 ) -> Bool {
   after.get(label) == value
     and every other: Text { other == label or after.get(other) == before.get(other) }
+}
+
+proof fn stays_reading(
+  after: Reading,
+  before: Reading,
+  parse: Parse,
+  at: Size,
+  meaning: Meaning,
+  in_scope: Scope,
+  subject: Subject?,
+) {
+  require at < parse.slots.size
+  require meaning == look_up(parse.slots[at].content, in_scope, subject)
+  require is_true_to(meaning, parse.slots[at].content, in_scope, subject)
+  require is_reading_of(before, parse, parse.slots[..at], in_scope, subject)
+  require adds_argument(after, before, parse.slots[at].label, meaning)
+  claim is_reading_of(after, parse, parse.slots[..at + 1], in_scope, subject)
+
+  prove count_close(parse.slots[..at + 1], in_scope, subject)
+    == count_close(parse.slots[..at], in_scope, subject) + if meaning.is_exact { 0 } else { 1 }
+  prove fills(SpecMap.of(after.action.arguments), parse.slots[..at + 1], in_scope, subject)
 }
 
 proof fn keeps_agreeing(

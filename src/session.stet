@@ -76,13 +76,14 @@ pub type Session {
       every sent in @running { not sent.changes_context or sent.number >= done.number }
     }
   }
-  // An action names only what the editor gave, and is either beyond doubt or the option she picked.
+  // An action names only what the editor gave. It's beyond doubt, or the option that she picked, or
+  // else it's harmless and leaves its subject doubtful.
   claim every done in @line.acted {
-    is_justified(done.number, done.work, @answers, @outbox.posted)
+    is_justified(done.number, done.work, @answers, @outbox.posted, @line.acted)
   }
   // The rest say why those stay true.
   claim are_released_in_order(@running, @line.acted)
-  claim was_reported(@that.subject(), @answers)
+  claim was_reported(@that.subject(), @answers, @line.acted)
   claim every queued in @line.unfinished { awaits_earlier_changes(queued, @running, @line) }
   claim every queued in @line.unfinished { awaits_only_open(queued, @running, @line) }
   claim every queued in @line.unfinished {
@@ -90,9 +91,11 @@ pub type Session {
       and (queued.awaited.is_empty() or queued.work.stage is :heard(_) | :failed(_))
   }
   claim every queued in @line.unfinished {
-    is_justified(queued.number, queued.work, @answers, @outbox.posted)
+    is_justified(queued.number, queued.work, @answers, @outbox.posted, @line.acted)
   }
-  claim every queued in @line.unfinished { was_reported(queued.work.that.subject(), @answers) }
+  claim every queued in @line.unfinished {
+    was_reported(queued.work.that.subject(), @answers, @line.acted)
+  }
 
 pub fn Session.new() -> Session {
   claim result.is_at_rest() and result.line.spoken == 0
@@ -366,9 +369,18 @@ fn Session.take_outcome(edit self, outcome: Outcome) {
 
   @answers = proof_only(@answers + [Request.outcome(outcome)])
   @line.report_success(outcome.utterance)
+  prove every each in @line.unfinished { awaits_earlier_changes(each, @running, @line) }
+  prove every each in @line.unfinished { awaits_only_open(each, @running, @line) }
+  prove is_doubtful or was_sure(outcome.utterance, @line.acted)
+  prove if outcome.subject is some(name) {
+    was_reported(Subject { name, is_doubtful }, @answers, @line.acted)
+  }
+
   @that.learn(outcome, is_doubtful)
   for queued in 0..@line.unfinished.size {
-    invariant every each in @line.unfinished { was_reported(each.work.that.subject(), @answers) }
+    invariant every each in @line.unfinished {
+      was_reported(each.work.that.subject(), @answers, @line.acted)
+    }
 
     @line.update(queued, (edit progress) => progress.that.learn(outcome, is_doubtful))
   }
@@ -406,6 +418,7 @@ fn Session.set_stage(edit self, at: Size, stage: Stage) {
     Progress { ..@line.unfinished[at].work, stage },
     @answers,
     @outbox.posted,
+    @line.acted,
   )
   claim @line.unfinished.size == (old @line.unfinished).size
   claim every place, was in old @line.unfinished {

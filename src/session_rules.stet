@@ -89,7 +89,9 @@ spec fn are_released_in_order(running: [Running], released: [Utterance<Progress>
   })
     and every sent in running {
       any done in released {
-        done.number == sent.number and sent.changes_context == may_change_context(done.work.parses)
+        done.number == sent.number
+          and sent.changes_context == may_change_context(done.work.parses)
+          and (sent.is_doubtful or done.work.stage is :ready(_, false))
       }
     }
 }
@@ -172,7 +174,13 @@ spec fn awaits_only_open(
 // Rules 3, 6 and 8: an action names only what the editor gave, and she's asked if there's doubt.
 
 // Whether an utterance's stage follows from what she said and what the editor has answered.
-spec fn is_justified(number: Int, work: Progress, answers: [Request], replies: [Reply]) -> Bool {
+spec fn is_justified(
+  number: Int,
+  work: Progress,
+  answers: [Request],
+  replies: [Reply],
+  released: [Utterance<Progress>],
+) -> Bool {
   if work.stage is :heard(parses) | :asking_for_names(parses, _) {
     return identical(parses, work.parses)
   }
@@ -180,7 +188,7 @@ spec fn is_justified(number: Int, work: Progress, answers: [Request], replies: [
   if work.stage is :failed(_) { return true }
   context = work.resolved_in else return false
   was_listed(context.in_scope, number, work.parses, answers)
-    and was_reported(context.subject, answers)
+    and was_reported(context.subject, answers, released)
     and (is_resolution(work.stage, work.parses, context.in_scope, context.subject)
       or match work.stage {
         :choosing(options) => was_offered(options, number, replies) and every option in options {
@@ -219,9 +227,25 @@ spec fn was_listed(in_scope: Scope, number: Int, parses: [Parse], answers: [Requ
   }
 }
 
-spec fn was_reported(subject: Subject?, answers: [Request]) -> Bool {
+// Whether the editor reported this subject. Unless it's doubtful, that has to have been for an
+// action which was itself beyond doubt, or which she picked.
+spec fn was_reported(
+  subject: Subject?,
+  answers: [Request],
+  released: [Utterance<Progress>],
+) -> Bool {
   that = subject else return true
-  any answer in answers { answer is :outcome(outcome) and outcome.subject == that.name }
+  any answer in answers {
+    answer is :outcome(outcome)
+      and outcome.subject == that.name
+      and (that.is_doubtful or was_sure(outcome.utterance, released))
+  }
+}
+
+spec fn was_sure(number: Int, released: [Utterance<Progress>]) -> Bool {
+  any done in released {
+    done.number == number and done.work.stage is :ready(_, false)
+  }
 }
 
 spec fn was_offered(options: [Action], number: Int, replies: [Reply]) -> Bool {
