@@ -131,8 +131,6 @@ fn shortlist(readings: [Reading]) -> List<Action> {
       any done in ranked[..at] { identical(done.action, option) }
     }
 
-    prove every option in options { outranks(option, reading, readings) }
-
     if options.size == max_options { break }
     proof stays_ranked(options, reading.action, readings)
     options.push_unique(reading.action)

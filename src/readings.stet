@@ -149,12 +149,6 @@ fn fill_in(
         }
       }
     } by {
-      prove arguments.get(slot.label) is some(value) and meaning.values.has(value)
-      prove any reading in before {
-        agree_on(parse.slots[..at], reading.action.arguments, arguments)
-      }
-
-      prove are_labeled_apart(parse.slots)
       keeps_agreeing(parse.slots, at, meaning.values, before, partial, arguments)
     }
   }
@@ -296,8 +290,6 @@ proof fn stays_reading(
   require adds_argument(after, before, parse.slots[at].label, meaning)
   claim is_reading_of(after, parse, parse.slots[..at + 1], in_scope, subject)
 
-  prove count_close(parse.slots[..at + 1], in_scope, subject)
-    == count_close(parse.slots[..at], in_scope, subject) + if meaning.is_exact { 0 } else { 1 }
   prove fills(SpecMap.of(after.action.arguments), parse.slots[..at + 1], in_scope, subject)
 }
 

@@ -372,9 +372,6 @@ fn Session.take_outcome(edit self, outcome: Outcome) {
   prove every each in @line.unfinished { awaits_earlier_changes(each, @running, @line) }
   prove every each in @line.unfinished { awaits_only_open(each, @running, @line) }
   prove is_doubtful or was_sure(outcome.utterance, @line.acted)
-  prove if outcome.subject is some(name) {
-    was_reported(Subject { name, is_doubtful }, @answers, @line.acted)
-  }
 
   @that.learn(outcome, is_doubtful)
   for queued in 0..@line.unfinished.size {
@@ -398,6 +395,8 @@ fn Session.fail_dependents(edit self, number: Int) {
 
   for at in 0..@line.unfinished.size {
     invariant @line.unfinished.size == (old @line.unfinished).size
+
+    // The dependents before `at` have failed, and nothing else has changed.
     invariant every place, was in old @line.unfinished {
       if place < at and was.awaited.has(number) {
         @line.unfinished[place].work.stage is :failed(:dependency_failed)
