@@ -108,6 +108,27 @@ def every_name_spells_out_her_digits_apart():
     editor.expect(type="dropped", reason="unknown_name")
 
 
+def every_name_lacks_her_point():
+    editor = Editor()
+    editor.say(*[f"describe {'0' * zeros}1.5" for zeros in range(32)])
+    editor.expect(type="ask_for_names")
+    editor.send(type="names", utterance=1, names=["fifteen"] * (MAX_LINE // 10 - 10))
+    editor.expect(type="dropped", reason="unknown_name")
+
+
+def points_and_commas_fill_a_transcript():
+    editor = Editor()
+    digits = ["1"] * (MAX_TRANSCRIPT // 2 - 4)
+    editor.say(*["delete " + ".".join(digits)] * 32)
+    editor.expect(type="ask_for_names")
+    apart, spelled = "_".join(digits), "One" * len(digits)
+    editor.send(type="names", utterance=1, names=["".join(digits), apart, spelled] * 42)
+    options = editor.expect(type="choice")["options"]
+    assert [option["arguments"]["name"] for option in options] == [apart, spelled]
+    editor.say(*["line 1" + ",000" * (MAX_TRANSCRIPT // 4 - 2)] * 32)
+    editor.expect(type="dropped", reason="not_understood")
+
+
 def one_spelled_number_fills_a_line():
     editor = Editor()
     editor.say("describe one", "describe one one")
@@ -149,6 +170,8 @@ def main():
             every_name_has_another_number,
             every_name_hides_another_number,
             every_name_spells_out_her_digits_apart,
+            every_name_lacks_her_point,
+            points_and_commas_fill_a_transcript,
             one_spelled_number_fills_a_line,
             the_longest_dictations_fill_the_backlog,
             larger_input_is_refused,
