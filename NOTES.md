@@ -1,8 +1,13 @@
 # Notes
 
 ## Open questions about the spec
-- **Is `layer_1_128` one number or two?** Here a separator before exactly three digits sets off
-  thousands, so it's 1,128. Then "layer one" doesn't find it, and "layer eleven twenty eight" does.
+- **Should "sha 256" find `shaTwoFiftySix`?** Here it doesn't, since numbers in a row stay apart. So
+  with `sha256` in scope too, "delete sha two fifty six" asks if the recognizer writes it in words,
+  but deletes `sha256` unasked if it writes "256". That strains rule 8. The alternative is to ask,
+  and then "delete item 21" would also ask about `itemTwoOne`.
+- **Should "alpha .5" match `alpha5` exactly?** Here it does, since that point isn't between two
+  digits and has no zero after it. So it's deleted unasked, which strains rule 7. The alternative is
+  to make it only close.
 
 ## Rules that must always hold
 1. My actions happen in the order that I spoke them, and none happens twice.
@@ -38,6 +43,9 @@
   "20 07" is 2007 and never 207.
 - Punctuation in a spoken name counts as a space, as in "utf-eight", except for a point straight
   before a digit. So "1 .5" is read as "1.5", but "1. 5" and "1 . 5" as "1 5".
+- The separator in `gain_1_125` counts as the one for her point, so "gain 1.125" matches it exactly,
+  as "gain 1,125" does.
+- Only a `number` slot takes commas, so "choose 1,000" isn't a built-in phrase.
 - Two transcripts that lead to the same action aren't a tie.
 - A tie between harmless readings goes to the higher score, and then to the first transcript, the
   first command in the grammar and the editor's first name.

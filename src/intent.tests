@@ -30,6 +30,7 @@ test "a command that's no likelier than scratch that is a guess" {
 
 expect hear([("Choose three.", 0.9)]) is :choose(3)
 expect hear([("choose none", 0.9)]) is :choose(0)
+expect hear([("choose 1,000", 0.9)]) is :not_understood
 expect hear([("choose to", 0.5), ("choose 2", 0.5)]) is :choose(2)
 expect hear([("choose one", 0.6), ("choose none", 0.4)]) is :choose(1)
 

@@ -440,3 +440,9 @@ expect lookup("x86 64", ["x86_64"]) == exact(["x86_64"])
 expect lookup("python 3.11", ["python3_11", "python31_1"]) == exact(["python3_11"])
 expect lookup("backup twenty twenty four", ["backup_2024_001"]) == close(["backup_2024_001"])
 expect lookup("row 21", ["row_\u{a0}_21"]) == close(["row_\u{a0}_21"])
+expect lookup("layer one", ["layer_1_128"]) == close([])
+expect lookup("layer eleven twenty eight", ["layer_1_128"]) == exact(["layer_1_128"])
+expect lookup("gain 1.125", ["gain1125", "gain_1_125"]) == exact(["gain_1_125"])
+expect lookup("gain 1 .5", ["gain15"]) == close(["gain15"])
+expect lookup("item 21", ["itemtwentyone"]) == close([])
+expect lookup("sha 256", ["shaTwoFiftySix"]) == close([])
