@@ -1,30 +1,31 @@
 # Notes
 
 ## Open questions about the spec
-- **Should "sha 256" find `shaTwoFiftySix`?** Here it doesn't, since numbers in a row stay apart. So
-  with `sha256` in scope too, "delete sha two fifty six" asks if the recognizer writes it in words,
-  but deletes `sha256` unasked if it writes "256". That strains rule 8. The alternative is to ask,
-  and then "delete item 21" would also ask about `itemTwoOne`.
-- **Should "alpha .5" match `alpha5` exactly?** Here it does, since that point isn't between two
-  digits and has no zero after it. So it's deleted unasked, which strains rule 7. The alternative is
-  to make it only close.
+- **Should a rival piece that's a built-in phrase make its step a guess?** Here it does, as it would
+  in an utterance. So with "save then delete hat" at 0.9 and "save then scratch that" at 0.88, nothing
+  is scratched, but she's asked before `hat` is deleted. The alternative is to delete it unasked.
+- **Is a transcript cut after a built-in phrase that a command's phrase would also take?** Here it is,
+  and so it isn't understood. With `choose {what:camel}` in the grammar, "choose two then save" does
+  nothing. The alternative is to leave it whole, which would choose `twoThenSave`.
 
 ## Rules that must always hold
 1. My actions happen in the order that I spoke them, and none happens twice.
 2. A command that depends on an earlier one doesn't run until that one has worked.
-3. Nothing is destroyed on a toss-up: if there are two equally good readings, I'm asked first.
-   That goes even for one that "that" carries over from an earlier command.
-4. "Scratch that" cancels my latest unfinished utterance and no other, and that one never runs.
-5. Nothing that I say vanishes: each utterance gets exactly one final reply, with its number.
+3. Chained or not, nothing is destroyed on a toss-up: if there are two equally good readings, I'm
+   asked first. That goes even for one that "that" carries over from an earlier command.
+4. "Scratch that" cancels all that's left of my latest unfinished utterance, and nothing else. What
+   it cancels never runs.
+5. Nothing that I say vanishes: chained or not, each number gets exactly one final reply.
 6. A command only names something that my editor told the server about.
 7. A number that I speak in a name means that number, and never another.
 8. If a spelled-out name and one with digits both fit, I'm asked before either is destroyed, whether
-   the recognizer wrote my number in words or in digits.
+   the recognizer wrote my number in words or in digits. This has the limits that README.md gives.
+9. No step of a chain runs unless every step before it has worked.
 
 ## Other rules that a user would notice
 - An utterance is finished once its action is sent or it's dropped, so "scratch that" is never an
   undo. It passes over an utterance that wasn't understood, and cancels the one before it if that's
-  still unfinished.
+  still unfinished. A chain is unfinished while any of its steps is.
 - Two readings are "equally good" if they're within 0.05 on the recognizer's scale of 0 to 1, once
   each confidence is rounded to three places.
 - Commands depend on each other as README.md says, and a failure drops the commands that were already
@@ -43,6 +44,8 @@
   "20 07" is 2007 and never 207.
 - Punctuation in a spoken name counts as a space, as in "utf-eight", except for a point straight
   before a digit. So "1 .5" is read as "1.5", but "1. 5" and "1 . 5" as "1 5".
+- Such a point starts her number unless it follows one, in digits or in words. So "alpha.5" is only
+  close to `alpha5`, as "alpha .5" is, but "gain one .5" matches `gain1_5` exactly.
 - The separator in `gain_1_125` counts as the one for her point, so "gain 1.125" matches it exactly,
   as "gain 1,125" does.
 - Only a `number` slot takes commas, so "choose 1,000" isn't a built-in phrase.
@@ -50,15 +53,22 @@
 - A tie between harmless readings goes to the higher score, and then to the first transcript, the
   first command in the grammar and the editor's first name.
 - A destructive reading is confirmed even with no rival if it's a guess: a name is only close, some
-  transcript is more than twice as likely, a built-in phrase is about as likely, or it takes a
-  doubtful subject as "that". A doubtful subject doesn't lower its score.
+  transcript is more than twice as likely, a built-in phrase is about as likely, so is a transcript
+  that was set aside and whose first piece fits, or it takes a doubtful subject as "that". A doubtful
+  subject doesn't lower its score.
+- Against a built-in phrase, a chain is as likely as its likeliest understood transcript, even if a
+  step has a reading from a likelier one.
+- A joiner starts at its own first word, so a mark before it stays with the piece before. A joiner may
+  itself be a mark, which then has to stand by itself.
+- A joiner at the very end leaves an empty piece, which counts as a piece and never fits.
 - "Scratch that" wins unless another command leads it by more than 0.05, even if that command is
   destructive. Nothing is destroyed, and she can say the canceled command again.
 - "That" means nothing after a command that failed, was scratched, wasn't understood or had no
   subject. It never reaches further back, and a name slot can't take it for a variable called `that`.
 - "That" also means nothing after a "scratch that" which may have been a command: one was about as
   likely, or some transcript was more than twice as likely.
-- An utterance waits, and is waited for, as any of its transcripts would be, however unlikely.
+- An utterance waits, and is waited for, as any of its transcripts would be, however unlikely, except
+  for those that were set aside.
 - Names and outcomes that the server isn't waiting for are ignored.
 - A choice and an idle connection stay open for any length of time. A pause of 10 seconds in the
   middle of a line closes the connection.
