@@ -301,6 +301,12 @@ test "a zero after a point isn't lost" {
   })
 }
 
+test "a name that lacks the point before her number is confirmed before it's destroyed" {
+  with_server(() => {
+    expect replies_among("delete alpha .5", ["alpha5"]) == [which_to_delete(1, ["alpha5"])]
+  })
+}
+
 test "part of a name with a number is a guess" {
   with_server(() => {
     expect replies_among("delete base sixty four", ["base64Encode"])

@@ -421,13 +421,35 @@ test "no name is found without the zeros after her point" (zeros: Zeros, last: S
   )
   fraction = "0".repeat(zeros + 1) + "{last}"
   said = "{before}.{fraction}"
-  expect lookup(said, ["{start}{fraction}"]) == exact(["{start}{fraction}"])
+  whole: List<Text> = ["{start}{fraction}"]
+  expect lookup(said, whole) == if before == "alpha 0" { exact(whole) } else { close(whole) }
   for lost in 1..=zeros + 1 {
     name = "{start}{fraction[lost..]}"
     expect lookup(said, [name, "my_{name}", "{name}Rate"]) == close([])
   }
 
   expect lookup(said, in_each_style("{before} {say_number(last, :whole)}")) == close([])
+}
+
+test "a point that starts her number makes each name that would fit only close" (number: Small) {
+  (before, after) = each(("alpha ", ""), ("alpha", ""), ("", " rate"), ("top ten of ", " by 2"))
+  in_scope = [say_number(number, :whole), "{number}"].flat_map(
+    written => in_each_style("{before} {written}{after}")
+  )
+  for name in in_scope {
+    expect lookup("{before}{number}{after}", [name]) == exact([name])
+    expect lookup("{before}.{number}{after}", [name]) == close([name])
+    expect lookup("{before}.{number + 1}{after}", [name]) == close([])
+  }
+}
+
+test "a name that lacks her leading point doesn't hide other close ones" {
+  both: List<Text> = ["alpha5Rate", "alpha5"]
+  expect lookup("alpha .5", both) == close(both)
+}
+
+test "a point that follows a number doesn't start another" {
+  expect lookup(each("gain 1 .5", "gain one .5"), ["gain15", "gain1_5"]) == exact(["gain1_5"])
 }
 
 test "a point that isn't before a digit is only punctuation" {
