@@ -1,10 +1,11 @@
 // The user's commands, and the ways in which a transcript can match them.
 import json { Json }
+import ./joiner { Joiner }
 import ./pattern { Pattern, Slot }
 import ./speech { Score, Transcript }
 
 // The grammar file, as the user wrote it.
-pub data Source is Json { commands: List<Definition> }
+pub data Source is Json { commands: List<Definition>, joiners: List<Text> = [] }
 
 pub data Definition is Json {
   action: Text,
@@ -14,14 +15,19 @@ pub data Definition is Json {
   needs_context: Bool = false,  // It relies on those. A phrase with a name in it always does.
 }
 
-pub type Grammar { rules: List<Rule> }
+pub type Grammar { rules: List<Rule>, joiners: List<Joiner> }
 
 pub data Command { action: Text, is_destructive: Bool, changes_context: Bool, needs_context: Bool }
 
 // One way to say a command.
 data Rule { command: Command, pattern: Pattern }
 
-pub type Invalid = repeated_action(Text) | nothing_to_say(Text) | bad_phrase(Text, pattern.Problem)
+pub type Invalid =
+  | repeated_action(Text)
+  | nothing_to_say(Text)
+  | bad_phrase(Text, pattern.Problem)
+  | bad_joiner(Text, joiner.Problem)
+  | joiner_in_phrase(Text, phrase: Text)
 
 Invalid is Shown {
   fn text(self) -> LogLine {
@@ -29,6 +35,9 @@ Invalid is Shown {
       :repeated_action(action) => "the grammar defines {action} twice"
       :nothing_to_say(action) => "the grammar has no phrase for {action}"
       :bad_phrase(phrase, problem) => "the grammar's phrase {phrase} {problem.explanation}"
+      :bad_joiner(written, problem) => "the grammar's joiner {written} {problem.explanation}"
+      :joiner_in_phrase(written, phrase) =>
+        "the grammar's joiner {written} is in its phrase {phrase}"
     }
   }
 }
@@ -52,7 +61,21 @@ pub fn compile(source: Source) -> Grammar fails Invalid {
     }
   }
 
-  Grammar { rules }
+  Grammar {
+    rules,
+    joiners: source.joiners.map(written => compile_joiner(written, source.commands)),
+  }
+}
+
+fn compile_joiner(written: Str, commands: [Definition]) -> Joiner {
+  compiled = joiner.compile(written) catch problem { fail Invalid.bad_joiner(written, problem) }
+  for definition in commands {
+    for phrase in definition.say {
+      if compiled.occurs_in(phrase) { fail Invalid.joiner_in_phrase(written, phrase) }
+    }
+  }
+
+  compiled
 }
 
 // One way in which a transcript matches a command. A guess is too doubtful to destroy anything on.

@@ -40,7 +40,7 @@ pub fn compile(phrase: Str) -> Pattern fails Problem {
     }
 
     if parts.last() is some(:slot(_, :text)) { fail Problem.text_not_last }
-    if not word.written.has('{') and not word.written.has('}') {
+    if not is_slot(word) {
       parts.push(:word(word.plain))
       continue
     }
@@ -54,6 +54,9 @@ pub fn compile(phrase: Str) -> Pattern fails Problem {
   if labels.size > max_slots { fail Problem.too_many_slots }
   Pattern { parts }
 }
+
+// Whether a word in a phrase is meant as a slot, even a bad one.
+pub fn is_slot(word: Word) -> Bool { word.written.has('{') or word.written.has('}') }
 
 fn read_slot(written: Str) -> (Text, Kind)? {
   (label, kind_name) = (try (try written.strip_prefix("\{")).strip_suffix("}")).cut(':')
@@ -100,8 +103,8 @@ fn fit_parts(parts: [Part], words: [Word]) -> List<List<Slot>> {
   if words.is_empty() { return [] }
   match part {
     :word(plain) => {
-      at = words.find_where(word => word.plain == plain or not word.is_mark) else return []
-      if words[at].plain == plain { fit_parts(parts[1..], words[at + 1..]) } else { [] }
+      at = find_next(plain, words) else return []
+      fit_parts(parts[1..], words[at + 1..])
     }
     :slot(label, kind) => {
       var fits = List<List<Slot>>()
@@ -123,6 +126,12 @@ fn fit_parts(parts: [Part], words: [Word]) -> List<List<Slot>> {
       fits
     }
   }
+}
+
+// Returns where `plain` is in the words, if only marks come before it.
+pub fn find_next(plain: Str, words: [Word]) -> Size? {
+  at = try words.find_where(word => word.plain == plain or not word.is_mark)
+  if words[at].plain == plain { at } else { none }
 }
 
 fn fill(kind: Kind, words: [Word]) -> Content? {

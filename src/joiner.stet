@@ -1,0 +1,35 @@
+// A phrase such as "and then", which may come between two commands in one utterance.
+import ./pattern
+import ./speech { Word }
+
+pub type Joiner { words: List<Text> } where not words.is_empty()
+
+pub table Problem | explanation: Literal {
+  empty           | "has no words"
+  has_slot        | "has a slot"
+}
+
+pub fn compile(phrase: Str) -> Joiner fails Problem {
+  words = speech.words(phrase)
+  if words.is_empty() { fail Problem.empty }
+  if words.any(pattern.is_slot) { fail Problem.has_slot }
+  Joiner { words: words.map(word => copy word.plain) }
+}
+
+// Returns how many of the words it takes, if they start with it. A mark inside it is passed over,
+// but one before it isn't, since that may be the end of a command.
+pub fn Joiner.size_at_start(self, said: [Word]) -> Size? {
+  if (try said.first()).plain != @words[0] { return none }
+  var size: Size = 0
+  for plain in @words { size += 1 + (try pattern.find_next(plain, said[size..])) }
+  size
+}
+
+pub fn Joiner.occurs_in(self, phrase: Str) -> Bool {
+  words = speech.words(phrase)
+  for at in 0..words.size {
+    if @size_at_start(words[at..]) is not none { return true }
+  }
+
+  false
+}
