@@ -2,7 +2,7 @@
 import json { Json }
 import ./joiner { Joiner }
 import ./pattern { Pattern, Slot }
-import ./speech { Score, Transcript }
+import ./speech { Score, Transcript, Word }
 
 // The grammar file, as the user wrote it.
 pub data Source is Json { commands: List<Definition>, joiners: List<Text> = [] }
@@ -76,6 +76,43 @@ fn compile_joiner(written: Str, commands: [Definition]) -> Joiner {
   }
 
   compiled
+}
+
+// Divides a transcript's words into pieces, and leaves out the joiners between them.
+pub fn Grammar.cut(self, words: [Word]) -> List<[Word]> {
+  claim not result.is_empty()
+  claim if @joiners.is_empty() { result is [only] and only == words }
+
+  var pieces = List<[Word]>(), rest = words
+  while @find_cut(rest) is some((start, end)) {
+    pieces.push(rest[..start])
+    rest = rest[end..]
+  }
+
+  pieces.push(rest)
+  pieces
+}
+
+// Returns the start and the end of the first joiner that follows a whole command.
+fn Grammar.find_cut(self, words: [Word]) -> (Size, Size)? {
+  // Fitting is slow, so give up once there are more words than any phrase takes.
+  var words_left = try @rules.map(rule => rule.pattern.max_words()).max()
+  for at, word in words {
+    if @joiners.filter_map(each => each.size_at_start(words[at..])).max() is some(size)
+        and @is_whole_command(words[..at]) {
+      return (at, at + size)
+    }
+
+    if not word.is_mark { words_left -= 1 }
+    if words_left < 0 { break }
+  }
+
+  none
+}
+
+// Dictation is never whole, since it runs to the end of the transcript.
+fn Grammar.is_whole_command(self, words: [Word]) -> Bool {
+  @rules.any(rule => not rule.pattern.takes_dictation() and not rule.pattern.fit(words).is_empty())
 }
 
 // One way in which a transcript matches a command. A guess is too doubtful to destroy anything on.

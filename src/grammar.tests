@@ -12,8 +12,8 @@ test "a command needs a phrase" {
   expect compile(Source { commands: [define("save", [" "])] }) fails :bad_phrase(" ", :empty)
 }
 
-fn with_joiners(joiners: List<Text>, phrases: List<Text>) -> Grammar {
-  compile(Source { commands: [define("act", phrases)], joiners })
+fn with_joiners(joiners: List<Text>, say: List<Text>) -> Grammar {
+  compile(Source { commands: [define("act", say)], joiners })
 }
 
 test "a joiner needs words, and can't have a slot" {
@@ -28,4 +28,67 @@ test "a joiner can't be in a command's phrase" {
 
 test "part of a joiner may be in a command's phrase" {
   _ = with_joiners(["and then"], ["then and", "band then", `and {a:name} then`, `and {then:name}`])
+}
+
+const phrases: List<Text> = ["save", "press .", `show {name:name}`, `type {words:text}`]
+
+fn pieces_of(said: Str, joiners: List<Text> = ["then", "and then"]) -> List<Text> {
+  words = speech.words(said)
+  commands = with_joiners(joiners, phrases)
+  commands.cut(words).map(piece => piece.map(word => word.written[..]).join(" "))
+}
+
+test "a transcript is cut at each joiner that follows a whole command" {
+  expect pieces_of("Save, and then show x THEN oops") == ["Save,", "show x", "oops"]
+  expect pieces_of("show then branch then save") == ["show then branch", "save"]
+  expect pieces_of("oops then save then save") == ["oops then save then save"]
+  expect pieces_of("save then then save") == ["save", "then save"]
+  expect pieces_of("save then") == ["save", ""]
+  expect pieces_of("save then save", []) == ["save then save"]
+}
+
+test "dictation runs to the end" {
+  expect pieces_of("save then type if done then save") == ["save", "type if done then save"]
+}
+
+test "the longest joiner that starts at a cut is left out" {
+  joiners: List<Text> = each(["and", "and then"], ["and then", "and"])
+  expect pieces_of("save and then save and save", joiners) == ["save", "save", "save"]
+}
+
+test "a mark before a joiner stays with its piece" {
+  expect pieces_of("press . and , then , save") == ["press .", ", save"]
+  expect pieces_of("save ; save", [";"]) == ["save", "save"]
+}
+
+test "the longest command can be followed by another, however many marks are around it" {
+  (size, marks) = (each(1..=14), ". ".repeat(each(0, 40)))
+  expect pieces_of("{marks}show {"x ".repeat(size)}{marks}then save").size
+    == if size <= 12 { 2 } else { 1 }
+}
+
+type Token = save | show | x | also | then
+
+// The rule in README.md, for "save" and "show {name:name}", with the joiners "then" and "also
+// then".
+fn cut_in_model(said: [Token]) -> List<Text> {
+  var pieces: List<List<Text>> = [[]], rest = said
+  while rest.first() is some(token) {
+    piece = copy pieces[pieces.size - 1]
+    is_whole = piece == ["save"] or (piece.size is 2..=13 and piece[0] == "show")
+    if is_whole and rest is [:then, ..] | [:also, :then, ..] {
+      pieces.push([])
+      rest = rest[if token is :also { 2 } else { 1 }..]
+    } else {
+      pieces[pieces.size - 1].push(token.name)
+      rest = rest[1..]
+    }
+  }
+
+  pieces.map(piece => piece.join(" "))
+}
+
+test "the cuts are those that a plain model makes" (said: List<Token>) {
+  expect pieces_of(said.map(token => token.name).join(" "), ["then", "also then"])
+    == cut_in_model(said)
 }

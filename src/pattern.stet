@@ -71,6 +71,13 @@ fn read_slot(written: Str) -> (Text, Kind)? {
   (label, kind)
 }
 
+pub fn Pattern.takes_dictation(self) -> Bool { @parts.last() is some(:slot(_, :text)) }
+
+// The most words that can fit it, apart from marks and dictation.
+pub fn Pattern.max_words(self) -> Int {
+  @parts.sum(part => if part is :word(_) { 1 } else { max_slot_words })
+}
+
 // A spoken name has no value until the editor says which names are in scope, and "that" has none
 // until it reports the subject of the command before.
 pub type Content = value(Value) | spoken_name(List<Text>) | that
