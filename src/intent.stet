@@ -1,6 +1,6 @@
 // Tells a command from the phrases that control the server itself.
+import ./built_in { Control }
 import ./grammar { Grammar, Parse }
-import ./numbers
 import ./speech { Score, Transcript }
 
 pub type Intent =
@@ -10,7 +10,6 @@ pub type Intent =
   | unclear
   | not_understood
 
-type Control = scratch | choose(option: Int)
 data Heard { control: Control, score: Score }
 
 pub fn recognize(commands: Grammar, transcripts: [Transcript]) -> Intent {
@@ -124,23 +123,5 @@ spec fn has_no_rival_above(
 }
 
 fn read_control(transcript: Transcript) -> Heard? {
-  words = speech.words(transcript.text)
-  control: Control = match speech.without_marks(words) {
-    ["scratch", "that"] => :scratch
-    ["choose", option] => :choose(try read_option(option))
-    else => return none
-  }
-
-  Heard { control, score: transcript.score() }
-}
-
-// With so little around it, a recognizer often writes a number as a word that sounds the same.
-fn read_option(word: Str) -> Int? {
-  match word {
-    "none" => 0
-    "won" => 1
-    "to" | "too" => 2
-    "for" => 4
-    else => numbers.parse([word])
-  }
+  Heard { control: try built_in.read(speech.words(transcript.text)), score: transcript.score() }
 }

@@ -42,12 +42,12 @@ test "an option isn't chosen on a toss-up or a long shot" {
   expect hear([("choose one", 0.52), ("scratch that", 0.48)]) is :scratch(false)
 }
 
-const built_in: List<Text> = [
+const built_in_phrases: List<Text> = [
   "scratch that", "Scratch that.", "choose two", "Choose 3", "choose none", "choose for",
 ]
 
 test "no phrase in the grammar changes what a built-in one means, or how it competes" {
-  said = each(built_in)
+  said = each(built_in_phrases)
   phrase = each(
     said,
     `choose {what:name}`,
@@ -55,7 +55,7 @@ test "no phrase in the grammar changes what a built-in one means, or how it comp
     `scratch {words:text}`,
     `{verb:camel} that`,
   )
-  for rival in built_in + ["save", "good morning"] {
+  for rival in built_in_phrases + ["save", "good morning"] {
     for confidence in [0.0, 0.39, 0.4, 0.45, 0.46, 0.9] {
       transcripts: List<(Str, F64)> = [(said, 0.4), (rival, confidence)]
       expect hear(transcripts, [phrase]) == hear(transcripts)
@@ -64,7 +64,7 @@ test "no phrase in the grammar changes what a built-in one means, or how it comp
 }
 
 test "a catch-all phrase takes the other transcripts, and never a built-in one" {
-  (said, catch_all) = (each(built_in), each(`{words:text}`, `{name:name}`, `{name:snake}`))
+  (said, catch_all) = (each(built_in_phrases), each(`{words:text}`, `{name:name}`, `{name:snake}`))
   expect hear([(said, 0.9)], [catch_all]) == hear([(said, 0.9)])
   expect hear([(said, 0.5), ("shoes too", 0.48)], [catch_all]) is :unclear | :scratch(true)
   expect hear([(said, 0.5), ("shoes too", 0.9)], [catch_all])
