@@ -18,5 +18,6 @@
      "destructive": true, "changes_context": true},
     {"action": "delete_line", "say": ["delete line {line:number}"],
      "destructive": true, "changes_context": true, "needs_context": true}
-  ]
+  ],
+  "joiners": ["then", "and then"]
 }

@@ -134,10 +134,12 @@ pub fn Parse.needs_context(self) -> Bool {
 
 pub fn Grammar.parse(self, transcripts: [Transcript]) -> List<Parse> {
   transcripts.flat_map(transcript => {
-    words = speech.words(transcript.text)
     score = transcript.score()
-    is_guess = speech.is_long_shot(score, transcripts)
-    @rules.flat_map(rule => rule.pattern.fit(words)
-      .map(slots => { Parse { command: rule.command, slots, score, is_guess } }))
+    @parse_piece(speech.words(transcript.text), score, speech.is_long_shot(score, transcripts))
   })
+}
+
+pub fn Grammar.parse_piece(self, words: [Word], score: Score, is_guess: Bool) -> List<Parse> {
+  @rules.flat_map(rule => rule.pattern.fit(words)
+    .map(slots => { Parse { command: rule.command, slots, score, is_guess } }))
 }
