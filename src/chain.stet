@@ -25,7 +25,7 @@ fn cut(commands: Grammar, transcript: Transcript, rivals: [Transcript]) -> Candi
   if built_in.read(words) is not none { return Candidate { score, pieces: [built_in_piece] } }
   pieces = commands.cut(words).map(piece => {
     if built_in.read(piece) is not none { return built_in_piece }
-    Piece { parses: commands.parse_piece(piece, score, is_guess), is_built_in: false }
+    Piece { parses: commands.parse(piece, score, is_guess), is_built_in: false }
   })
 
   Candidate { score, pieces }

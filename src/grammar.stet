@@ -2,7 +2,7 @@
 import json { Json }
 import ./joiner { Joiner }
 import ./pattern { Pattern, Slot }
-import ./speech { Score, Transcript, Word }
+import ./speech { Score, Word }
 
 // The grammar file, as the user wrote it.
 pub data Source is Json { commands: List<Definition>, joiners: List<Text> = [] }
@@ -132,14 +132,7 @@ pub fn Parse.needs_context(self) -> Bool {
   @command.needs_context or @needs_names() or @says_that()
 }
 
-pub fn Grammar.parse(self, transcripts: [Transcript]) -> List<Parse> {
-  transcripts.flat_map(transcript => {
-    score = transcript.score()
-    @parse_piece(speech.words(transcript.text), score, speech.is_long_shot(score, transcripts))
-  })
-}
-
-pub fn Grammar.parse_piece(self, words: [Word], score: Score, is_guess: Bool) -> List<Parse> {
+pub fn Grammar.parse(self, words: [Word], score: Score, is_guess: Bool) -> List<Parse> {
   @rules.flat_map(rule => rule.pattern.fit(words)
     .map(slots => { Parse { command: rule.command, slots, score, is_guess } }))
 }

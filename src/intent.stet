@@ -1,10 +1,11 @@
 // Tells a command from the phrases that control the server itself.
 import ./built_in { Control }
+import ./chain
 import ./grammar { Grammar, Parse }
 import ./speech { Score, Transcript }
 
 pub type Intent =
-  | command(List<Parse>)
+  | command(steps: List<List<Parse>>)
   | scratch(may_be_command: Bool)
   | choose(option: Int)
   | unclear
@@ -43,21 +44,16 @@ pub fn recognize(commands: Grammar, transcripts: [Transcript]) -> Intent {
     }
   }
 
-  // A command keeps all of its parses, and none of them stops being a guess.
-  claim if result is :command(kept) {
-    kept.size == parse_commands(commands, transcripts).size
-      and every at, parse in parse_commands(commands, transcripts) {
-        kept[at].command == parse.command
-          and kept[at].slots == parse.slots
-          and kept[at].score == parse.score
-          and (kept[at].is_guess or not parse.is_guess)
-      }
+  // A command keeps all of its steps, just as they were read.
+  claim if result is :command(steps) {
+    chain.read(commands, transcripts) is some(found) and identical(steps, found.steps)
   }
 
-  var parses = parse_commands(commands, transcripts)
+  command = chain.read(commands, transcripts)
   controls = transcripts.filter_map(read_control)
-  best = (parses.map(parse => parse.score) + controls.map(heard => heard.score)).max()
-    else return :not_understood
+  var scores = controls.map(heard => heard.score)
+  if command is some(found) { scores.push(found.score) }
+  best = scores.max() else return :not_understood
   contenders = controls.filter(heard => speech.is_about_as_good(heard.score, best))
   prove every transcript in transcripts {
     if read_control(transcript) is some(heard) { controls.has(heard) and heard.score <= best }
@@ -67,15 +63,15 @@ pub fn recognize(commands: Grammar, transcripts: [Transcript]) -> Intent {
     any transcript in transcripts { read_control(transcript) == heard }
   }
 
-  prove every parse in parses { parse.score <= best }
-  prove (any parse in parses { parse.score == best })
+  prove if command is some(found) { found.score <= best }
+  prove (command is some(found) and found.score == best)
     or any heard in controls { heard.score == best }
   prove every heard in controls {
     (heard.score + 50 >= best)
       == has_no_rival_above(heard.score + 50, commands, transcripts, _ => true)
   }
 
-  may_be_command = parses.any(parse => speech.is_about_as_good(parse.score, best))
+  may_be_command = (command is some(found) and speech.is_about_as_good(found.score, best))
     or speech.is_long_shot(best, transcripts)
 
   // A close call goes to "scratch that", since it's easy to say a canceled command again.
@@ -92,19 +88,7 @@ pub fn recognize(commands: Grammar, transcripts: [Transcript]) -> Intent {
     return if is_clear { :choose(option) } else { :unclear }
   }
 
-  // The best parse may turn out to name nothing, and leave one that a control is as good as.
-  for edit parse in parses {
-    if controls.any(heard => speech.is_about_as_good(heard.score, parse.score)) {
-      parse.is_guess = true
-    }
-  }
-
-  :command(parses)
-}
-
-// A transcript that's a built-in phrase is never also a command.
-fn parse_commands(commands: Grammar, transcripts: [Transcript]) -> List<Parse> {
-  commands.parse(transcripts.filter(transcript => read_control(transcript) is none))
+  :command((command else panic("only a command can beat every built-in phrase")).steps)
 }
 
 // Whether no command, and no built-in phrase that counts as a rival, scores more than `limit`.
@@ -114,7 +98,7 @@ spec fn has_no_rival_above(
   transcripts: [Transcript],
   is_rival: fn(Control) -> Bool,
 ) -> Bool {
-  (every parse in parse_commands(commands, transcripts) { parse.score <= limit })
+  (if chain.read(commands, transcripts) is some(found) { found.score <= limit })
     and every transcript in transcripts {
       if read_control(transcript) is some(heard) and is_rival(heard.control) {
         heard.score <= limit

@@ -19,13 +19,22 @@ expect hear([("type scratch that", 0.9)]) is :command(_)
 
 test "scratch that wins unless a command is clearly likelier" {
   expect hear([("delete hat", 0.5), ("scratch that", 0.45)]) is :scratch(true)
-  expect hear([("delete hat", 0.5), ("scratch that", 0.44)]) is :command([parse])
+  expect hear([("delete hat", 0.5), ("scratch that", 0.44)]) is :command([[parse]])
     and not parse.is_guess
 }
 
 test "a command that's no likelier than scratch that is a guess" {
   heard = hear([("delete hat", 0.4), ("delete cat", 0.3), ("scratch that", 0.3)])
-  expect heard is :command([hat, cat]) and not hat.is_guess and cat.is_guess
+  expect heard is :command([[hat, cat]]) and not hat.is_guess and cat.is_guess
+}
+
+test "a built-in phrase competes with a chain's likeliest understood transcript" {
+  expect hear([("save then undo", 0.5), ("scratch that", 0.45)]) is :scratch(true)
+  expect hear([("save then undo", 0.5), ("scratch that", 0.44)]) is :command([_, _])
+  expect hear([("save then undo", 0.45), ("choose one", 0.5)]) is :unclear
+  expect hear([("save then under", 0.6), ("scratch that", 0.45)]) is :scratch(false)
+  expect hear([("save then under", 0.6), ("save then undo", 0.5), ("scratch that", 0.45)])
+    is :scratch(true)
 }
 
 expect hear([("Choose three.", 0.9)]) is :choose(3)
@@ -69,7 +78,7 @@ test "a catch-all phrase takes the other transcripts, and never a built-in one" 
   expect hear([(said, 0.5), ("shoes too", 0.48)], [catch_all]) is :unclear | :scratch(true)
   expect hear([(said, 0.5), ("shoes too", 0.9)], [catch_all])
     == hear([("shoes too", 0.9)], [catch_all])
-  expect hear([("{said} again", 0.9)], [catch_all]) is :command([_])
+  expect hear([("{said} again", 0.9)], [catch_all]) is :command([[_]])
 }
 
 // The ways in which a recognizer may dress up some words.

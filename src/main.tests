@@ -100,6 +100,10 @@ fn dropped(number: Int, reason: Str) -> Text {
   "\{\"type\":\"dropped\",\"utterance\":{number},\"reason\":\"{reason}\"}"
 }
 
+fn chain(number: Int, steps: Int) -> Text {
+  "\{\"type\":\"chain\",\"utterance\":{number},\"steps\":{steps}}"
+}
+
 // The replies when utterance `number` cancels `canceled`.
 fn scratched(number: Int, canceled: Int) -> List<Text> {
   [
@@ -685,6 +689,154 @@ test "only a hundred utterances may be open" {
     expect give_names(1, []) == [dropped(1, "unknown_name")]
     expect say("describe x") == [asks_for_names(102)]
     expect say("scratch that") == scratched(103, 102)
+  })
+}
+
+test "each step of a chain has its own number, and waits until the one before has worked" {
+  with_server(() => {
+    expect say("Rename user count to total, and then describe that then save.")
+      == [chain(1, 3), asks_for_names(1)]
+    expect give_names(1, ["userCount"])
+      == [action(1, "rename", `{"from":"userCount","to":"total"}`)]
+    expect report_subject(1, "total") == [action(2, "describe", `{"name":"total"}`)]
+    expect say("save").is_empty()
+    expect report(2, true) == [action(3, "save"), action(4, "save")]
+  })
+}
+
+test "a step asks for names only when the one before has worked" {
+  with_server(() => {
+    expect say("save then describe width") == [chain(1, 2), action(1, "save")]
+    expect listen(20s).is_empty()
+    expect report(1, true) == [asks_for_names(2)]
+    expect give_names(2, ["width"]) == [action(2, "describe", `{"name":"width"}`)]
+  })
+}
+
+test "a joiner in dictation is dictated" {
+  with_server(() => {
+    expect say("go to line ten then type if done then save")
+      == [chain(1, 2), action(1, "go_to_line", `{"line":10}`)]
+    expect report(1, true) == [action(2, "insert", `{"text":"if done then save"}`)]
+  })
+}
+
+test "a name may start with a joiner" {
+  with_server(() => {
+    expect replies_among("describe then branch", ["thenBranch"])
+      == [action(1, "describe", `{"name":"thenBranch"}`)]
+  })
+}
+
+test "a grammar with no joiners has no chains" {
+  sample = sample_grammar.utf8_lossy()
+  with_grammar(sample.cut_text(",\n  \"joiners\"").0 + "}", () => {
+    expect say("declare total then save") == [action(1, "declare", `{"name":"totalThenSave"}`)]
+  })
+}
+
+test "no step runs unless the whole chain is understood" {
+  with_server(() => {
+    expect say("go to line one twenty then type return total") == [dropped(1, "not_understood")]
+    expect say("rename user count to total then safe") == [dropped(2, "not_understood")]
+    expect say("delete count then scratch that") == [dropped(3, "not_understood")]
+    expect say("save then") == [dropped(4, "not_understood")]
+    expect listen(1m).is_empty()
+  })
+}
+
+test "a step that's dropped takes the rest of its chain along" {
+  with_server(() => {
+    expect say("describe total then save then undo") == [chain(1, 3), asks_for_names(1)]
+    expect give_names(1, ["size"]) == [
+      dropped(1, "unknown_name"),
+      dropped(2, "dependency_failed"),
+      dropped(3, "dependency_failed"),
+    ]
+  })
+}
+
+test "a step that fails, or has no outcome, takes the rest of its chain along" {
+  with_server(() => {
+    expect say("save then save") == [chain(1, 2), action(1, "save")]
+    expect report(1, false) == [dropped(2, "dependency_failed")]
+    expect say("save then save") == [chain(3, 2), action(3, "save")]
+    expect listen(30s) == [dropped(4, "dependency_failed")]
+  })
+}
+
+test "steps wait, and are waited for, as separate utterances would" {
+  with_server(() => {
+    _ = say("line nine")
+    expect say("save then undo then save") == [chain(2, 3), action(2, "save")]
+    expect say("type done").is_empty()
+    expect report(1, false) == [3, 4, 5].map(number => dropped(number, "dependency_failed"))
+  })
+}
+
+test "after a chain, that means the subject of its last step" {
+  with_server(() => {
+    _ = say("declare width then declare height")
+    expect say("delete that").is_empty()
+    _ = report_subject(1, "width")
+    expect report_subject(2, "height") == [action(3, "delete", `{"name":"height"}`)]
+  })
+}
+
+fn open_choice_in_chain() {
+  expect say("describe size then delete that then save") == [chain(1, 3), asks_for_names(1)]
+  expect give_names(1, ["size", "SIZE"]) == [action(1, "describe", `{"name":"size"}`)]
+  expect report_subject(1, "size") == [which_to_delete(2, ["size"])]
+}
+
+test "doubt goes from one step to the next, and the chain goes on after her choice" {
+  with_server(() => {
+    open_choice_in_chain()
+    expect say_at_choice(2, "choose one") == [
+      `{"type":"chose","utterance":4,"choice":2,"option":1}`,
+      action(2, "delete", `{"name":"size"}`),
+    ]
+
+    expect report(2, true) == [action(3, "save")]
+  })
+}
+
+test "a piece of a transcript that isn't understood is still a rival" {
+  with_server(() => {
+    expect send(utterance([("delete size then safe", 0.9), ("delete sizes then save", 0.86)]))
+      == [chain(1, 2), asks_for_names(1)]
+    expect give_names(1, ["size", "sizes"]) == [which_to_delete(1, ["size", "sizes"])]
+    expect choose(1, 1) == [action(1, "delete", `{"name":"size"}`)]
+    expect report(1, true) == [action(2, "save")]
+  })
+}
+
+test "a rename is confirmed if it's unclear whether she said a joiner" {
+  rename_to = `{"action":"rename","arguments":{"from":"userCount","to":"_"}}`
+  (confidence, is_chain, reply) = each(
+    (0.85, true, choice(1, [rename_to.replace("_", "total")])),
+    (0.84, true, action(1, "rename", `{"from":"userCount","to":"total"}`)),
+    (0.92, false, choice(1, [rename_to.replace("_", "totalThanSave")])),
+  )
+  with_server(() => {
+    heard = utterance([
+      ("rename user count to total then save", 0.9),
+      ("rename user count to total than save", confidence),
+    ])
+
+    expect send(heard)
+      == if is_chain { [chain(1, 2), asks_for_names(1)] } else { [asks_for_names(1)] }
+    expect give_names(1, ["userCount"]) == [reply]
+  })
+}
+
+test "a chain that doesn't fit whole is turned away with one number" {
+  with_server(() => {
+    expect send(List.filled(98, utterance([("save", 0.9)])).join("\n")).size == 98
+    expect say("save then save then save") == [dropped(99, "too_many_open")]
+    expect say("save then save") == [chain(100, 2), action(100, "save")]
+    expect say("save") == [dropped(102, "too_many_open")]
+    expect report(100, true) == [action(101, "save")]
   })
 }
 

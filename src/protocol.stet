@@ -26,6 +26,7 @@ pub data Outcome { utterance: Int, ok: Bool, subject: Text? = none }
 
 // In a reply, `utterance` is a place in the spoken sequence, counted from 1 on each connection.
 pub type Reply =
+  | chain(Chain)
   | ask_for_names(AskForNames)
   | action(Act)
   | choice(Choice)
@@ -36,6 +37,9 @@ pub type Reply =
   | closing(Closing)
 
 pub Reply is Json { tag = :member("type") }
+
+// The steps have `utterance` and the numbers that follow it.
+pub data Chain { utterance: Int, steps: Int }
 
 pub data AskForNames { utterance: Int }
 pub data Act { utterance: Int, action: Text, arguments: Map<Text, Value> }

@@ -1,8 +1,10 @@
 // Numbers a speaker's utterances, and lets them act only in the order that they were spoken.
-// `Work` is whatever the caller needs to remember about each one.
+// `Work` is whatever the caller needs to remember about each one. Each step of a chain is an
+// utterance of its own here.
 
 pub data Utterance<Work> {
   number: Int,
+  first_step: Int,  // the number that its chain starts with, or else its own
   work: Work,
   // the utterances that it depends on, and that aren't yet known to have worked
   awaited: List<Int>,
@@ -55,10 +57,11 @@ pub fn Sequence.count(edit self) -> Int {
 }
 
 // Numbers an utterance, and puts it at the end of the line.
-pub fn Sequence.add(edit self, take work: Work, depends_on: [Int]) -> Int {
+pub fn Sequence.add(edit self, take work: Work, depends_on: [Int], first_step: Int) -> Int {
   claim result == old @spoken + 1 and @spoken == result
   claim @unfinished.last() is some(last)
     and last.number == result
+    and last.first_step == first_step
     and identical(last.work, old work)
     and last.depends_on == depends_on
     and last.awaited == depends_on
@@ -70,6 +73,7 @@ pub fn Sequence.add(edit self, take work: Work, depends_on: [Int]) -> Int {
   @spoken += 1
   @unfinished.push(Utterance {
     number: @spoken,
+    first_step,
     work,
     awaited: copy depends_on,
     depends_on: proof_only(copy depends_on),

@@ -1,9 +1,9 @@
 test "an utterance acts only when all that came before it have finished" {
   var line = Sequence<Text>.new()
-  expect line.add("a", []) == 1
+  expect line.add("a", [], 1) == 1
     and line.count() == 2
-    and line.add("b", []) == 3
-    and line.add("c", []) == 4
+    and line.add("b", [], 3) == 3
+    and line.add("c", [], 4) == 4
   expect line.release(2) is none
   expect line.release(0) == 1
   expect line.drop(0) == 3
@@ -13,7 +13,7 @@ test "an utterance acts only when all that came before it have finished" {
 
 test "an utterance acts only when all that it depends on have worked" {
   var line = Sequence<Text>.new()
-  expect line.add("a", []) == 1 and line.add("b", []) == 2 and line.add("c", [1, 2]) == 3
+  expect line.add("a", [], 1) == 1 and line.add("b", [], 2) == 2 and line.add("c", [1, 2], 3) == 3
   expect line.release(0) == 1 and line.release(0) == 2
   line.report_success(2)
   expect line.release(0) is none

@@ -7,8 +7,8 @@ import ./intent
 import ./interpretation
 import ./outbox { Outbox }
 import ./protocol {
-  Act, AskForNames, Choice, Choose, Chose, DropReason, Dropped, Names, Outcome, Reply, Request,
-  Scratched, Spoken,
+  Act, AskForNames, Chain, Choice, Choose, Chose, DropReason, Dropped, Names, Outcome, Reply,
+  Request, Scratched, Spoken,
 }
 import ./readings { Subject }
 import ./scope { Scope }
@@ -113,8 +113,14 @@ pub fn Session.receive(
   proved require @is_at_rest()
   claim @is_at_rest() and returns_all_replies(result, old @outbox, @outbox)
 
-  // Each utterance gets the next number.
-  claim @line.spoken == old @line.spoken + if request is :utterance(_) { 1 } else { 0 }
+  // Each utterance, or each of its steps, gets the next number.
+  claim @line.spoken
+    == old @line.spoken
+      + if request is :utterance(spoken) {
+        count_numbers(intent.recognize(commands, spoken.transcripts), old self)
+      } else {
+        0
+      }
 
   // It makes up no answers.
   claim adds_only_answer(request, commands, old @answers, @answers)
@@ -194,18 +200,16 @@ pub fn Session.expire(edit self, now: MonotonicTime) -> List<Reply> {
 }
 
 fn Session.hear(edit self, commands: Grammar, spoken: Spoken) {
-  // A command joins the line unless 100 utterances are open.
-  claim if intent.recognize(commands, spoken.transcripts) is :command(parses)
-      and (old @line.unfinished).size + (old @running).size < 100 {
-    @line.unfinished.last() is some(last)
-      and last.number == @line.spoken
-      and identical(last.work.parses, parses)
+  // Each step of a command joins the line, unless that would leave more than 100 open.
+  claim if intent.recognize(commands, spoken.transcripts) is :command(steps)
+      and has_room(steps.size, old self) {
+    adds_steps(steps, old @line, @line)
   }
 
   match intent.recognize(commands, spoken.transcripts) {
-    :command(_) if @line.unfinished.size + @running.size >= max_open_utterances =>
+    :command(steps) if @line.unfinished.size + @running.size + steps.size > max_open_utterances =>
       @lose_command(:too_many_open)
-    :command(parses) => @enqueue(parses)
+    :command(steps) => @enqueue_steps(steps)
     :scratch(may_be_command) => @scratch(may_be_command)
     :choose(option) => @choose_by_voice(spoken.showing, option)
     :unclear => @lose_command(:unclear)
@@ -213,21 +217,32 @@ fn Session.hear(edit self, commands: Grammar, spoken: Spoken) {
   }
 }
 
+fn Session.enqueue_steps(edit self, steps: [List<Parse>]) {
+  first_step = @line.spoken + 1
+  for parses in steps { @enqueue(parses, first_step) }
+  if steps.size > 1 {
+    @outbox.post(:chain(Chain { utterance: first_step, steps: steps.size }))
+  }
+}
+
 // Until it's resolved, an utterance may be any of its parses, so it has the needs of them all.
-fn Session.enqueue(edit self, parses: [Parse]) {
+fn Session.enqueue(edit self, parses: [Parse], first_step: Int) {
   // It depends on just the utterances that README.md says, and becomes what "that" refers to.
   claim @line.unfinished.last() is some(last)
     and identical(last.work.parses[..], parses)
     and last.work.that == old @that
     and @that == :subject_of(last.number)
     and every number: Int {
-      last.depends_on.has(number) == is_dependency(number, parses, old self)
+      last.depends_on.has(number)
+        == (first_step <= number < last.number or is_dependency(number, parses, old self))
     }
 
   var depends_on = if parses.any(parse => parse.needs_context()) { @context_changers() } else { [] }
   if parses.any(parse => parse.says_that()) and @that is :subject_of(number) and @is_open(number) {
     depends_on.push_unique(number)
   }
+
+  for earlier_step in first_step..@line.spoken + 1 { depends_on.push_unique(earlier_step) }
 
   changes_context = parses.any(parse => parse.command.changes_context)
   progress = Progress {
@@ -237,7 +252,7 @@ fn Session.enqueue(edit self, parses: [Parse]) {
     parses: proof_only(copy parses),
   }
 
-  @that = :subject_of(@line.add(progress, depends_on))
+  @that = :subject_of(@line.add(progress, depends_on, first_step))
 }
 
 // Whether an utterance may still have an outcome.

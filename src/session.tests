@@ -286,7 +286,7 @@ fn Watcher.check(edit self, reply: Reply) {
       @reasons.add(dropped.reason)
       @finish(dropped.utterance, :came_to_nothing)
     }
-    :scratched(_) | :chose(_) | :bad_choice(_) | :closing(_) =>
+    :chain(_) | :scratched(_) | :chose(_) | :bad_choice(_) | :closing(_) =>
       panic("nothing calls for this reply")
   }
 }

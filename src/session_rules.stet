@@ -117,6 +117,28 @@ spec fn answers_scratch(
 
 // Rule 5: nothing that she says vanishes, or waits without a reason.
 
+// A chain takes a number for each step, unless it's turned away.
+spec fn count_numbers(heard: intent.Intent, session: Session) -> Int {
+  if heard is :command(steps) and has_room(steps.size, session) { steps.size } else { 1 }
+}
+
+spec fn has_room(steps: Int, session: Session) -> Bool {
+  session.line.unfinished.size + session.running.size + steps <= 100
+}
+
+spec fn adds_steps(
+  steps: [List<Parse>],
+  before: Sequence<Progress>,
+  after: Sequence<Progress>,
+) -> Bool {
+  after.unfinished.size == before.unfinished.size + steps.size and every at, parses in steps {
+    queued = after.unfinished[before.unfinished.size + at]
+    queued.number == before.spoken + 1 + at
+      and queued.first_step == before.spoken + 1
+      and identical(queued.work.parses, parses)
+  }
+}
+
 spec fn returns_all_replies(replies: [Reply], before: Outbox, after: Outbox) -> Bool {
   identical(after.sent, before.sent + replies)
 }
@@ -127,7 +149,7 @@ spec fn is_final_for(reply: Reply, number: Int) -> Bool {
     :scratched(scratched) => scratched.utterance == number
     :chose(chose) => chose.utterance == number
     :dropped(dropped) => dropped.utterance == number
-    :ask_for_names(_) | :choice(_) | :bad_choice(_) | :closing(_) => false
+    :chain(_) | :ask_for_names(_) | :choice(_) | :bad_choice(_) | :closing(_) => false
   }
 }
 
