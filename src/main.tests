@@ -104,12 +104,10 @@ fn chain(number: Int, steps: Int) -> Text {
   "\{\"type\":\"chain\",\"utterance\":{number},\"steps\":{steps}}"
 }
 
-// The replies when utterance `number` cancels `canceled`.
-fn scratched(number: Int, canceled: Int) -> List<Text> {
-  [
-    dropped(canceled, "scratched"),
-    "\{\"type\":\"scratched\",\"utterance\":{number},\"canceled\":{canceled}}",
-  ]
+// The replies when utterance `number` cancels this many steps, from `canceled` on.
+fn scratched(number: Int, canceled: Int, steps: Int = 1) -> List<Text> {
+  List.filled_by(steps, at => dropped(canceled + at, "scratched"))
+    + ["\{\"type\":\"scratched\",\"utterance\":{number},\"canceled\":{canceled}}"]
 }
 
 test "each utterance is numbered, whether or not it's understood" {
@@ -798,6 +796,28 @@ test "doubt goes from one step to the next, and the chain goes on after her choi
     ]
 
     expect report(2, true) == [action(3, "save")]
+  })
+}
+
+test "scratch that cancels all that's left of a chain" {
+  with_server(() => {
+    open_choice_in_chain()
+    expect say("scratch that") == scratched(4, 2, steps: 2)
+    expect say("scratch that") == [dropped(5, "nothing_to_scratch")]
+  })
+}
+
+test "each scratch cancels one utterance, chained or not, and leaves the steps that were sent" {
+  with_server(() => {
+    expect say("line nine then save then save")
+      == [chain(1, 3), action(1, "go_to_line", `{"line":9}`)]
+    expect say("save then undo") == [chain(4, 2)]
+    expect say("save").is_empty()
+    expect say("scratch that") == scratched(7, 6)
+    expect say("scratch that") == scratched(8, 4, steps: 2)
+    expect say("scratch that") == scratched(9, 2, steps: 2)
+    expect say("undo").is_empty()
+    expect report(1, true) == [action(10, "undo")]
   })
 }
 

@@ -161,22 +161,27 @@ pub fn Sequence.drop(edit self, at: Size) -> Int {
   number
 }
 
-// Drops the latest unfinished utterance, if there is one, and returns its number.
-pub fn Sequence.scratch(edit self) -> Int? {
-  claim (result is none) == (old @unfinished).is_empty()
-  claim if result is some(number) {
-    @dropped == old @dropped + [number]
-      and (any utterance in old @unfinished { utterance.number == number })
-      and every utterance in old @unfinished { utterance.number <= number }
+// Drops the latest unfinished utterance, with all that's left of its chain, and returns their
+// numbers.
+pub fn Sequence.scratch(edit self) -> List<Int> {
+  claim @dropped == old @dropped + result
+  claim result.size + @unfinished.size == (old @unfinished).size
+  claim every at, number in result { (old @unfinished)[@unfinished.size + at].number == number }
+  claim if (old @unfinished).last() is some(latest) {
+    every at, was in old @unfinished {
+      (at >= @unfinished.size) == (was.first_step == latest.first_step)
+    }
   }
 
   // All of the others are still in line, just as they were.
-  claim if result is none {
-    identical(self, old self)
-  } else {
-    identical(@unfinished[..], (old @unfinished)[..(old @unfinished).size - 1])
-      and identical(self, Sequence { ..old self, unfinished: @unfinished, dropped: @dropped })
-  }
+  claim identical(@unfinished[..], (old @unfinished)[..@unfinished.size])
+  claim identical(self, Sequence { ..old self, unfinished: @unfinished, dropped: @dropped })
 
-  if @unfinished.is_empty() { none } else { @drop(@unfinished.size - 1) }
+  first_step = @unfinished.last()?.first_step else return []
+  start = @unfinished.find_where(utterance => utterance.first_step == first_step)
+    else panic("the last utterance is in its own chain")
+  numbers = @unfinished[start..].map(utterance => utterance.number)
+  @unfinished.truncate(start)
+  @dropped = proof_only(@dropped + numbers)
+  numbers
 }

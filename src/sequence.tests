@@ -20,3 +20,13 @@ test "an utterance acts only when all that it depends on have worked" {
   line.report_success(1)
   expect line.release(0) == 3
 }
+
+test "a scratch takes what's left of one chain" {
+  var line = Sequence<Text>.new()
+  expect line.add("a", [], 1) == 1 and line.add("b", [1], 1) == 2 and line.add("c", [1, 2], 1) == 3
+  expect line.add("d", [], 4) == 4 and line.add("e", [4], 4) == 5
+  expect line.release(0) == 1
+  expect line.scratch() == [4, 5]
+  expect line.scratch() == [2, 3]
+  expect line.scratch().is_empty()
+}

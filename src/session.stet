@@ -136,7 +136,8 @@ pub fn Session.receive(
     @running.has(sent) or (request is :outcome(outcome) and outcome.utterance == sent.number)
   }
 
-  // "Scratch that" cancels the latest unfinished utterance, and the others stay just as they were.
+  // "Scratch that" cancels all that's left of the latest unfinished utterance, and the others stay
+  // just as they were.
   claim if request is :utterance(spoken)
       and intent.recognize(commands, spoken.transcripts) is :scratch(_) {
     answers_scratch(result, old @line.unfinished, @line.unfinished)
@@ -278,9 +279,13 @@ fn Session.context_changers(self) -> List<Int> {
 
 fn Session.scratch(edit self, may_be_command: Bool) {
   if may_be_command { @that = :nothing }  // As for any other command that's lost.
-  canceled = @line.scratch() else return @turn_away(:nothing_to_scratch)
-  @outbox.post(:dropped(Dropped { utterance: canceled, reason: :scratched }))
-  @outbox.post(:scratched(Scratched { utterance: @line.count(), canceled }))
+  if @line.unfinished.is_empty() { return @turn_away(:nothing_to_scratch) }
+  canceled = @line.scratch()
+  for number in canceled {
+    @outbox.post(:dropped(Dropped { utterance: number, reason: :scratched }))
+  }
+
+  @outbox.post(:scratched(Scratched { utterance: @line.count(), canceled: canceled[0] }))
 }
 
 fn Session.choose_by_voice(edit self, showing: Int?, option: Int) {

@@ -96,23 +96,36 @@ spec fn are_released_in_order(running: [Running], released: [Utterance<Progress>
     }
 }
 
-// Rule 4: "scratch that" cancels the latest unfinished utterance and no other.
+// Rule 4: "scratch that" cancels all that's left of the latest unfinished utterance, and no other.
 
-// Whether the latest unfinished utterance was canceled, and nothing else happened.
+// Whether each unfinished step of the latest utterance was canceled, and nothing else happened.
 spec fn answers_scratch(
   replies: [Reply],
   before: [Utterance<Progress>],
   after: [Utterance<Progress>],
 ) -> Bool {
   if before.last() is some(latest) {
-    replies is [:dropped(dropped), :scratched(scratched)]
-      and dropped.utterance == latest.number
-      and dropped.reason is :scratched
-      and scratched.canceled == latest.number
-      and identical(after, before[..before.size - 1])
+    after.size < before.size
+      and identical(after, before[..after.size])
+      and (every at, queued in before {
+        (at >= after.size) == (queued.first_step == latest.first_step)
+      })
+      and are_cancellations(replies, before[after.size..])
   } else {
     replies is [:dropped(dropped)] and dropped.reason is :nothing_to_scratch
   }
+}
+
+// Whether each step is dropped in order, and then the first is given as canceled.
+spec fn are_cancellations(replies: [Reply], steps: [Utterance<Progress>]) -> Bool {
+  replies.size == steps.size + 1
+    and (every at, step in steps {
+      replies[at] is :dropped(dropped)
+        and dropped.utterance == step.number
+        and dropped.reason is :scratched
+    })
+    and replies[steps.size] is :scratched(scratched)
+    and steps.first()?.number == scratched.canceled
 }
 
 // Rule 5: nothing that she says vanishes, or waits without a reason.
