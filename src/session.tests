@@ -2,7 +2,7 @@
 import json
 import random
 import ./actions { Value }
-import ./speaker { Candidate, Likelihood, Phrase, Purpose, Verdict }
+import ./speaker { Candidate, Heard, Likelihood, Phrase, Purpose, Verdict }
 
 const sample_grammar: [u8] = embed "../grammar.json"
 
@@ -24,7 +24,8 @@ type Step =
 type Fate = unfinished | acted(at: MonotonicTime) | worked | came_to_nothing
 
 data Record {
-  said: List<Candidate>,
+  heard: Heard,
+  first_step: Int,
   purpose: Purpose,
   depends_on: List<Int> = [],
   previous_command: Int?,
@@ -37,7 +38,9 @@ data Record {
   is_doubtful: Bool = false,
 }
 
-fn Record.may_be(self, test: fn(Phrase) -> Bool) -> Bool { @said.any(each => test(each.phrase)) }
+fn Record.may_be(self, test: fn(Phrase) -> Bool) -> Bool {
+  @heard.pieces.any(each => test(each.phrase))
+}
 
 fn Record.needs_names(self) -> Bool { @may_be(phrase => phrase.role is :exact_name | :close_name) }
 
@@ -51,6 +54,7 @@ type Watcher {
   last_action: Int = 0,
   reasons: Set<DropReason> = Set(),
   spoken_choices: Int = 0,
+  scratched_chains: Int = 0,
 }
 
 fn Watcher.new() -> Watcher {
@@ -85,7 +89,7 @@ fn Watcher.verdict(self, number: Int) -> Verdict? {
     none
   }
 
-  verdict = speaker.verdict_on(record.said, record.has_names else false, that)
+  verdict = speaker.verdict_on(record.heard, record.has_names else false, that)
   match (verdict, record.chosen) {
     (:offer(_), some(0)) => :drop(:declined)
     (:offer(options), some(option)) => :send(options[option - 1], false)
@@ -161,14 +165,23 @@ fn Watcher.say(edit self, said: List<Candidate>, screen: Screen) {
 
   previous_command =
     @numbers(record => record.purpose is :command | :lost(_) | :scratch(true)).last()
-  var record = Record { said, purpose: speaker.purpose_of(said), previous_command }
+  var record = Record {
+    heard: Heard { pieces: [] },
+    first_step: number,
+    purpose: speaker.purpose_of(said),
+    previous_command,
+  }
+
+  steps = speaker.steps_of(said)
   var expected: Reply? = none
   match record.purpose {
-    :command if @open().size >= 100 => record.refusal = :too_many_open
-    :command => record.depends_on = @dependencies(record)
-    :scratch(_) => if @unfinished().last() is some(canceled) {
-      @records[canceled].refusal = :scratched
-      expected = :scratched(Scratched { utterance: number, canceled })
+    :command if @open().size + steps.size > 100 => record.refusal = :too_many_open
+    :command => {}
+    :scratch(_) => if @unfinished().last() is some(latest) {
+      canceled = @unfinished().filter(each => each >= @records[latest].first_step)
+      for step in canceled { @records[step].refusal = :scratched }
+      expected = :scratched(Scratched { utterance: number, canceled: canceled[0] })
+      if canceled.size > 1 { @scratched_chains += 1 }
     } else {
       record.refusal = :nothing_to_scratch
     }
@@ -185,11 +198,29 @@ fn Watcher.say(edit self, said: List<Candidate>, screen: Screen) {
   @records[number] = record
   var replies =
     @receive(:utterance(Spoken { transcripts: said.map(each => each.transcript()), showing }))
+  if record.purpose is :command and record.refusal is none {
+    @add_steps(record, steps)
+    if steps.size > 1 {
+      expect replies.remove(0) == :chain(Chain { utterance: number, steps: steps.size })
+    }
+  }
+
   if expected is some(reply) {
     _ = replies.remove(replies.find(reply) else panic("a built-in phrase wasn't answered"))
   }
 
   @watch(replies)
+}
+
+fn Watcher.add_steps(edit self, first: Record, steps: [Heard]) {
+  for at, heard in steps {
+    number = first.first_step + at
+    var record = Record { ..first, heard }
+    if at > 0 { record.previous_command = number - 1 }
+    record.depends_on = @dependencies(record)
+    if at > 0 { record.depends_on.push(number - 1) }
+    @records[number] = record
+  }
 }
 
 fn Watcher.dependencies(self, record: Record) -> List<Int> {
@@ -381,13 +412,61 @@ test "that is destroyed unasked just if the command before could have destroyed 
   }
 }
 
+fn in_one_breath(phrases: [Phrase], likelihood: Likelihood) -> Candidate {
+  Candidate { phrase: phrases[0], likelihood, rest: copy phrases[1..] }
+}
+
+// Returns the places of the steps that delete something unasked, if every action works.
+fn unasked_deletions(commands: Grammar, said: [Candidate]) -> List<Int> {
+  var session = Session(), places = List<Int>()
+  var requests: List<Request> = [
+    :utterance(Spoken { transcripts: said.map(each => each.transcript()) }),
+  ]
+  while requests.pop() is some(request) {
+    for reply in session.receive(commands, request, Clock.monotonic()) {
+      if reply is :ask_for_names(ask) {
+        requests.push(:names(Names { utterance: ask.utterance, names: speaker.known_names }))
+      } else if reply is :action(act) {
+        if act.action == "delete" { places.push(act.utterance - 1) }
+        requests.push(:outcome(Outcome { utterance: act.utterance, ok: true }))
+      }
+    }
+  }
+
+  places
+}
+
+// This states the harm too.
+test "if two chains tie, a step destroys something unasked only if both would have it do so" {
+  commands = grammar.compile(json.decode_strict<grammar.Source>(sample_grammar))
+  var chains: List<List<Phrase>> = [[]]
+  for at in 0..13 {
+    for phrase in [Phrase.save, Phrase.delete, Phrase.delete_number] {
+      chains.push(chains[at] + [phrase])
+    }
+  }
+
+  first = chains[each(1..40)]
+  for second in chains[1..] {
+    places = unasked_deletions(commands, [in_one_breath(first, :top), in_one_breath(second, :tied)])
+    expect places.all(
+      at => first.size == second.size and first[at] is :delete and second[at] is :delete
+    )
+    if first == second and not first.has(:delete_number) {
+      expect places.size == first.count(phrase => phrase is :delete)
+    }
+  }
+}
+
 fn draw_speech(edit rng: random.Rng) -> Step {
   if rng.below(2) == 0 { return :say(Phrase.all[rng.below(Phrase.all.size)]) }
 
   var said = List<Candidate>()
+  may_chain = rng.below(2) == 0
   for _ in 0..2 + rng.below(3) {
-    phrase = Phrase.all[rng.below(Phrase.all.size)]
-    said.push(Candidate { phrase, likelihood: Likelihood.all[rng.below(Likelihood.all.size)] })
+    size = if may_chain { 1 + rng.below(4) } else { 1 }
+    phrases = List.filled_by(size, _ => Phrase.all[rng.below(Phrase.all.size)])
+    said.push(in_one_breath(phrases, Likelihood.all[rng.below(Likelihood.all.size)]))
   }
 
   :say_unclearly(said, Screen.all[rng.below(Screen.all.size)])
@@ -416,7 +495,7 @@ test "the rules hold in long conversations with a slow editor" {
 }
 
 test "the rules hold when the editor stalls until too many are open, and then goes on" {
-  var reasons = Set<DropReason>(), spoken_choices = 0
+  var reasons = Set<DropReason>(), spoken_choices = 0, scratched_chains = 0, later_steps = 0
   for seed in 0..4 {
     var watcher = Watcher(), rng = random.new(seed)
     watcher.converse(edit rng, 200)
@@ -426,8 +505,13 @@ test "the rules hold when the editor stalls until too many are open, and then go
     watcher.wind_down()
     reasons.add_all(watcher.reasons)
     spoken_choices += watcher.spoken_choices
+    scratched_chains += watcher.scratched_chains
+    later_steps += watcher.records.count(
+      (number, each) => number > each.first_step and each.fate is :worked
+    )
   }
 
   // These conversations reach every way in which an utterance can end.
   expect DropReason.all.filter(reason => not reasons.has(reason)).is_empty() and spoken_choices > 0
+  expect scratched_chains > 0 and later_steps > 0
 }

@@ -40,13 +40,42 @@ pub table Likelihood | score: Int {
   long_shot          | 449
 }
 
-pub data Candidate { phrase: Phrase, likelihood: Likelihood }
+pub type Rest = List<Phrase> where it.size <= 3
+
+// `rest` has the phrases that follow the first, each after a "then".
+pub data Candidate { phrase: Phrase, likelihood: Likelihood, rest: Rest = [] }
+
+fn Candidate.tail(self) -> Text { @rest.map(phrase => " then {phrase.words}").join("") }
 
 pub fn Candidate.transcript(self) -> Transcript {
-  Transcript { text: @phrase.words, confidence: F64(@likelihood.score) / 1000.0 }
+  Transcript { text: @phrase.words + @tail(), confidence: F64(@likelihood.score) / 1000.0 }
 }
 
 pub fn Candidate.is_command(self) -> Bool { @phrase.role is not :scratch | :choose | :noise }
+
+// Only a piece that's dictation has a `rest`.
+fn Candidate.pieces(self) -> List<Candidate> {
+  if @rest.is_empty() or @phrase is :dictate { return [self] }
+  if not @is_command() { return [Candidate { ..self, phrase: :mumble, rest: [] }] }
+  first: List<Candidate> = [Candidate { ..self, rest: [] }]
+  first + Candidate { ..self, phrase: @rest[0], rest: copy @rest[1..] }.pieces()
+}
+
+fn Candidate.fits(self) -> Bool { @pieces().all(piece => piece.is_command()) }
+
+fn Candidate.is_built_in(self) -> Bool { @phrase.role is :scratch | :choose and @rest.is_empty() }
+
+// What one step is read from.
+pub data Heard { pieces: List<Candidate>, set_aside: List<Candidate> = [] }
+
+pub fn steps_of(said: [Candidate]) -> List<Heard> {
+  ranked = said.filter(each => each.fits()).sorted_by(each => -each.likelihood.score)
+  size = (ranked.first() else return []).pieces().size
+  List.filled_by(size, at => Heard {
+    pieces: said.filter(each => each.pieces().size == size).map(each => copy each.pieces()[at]),
+    set_aside: said.filter(each => each.pieces().size != size),
+  })
+}
 
 fn is_long_shot(score: Int, said: [Candidate]) -> Bool {
   said.any(other => other.likelihood.score > 2 * score)
@@ -55,7 +84,7 @@ fn is_long_shot(score: Int, said: [Candidate]) -> Bool {
 pub type Purpose = command | scratch(is_doubtful: Bool) | choose(option: Int) | lost(DropReason)
 
 pub fn purpose_of(said: [Candidate]) -> Purpose {
-  understood = said.filter(each => each.phrase.role is not :noise)
+  understood = said.filter(each => each.fits() or each.is_built_in())
   best = understood.map(each => each.likelihood.score).max() else return :lost(:not_understood)
   close = understood.filter(each => best - each.likelihood.score <= 50).map(each => each.phrase)
   if close.has(:scratch) {
@@ -76,13 +105,13 @@ fn Meaning.is_destructive(self) -> Bool { @action.starts_with("delete") }
 
 fn meanings_of(
   candidate: Candidate,
-  said: [Candidate],
+  heard: Heard,
   has_names: Bool,
   that: Subject?,
 ) -> List<Meaning> {
   (phrase, score) = (candidate.phrase, candidate.likelihood.score)
   actions: List<Text> = match phrase.role {
-    :plain => [phrase.meanings]
+    :plain => [phrase.meanings + candidate.tail()]
     :exact_name | :close_name if has_names => phrase.meanings.split(',').map(each => copy each)
     :that if that is some(subject) => ["{phrase.meanings} {subject.name}"]
     else => []
@@ -90,21 +119,22 @@ fn meanings_of(
 
   is_close = phrase.role is :close_name
   takes_doubt = phrase.role is :that and that is some(subject) and subject.is_doubtful
-  may_be_built_in = said.any(
-    other => other.phrase.role is :scratch | :choose and other.likelihood.score >= score - 50
-  )
+  said = heard.pieces + heard.set_aside
+  rivals =
+    said.filter(each => each.is_built_in()) + heard.set_aside.filter(each => each.is_command())
+  has_rival = rivals.any(other => other.likelihood.score >= score - 50)
   actions.map(action => Meaning {
     action,
     score: if is_close { score - 150 } else { score },
-    is_guess: is_close or takes_doubt or may_be_built_in or is_long_shot(score, said),
+    is_guess: is_close or takes_doubt or has_rival or is_long_shot(score, said),
   })
 }
 
 pub type Verdict = send(Text, is_doubtful: Bool) | offer(List<Text>) | drop(DropReason)
 
 // `has_names` says whether the editor gave the known names, or none.
-pub fn verdict_on(said: [Candidate], has_names: Bool, that: Subject?) -> Verdict {
-  commands = said.filter(each => each.is_command())
+pub fn verdict_on(heard: Heard, has_names: Bool, that: Subject?) -> Verdict {
+  commands = heard.pieces.filter(each => each.is_command())
   if that is none
       and commands.any(
         each => each.phrase.role is :that
@@ -114,7 +144,7 @@ pub fn verdict_on(said: [Candidate], has_names: Bool, that: Subject?) -> Verdict
   }
 
   ranked = commands
-    .flat_map(each => meanings_of(each, said, has_names, that))
+    .flat_map(each => meanings_of(each, heard, has_names, that))
     .sorted_by(each => -each.score)
   best = ranked.first() else return :drop(:unknown_name)
   close = ranked.filter(each => best.score - each.score <= 50)
