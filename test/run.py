@@ -35,8 +35,15 @@ class Editor:
 def bad_grammars_are_refused():
     command = {"action": "go", "say": ["go {to:place}"], "destructive": False, "changes_context": True}
     misspelled = {**command, "say": ["go"], "need_context": True}
-    for bad, complaint in [(command, "has a slot that isn't"), (misspelled, "need_context")]:
-        Path("bad.json").write_text(json.dumps({"commands": [bad]}))
+    sample = json.loads(GRAMMAR.read_text())
+    for bad, complaint in [
+        ({"commands": [command]}, "has a slot that isn't"),
+        ({"commands": [misspelled]}, "need_context"),
+        ({**sample, "joiners": [" "]}, "has no words"),
+        ({**sample, "joiners": ["after {n:number}"]}, "has a slot"),
+        ({**sample, "joiners": ["to"]}, "go to line"),
+    ]:
+        Path("bad.json").write_text(json.dumps(bad))
         arguments = [PROGRAM, "--port", PORT, "--grammar", "bad.json"]
         ended = subprocess.run(arguments, capture_output=True, text=True, timeout=30)
         assert ended.returncode == 2 and complaint in ended.stderr, ended
@@ -147,6 +154,37 @@ def the_longest_dictations_fill_the_backlog():
         editor.send(type="outcome", utterance=number, ok=True)
 
 
+def the_longest_chain_runs_or_is_scratched():
+    editor = Editor()
+    chain = " then ".join(["rename a " + "to " * 12 + "end"] * 100)
+    editor.say(*[chain] * 32)
+    editor.expect(type="chain", utterance=1, steps=100)
+    for number in range(1, 101):
+        editor.expect(type="ask_for_names", utterance=number)
+        editor.send(type="names", utterance=number, names=["a"])
+        editor.expect(type="action", utterance=number)
+        editor.send(type="outcome", utterance=number, ok=True)
+    editor.say(*[chain] * 32)
+    editor.expect(type="chain", utterance=101, steps=100)
+    editor.expect(type="ask_for_names", utterance=101)
+    editor.say("scratch that")
+    for number in range(101, 201):
+        editor.expect(type="dropped", utterance=number, reason="scratched")
+    editor.expect(type="scratched", utterance=201, canceled=101)
+
+
+def joiners_fill_a_transcript():
+    editor = Editor()
+    for start, repeated, reason in [
+        ("save", " then save", "too_many_open"),
+        ("save", " then rename" + " to" * 20, "too_many_open"),
+        ("rename" + " to" * 26, " then", "not_understood"),
+        (". " * 2000, " then", "not_understood"),
+    ]:
+        editor.say(*[start + repeated * ((MAX_TRANSCRIPT - len(start)) // len(repeated))] * 32)
+        editor.expect(type="dropped", reason=reason)
+
+
 def larger_input_is_refused():
     editor = Editor()
     editor.say("x" * (MAX_TRANSCRIPT + 1))
@@ -174,6 +212,8 @@ def main():
             points_and_commas_fill_a_transcript,
             one_spelled_number_fills_a_line,
             the_longest_dictations_fill_the_backlog,
+            the_longest_chain_runs_or_is_scratched,
+            joiners_fill_a_transcript,
             larger_input_is_refused,
         ]:
             start = time.monotonic()
