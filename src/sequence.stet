@@ -44,6 +44,26 @@ pub type Sequence<Work> {
   claim every done in @acted {
     every number in done.depends_on { @worked.has(number) }
   }
+  // No step of a chain acts unless every step before it has worked.
+  claim every done in @acted {
+    every number in done.first_step..done.number { @worked.has(number) }
+  }
+  claim every utterance in @unfinished {
+    utterance.first_step <= utterance.number
+      and every number in utterance.first_step..utterance.number {
+        utterance.depends_on.has(number)
+      }
+  }
+  // Nothing comes between the steps of a chain.
+  claim every later in 0..@unfinished.size {
+    every earlier in 0..later {
+      is_in_or_before(@unfinished[earlier], @unfinished[later].first_step)
+    }
+  }
+
+pub spec fn is_in_or_before<Work>(utterance: Utterance<Work>, first_step: Int) -> Bool {
+  utterance.first_step == first_step or utterance.number < first_step
+}
 
 pub fn Sequence.new() -> Sequence<Work> { Sequence {} }
 
@@ -58,6 +78,9 @@ pub fn Sequence.count(edit self) -> Int {
 
 // Numbers an utterance, and puts it at the end of the line.
 pub fn Sequence.add(edit self, take work: Work, depends_on: [Int], first_step: Int) -> Int {
+  proved require first_step <= @spoken + 1
+  proved require every number in first_step..=@spoken { depends_on.has(number) }
+  proved require every utterance in @unfinished { is_in_or_before(utterance, first_step) }
   claim result == old @spoken + 1 and @spoken == result
   claim @unfinished.last() is some(last)
     and last.number == result

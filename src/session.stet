@@ -76,6 +76,10 @@ pub type Session {
       every sent in @running { not sent.changes_context or sent.number >= done.number }
     }
   }
+  // No step of a chain is sent unless every step before it has worked.
+  claim every reply in @outbox.posted {
+    if reply is :chain(chain) { runs_in_turn(chain, @line) }
+  }
   // An action names only what the editor gave. It's beyond doubt, or the option that she picked, or
   // else it's harmless and leaves its subject doubtful.
   claim every done in @line.acted {
@@ -205,6 +209,7 @@ fn Session.hear(edit self, commands: Grammar, spoken: Spoken) {
   claim if intent.recognize(commands, spoken.transcripts) is :command(steps)
       and has_room(steps.size, old self) {
     adds_steps(steps, old @line, @line)
+      and announces(@outbox.posted[(old @outbox.posted).size..], old @line.spoken + 1, steps.size)
   }
 
   match intent.recognize(commands, spoken.transcripts) {
@@ -219,8 +224,17 @@ fn Session.hear(edit self, commands: Grammar, spoken: Spoken) {
 }
 
 fn Session.enqueue_steps(edit self, steps: [List<Parse>]) {
+  claim adds_steps(steps, old @line, @line) and @line.spoken == old @line.spoken + steps.size
+  claim announces(@outbox.posted[(old @outbox.posted).size..], old @line.spoken + 1, steps.size)
+
   first_step = @line.spoken + 1
-  for parses in steps { @enqueue(parses, first_step) }
+  for at, parses in steps {
+    invariant adds_steps(steps[..at], old @line, @line) and @line.spoken == old @line.spoken + at
+    invariant identical(@outbox, old @outbox)
+
+    @enqueue(parses, first_step)
+  }
+
   if steps.size > 1 {
     @outbox.post(:chain(Chain { utterance: first_step, steps: steps.size }))
   }
@@ -228,6 +242,10 @@ fn Session.enqueue_steps(edit self, steps: [List<Parse>]) {
 
 // Until it's resolved, an utterance may be any of its parses, so it has the needs of them all.
 fn Session.enqueue(edit self, parses: [Parse], first_step: Int) {
+  proved require 1 <= first_step <= @line.spoken + 1
+  proved require every number in first_step..=@line.spoken { is_unfinished(number, @line) }
+  proved require every queued in @line.unfinished { sequence.is_in_or_before(queued, first_step) }
+
   // It depends on just the utterances that README.md says, and becomes what "that" refers to.
   claim @line.unfinished.last() is some(last)
     and identical(last.work.parses[..], parses)
@@ -243,7 +261,14 @@ fn Session.enqueue(edit self, parses: [Parse], first_step: Int) {
     depends_on.push_unique(number)
   }
 
-  for earlier_step in first_step..@line.spoken + 1 { depends_on.push_unique(earlier_step) }
+  spec others = depends_on
+  for earlier_step in first_step..@line.spoken + 1 {
+    invariant every number: Int {
+      depends_on.has(number) == (others.has(number) or first_step <= number < earlier_step)
+    }
+
+    depends_on.push_unique(earlier_step)
+  }
 
   changes_context = parses.any(parse => parse.command.changes_context)
   progress = Progress {
@@ -281,7 +306,20 @@ fn Session.scratch(edit self, may_be_command: Bool) {
   if may_be_command { @that = :nothing }  // As for any other command that's lost.
   if @line.unfinished.is_empty() { return @turn_away(:nothing_to_scratch) }
   canceled = @line.scratch()
-  for number in canceled {
+  prove every later in 0..canceled.size {
+    every earlier in 0..later { canceled[earlier] < canceled[later] }
+  }
+
+  prove every each: Int {
+    is_finished(each, @line) == (is_finished(each, old @line) or canceled.has(each))
+  }
+
+  for at, number in canceled {
+    invariant every each: Int {
+      @outbox.posted.count(reply => is_final_for(reply, each))
+        == if is_finished(each, old @line) or canceled[..at].has(each) { 1 } else { 0 }
+    }
+
     @outbox.post(:dropped(Dropped { utterance: number, reason: :scratched }))
   }
 

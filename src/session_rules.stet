@@ -152,6 +152,12 @@ spec fn adds_steps(
   }
 }
 
+// Whether the editor is told of a chain just if there are two or more steps.
+spec fn announces(replies: [Reply], first_step: Int, steps: Int) -> Bool {
+  if steps < 2 { return replies.is_empty() }
+  replies is [:chain(chain)] and chain.utterance == first_step and chain.steps == steps
+}
+
 spec fn returns_all_replies(replies: [Reply], before: Outbox, after: Outbox) -> Bool {
   identical(after.sent, before.sent + replies)
 }
@@ -324,4 +330,20 @@ spec fn gives_answer(request: Request, answer: Request, commands: Grammar) -> Bo
   } else {
     identical(answer, request)
   }
+}
+
+// Rule 9: no step of a chain runs unless every step before it has worked.
+
+// Whether the numbers that the editor was told of are that chain's, and none acted out of turn.
+spec fn runs_in_turn(chain: Chain, line: Sequence<Progress>) -> Bool {
+  end = chain.utterance + chain.steps
+  end <= line.spoken + 1
+    and (every queued in line.unfinished {
+      if chain.utterance <= queued.number < end { queued.first_step == chain.utterance }
+    })
+    and every done in line.acted {
+      if done.number < end {
+        every number in chain.utterance..done.number { line.worked.has(number) }
+      }
+    }
 }
