@@ -230,7 +230,6 @@ fn Session.enqueue_steps(edit self, steps: [List<Parse>]) {
   first_step = @line.spoken + 1
   for at, parses in steps {
     invariant adds_steps(steps[..at], old @line, @line) and @line.spoken == old @line.spoken + at
-    invariant identical(@outbox, old @outbox)
 
     @enqueue(parses, first_step)
   }
@@ -452,8 +451,6 @@ fn Session.fail_dependents(edit self, number: Int) {
   }
 
   for at in 0..@line.unfinished.size {
-    invariant @line.unfinished.size == (old @line.unfinished).size
-
     // The dependents before `at` have failed, and nothing else has changed.
     invariant every place, was in old @line.unfinished {
       if place < at and was.awaited.has(number) {
