@@ -302,6 +302,12 @@ fn Session.context_changers(self) -> List<Int> {
 }
 
 fn Session.scratch(edit self, may_be_command: Bool) {
+  claim answers_scratch(
+    @outbox.posted[(old @outbox.posted).size..],
+    old @line.unfinished,
+    @line.unfinished,
+  )
+
   if may_be_command { @that = :nothing }  // As for any other command that's lost.
   if @line.unfinished.is_empty() { return @turn_away(:nothing_to_scratch) }
   canceled = @line.scratch()
@@ -313,7 +319,15 @@ fn Session.scratch(edit self, may_be_command: Bool) {
     is_finished(each, @line) == (is_finished(each, old @line) or canceled.has(each))
   }
 
+  spec start = @outbox.posted.size
   for at, number in canceled {
+    // The steps before `at` have been dropped in order, and that's each one's only final reply.
+    invariant @outbox.posted.size == start + at and every place in 0..at {
+      @outbox.posted[start + place] is :dropped(dropped)
+        and dropped.utterance == canceled[place]
+        and dropped.reason is :scratched
+    }
+
     invariant every each: Int {
       @outbox.posted.count(reply => is_final_for(reply, each))
         == if is_finished(each, old @line) or canceled[..at].has(each) { 1 } else { 0 }
