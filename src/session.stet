@@ -157,9 +157,9 @@ pub fn Session.receive(
   prove adds_only_answer(request, commands, old @answers, @answers)
   spec is_scratch =
     request is :utterance(spoken) and intent.recognize(commands, spoken.transcripts) is :scratch(_)
-  prove if is_scratch { are_waiting(@line.unfinished) }
   spec due = @outbox.posted[@outbox.sent.size..]
   prove if is_scratch { answers_scratch(due, old @line.unfinished, @line.unfinished) }
+  prove if is_scratch { are_waiting(@line.unfinished) }
   replies = @advance(now)
   prove if is_scratch { identical(replies[..], due) }
   replies
