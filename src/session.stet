@@ -159,7 +159,11 @@ pub fn Session.receive(
     request is :utterance(spoken) and intent.recognize(commands, spoken.transcripts) is :scratch(_)
   spec due = @outbox.posted[@outbox.sent.size..]
   prove if is_scratch { answers_scratch(due, old @line.unfinished, @line.unfinished) }
-  prove if is_scratch { are_waiting(@line.unfinished) }
+  prove if is_scratch { are_waiting(@line.unfinished) } by {
+    // Without this, the proof needs a long search.
+    front_keeps_waiting(old @line.unfinished, @line.unfinished)
+  }
+
   replies = @advance(now)
   prove if is_scratch { identical(replies[..], due) }
   replies

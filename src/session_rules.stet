@@ -112,7 +112,7 @@ spec fn answers_scratch(
       })
       and are_cancellations(replies, before[after.size..])
   } else {
-    replies is [:dropped(dropped)] and dropped.reason is :nothing_to_scratch
+    replies is [:dropped(dropped)] and dropped.reason is :nothing_to_scratch and after.is_empty()
   }
 }
 
@@ -187,6 +187,11 @@ pub spec fn Session.is_at_rest(self) -> Bool {
 
 spec fn are_waiting(unfinished: [Utterance<Progress>]) -> Bool {
   every place, queued in unfinished { is_waiting(queued, place) }
+}
+
+proof fn front_keeps_waiting(whole: [Utterance<Progress>], front: [Utterance<Progress>]) {
+  require are_waiting(whole) and front.size <= whole.size and identical(front, whole[..front.size])
+  claim are_waiting(front)
 }
 
 spec fn is_waiting(queued: Utterance<Progress>, place: Size) -> Bool {
