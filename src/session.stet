@@ -209,6 +209,9 @@ pub fn Session.expire(edit self, now: MonotonicTime) -> List<Reply> {
 }
 
 fn Session.hear(edit self, commands: Grammar, spoken: Spoken) {
+  claim @line.spoken
+    == old @line.spoken + count_numbers(intent.recognize(commands, spoken.transcripts), old self)
+
   // Each step of a command joins the line, unless that would leave more than 100 open.
   claim if intent.recognize(commands, spoken.transcripts) is :command(steps)
       and has_room(steps.size, old self) {
