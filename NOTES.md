@@ -1,12 +1,11 @@
 # Notes
 
 ## Open questions about the spec
-- **Should a rival piece that's a built-in phrase make its step a guess?** Here it does, as it would
-  in an utterance. So with "save then delete hat" at 0.9 and "save then scratch that" at 0.88, nothing
-  is scratched, but she's asked before `hat` is deleted. The alternative is to delete it unasked.
-- **Is a transcript cut after a built-in phrase that a command's phrase would also take?** Here it is,
-  and so it isn't understood. With `choose {what:camel}` in the grammar, "choose two then save" does
-  nothing. The alternative is to leave it whole, which would choose `twoThenSave`.
+- **Can a faint transcript still make a toss-up?** Here it can, since rule 3 outranks the floor. With
+  a floor of 0.2, "delete size" at 0.21 beside "delete sizes" at 0.19 gets a choice of `size` alone, if
+  both names are in scope. "Choose one" at 0.21 beside "choose two" at 0.19 is still `unclear`. The
+  alternative is to ignore faint transcripts altogether, and then setting a floor would destroy things
+  unasked that she's asked about without one. It only matters within 0.05 of the floor.
 
 ## Rules that must always hold
 1. My actions happen in the order that I spoke them, and none happens twice.
@@ -21,6 +20,8 @@
 8. If a spelled-out name and one with digits both fit, I'm asked before either is destroyed, whether
    the recognizer wrote my number in words or in digits. This has the limits that README.md gives.
 9. No step of a chain runs unless every step before it has worked.
+10. Nothing is ever done or offered that only a faint transcript asked for.
+11. With no floor, no transcript is faint, so the floor changes no reply.
 
 ## Other rules that a user would notice
 - An utterance is finished once its action is sent or it's dropped, so "scratch that" is never an
@@ -56,19 +57,27 @@
   transcript is more than twice as likely, a built-in phrase is about as likely, so is a transcript
   that was set aside and whose first piece fits, or it takes a doubtful subject as "that". A doubtful
   subject doesn't lower its score.
+- A rival piece that's a built-in phrase makes its step a guess, as it would an utterance.
+- A transcript is cut after a built-in phrase that a command's phrase also takes, and so isn't
+  understood.
+- A faint transcript that's about as likely as a reading makes it a guess if it would lead to a
+  different action. That's assumed if it has a name or "that", and none of the others has, since the
+  server doesn't ask or wait to find out.
+- A faint built-in phrase never stops a command, but makes it a guess if it's about as likely.
 - Against a built-in phrase, a chain is as likely as its likeliest understood transcript, even if a
   step has a reading from a likelier one.
 - A joiner starts at its own first word, so a mark before it stays with the piece before. A joiner may
   itself be a mark, which then has to stand by itself.
 - A joiner at the very end leaves an empty piece, which counts as a piece and never fits.
-- "Scratch that" wins unless another command leads it by more than 0.05, even if that command is
-  destructive. Nothing is destroyed, and she can say the canceled command again.
-- "That" means nothing after a command that failed, was scratched, wasn't understood or had no
-  subject. It never reaches further back, and a name slot can't take it for a variable called `that`.
+- "Scratch that" wins unless it's faint or another command leads it by more than 0.05, even if that
+  command is destructive. Nothing is destroyed, and she can say the canceled command again.
+- "That" means nothing after a command that failed, was scratched, wasn't understood, was too faint
+  or had no subject. It never reaches further back, and a name slot can't take it for a variable
+  called `that`.
 - "That" also means nothing after a "scratch that" which may have been a command: one was about as
-  likely, or some transcript was more than twice as likely.
+  likely, even a faint one, or some transcript was more than twice as likely.
 - An utterance waits, and is waited for, as any of its transcripts would be, however unlikely, except
-  for those that were set aside.
+  for those that are faint or were set aside.
 - Names and outcomes that the server isn't waiting for are ignored.
 - A choice and an idle connection stay open for any length of time. A pause of 10 seconds in the
   middle of a line closes the connection.
