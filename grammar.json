@@ -19,5 +19,6 @@
     {"action": "delete_line", "say": ["delete line {line:number}"],
      "destructive": true, "changes_context": true, "needs_context": true}
   ],
-  "joiners": ["then", "and then"]
+  "joiners": ["then", "and then"],
+  "min_confidence": 0.2
 }

@@ -2,10 +2,14 @@
 import json { Json }
 import ./joiner { Joiner }
 import ./pattern { Pattern, Slot }
-import ./speech { Score, Word }
+import ./speech { Confidence, Score, Word }
 
 // The grammar file, as the user wrote it.
-pub data Source is Json { commands: List<Definition>, joiners: List<Text> = [] }
+pub data Source is Json {
+  commands: List<Definition>,
+  joiners: List<Text> = [],
+  min_confidence: Confidence = 0.0,
+}
 
 pub data Definition is Json {
   action: Text,
@@ -15,7 +19,8 @@ pub data Definition is Json {
   needs_context: Bool = false,  // It relies on those. A phrase with a name in it always does.
 }
 
-pub type Grammar { rules: List<Rule>, joiners: List<Joiner> }
+// A transcript is faint if its score is below `floor`.
+pub type Grammar { rules: List<Rule>, joiners: List<Joiner>, pub readonly floor: Score }
 
 pub data Command { action: Text, is_destructive: Bool, changes_context: Bool, needs_context: Bool }
 
@@ -64,6 +69,7 @@ pub fn compile(source: Source) -> Grammar fails Invalid {
   Grammar {
     rules,
     joiners: source.joiners.map(written => compile_joiner(written, source.commands)),
+    floor: speech.to_score(source.min_confidence),
   }
 }
 

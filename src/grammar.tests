@@ -92,3 +92,18 @@ test "the cuts are those that a plain model makes" (said: List<Token>) {
   expect pieces_of(said.map(token => token.name).join(" "), ["then", "also then"])
     == cut_in_model(said)
 }
+
+fn floor_of(written: Str) -> Score {
+  compile(json.decode_strict<Source>(`{"commands":[],"min_confidence":` + written + "}")).floor
+}
+
+test "the floor is rounded to three places, and is 0 if it's left out" {
+  expect ["0", "0.1994", "0.1995", "0.2004", "1"].map(floor_of) == [0, 199, 200, 200, 1000]
+  expect compile(Source { commands: [] }).floor == 0
+}
+
+test "the floor has to be a number from 0 to 1" {
+  expect floor_of(
+    each("1.5", "1.0001", "-0.1", "-0.0001", `"low"`, `"0.2"`, "null", "true", "[0]")
+  ) fails json.Error { .. }
+}

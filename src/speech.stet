@@ -14,10 +14,12 @@ pub type Speech = Text where it.size <= max_transcript_size
 
 pub data Transcript is Json { text: Speech, confidence: Confidence }
 
-pub fn Transcript.score(self) -> Score {
+pub fn Transcript.score(self) -> Score { to_score(@confidence) }
+
+pub fn to_score(confidence: Confidence) -> Score {
   // A half such as 0.5005 may be a little more or less in binary, but it always has to round up.
   billionths =
-    (@confidence * 1e9).round().to_int(0, 1_000_000_000) else panic("a confidence is from 0 to 1")
+    (confidence * 1e9).round().to_int(0, 1_000_000_000) else panic("a confidence is from 0 to 1")
   (billionths + 500_000) / 1_000_000
 }
 

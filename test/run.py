@@ -42,6 +42,7 @@ def bad_grammars_are_refused():
         ({**sample, "joiners": [" "]}, "has no words"),
         ({**sample, "joiners": ["after {n:number}"]}, "has a slot"),
         ({**sample, "joiners": ["to"]}, "go to line"),
+        *[({**sample, "min_confidence": bad}, "min_confidence") for bad in [1.5, -0.1, "low", None]],
     ]:
         Path("bad.json").write_text(json.dumps(bad))
         arguments = [PROGRAM, "--port", PORT, "--grammar", "bad.json"]
