@@ -9,6 +9,7 @@ pub type Intent =
   | scratch(may_be_command: Bool)
   | choose(option: Int)
   | unclear
+  | too_faint
   | not_understood
 
 data Heard { control: Control, score: Score }
@@ -54,6 +55,7 @@ pub fn recognize(commands: Grammar, transcripts: [Transcript]) -> Intent {
   var scores = controls.map(heard => heard.score)
   if command is some(found) { scores.push(found.score) }
   best = scores.max() else return :not_understood
+  if best < commands.floor { return :too_faint }
   contenders = controls.filter(heard => speech.is_about_as_good(heard.score, best))
   prove every transcript in transcripts {
     if read_control(transcript) is some(heard) { controls.has(heard) and heard.score <= best }
@@ -74,11 +76,14 @@ pub fn recognize(commands: Grammar, transcripts: [Transcript]) -> Intent {
   may_be_command = (command is some(found) and speech.is_about_as_good(found.score, best))
     or speech.is_long_shot(best, transcripts)
 
+  // A faint phrase is never carried out, but it's still a rival.
+  audible = contenders.filter(heard => heard.score >= commands.floor)
+
   // A close call goes to "scratch that", since it's easy to say a canceled command again.
-  if contenders.any(heard => heard.control is :scratch) { return :scratch(may_be_command) }
+  if audible.any(heard => heard.control is :scratch) { return :scratch(may_be_command) }
 
   // Choosing may destroy something, so it has to be the only good reading.
-  if contenders.first() is some(first) and first.control is :choose(option) {
+  if audible.first() is some(first) and first.control is :choose(option) {
     is_clear = contenders.all(heard => heard.control == first.control) and not may_be_command
 
     prove if is_clear {

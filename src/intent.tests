@@ -3,9 +3,10 @@ import json
 const sample_grammar: [u8] = embed "../grammar.json"
 
 // `phrases` are more ways to say the sample grammar's last command, which is destructive.
-fn hear(transcripts: [(Str, F64)], phrases: List<Text> = []) -> Intent {
+fn hear(transcripts: [(Str, F64)], phrases: List<Text> = [], floor: F64 = 0.0) -> Intent {
   var source = json.decode_strict<grammar.Source>(sample_grammar)
   source.commands[source.commands.size - 1].say.extend(phrases)
+  source.min_confidence = floor
   recognize(
     grammar.compile(source),
     transcripts.map(((text, confidence)) => Transcript { text, confidence }),
@@ -49,6 +50,21 @@ test "an option isn't chosen on a toss-up or a long shot" {
   expect hear([("choose one", 0.48), ("line one", 0.52)]) is :unclear
   expect hear([("shoes on", 0.9), ("choose one", 0.1)]) is :unclear
   expect hear([("choose one", 0.52), ("scratch that", 0.48)]) is :scratch(false)
+}
+
+test "a faint built-in phrase is never carried out, and never stops a command" {
+  said = each("scratch that", "choose one")
+  expect hear([(said, 0.19), ("good morning", 0.3)], floor: 0.2) is :too_faint
+  expect hear([(said, 0.19), ("delete hat", 0.2)], floor: 0.2) is :command([[parse]])
+    and parse.is_guess
+}
+
+test "a faint transcript is still a rival to a built-in phrase" {
+  rival = each("choose two", "scratch that", "line one")
+  expect hear([(rival, 0.19), ("choose one", 0.24)], floor: 0.2) is :unclear
+  expect hear([(rival, 0.19), ("choose one", 0.241)], floor: 0.2) is :choose(1)
+  expect hear([("choose won", 0.19), ("choose one", 0.2)], floor: 0.2) is :choose(1)
+  expect hear([(rival, 0.19), ("scratch that", 0.2)], floor: 0.2) == :scratch(rival == "line one")
 }
 
 const built_in_phrases: List<Text> = [

@@ -22,6 +22,12 @@ fn with_dictation(scene: fn()) {
   with_grammar(json.encode(source), scene)
 }
 
+// The sample grammar with another floor, or with none.
+fn with_floor(floor: F64?, scene: fn()) {
+  field = if floor is some(value) { ",\"min_confidence\":{value}" } else { "" }
+  with_grammar(sample_grammar.utf8_lossy().replace(",\n  \"min_confidence\": 0.2", field), scene)
+}
+
 fn with_grammar(contents: [u8], scene: fn()) {
   scenarios.run(
     main,
@@ -601,7 +607,7 @@ test "that doesn't reach back past a command that may have been taken for scratc
     [("describe hat", 0.52), ("scratch that", 0.48)],
     [("the scribe hat", 0.9), ("scratch that", 0.05)],
   )
-  with_server(() => {
+  with_floor(none, () => {
     _ = say("declare width")
     _ = report_subject(1, "width")
     expect send(utterance(heard)) == [dropped(2, "nothing_to_scratch")]
@@ -857,6 +863,66 @@ test "a chain that doesn't fit whole is turned away with one number" {
     expect say("save then save") == [chain(100, 2), action(100, "save")]
     expect say("save") == [dropped(102, "too_many_open")]
     expect report(100, true) == [action(101, "save")]
+  })
+}
+
+test "an utterance is too faint if all that's understood of it is below the floor" {
+  with_server(() => {
+    expect send(utterance([("good morning", 0.95), ("undo", 0.02)])) == [dropped(1, "too_faint")]
+    expect send(utterance([("delete user count", 0.01)])) == [dropped(2, "too_faint")]
+    expect send(utterance([("Good morning", 0.1)])) == [dropped(3, "not_understood")]
+    expect listen(1m).is_empty()
+  })
+}
+
+test "a confidence is rounded before it's compared with the floor" {
+  with_server(() => {
+    expect send(utterance([("Save", 0.2)])) == [action(1, "save")]
+    expect send(utterance([("save", 0.1996)])) == [action(2, "save")]
+    expect send(utterance([("save", 0.199)])) == [dropped(3, "too_faint")]
+  })
+}
+
+test "with no floor, nothing is faint" {
+  with_floor(none, () => {
+    expect send(utterance([("save", 0.0)])) == [action(1, "save")]
+  })
+}
+
+test "with a floor of 1, only a certain transcript counts" {
+  with_floor(1.0, () => {
+    expect send(utterance([("save", 1.0)])) == [action(1, "save")]
+    expect say("save") == [dropped(2, "too_faint")]
+  })
+}
+
+test "a chain that's too faint takes one number" {
+  with_server(() => {
+    expect send(utterance([("go to line ten then safe", 0.6), ("go to line ten then save", 0.15)]))
+      == [dropped(1, "too_faint")]
+    expect say("save") == [action(2, "save")]
+  })
+}
+
+test "that means nothing after an utterance that's too faint" {
+  with_server(() => {
+    expect replies_among("Describe size", ["size"]) == [action(1, "describe", `{"name":"size"}`)]
+    expect report_subject(1, "size").is_empty()
+    expect send(utterance([(each("Undo", "scratch that", "choose one"), 0.1)]))
+      == [dropped(2, "too_faint")]
+    expect say("delete that") == [dropped(3, "nothing_to_refer_to")]
+  })
+}
+
+test "a faint built-in phrase leaves a choice open" {
+  with_server(() => {
+    expect replies_among("Delete size", ["size", "SIZE"]) == [which_to_delete(1, ["size", "SIZE"])]
+    expect send(utterance([("Scratch that", 0.1)])) == [dropped(2, "too_faint")]
+    expect send_at_choice(1, [("choose one", 0.1)]) == [dropped(3, "too_faint")]
+    expect say_at_choice(1, "Choose two") == [
+      `{"type":"chose","utterance":4,"choice":1,"option":2}`,
+      action(1, "delete", `{"name":"SIZE"}`),
+    ]
   })
 }
 

@@ -49,6 +49,7 @@ pub data Scratched { utterance: Int, canceled: Int }
 
 pub type DropReason =
   | not_understood
+  | too_faint
   | unknown_name
   | nothing_to_refer_to
   | names_timed_out

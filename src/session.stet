@@ -226,6 +226,7 @@ fn Session.hear(edit self, commands: Grammar, spoken: Spoken) {
     :scratch(may_be_command) => @scratch(may_be_command)
     :choose(option) => @choose_by_voice(spoken.showing, option)
     :unclear => @lose_command(:unclear)
+    :too_faint => @lose_command(:too_faint)
     :not_understood => @lose_command(:not_understood)
   }
 }

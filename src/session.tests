@@ -48,6 +48,7 @@ fn Record.awaits_names(self) -> Bool { @asked_at is not none and @has_names is n
 
 type Watcher {
   commands: Grammar,
+  floor: Int,
   session: Session,
   now: MonotonicTime,
   records: Map<Int, Record> = Map(),
@@ -57,9 +58,14 @@ type Watcher {
   scratched_chains: Int = 0,
 }
 
-fn Watcher.new() -> Watcher {
-  commands = grammar.compile(json.decode_strict<grammar.Source>(sample_grammar))
-  Watcher { commands, session: Session(), now: Clock.monotonic() }
+fn sample_with_floor(floor: Int) -> Grammar {
+  var source = json.decode_strict<grammar.Source>(sample_grammar)
+  source.min_confidence = F64(floor) / 1000.0
+  grammar.compile(source)
+}
+
+fn Watcher.new(floor: Int = 0) -> Watcher {
+  Watcher { commands: sample_with_floor(floor), floor, session: Session(), now: Clock.monotonic() }
 }
 
 fn Watcher.numbers(self, test: fn(Record) -> Bool) -> List<Int> {
@@ -168,7 +174,7 @@ fn Watcher.say(edit self, said: List<Candidate>, screen: Screen) {
   var record = Record {
     heard: Heard { pieces: [] },
     first_step: number,
-    purpose: speaker.purpose_of(said),
+    purpose: speaker.purpose_of(said, @floor),
     previous_command,
   }
 
@@ -339,8 +345,8 @@ fn Watcher.wind_down(edit self) {
   expect @session.next_deadline() is none
 }
 
-test "the rules hold in any conversation" (steps: List<Step>) {
-  var watcher = Watcher()
+test "the rules hold in any conversation" (steps: List<Step>, floor: Likelihood?) {
+  var watcher = Watcher(floor.map(least => least.score) else 0)
   for step in steps { watcher.take_step(step) }
   watcher.wind_down()
 }
@@ -348,7 +354,7 @@ test "the rules hold in any conversation" (steps: List<Step>) {
 test "the rules hold for any two transcripts" {
   first = Candidate { phrase: each(Phrase.all), likelihood: each(Likelihood.top, Likelihood.lower) }
   second = Candidate { phrase: each(Phrase.all), likelihood: each(Likelihood.all) }
-  var watcher = Watcher()
+  var watcher = Watcher(each(0, 700, 900))
   before: List<Step> = [:say(:delete_tie), :give_names(0, true)]
   after: List<Step> = [:choose(1), :report(0, true), :give_names(0, true), :choose(1)]
   for step in before + [:say_unclearly([first, second], :open_choice)] + after {
@@ -488,7 +494,7 @@ fn Watcher.converse(edit self, edit rng: random.Rng, steps: Int) {
 }
 
 test "the rules hold in long conversations with a slow editor" {
-  var watcher = Watcher(), rng = random.new(each(0..40))
+  var watcher = Watcher(each(0, 450, 850)), rng = random.new(each(0..40))
   watcher.converse(edit rng, 250)
   expect watcher.last_action > 0
   watcher.wind_down()
@@ -496,8 +502,8 @@ test "the rules hold in long conversations with a slow editor" {
 
 test "the rules hold when the editor stalls until too many are open, and then goes on" {
   var reasons = Set<DropReason>(), spoken_choices = 0, scratched_chains = 0, later_steps = 0
-  for seed in 0..4 {
-    var watcher = Watcher(), rng = random.new(seed)
+  for seed, floor in [0, 0, 0, 0, 850] {
+    var watcher = Watcher(floor), rng = random.new(seed)
     watcher.converse(edit rng, 200)
     while watcher.open().size < 100 { watcher.take_step(draw_speech(edit rng)) }
     for _ in 0..20 { watcher.take_step(draw_speech(edit rng)) }

@@ -65,6 +65,8 @@ fn Candidate.fits(self) -> Bool { @pieces().all(piece => piece.is_command()) }
 
 fn Candidate.is_built_in(self) -> Bool { @phrase.role is :scratch | :choose and @rest.is_empty() }
 
+fn Candidate.is_faint(self, floor: Int) -> Bool { @likelihood.score < floor }
+
 // What one step is read from.
 pub data Heard { pieces: List<Candidate>, set_aside: List<Candidate> = [] }
 
@@ -83,17 +85,19 @@ fn is_long_shot(score: Int, said: [Candidate]) -> Bool {
 
 pub type Purpose = command | scratch(is_doubtful: Bool) | choose(option: Int) | lost(DropReason)
 
-pub fn purpose_of(said: [Candidate]) -> Purpose {
+pub fn purpose_of(said: [Candidate], floor: Int) -> Purpose {
   understood = said.filter(each => each.fits() or each.is_built_in())
   best = understood.map(each => each.likelihood.score).max() else return :lost(:not_understood)
-  close = understood.filter(each => best - each.likelihood.score <= 50).map(each => each.phrase)
-  if close.has(:scratch) {
-    has_command = close.any(phrase => phrase.role is not :scratch | :choose)
+  if understood.all(each => each.is_faint(floor)) { return :lost(:too_faint) }
+  close = understood.filter(each => best - each.likelihood.score <= 50)
+  audible = close.filter(each => not each.is_faint(floor)).map(each => each.phrase)
+  if audible.has(:scratch) {
+    has_command = close.any(each => each.is_command())
     return :scratch(has_command or is_long_shot(best, said))
   }
 
-  choice = close.first_where(phrase => phrase.role is :choose) else return :command
-  if close.any(phrase => phrase != choice) or is_long_shot(best, said) { return :lost(:unclear) }
+  choice = audible.first_where(phrase => phrase.role is :choose) else return :command
+  if close.any(each => each.phrase != choice) or is_long_shot(best, said) { return :lost(:unclear) }
   :choose(choice.meanings.to_int() else panic("an option is a number"))
 }
 
