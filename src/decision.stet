@@ -8,7 +8,8 @@ const max_options = 5
 // An action is doubtful if she'd have been asked about it, had it been destructive.
 pub type Decision = act(Action, is_doubtful: Bool) | ask(List<Action>) | no_reading
 
-pub fn decide(readings: [Reading]) -> Decision {
+// The `faint` readings are never carried out or offered, but can make the best one a guess.
+pub fn decide(readings: [Reading], faint: [Reading] = []) -> Decision {
   // An action is doubtful just if it's a guess, or any other action is within 0.05 of it. Nothing
   // is destroyed by one that is.
   claim if result is :act(action, is_doubtful) {
@@ -69,7 +70,11 @@ pub fn decide(readings: [Reading]) -> Decision {
 
   is_risky = contenders.any(reading => reading.is_destructive)
   has_rival = contenders.any(reading => reading.action != best.action)
-  if (is_risky and has_rival) or (best.is_destructive and best.is_guess) {
+  is_guess = best.is_guess
+    or faint.any(
+      rival => rival.action != best.action and speech.is_about_as_good(rival.score, best.score)
+    )
+  if (is_risky and has_rival) or (best.is_destructive and is_guess) {
     options = shortlist(contenders)
     prove every option in options {
       every rival in readings {
@@ -85,7 +90,7 @@ pub fn decide(readings: [Reading]) -> Decision {
 
     :ask(options)
   } else {
-    :act(best.action, has_rival or best.is_guess)
+    :act(best.action, has_rival or is_guess)
   }
 }
 

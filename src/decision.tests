@@ -37,6 +37,14 @@ test "a guess is confirmed only if it's destructive" {
   expect decide([Reading { ..harmless("a", 500), is_guess: true }]) == :act(named("a"), true)
 }
 
+test "a faint reading casts doubt on a different action, and is never offered" {
+  expect decide([destructive("a", 210)], [harmless("b", 160)]) == asks(["a"])
+  expect decide([harmless("a", 210)], [destructive("b", 160)]) == :act(named("a"), true)
+  expect decide([destructive("a", 210)], [destructive("a", 190), destructive("b", 159)])
+    == :act(named("a"), false)
+  expect decide([], [harmless("a", 190)]) == :no_reading
+}
+
 test "a choice has the best five, each once" {
   readings = ["a", "b", "c", "d", "e", "f", "f"].map(
     name => destructive(name, if name == "f" { 510 } else { 500 })

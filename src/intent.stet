@@ -1,11 +1,12 @@
 // Tells a command from the phrases that control the server itself.
 import ./built_in { Control }
 import ./chain
-import ./grammar { Grammar, Parse }
+import ./grammar { Grammar }
+import ./sieve { Sifted }
 import ./speech { Score, Transcript }
 
 pub type Intent =
-  | command(steps: List<List<Parse>>)
+  | command(steps: List<Sifted>)
   | scratch(may_be_command: Bool)
   | choose(option: Int)
   | unclear
@@ -45,9 +46,13 @@ pub fn recognize(commands: Grammar, transcripts: [Transcript]) -> Intent {
     }
   }
 
-  // A command keeps all of its steps, just as they were read.
+  // A command keeps all of its steps, just as they were read and then sifted.
   claim if result is :command(steps) {
-    chain.read(commands, transcripts) is some(found) and identical(steps, found.steps)
+    chain.read(commands, transcripts) is some(found)
+      and steps.size == found.steps.size
+      and every at, parses in found.steps {
+        identical(steps[at], sieve.sift(parses, commands.floor))
+      }
   }
 
   command = chain.read(commands, transcripts)
@@ -93,7 +98,8 @@ pub fn recognize(commands: Grammar, transcripts: [Transcript]) -> Intent {
     return if is_clear { :choose(option) } else { :unclear }
   }
 
-  :command((command else panic("only a command can beat every built-in phrase")).steps)
+  steps = (command else panic("only a command can beat every built-in phrase")).steps
+  :command(steps.map(parses => sieve.sift(parses, commands.floor)))
 }
 
 // Whether no command, and no built-in phrase that counts as a rival, scores more than `limit`.

@@ -20,13 +20,16 @@ expect hear([("type scratch that", 0.9)]) is :command(_)
 
 test "scratch that wins unless a command is clearly likelier" {
   expect hear([("delete hat", 0.5), ("scratch that", 0.45)]) is :scratch(true)
-  expect hear([("delete hat", 0.5), ("scratch that", 0.44)]) is :command([[parse]])
+  expect hear([("delete hat", 0.5), ("scratch that", 0.44)])
+      is :command([Sifted { parses: [parse], .. }])
     and not parse.is_guess
 }
 
 test "a command that's no likelier than scratch that is a guess" {
   heard = hear([("delete hat", 0.4), ("delete cat", 0.3), ("scratch that", 0.3)])
-  expect heard is :command([[hat, cat]]) and not hat.is_guess and cat.is_guess
+  expect heard is :command([Sifted { parses: [hat, cat], .. }])
+    and not hat.is_guess
+    and cat.is_guess
 }
 
 test "a built-in phrase competes with a chain's likeliest understood transcript" {
@@ -55,7 +58,8 @@ test "an option isn't chosen on a toss-up or a long shot" {
 test "a faint built-in phrase is never carried out, and never stops a command" {
   said = each("scratch that", "choose one")
   expect hear([(said, 0.19), ("good morning", 0.3)], floor: 0.2) is :too_faint
-  expect hear([(said, 0.19), ("delete hat", 0.2)], floor: 0.2) is :command([[parse]])
+  expect hear([(said, 0.19), ("delete hat", 0.2)], floor: 0.2)
+      is :command([Sifted { parses: [parse], .. }])
     and parse.is_guess
 }
 
@@ -94,7 +98,7 @@ test "a catch-all phrase takes the other transcripts, and never a built-in one" 
   expect hear([(said, 0.5), ("shoes too", 0.48)], [catch_all]) is :unclear | :scratch(true)
   expect hear([(said, 0.5), ("shoes too", 0.9)], [catch_all])
     == hear([("shoes too", 0.9)], [catch_all])
-  expect hear([("{said} again", 0.9)], [catch_all]) is :command([[_]])
+  expect hear([("{said} again", 0.9)], [catch_all]) is :command([Sifted { parses: [_], .. }])
 }
 
 // The ways in which a recognizer may dress up some words.

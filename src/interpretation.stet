@@ -8,31 +8,33 @@ import ./readings {
   is_true_to, look_up,
 }
 import ./scope { Scope }
+import ./sieve { Sifted }
 
 // `subject` is what "that" means, if it means anything.
-pub fn interpret(parses: [Parse], in_scope: Scope, subject: Subject?) -> Decision {
+pub fn interpret(said: Sifted, in_scope: Scope, subject: Subject?) -> Decision {
   // It names only what the editor gave. A toss-up or a guess is doubtful, and destroys nothing.
   claim if result is :act(action, is_doubtful) {
-    may_run_unasked(action, is_doubtful, parses, in_scope, subject)
+    may_run_unasked(action, is_doubtful, said.parses, in_scope, subject)
   }
 
   // The options of a choice name only what the editor gave too.
   claim if result is :ask(options) {
     every option in options {
-      any parse in parses { carries_out(option, parse, in_scope, subject) }
+      any parse in said.parses { carries_out(option, parse, in_scope, subject) }
     }
   }
 
   // It only gives up if no parse can be filled in.
   claim if result is :no_reading {
-    every parse in parses {
+    every parse in said.parses {
       every arguments: Arguments { not fills(arguments, parse.slots, in_scope, subject) }
     }
   }
 
-  found = readings.list(parses, in_scope, subject)
+  found = readings.list(said.parses, in_scope, subject)
+  faint = readings.list(said.faint, in_scope, subject)
   prove every reading in found {
-    every parse in parses {
+    every parse in said.parses {
       if is_reading_of(reading, parse, parse.slots, in_scope, subject) {
         carries_out(reading.action, parse, in_scope, subject)
       }
@@ -40,20 +42,20 @@ pub fn interpret(parses: [Parse], in_scope: Scope, subject: Subject?) -> Decisio
   }
 
   prove every best in found {
-    every parse in parses {
+    every parse in said.parses {
       if is_reading_of(best, parse, parse.slots, in_scope, subject)
           and not best.is_guess
           and every other in found {
             other.action == best.action or other.score < best.score - 50
           } {
-        is_beyond_doubt(best.action, parses, in_scope, subject)
+        is_beyond_doubt(best.action, said.parses, in_scope, subject)
       }
     }
   } by {
-    clear_lead_is_beyond_doubt(best, parse, found, parses, in_scope, subject)
+    clear_lead_is_beyond_doubt(best, parse, found, said.parses, in_scope, subject)
   }
 
-  decision.decide(found)
+  decision.decide(found, faint)
 }
 
 // Whether `action` is the parse's command, and names only what the editor has told the server of.

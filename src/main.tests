@@ -926,6 +926,75 @@ test "a faint built-in phrase leaves a choice open" {
   })
 }
 
+test "a faint transcript asks for no names, and isn't fallen back on" {
+  with_server(() => {
+    expect send(utterance([("save", 0.9), ("describe size", 0.1)])) == [action(1, "save")]
+    expect send(utterance([("describe total", 0.9), ("undo", 0.1)])) == [asks_for_names(2)]
+    expect give_names(2, ["size"]) == [dropped(2, "unknown_name")]
+  })
+}
+
+test "a step doesn't fall back on a faint transcript's piece" {
+  with_server(() => {
+    expect send(utterance([("save then describe total", 0.9), ("save then undo", 0.1)]))
+      == [chain(1, 2), action(1, "save")]
+    expect report(1, true) == [asks_for_names(2)]
+    expect give_names(2, ["size"]) == [dropped(2, "unknown_name")]
+  })
+}
+
+test "a faint transcript neither waits nor is waited for" {
+  with_server(() => {
+    heard = utterance([("save", 0.2), ("delete that", 0.19)])
+    expect send(heard) == [action(1, "save")]
+    expect say("undo") == [action(2, "undo")]
+    expect send(heard) == [action(3, "save")]
+  })
+}
+
+test "a close name doesn't take a transcript below the floor" {
+  with_server(() => {
+    expect send(utterance([("Describe count", 0.25)])) == [asks_for_names(1)]
+    expect give_names(1, ["userCount"]) == [action(1, "describe", `{"name":"userCount"}`)]
+  })
+}
+
+test "a deletion is confirmed just if a faint rival makes it a toss-up, and that isn't offered" {
+  (asks, deletes) = (which_to_delete(1, ["size"]), action(1, "delete", `{"name":"size"}`))
+  (rival, confidence, reply) = each(
+    ("delete width", 0.16, asks),
+    ("delete width", 0.159, deletes),
+    ("save", 0.19, asks),
+    ("delete that", 0.19, asks),
+    ("delete size then save", 0.19, asks),
+    ("scratch that", 0.19, asks),
+    ("Delete size.", 0.19, deletes),
+    ("delete sighs", 0.19, deletes),
+  )
+  with_server(() => {
+    expect send(utterance([(rival, confidence), ("delete size", 0.21)])) == [asks_for_names(1)]
+    expect give_names(1, ["size", "width"]) == [reply]
+  })
+}
+
+test "a faint rival whose name isn't looked up is taken to make a toss-up" {
+  with_server(() => {
+    _ = say("declare width")
+    _ = report_subject(1, "width")
+    expect send(utterance([("delete that", 0.21), ("delete hat", 0.19)]))
+      == [which_to_delete(2, ["width"])]
+  })
+}
+
+test "a toss-up with a faint rival leaves the subject doubtful" {
+  with_server(() => {
+    _ = send(utterance([("describe size", 0.21), ("describe sizes", 0.19)]))
+    expect give_names(1, ["size", "sizes"]) == [action(1, "describe", `{"name":"size"}`)]
+    _ = report_subject(1, "size")
+    expect say("delete that") == [which_to_delete(2, ["size"])]
+  })
+}
+
 test "editors that speak at once each have their own sequence" {
   with_server(() => {
     both = "{utterance([("save", 0.9)])}\n{utterance([("undo", 0.9)])}"

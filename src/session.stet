@@ -13,6 +13,7 @@ import ./protocol {
 import ./readings { Subject }
 import ./scope { Scope }
 import ./sequence { Sequence, Utterance }
+import ./sieve { Sifted }
 
 const max_open_utterances = 100
 const names_timeout = 5s
@@ -20,8 +21,8 @@ const outcome_timeout = 30s
 
 // How far an unfinished utterance has got.
 type Stage =
-  | heard(List<Parse>)
-  | asking_for_names(List<Parse>, deadline: MonotonicTime)
+  | heard(Sifted)
+  | asking_for_names(Sifted, deadline: MonotonicTime)
   | ambiguous(List<Action>)  // Its choice is shown when its turn comes.
   | choosing(List<Action>)
   | ready(Action, is_doubtful: Bool)
@@ -44,7 +45,7 @@ data Progress {
   stage: Stage,
   changes_context: Bool,
   that: Referent,
-  parses: ProofOnly<List<Parse>>,
+  said: ProofOnly<Sifted>,
   resolved_in: ProofOnly<Context?> = proof_only(none),
 }
 
@@ -72,7 +73,7 @@ pub type Session {
   claim are_in_spoken_order(actions_in(@outbox.posted))
   // An action that needs the context is never sent while an earlier change to it has no outcome.
   claim every done in @line.acted {
-    if may_need_context(done.work.parses) {
+    if may_need_context(done.work.said.parses) {
       every sent in @running { not sent.changes_context or sent.number >= done.number }
     }
   }
@@ -91,7 +92,7 @@ pub type Session {
   claim every queued in @line.unfinished { awaits_earlier_changes(queued, @running, @line) }
   claim every queued in @line.unfinished { awaits_only_open(queued, @running, @line) }
   claim every queued in @line.unfinished {
-    queued.work.changes_context == may_change_context(queued.work.parses)
+    queued.work.changes_context == may_change_context(queued.work.said.parses)
       and (queued.awaited.is_empty() or queued.work.stage is :heard(_) | :failed(_))
   }
   claim every queued in @line.unfinished {
@@ -231,15 +232,15 @@ fn Session.hear(edit self, commands: Grammar, spoken: Spoken) {
   }
 }
 
-fn Session.enqueue_steps(edit self, steps: [List<Parse>]) {
+fn Session.enqueue_steps(edit self, steps: [Sifted]) {
   claim adds_steps(steps, old @line, @line) and @line.spoken == old @line.spoken + steps.size
   claim announces(@outbox.posted[(old @outbox.posted).size..], old @line.spoken + 1, steps.size)
 
   first_step = @line.spoken + 1
-  for at, parses in steps {
+  for at, said in steps {
     invariant adds_steps(steps[..at], old @line, @line) and @line.spoken == old @line.spoken + at
 
-    @enqueue(parses, first_step)
+    @enqueue(said, first_step)
   }
 
   if steps.size > 1 {
@@ -247,24 +248,31 @@ fn Session.enqueue_steps(edit self, steps: [List<Parse>]) {
   }
 }
 
-// Until it's resolved, an utterance may be any of its parses, so it has the needs of them all.
-fn Session.enqueue(edit self, parses: [Parse], first_step: Int) {
+// Until it's resolved, an utterance may be any parse that isn't faint, so it has all their needs.
+fn Session.enqueue(edit self, said: Sifted, first_step: Int) {
   proved require 1 <= first_step <= @line.spoken + 1
   proved require every number in first_step..=@line.spoken { is_unfinished(number, @line) }
   proved require every queued in @line.unfinished { sequence.is_in_or_before(queued, first_step) }
 
   // It depends on just the utterances that README.md says, and becomes what "that" refers to.
   claim @line.unfinished.last() is some(last)
-    and identical(last.work.parses[..], parses)
+    and identical(last.work.said, said)
     and last.work.that == old @that
     and @that == :subject_of(last.number)
     and every number: Int {
       last.depends_on.has(number)
-        == (first_step <= number < last.number or is_dependency(number, parses, old self))
+        == (first_step <= number < last.number or is_dependency(number, said.parses, old self))
     }
 
-  var depends_on = if parses.any(parse => parse.needs_context()) { @context_changers() } else { [] }
-  if parses.any(parse => parse.says_that()) and @that is :subject_of(number) and @is_open(number) {
+  var depends_on = if said.parses.any(parse => parse.needs_context()) {
+    @context_changers()
+  } else {
+    []
+  }
+
+  if said.parses.any(parse => parse.says_that())
+      and @that is :subject_of(number)
+      and @is_open(number) {
     depends_on.push_unique(number)
   }
 
@@ -277,13 +285,8 @@ fn Session.enqueue(edit self, parses: [Parse], first_step: Int) {
     depends_on.push_unique(earlier_step)
   }
 
-  changes_context = parses.any(parse => parse.command.changes_context)
-  progress = Progress {
-    stage: :heard(copy parses),
-    changes_context,
-    that: @that,
-    parses: proof_only(copy parses),
-  }
+  changes_context = said.parses.any(parse => parse.command.changes_context)
+  progress = Progress { stage: :heard(said), changes_context, that: @that, said: proof_only(said) }
 
   @that = :subject_of(@line.add(progress, depends_on, first_step))
 }
@@ -371,9 +374,9 @@ fn Session.take_names(edit self, answer: Names) {
     or identical(@answers, old @answers + [Request.names(answer)])
 
   at = @line.find(answer.utterance) else return
-  :asking_for_names(parses, _) = @line.unfinished[at].work.stage else return
+  :asking_for_names(said, _) = @line.unfinished[at].work.stage else return
   in_scope = Scope(answer.names)
-  stage = resolve(parses, in_scope, @line.unfinished[at].work.that)
+  stage = resolve(said, in_scope, @line.unfinished[at].work.that)
   @answers = proof_only(@answers + [Request.names(answer)])
   @settle(at, stage, proof_only(in_scope))
 }
@@ -384,12 +387,12 @@ fn Session.settle(edit self, at: Size, stage: Stage, in_scope: ProofOnly<Scope>)
   proved require was_listed(
     in_scope,
     @line.unfinished[at].number,
-    @line.unfinished[at].work.parses,
+    @line.unfinished[at].work.said.parses,
     @answers,
   )
   proved require is_resolution(
     stage,
-    @line.unfinished[at].work.parses,
+    @line.unfinished[at].work.said.parses,
     in_scope,
     @line.unfinished[at].work.that.subject(),
   )
@@ -402,18 +405,18 @@ fn Session.settle(edit self, at: Size, stage: Stage, in_scope: ProofOnly<Scope>)
   })
 }
 
-fn resolve(parses: [Parse], in_scope: Scope, that: Referent) -> Stage {
-  claim is_resolution(result, parses, in_scope, that.subject())
+fn resolve(said: Sifted, in_scope: Scope, that: Referent) -> Stage {
+  claim is_resolution(result, said.parses, in_scope, that.subject())
 
   // If she most likely said "delete that", she doesn't want "delete hat" in its place.
   subject = that.subject()
   if subject is none
-      and parses.max_by(parse => (parse.score, parse.says_that())) is some(likeliest)
+      and said.parses.max_by(parse => (parse.score, parse.says_that())) is some(likeliest)
       and likeliest.says_that() {
     return :failed(:nothing_to_refer_to)
   }
 
-  match interpretation.interpret(parses, in_scope, subject) {
+  match interpretation.interpret(said, in_scope, subject) {
     :act(action, is_doubtful) => :ready(action, is_doubtful)
     :ask(options) => :ambiguous(options)
     :no_reading => :failed(:unknown_name)
@@ -541,13 +544,13 @@ fn Session.step(edit self, at: Size, now: MonotonicTime) -> Bool {
   number = @line.unfinished[at].number
   match @line.unfinished[at].work.stage {
     :heard(_) if not @line.unfinished[at].awaited.is_empty() => return false
-    :heard(parses) if parses.any(parse => parse.needs_names()) => {
-      @set_stage(at, :asking_for_names(parses, now + names_timeout))
+    :heard(said) if said.parses.any(parse => parse.needs_names()) => {
+      @set_stage(at, :asking_for_names(said, now + names_timeout))
       @outbox.post(:ask_for_names(AskForNames { utterance: number }))
     }
-    :heard(parses) => {
+    :heard(said) => {
       no_names = Scope([])
-      stage = resolve(parses, no_names, @line.unfinished[at].work.that)
+      stage = resolve(said, no_names, @line.unfinished[at].work.that)
       @settle(at, stage, proof_only(no_names))
     }
     :ambiguous(options) if at == 0 => {

@@ -42,7 +42,7 @@ fn Record.may_be(self, test: fn(Phrase) -> Bool) -> Bool {
   @heard.pieces.any(each => test(each.phrase))
 }
 
-fn Record.needs_names(self) -> Bool { @may_be(phrase => phrase.role is :exact_name | :close_name) }
+fn Record.needs_names(self) -> Bool { @may_be(phrase => phrase.has_name()) }
 
 fn Record.awaits_names(self) -> Bool { @asked_at is not none and @has_names is none }
 
@@ -178,7 +178,7 @@ fn Watcher.say(edit self, said: List<Candidate>, screen: Screen) {
     previous_command,
   }
 
-  steps = speaker.steps_of(said)
+  steps = speaker.steps_of(said, @floor)
   var expected: Reply? = none
   match record.purpose {
     :command if @open().size + steps.size > 100 => record.refusal = :too_many_open

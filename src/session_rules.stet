@@ -65,7 +65,7 @@ spec fn awaits_earlier_changes(
   running: [Running],
   line: Sequence<Progress>,
 ) -> Bool {
-  if not may_need_context(queued.work.parses) { return true }
+  if not may_need_context(queued.work.said.parses) { return true }
   (every sent in running { not sent.changes_context or queued.awaited.has(sent.number) })
     and every other in line.unfinished {
       if other.number < queued.number and other.work.changes_context {
@@ -90,7 +90,7 @@ spec fn are_released_in_order(running: [Running], released: [Utterance<Progress>
     and every sent in running {
       any done in released {
         done.number == sent.number
-          and sent.changes_context == may_change_context(done.work.parses)
+          and sent.changes_context == may_change_context(done.work.said.parses)
           and (sent.is_doubtful or done.work.stage is :ready(_, false))
       }
     }
@@ -139,16 +139,12 @@ spec fn has_room(steps: Int, session: Session) -> Bool {
   session.line.unfinished.size + session.running.size + steps <= 100
 }
 
-spec fn adds_steps(
-  steps: [List<Parse>],
-  before: Sequence<Progress>,
-  after: Sequence<Progress>,
-) -> Bool {
-  after.unfinished.size == before.unfinished.size + steps.size and every at, parses in steps {
+spec fn adds_steps(steps: [Sifted], before: Sequence<Progress>, after: Sequence<Progress>) -> Bool {
+  after.unfinished.size == before.unfinished.size + steps.size and every at, said in steps {
     queued = after.unfinished[before.unfinished.size + at]
     queued.number == before.spoken + 1 + at
       and queued.first_step == before.spoken + 1
-      and identical(queued.work.parses, parses)
+      and identical(queued.work.said, said)
   }
 }
 
@@ -227,21 +223,19 @@ spec fn is_justified(
   replies: [Reply],
   released: [Utterance<Progress>],
 ) -> Bool {
-  if work.stage is :heard(parses) | :asking_for_names(parses, _) {
-    return identical(parses, work.parses)
-  }
+  if work.stage is :heard(said) | :asking_for_names(said, _) { return identical(said, work.said) }
 
   if work.stage is :failed(_) { return true }
   context = work.resolved_in else return false
-  was_listed(context.in_scope, number, work.parses, answers)
+  was_listed(context.in_scope, number, work.said.parses, answers)
     and was_reported(context.subject, answers, released)
-    and (is_resolution(work.stage, work.parses, context.in_scope, context.subject)
+    and (is_resolution(work.stage, work.said.parses, context.in_scope, context.subject)
       or match work.stage {
         :choosing(options) => was_offered(options, number, replies) and every option in options {
-          is_grounded(option, work.parses, context.in_scope, context.subject)
+          is_grounded(option, work.said.parses, context.in_scope, context.subject)
         }
         :ready(action, false) => was_picked(action, number, answers, replies)
-          and is_grounded(action, work.parses, context.in_scope, context.subject)
+          and is_grounded(action, work.said.parses, context.in_scope, context.subject)
         else => false
       })
 }

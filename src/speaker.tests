@@ -67,16 +67,34 @@ fn Candidate.is_built_in(self) -> Bool { @phrase.role is :scratch | :choose and 
 
 fn Candidate.is_faint(self, floor: Int) -> Bool { @likelihood.score < floor }
 
-// What one step is read from.
-pub data Heard { pieces: List<Candidate>, set_aside: List<Candidate> = [] }
+// What one step is read from. `faint` has the pieces at its place that are below the floor.
+pub data Heard {
+  pieces: List<Candidate>,
+  faint: List<Candidate> = [],
+  set_aside: List<Candidate> = [],
+}
 
-pub fn steps_of(said: [Candidate]) -> List<Heard> {
-  ranked = said.filter(each => each.fits()).sorted_by(each => -each.likelihood.score)
+pub fn steps_of(said: [Candidate], floor: Int) -> List<Heard> {
+  ranked = said
+    .filter(each => each.fits() and not each.is_faint(floor))
+    .sorted_by(each => -each.likelihood.score)
   size = (ranked.first() else return []).pieces().size
-  List.filled_by(size, at => Heard {
-    pieces: said.filter(each => each.pieces().size == size).map(each => copy each.pieces()[at]),
-    set_aside: said.filter(each => each.pieces().size != size),
+  List.filled_by(size, at => {
+    pieces = said.filter(each => each.pieces().size == size).map(each => copy each.pieces()[at])
+    Heard {
+      pieces: pieces.filter(each => not each.is_faint(floor)),
+      faint: pieces.filter(each => each.is_faint(floor)),
+      set_aside: said.filter(each => each.pieces().size != size),
+    }
   })
+}
+
+pub fn Phrase.has_name(self) -> Bool { @role is :exact_name | :close_name }
+
+// Whether a faint piece needs something that the server won't ask or wait for.
+fn Heard.leaves_unknown(self, phrase: Phrase) -> Bool {
+  if phrase.has_name() { return not @pieces.any(each => each.phrase.has_name()) }
+  phrase.role is :that and not @pieces.any(each => each.phrase.role is :that)
 }
 
 fn is_long_shot(score: Int, said: [Candidate]) -> Bool {
@@ -123,9 +141,10 @@ fn meanings_of(
 
   is_close = phrase.role is :close_name
   takes_doubt = phrase.role is :that and that is some(subject) and subject.is_doubtful
-  said = heard.pieces + heard.set_aside
-  rivals =
-    said.filter(each => each.is_built_in()) + heard.set_aside.filter(each => each.is_command())
+  said = heard.pieces + heard.faint + heard.set_aside
+  rivals = said.filter(each => each.is_built_in())
+    + heard.set_aside.filter(each => each.is_command())
+    + heard.faint.filter(each => heard.leaves_unknown(each.phrase))
   has_rival = rivals.any(other => other.likelihood.score >= score - 50)
   actions.map(action => Meaning {
     action,
@@ -154,9 +173,12 @@ pub fn verdict_on(heard: Heard, has_names: Bool, that: Subject?) -> Verdict {
   close = ranked.filter(each => best.score - each.score <= 50)
   options = Set.of(close.map(each => copy each.action)).keys()
   is_toss_up = options.size > 1 and close.any(each => each.is_destructive())
-  if is_toss_up or (best.is_destructive() and best.is_guess) {
+  faint = heard.faint.flat_map(each => meanings_of(each, heard, has_names, that))
+  is_guess =
+    best.is_guess or faint.any(each => each.action != best.action and best.score - each.score <= 50)
+  if is_toss_up or (best.is_destructive() and is_guess) {
     :offer(copy options.first_items(5))
   } else {
-    :send(best.action, options.size > 1 or best.is_guess)
+    :send(best.action, options.size > 1 or is_guess)
   }
 }
