@@ -422,9 +422,9 @@ fn in_one_breath(phrases: [Phrase], likelihood: Likelihood) -> Candidate {
   Candidate { phrase: phrases[0], likelihood, rest: copy phrases[1..] }
 }
 
-// Returns the places of the steps that delete something unasked, if every action works.
-fn unasked_deletions(commands: Grammar, said: [Candidate]) -> List<Int> {
-  var session = Session(), places = List<Int>()
+// Returns all of the replies to one utterance, if every action works and has this subject.
+fn replies_to(commands: Grammar, said: [Candidate], subject: Text?) -> List<Reply> {
+  var session = Session(), replies = List<Reply>()
   var requests: List<Request> = [
     :utterance(Spoken { transcripts: said.map(each => each.transcript()) }),
   ]
@@ -433,13 +433,21 @@ fn unasked_deletions(commands: Grammar, said: [Candidate]) -> List<Int> {
       if reply is :ask_for_names(ask) {
         requests.push(:names(Names { utterance: ask.utterance, names: speaker.known_names }))
       } else if reply is :action(act) {
-        if act.action == "delete" { places.push(act.utterance - 1) }
-        requests.push(:outcome(Outcome { utterance: act.utterance, ok: true }))
+        requests.push(:outcome(Outcome { utterance: act.utterance, ok: true, subject }))
       }
+
+      replies.push(reply)
     }
   }
 
-  places
+  replies
+}
+
+// Returns the places of the steps that delete something unasked.
+fn unasked_deletions(commands: Grammar, said: [Candidate], subject: Text? = none) -> List<Int> {
+  replies_to(commands, said, subject).filter_map(reply => {
+    if reply is :action(act) and act.action == "delete" { act.utterance - 1 } else { none }
+  })
 }
 
 // This states the harm too.
@@ -461,6 +469,44 @@ test "if two chains tie, a step destroys something unasked only if both would ha
     if first == second and not first.has(:delete_number) {
       expect places.size == first.count(phrase => phrase is :delete)
     }
+  }
+}
+
+// Returns each action that's sent or offered, with its step's number.
+fn proposals(commands: Grammar, said: [Candidate]) -> Set<(Int, Text)> {
+  Set.of(replies_to(commands, said, "total").flat_map(reply => match reply {
+    :choice(choice) =>
+      choice.options.map(each => (choice.utterance, describe(each.name, each.arguments)))
+    :action(act) => [(act.utterance, describe(act.action, act.arguments))]
+    else => []
+  }))
+}
+
+// Each phrase by itself, as a later step, and as the step before a "delete that".
+fn short_utterances(likelihood: Likelihood) -> List<Candidate> {
+  Phrase.all.flat_map(phrase => [
+    in_one_breath([phrase], likelihood),
+    in_one_breath([:describe, phrase], likelihood),
+    in_one_breath([phrase, :delete_that], likelihood),
+  ])
+}
+
+// These two state the harms of a floor, without the model.
+test "a faint transcript never adds to what's done or offered" {
+  commands = sample_with_floor(900)
+  audible = each(short_utterances(:top))
+  alone = proposals(commands, [audible])
+  for faint in short_utterances(:tied) + short_utterances(:long_shot) {
+    expect alone.has_all(proposals(commands, [faint, audible]))
+  }
+}
+
+test "a floor never has a step destroy something unasked that it wouldn't with no floor" {
+  (commands, no_floor) = (sample_with_floor(900), sample_with_floor(0))
+  audible = each(short_utterances(:top))
+  for faint in short_utterances(:tied) + short_utterances(:beaten) {
+    allowed = unasked_deletions(no_floor, [faint, audible], "total")
+    expect unasked_deletions(commands, [faint, audible], "total").all(at => allowed.has(at))
   }
 }
 

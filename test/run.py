@@ -24,7 +24,10 @@ class Editor:
         self.socket.sendall(json.dumps(message, separators=(",", ":")).encode() + b"\n")
 
     def say(self, *texts):
-        self.send(type="utterance", transcripts=[{"text": t, "confidence": 0.5} for t in texts])
+        self.say_at(*[(text, 0.5) for text in texts])
+
+    def say_at(self, *heard):
+        self.send(type="utterance", transcripts=[{"text": t, "confidence": c} for t, c in heard])
 
     def expect(self, **fields):
         reply = json.loads(self.lines.readline())
@@ -186,6 +189,29 @@ def joiners_fill_a_transcript():
         editor.expect(type="dropped", reason=reason)
 
 
+def the_most_names_meet_the_most_faint_rivals():
+    editor = Editor()
+    faint = [f"rename w{i} " + "to " * 12 + "end" for i in range(30)] + ["delete user count"]
+    editor.say_at(*[(text, 0.19) for text in faint], ("rename user count to n", 0.2))
+    editor.expect(type="ask_for_names")
+    names = [f"someName{i:06}" for i in range(MAX_LINE // 17 - 10)]
+    editor.send(type="names", utterance=1, names=names + ["userCount"])
+    rename = {"action": "rename", "arguments": {"from": "userCount", "to": "n"}}
+    editor.expect(type="choice", options=[rename])
+
+
+def the_longest_chains_are_faint():
+    editor = Editor()
+    faint = (" then ".join(["rename a " + "to " * 12 + "end"] * 100), 0.19)
+    editor.say_at(*[faint] * 32)
+    editor.expect(type="dropped", utterance=1, reason="too_faint")
+    editor.say_at(*[faint] * 31, (" then ".join(["save"] * 100), 0.2))
+    editor.expect(type="chain", utterance=2, steps=100)
+    for number in range(2, 102):
+        editor.expect(type="action", utterance=number, action="save")
+        editor.send(type="outcome", utterance=number, ok=True)
+
+
 def larger_input_is_refused():
     editor = Editor()
     editor.say("x" * (MAX_TRANSCRIPT + 1))
@@ -215,6 +241,8 @@ def main():
             the_longest_dictations_fill_the_backlog,
             the_longest_chain_runs_or_is_scratched,
             joiners_fill_a_transcript,
+            the_most_names_meet_the_most_faint_rivals,
+            the_longest_chains_are_faint,
             larger_input_is_refused,
         ]:
             start = time.monotonic()
