@@ -10,15 +10,16 @@ pub type Decision = act(Action, is_doubtful: Bool) | ask(List<Action>) | no_read
 
 // The `faint` readings are never carried out or offered, but can make the best one a guess.
 pub fn decide(readings: [Reading], faint: [Reading] = []) -> Decision {
-  // An action is doubtful just if it's a guess, or any other action is within 0.05 of it. Nothing
-  // is destroyed by one that is.
+  // An action is doubtful just if it's a guess, or any other action is within 0.05 of it, even a
+  // faint one. Nothing is destroyed by one that is.
   claim if result is :act(action, is_doubtful) {
     any best in readings {
       identical(best.action, action)
         and (every other in readings { other.score <= best.score })
         and is_doubtful
           != (not best.is_guess
-            and every other in readings { other.action == action or other.score < best.score - 50 })
+            and every other in readings { other.action == action or other.score < best.score - 50 }
+            and every other in faint { other.action == action or other.score < best.score - 50 })
         and not (best.is_destructive and is_doubtful)
     }
   }

@@ -16,11 +16,12 @@ pub type Intent =
 data Heard { control: Control, score: Score }
 
 pub fn recognize(commands: Grammar, transcripts: [Transcript]) -> Intent {
-  // It's "scratch that" just if that was heard, and nothing that's understood leads it by over
-  // 0.05.
+  // It's "scratch that" just if that was heard and isn't faint, and nothing that's understood leads
+  // it by over 0.05.
   claim (result is :scratch(_)) == any transcript in transcripts {
     read_control(transcript) is some(heard)
       and heard.control is :scratch
+      and heard.score >= commands.floor
       and has_no_rival_above(heard.score + 50, commands, transcripts, _ => true)
   }
 
@@ -29,6 +30,7 @@ pub fn recognize(commands: Grammar, transcripts: [Transcript]) -> Intent {
     any transcript in transcripts {
       read_control(transcript) is some(heard)
         and heard.control == :choose(option)
+        and heard.score >= commands.floor
         and has_no_rival_above(
           heard.score - 51,
           commands,
@@ -38,8 +40,10 @@ pub fn recognize(commands: Grammar, transcripts: [Transcript]) -> Intent {
     }
   }
 
-  // A built-in phrase that's the only transcript is just that, whatever is in the grammar.
-  claim if transcripts is [only] and read_control(only) is some(heard) {
+  // A built-in phrase that's the only transcript is just that, with any grammar, unless it's faint.
+  claim if transcripts is [only]
+      and read_control(only) is some(heard)
+      and heard.score >= commands.floor {
     match heard.control {
       :scratch => result is :scratch(false)
       :choose(option) => result is :choose(chosen) and chosen == option
@@ -54,6 +58,19 @@ pub fn recognize(commands: Grammar, transcripts: [Transcript]) -> Intent {
         identical(steps[at], sieve.sift(parses, commands.floor))
       }
   }
+
+  // No step can be carried out from a faint parse.
+  claim if result is :command(steps) {
+    every step in steps {
+      every parse in step.parses { parse.score >= commands.floor }
+    }
+  }
+
+  // It's too faint just if something is understood, and all of that is below the floor.
+  claim (result is :too_faint)
+    == (is_any_understood(commands, transcripts)
+      and has_no_rival_above(commands.floor - 1, commands, transcripts, _ => true))
+  claim (result is :not_understood) == not is_any_understood(commands, transcripts)
 
   command = chain.read(commands, transcripts)
   controls = transcripts.filter_map(read_control)
@@ -100,6 +117,11 @@ pub fn recognize(commands: Grammar, transcripts: [Transcript]) -> Intent {
 
   steps = (command else panic("only a command can beat every built-in phrase")).steps
   :command(steps.map(parses => sieve.sift(parses, commands.floor)))
+}
+
+spec fn is_any_understood(commands: Grammar, transcripts: [Transcript]) -> Bool {
+  chain.read(commands, transcripts) is not none
+    or any transcript in transcripts { read_control(transcript) is not none }
 }
 
 // Whether no command, and no built-in phrase that counts as a rival, scores more than `limit`.

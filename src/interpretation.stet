@@ -14,7 +14,7 @@ import ./sieve { Sifted }
 pub fn interpret(said: Sifted, in_scope: Scope, subject: Subject?) -> Decision {
   // It names only what the editor gave. A toss-up or a guess is doubtful, and destroys nothing.
   claim if result is :act(action, is_doubtful) {
-    may_run_unasked(action, is_doubtful, said.parses, in_scope, subject)
+    may_run_unasked(action, is_doubtful, said, in_scope, subject)
   }
 
   // The options of a choice name only what the editor gave too.
@@ -45,14 +45,13 @@ pub fn interpret(said: Sifted, in_scope: Scope, subject: Subject?) -> Decision {
     every parse in said.parses {
       if is_reading_of(best, parse, parse.slots, in_scope, subject)
           and not best.is_guess
-          and every other in found {
-            other.action == best.action or other.score < best.score - 50
-          } {
-        is_beyond_doubt(best.action, said.parses, in_scope, subject)
+          and leads(best, found)
+          and leads(best, faint) {
+        is_beyond_doubt(best.action, said, in_scope, subject)
       }
     }
   } by {
-    clear_lead_is_beyond_doubt(best, parse, found, said.parses, in_scope, subject)
+    clear_lead_is_beyond_doubt(best, parse, found, faint, said, in_scope, subject)
   }
 
   decision.decide(found, faint)
@@ -79,32 +78,28 @@ pub spec fn carries_out(action: Action, parse: Parse, in_scope: Scope, subject: 
 pub spec fn may_run_unasked(
   action: Action,
   is_doubtful: Bool,
-  parses: [Parse],
+  said: Sifted,
   in_scope: Scope,
   subject: Subject?,
 ) -> Bool {
   opaque
-  if not is_doubtful { return is_beyond_doubt(action, parses, in_scope, subject) }
-  any parse in parses {
+  if not is_doubtful { return is_beyond_doubt(action, said, in_scope, subject) }
+  any parse in said.parses {
     carries_out(action, parse, in_scope, subject) and not parse.command.is_destructive
   }
 }
 
-spec fn is_beyond_doubt(
-  action: Action,
-  parses: [Parse],
-  in_scope: Scope,
-  subject: Subject?,
-) -> Bool {
+spec fn is_beyond_doubt(action: Action, said: Sifted, in_scope: Scope, subject: Subject?) -> Bool {
   opaque
-  any parse in parses {
+  any parse in said.parses {
     carries_out(action, parse, in_scope, subject)
       and not parse.is_guess
       and (every slot in parse.slots {
         if slot.content is :that { subject is some(that) and not that.is_doubtful }
       })
       and has_only_sure_names(action, parse, in_scope)
-      and has_no_rival(action, parse.score, parses, in_scope, subject)
+      and has_no_rival(action, parse.score, said.parses, in_scope, subject)
+      and has_no_rival(action, parse.score, said.faint, in_scope, subject)
   }
 }
 
@@ -175,26 +170,33 @@ proof fn lone_reading_has_sure_names(
   }
 }
 
+spec fn leads(best: Reading, others: [Reading]) -> Bool {
+  every other in others { other.action == best.action or other.score < best.score - 50 }
+}
+
 proof fn clear_lead_is_beyond_doubt(
   best: Reading,
   parse: Parse,
   found: [Reading],
-  parses: [Parse],
+  faint: [Reading],
+  said: Sifted,
   in_scope: Scope,
   subject: Subject?,
 ) {
-  require any each in parses { identical(each, parse) }
+  require any each in said.parses { identical(each, parse) }
   require is_reading_of(best, parse, parse.slots, in_scope, subject)
-  require every each in parses { has_all_readings(found, each, in_scope, subject) }
+  require every each in said.parses { has_all_readings(found, each, in_scope, subject) }
+  require every each in said.faint { has_all_readings(faint, each, in_scope, subject) }
   require not best.is_guess
-  require every other in found { other.action == best.action or other.score < best.score - 50 }
+  require leads(best, found) and leads(best, faint)
 
-  claim is_beyond_doubt(best.action, parses, in_scope, subject)
+  claim is_beyond_doubt(best.action, said, in_scope, subject)
 
   prove carries_out(best.action, parse, in_scope, subject)
   prove every slot in parse.slots { look_up(slot.content, in_scope, subject).is_exact }
   prove best.score == parse.score
-  prove has_no_rival(best.action, parse.score, parses, in_scope, subject)
+  prove has_no_rival(best.action, parse.score, said.parses, in_scope, subject)
+  prove has_no_rival(best.action, parse.score, said.faint, in_scope, subject)
 
   lone_reading_has_sure_names(best.action, parse, in_scope, subject)
 }

@@ -392,7 +392,7 @@ fn Session.settle(edit self, at: Size, stage: Stage, in_scope: ProofOnly<Scope>)
   )
   proved require is_resolution(
     stage,
-    @line.unfinished[at].work.said.parses,
+    @line.unfinished[at].work.said,
     in_scope,
     @line.unfinished[at].work.that.subject(),
   )
@@ -406,7 +406,7 @@ fn Session.settle(edit self, at: Size, stage: Stage, in_scope: ProofOnly<Scope>)
 }
 
 fn resolve(said: Sifted, in_scope: Scope, that: Referent) -> Stage {
-  claim is_resolution(result, said.parses, in_scope, that.subject())
+  claim is_resolution(result, said, in_scope, that.subject())
 
   // If she most likely said "delete that", she doesn't want "delete hat" in its place.
   subject = that.subject()

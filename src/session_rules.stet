@@ -229,7 +229,7 @@ spec fn is_justified(
   context = work.resolved_in else return false
   was_listed(context.in_scope, number, work.said.parses, answers)
     and was_reported(context.subject, answers, released)
-    and (is_resolution(work.stage, work.said.parses, context.in_scope, context.subject)
+    and (is_resolution(work.stage, work.said, context.in_scope, context.subject)
       or match work.stage {
         :choosing(options) => was_offered(options, number, replies) and every option in options {
           is_grounded(option, work.said.parses, context.in_scope, context.subject)
@@ -240,12 +240,12 @@ spec fn is_justified(
       })
 }
 
-spec fn is_resolution(stage: Stage, parses: [Parse], in_scope: Scope, subject: Subject?) -> Bool {
+spec fn is_resolution(stage: Stage, said: Sifted, in_scope: Scope, subject: Subject?) -> Bool {
   match stage {
     :ready(action, is_doubtful) =>
-      interpretation.may_run_unasked(action, is_doubtful, parses, in_scope, subject)
+      interpretation.may_run_unasked(action, is_doubtful, said, in_scope, subject)
     :ambiguous(options) => every option in options {
-      is_grounded(option, parses, in_scope, subject)
+      is_grounded(option, said.parses, in_scope, subject)
     }
     :failed(_) => true
     :heard(_) | :asking_for_names(_, _) | :choosing(_) => false
