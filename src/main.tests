@@ -102,6 +102,10 @@ fn action(number: Int, name: Str, arguments: Str = "\{}") -> Text {
   "\{\"type\":\"action\",\"utterance\":{number},\"action\":\"{name}\",\"arguments\":{arguments}}"
 }
 
+fn insertion(number: Int, text: Str) -> Text {
+  action(number, "insert", "\{\"text\":{json.quote(text)}}")
+}
+
 fn dropped(number: Int, reason: Str) -> Text {
   "\{\"type\":\"dropped\",\"utterance\":{number},\"reason\":\"{reason}\"}"
 }
@@ -139,6 +143,18 @@ test "slots become arguments" {
     _ = report(2, true)
     expect say(`type say "Hi"`) == [action(3, "insert", `{"text":"say \"Hi\""}`)]
   })
+}
+
+test "dictation keeps its line breaks, tabs and runs of spaces" {
+  (said, typed) = each(
+    ("type # old\nreturn total", "# old\nreturn total"),
+    ("type  a\tb   c\n ", "a\tb   c\n"),
+    ("type \n", "\n"),
+    ("type ...args", "...args"),
+    ("type - 1", "- 1"),
+    ("Type... hello", "hello"),
+  )
+  with_server(() => { expect say(said) == [insertion(1, typed)] })
 }
 
 test "a line number may have its thousands set off" {
