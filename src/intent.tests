@@ -128,3 +128,49 @@ test "a recognizer's punctuation never changes what's meant, outside dictation" 
   )
   for form in punctuated(plain) { expect hear([(form, 0.9)]) == hear([(plain, 0.9)]) }
 }
+
+table Keystroke | text: Str {
+  letter        | "a"
+  accented      | "E\u{301}"
+  digit         | "5"
+  joiner        | "then"
+  space         | " "
+  tab           | "\t"
+  line_break    | "\n"
+  return_key    | "\r"
+  fixed_space   | "\u{a0}"
+  point         | "."
+  comma         | ","
+  quote         | "\""
+  hyphen        | "-"
+  dash          | "—"
+  ellipsis      | "…"
+  bracket       | "("
+  hash          | "#"
+}
+
+// Returns each text that the last step may insert. `phrase` is added to the grammar.
+fn dictations(said: Str, phrase: Str) -> List<Text> {
+  :command(steps) = hear([(said, 0.9)], [phrase]) else return []
+  steps[steps.size - 1].parses.filter_map(parse => {
+    slot = try parse.slots.last()
+    if slot.label == "rest" and slot.content is :value(:text(text)) { copy text } else { none }
+  })
+}
+
+test "what she dictates arrives as it was written" (keys: List<Keystroke>, other: Text) {
+  (phrase, start) = each(
+    (`write {rest:text}`, "Write"),
+    (`write {rest:text}`, "save,\nthen “write”..."),
+    (`write : {rest:text}`, "write :"),
+    (`at {line:number} {rest:text}`, "at 12,"),
+  )
+  text = keys.map(key => key.text).join("") + each("", other.first_bytes(1000))
+  typed = text.trim_chars(" ")
+  expect dictations("{start} {text}", phrase) == if typed == "" { [] } else { [typed] }
+}
+
+test "a phrase that's only dictation takes the whole transcript" {
+  text = each("\n", "\ta  b\n", "- a", "(a)—b, ...")
+  expect dictations(" {text} ", `{rest:text}`) == [text]
+}
