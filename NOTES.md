@@ -22,6 +22,7 @@
 9. No step of a chain runs unless every step before it has worked.
 10. Nothing is ever done or offered that only a faint transcript asked for.
 11. With no floor, no transcript is faint, so the floor changes no reply.
+12. What I dictate arrives as the recognizer wrote it.
 
 ## Other rules that a user would notice
 - An utterance is finished once its action is sent or it's dropped, so "scratch that" is never an

@@ -10,7 +10,7 @@ pub table Problem | explanation: Literal {
 }
 
 pub fn compile(phrase: Str) -> Joiner fails Problem {
-  words = speech.words(phrase)
+  words = pattern.words_of(phrase)
   if words.is_empty() { fail Problem.empty }
   if words.any(pattern.is_slot) { fail Problem.has_slot }
   Joiner { words: words.map(word => copy word.plain) }
@@ -26,7 +26,7 @@ pub fn Joiner.size_at_start(self, said: [Word]) -> Size? {
 }
 
 pub fn Joiner.occurs_in(self, phrase: Str) -> Bool {
-  words = speech.words(phrase)
+  words = pattern.words_of(phrase)
   for at in 0..words.size {
     if @size_at_start(words[at..]) is not none { return true }
   }

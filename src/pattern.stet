@@ -1,4 +1,5 @@
 // A phrase with slots, such as "go to line {line:number}", and the ways in which words can fill it.
+import unicode
 import ./actions { Value }
 import ./names { Style }
 import ./numbers
@@ -34,7 +35,7 @@ pub table Problem | explanation: Literal {
 
 pub fn compile(phrase: Str) -> Pattern fails Problem {
   var parts = List<Part>(), labels = Set<Text>()
-  for word in speech.words(phrase) {
+  for word in words_of(phrase) {
     invariant every part in parts {
       if part is :slot(label, _) { labels.has(label) }
     }
@@ -54,6 +55,9 @@ pub fn compile(phrase: Str) -> Pattern fails Problem {
   if labels.size > max_slots { fail Problem.too_many_slots }
   Pattern { parts }
 }
+
+// Returns the words, marks and slots that a phrase asks for.
+pub fn words_of(phrase: Str) -> List<Word> { speech.words(unicode.trim(phrase)) }
 
 // Whether a word in a phrase is meant as a slot, even a bad one.
 pub fn is_slot(word: Word) -> Bool { word.written.has('{') or word.written.has('}') }
@@ -144,7 +148,7 @@ pub fn find_next(plain: Str, words: [Word]) -> Size? {
 fn fill(kind: Kind, words: [Word]) -> Content? {
   plain = speech.without_marks(words)
   match kind {
-    :text => :value(:text(words.map(word => word.written[..]).join(" ")))
+    :text => :value(:text(speech.as_dictated(words)))
     _ if words.last() is some(last) and last.is_mark => none  // That's left for the next part.
     :name if plain is ["that"] => :that
     :name => :spoken_name(plain.map(word => copy word))

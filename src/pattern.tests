@@ -12,10 +12,11 @@ fn values(phrase: Str, said: Str) -> List<List<Value>> {
 expect contents(`show {it:name}`, "show User count.") == [[:spoken_name(["user", "count"])]]
 expect contents(`show {it:name}`, "show that") == [[:that]]
 expect values("save file", "Save file.") == [[]]
+expect values("save\tfile\n", each("save file", "\nsave\nfile\n")) == [[]]
 expect values("save file", "save").is_empty() and values("save", "save file").is_empty()
 expect values(`line {n:number}`, "line forty two") == [[:number(42)]]
 expect values(`line {n:number}`, "line dance").is_empty()
-expect values(`type {words:text}`, "Type Hello,  a + B.") == [[:text("Hello, a + B.")]]
+expect values(`type {words:text}`, "Type Hello,  a + B.") == [[:text("Hello,  a + B.")]]
 expect values(`type {words:text}`, "type").is_empty()
 
 test "a number slot takes any number with its thousands set off" (number: Size) {
