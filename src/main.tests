@@ -651,17 +651,26 @@ test "a that which means nothing doesn't fall back on a less likely name" {
 }
 
 test "that isn't taken for a variable, whatever punctuation is around it" {
+  said = each(
+    "delete that .",
+    "delete “that”",
+    "Delete that—",
+    "Delete - that",
+    "Delete ...that",
+    "Delete (that)",
+  )
   with_server(() => {
     _ = say("declare width")
     _ = report_subject(1, "width")
-    expect say(each("delete that .", "delete “that”")) == [action(2, "delete", `{"name":"width"}`)]
+    expect say(said) == [action(2, "delete", `{"name":"width"}`)]
   })
 }
 
 test "scratch that cancels, whatever punctuation is around it" {
   with_server(() => {
     _ = say("delete width")
-    expect say(each("Scratch that .", "Scratch that…", `"Scratch that."`)) == scratched(2, 1)
+    expect say(each("Scratch that .", "Scratch that…", "Scratch that—", `"Scratch that."`))
+      == scratched(2, 1)
   })
 }
 
@@ -669,6 +678,63 @@ test "a period that stands apart doesn't hide a tie" {
   with_server(() => {
     expect replies_among("delete line 5 .", ["line5"]) is [reply]
       and reply.starts_with(`{"type":"choice"`)
+  })
+}
+
+test "a dash or an ellipsis doesn't hide a joiner" {
+  said = each(
+    "Rename size to total—then save.",
+    "rename size to total ...then save",
+    "rename size—to total--then save",
+    "rename size to total and — then save",
+  )
+  with_server(() => {
+    expect say(said) == [chain(1, 2), asks_for_names(1)]
+    expect give_names(1, ["size"]) == [action(1, "rename", `{"from":"size","to":"total"}`)]
+    expect report(1, true) == [action(2, "save")]
+  })
+}
+
+test "a dash is a pause before dictation, and is typed inside it" {
+  with_server(() => {
+    expect say("Go to line ten—then type—a—b ...")
+      == [chain(1, 2), action(1, "go_to_line", `{"line":10}`)]
+    expect report(1, true) == [insertion(2, "a—b ...")]
+  })
+}
+
+test "marks don't count toward a slot's twelve words" {
+  with_server(() => {
+    expect say("Declare u , s , e , r , i , d , s") == [action(1, "declare", `{"name":"uSERIDS"}`)]
+  })
+}
+
+test "a hyphen inside a word isn't a pause" {
+  with_server(() => {
+    expect replies_among("describe if-then-save", ["ifThenSave"])
+      == [action(1, "describe", `{"name":"ifThenSave"}`)]
+    expect say("go to line twenty-one") == [action(2, "go_to_line", `{"line":21}`)]
+  })
+}
+
+test "a dash or a number sign doesn't hide a tie" {
+  with_server(() => {
+    expect replies_among(each("Delete line five—", "delete line #5"), ["lineFive"])
+      == [choice(1, [deletion("lineFive"), `{"action":"delete_line","arguments":{"line":5}}`])]
+  })
+}
+
+test "a name that lacks her minus is confirmed before it's destroyed" {
+  with_server(() => {
+    expect replies_among("Delete line -5", ["lineFive"]) == [which_to_delete(1, ["lineFive"])]
+  })
+}
+
+test "a negative number or a range isn't a line number" {
+  with_server(() => {
+    expect replies_among(each("Delete line -5", "delete line 5–7"), [])
+      == [dropped(1, "unknown_name")]
+    expect say("Go to line -5") == [dropped(2, "not_understood")]
   })
 }
 
