@@ -1,3 +1,5 @@
+import ./scope { Matches, Scope }
+
 fn contents(phrase: Str, said: Str) -> List<List<Content>> {
   compile(phrase).fit(speech.words(said)).map(slots => slots.map(slot => copy slot.content))
 }
@@ -81,7 +83,10 @@ test "a bad phrase is refused" {
   expect compile(`type {a:text} now`) fails :text_not_last
 }
 
-const marks: List<Text> = [".", ",", ";", ":", "!", "?", "...", "…", "'", "\""]
+const marks: List<Text> = [
+  ".", ",", ";", ":", "!", "?", "...", "…", "'", "\"", "-", "--", "—", "–", "#", "(", "]", "()",
+  "->", ">", "?!",
+]
 
 test "a mark in a phrase fits itself and no other" {
   (written, said) = (each(marks), each(marks))
@@ -91,4 +96,17 @@ test "a mark in a phrase fits itself and no other" {
 test "dictation keeps each mark, wherever it stands" {
   text = each("_", "_ a", "a _ b", "a _", "_a_").replace("_", each(marks))
   expect values(`type {words:text}`, "type {text}") == [[:text(text)]]
+}
+
+test "a phrase still needs the marks that it has" {
+  (phrase, without) = each(("ls -l", "ls l"), ("step i--", "step i"), ("#define it", "define it"))
+  expect values(phrase, each(phrase, "“{phrase}.”")) == [[]]
+  expect values(phrase, without).is_empty()
+}
+
+test "a number with a minus is never taken for one without" (number: Size) {
+  said = each(" _", " (_)", "..._", ", #_").replace("_", "{each("-", "–", "—")}{number}")
+  expect values(`line {n:number}`, "line{said}").is_empty()
+  expect contents(`{it:name}`, "line{said}") is [[:spoken_name(words)]]
+    and Scope(["line{number}"]).find(words) == Matches { names: ["line{number}"], is_exact: false }
 }
