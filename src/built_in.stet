@@ -1,11 +1,11 @@
 // The phrases that control the server itself.
 import ./numbers
-import ./speech { Word }
+import ./wording { Word }
 
 pub type Control = scratch | choose(option: Int)
 
 pub fn read(words: [Word]) -> Control? {
-  match speech.without_marks(words) {
+  match wording.without_marks(words) {
     ["scratch", "that"] => :scratch
     ["choose", option] => :choose(try read_option(option))
     else => none

@@ -3,6 +3,7 @@
 import ./built_in
 import ./grammar { Grammar, Parse }
 import ./speech { Score, Transcript }
+import ./wording
 
 // `score` is that of the likeliest transcript that's understood.
 pub data Chain { score: Score, steps: List<List<Parse>> }
@@ -17,7 +18,7 @@ pub fn read(commands: Grammar, transcripts: [Transcript]) -> Chain? {
 }
 
 fn cut(commands: Grammar, transcript: Transcript, rivals: [Transcript]) -> Candidate {
-  (words, score) = (speech.words(transcript.text), transcript.score())
+  (words, score) = (wording.words(transcript.text), transcript.score())
   is_guess = speech.is_long_shot(score, rivals)
 
   // A built-in phrase is never cut, and is never also a command.

@@ -2,7 +2,8 @@
 import json { Json }
 import ./joiner { Joiner }
 import ./pattern { Pattern, Slot }
-import ./speech { Confidence, Score, Word }
+import ./speech { Confidence, Score }
+import ./wording { Word }
 
 // The grammar file, as the user wrote it.
 pub data Source is Json {

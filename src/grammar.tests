@@ -33,7 +33,7 @@ test "part of a joiner may be in a command's phrase" {
 const phrases: List<Text> = ["save", "press .", `show {name:name}`, `type {words:text}`]
 
 fn pieces_of(said: Str, joiners: List<Text> = ["then", "and then"]) -> List<Text> {
-  words = speech.words(said)
+  words = wording.words(said)
   commands = with_joiners(joiners, phrases)
   commands.cut(words).map(piece => piece.map(word => word.written[..]).join(" "))
 }

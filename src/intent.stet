@@ -4,6 +4,7 @@ import ./chain
 import ./grammar { Grammar }
 import ./sieve { Sifted }
 import ./speech { Score, Transcript }
+import ./wording
 
 pub type Intent =
   | command(steps: List<Sifted>)
@@ -140,5 +141,5 @@ spec fn has_no_rival_above(
 }
 
 fn read_control(transcript: Transcript) -> Heard? {
-  Heard { control: try built_in.read(speech.words(transcript.text)), score: transcript.score() }
+  Heard { control: try built_in.read(wording.words(transcript.text)), score: transcript.score() }
 }

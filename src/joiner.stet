@@ -1,6 +1,6 @@
 // A phrase such as "and then", which may come between two commands in one utterance.
 import ./pattern
-import ./speech { Word }
+import ./wording { Word }
 
 pub type Joiner { words: List<Text> } where not words.is_empty()
 

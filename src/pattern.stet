@@ -3,7 +3,7 @@ import unicode
 import ./actions { Value }
 import ./names { Style }
 import ./numbers
-import ./speech { Word }
+import ./wording { Word }
 
 // These keep down the number of ways to divide a transcript among the slots.
 const max_slots = 4
@@ -57,7 +57,7 @@ pub fn compile(phrase: Str) -> Pattern fails Problem {
 }
 
 // Returns the words, marks and slots that a phrase asks for.
-pub fn words_of(phrase: Str) -> List<Word> { speech.words(unicode.trim(phrase)) }
+pub fn words_of(phrase: Str) -> List<Word> { wording.words(unicode.trim(phrase)) }
 
 // Whether a word in a phrase is meant as a slot, even a bad one.
 pub fn is_slot(word: Word) -> Bool { word.written.has('{') or word.written.has('}') }
@@ -146,9 +146,9 @@ pub fn find_next(plain: Str, words: [Word]) -> Size? {
 }
 
 fn fill(kind: Kind, words: [Word]) -> Content? {
-  plain = speech.without_marks(words)
+  plain = wording.without_marks(words)
   match kind {
-    :text => :value(:text(speech.as_dictated(words)))
+    :text => :value(:text(wording.as_dictated(words)))
     _ if words.last() is some(last) and last.is_mark => none  // That's left for the next part.
     :name if plain is ["that"] => :that
     :name => :spoken_name(plain.map(word => copy word))
