@@ -23,6 +23,8 @@
 10. Nothing is ever done or offered that only a faint transcript asked for.
 11. With no floor, no transcript is faint, so the floor changes no reply.
 12. What I dictate arrives as the recognizer wrote it.
+13. Outside dictation, a pause between my words never changes what's done, whether it's written as a
+    comma, a dash or an ellipsis. README.md says when such a mark isn't a pause.
 
 ## Other rules that a user would notice
 - An utterance is finished once its action is sent or it's dropped, so "scratch that" is never an
@@ -33,8 +35,11 @@
 - Commands depend on each other as README.md says, and a failure drops the commands that were already
   waiting for it. Later ones run as usual.
 - A reading's score is its transcript's confidence, less 0.15 for each name that's only close.
-- Quotes around a word and sentence punctuation after it are ignored, except in dictated text. So is
-  a mark that stands by itself, unless the grammar's phrase has that very mark there.
+- A phrase needs each dash, bracket or "#" that it has, as in "ls -l" or "#define". It only needs a
+  quote, an ellipsis or sentence punctuation that's apart from the word before it, and that isn't a
+  quote around a word. Symbols with no letter or digit, such as "->", are one word.
+- Only pauses and closing marks are joined to the word before dictation. So "type—(a)" inserts "(a)",
+  and "type—# a" inserts "# a".
 - A name matches exactly whatever its case, separators and spacing, unless a separator splits a
   number, or is missing at her point. Curly quotes, long dashes and "…" are separators too, and are
   left out of a new name.
@@ -68,7 +73,8 @@
 - Against a built-in phrase, a chain is as likely as its likeliest understood transcript, even if a
   step has a reading from a likelier one.
 - A joiner starts at its own first word, so a mark before it stays with the piece before. A joiner may
-  itself be a mark, which then has to stand by itself.
+  itself be a mark. A quote, an ellipsis or sentence punctuation then has to be apart from the word
+  before it, but a dash needn't be, so with the joiner "—", "save—undo" is a chain.
 - A joiner at the very end leaves an empty piece, which counts as a piece and never fits.
 - "Scratch that" wins unless it's faint or another command leads it by more than 0.05, even if that
   command is destructive. Nothing is destroyed, and she can say the canceled command again.

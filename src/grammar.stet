@@ -102,14 +102,18 @@ pub fn Grammar.cut(self, words: [Word]) -> List<[Word]> {
 
 // Returns the start and the end of the first joiner that follows a whole command.
 fn Grammar.find_cut(self, words: [Word]) -> (Size, Size)? {
-  // Fitting is slow, so give up once there are more words than any phrase takes.
+  // Fitting is slow, so give up once there are more words than any phrase takes, and don't try
+  // again after marks that every phrase ignores.
   var words_left = try @rules.map(rule => rule.pattern.max_words()).max()
+  var has_tried = false
   for at, word in words {
-    if @joiners.filter_map(each => each.size_at_start(words[at..])).max() is some(size)
-        and @is_whole_command(words[..at]) {
-      return (at, at + size)
+    if not has_tried
+        and @joiners.filter_map(each => each.size_at_start(words[at..])).max() is some(size) {
+      if @is_whole_command(words[..at]) { return (at, at + size) }
+      has_tried = true
     }
 
+    if not word.is_mark or @rules.any(rule => rule.pattern.asks_for(word)) { has_tried = false }
     if not word.is_mark { words_left -= 1 }
     if words_left < 0 { break }
   }

@@ -35,7 +35,7 @@ const phrases: List<Text> = ["save", "press .", `show {name:name}`, `type {words
 fn pieces_of(said: Str, joiners: List<Text> = ["then", "and then"]) -> List<Text> {
   words = wording.words(said)
   commands = with_joiners(joiners, phrases)
-  commands.cut(words).map(piece => piece.map(word => word.written[..]).join(" "))
+  commands.cut(words).map(wording.as_dictated)
 }
 
 test "a transcript is cut at each joiner that follows a whole command" {
@@ -59,6 +59,19 @@ test "the longest joiner that starts at a cut is left out" {
 test "a mark before a joiner stays with its piece" {
   expect pieces_of("press . and , then , save") == ["press .", ", save"]
   expect pieces_of("save ; save", [";"]) == ["save", "save"]
+  expect pieces_of("press ; ; . ; save", [";"]) == ["press ; ; .", "save"]
+}
+
+test "a joiner may be a mark that's otherwise a pause" {
+  mark = each("—", "-", "--", "...", "…", ",")
+  expect pieces_of("show x {mark} show {mark} y", [mark]) == ["show x", "show {mark} y"]
+  expect pieces_of("save and {mark} then save", ["and {mark} then"]) == ["save", "save"]
+}
+
+test "a dash is a joiner even without spaces, and sentence punctuation after a word never is" {
+  expect pieces_of("show x—save", ["—"]) == ["show x", "save"]
+  mark = each(";", ",", "...")
+  expect pieces_of("show x{mark} save", [mark]).size == 1
 }
 
 test "the longest command can be followed by another, however many marks are around it" {

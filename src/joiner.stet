@@ -10,10 +10,10 @@ pub table Problem | explanation: Literal {
 }
 
 pub fn compile(phrase: Str) -> Joiner fails Problem {
-  words = pattern.words_of(phrase)
+  words = wording.asked_for_by(phrase)
   if words.is_empty() { fail Problem.empty }
-  if words.any(pattern.is_slot) { fail Problem.has_slot }
-  Joiner { words: words.map(word => copy word.plain) }
+  if pattern.has_slot(phrase) { fail Problem.has_slot }
+  Joiner { words }
 }
 
 // Returns how many of the words it takes, if they start with it. A mark inside it is passed over,
@@ -26,7 +26,7 @@ pub fn Joiner.size_at_start(self, said: [Word]) -> Size? {
 }
 
 pub fn Joiner.occurs_in(self, phrase: Str) -> Bool {
-  words = pattern.words_of(phrase)
+  words = wording.words(phrase)
   for at in 0..words.size {
     if @size_at_start(words[at..]) is not none { return true }
   }

@@ -35,18 +35,18 @@ pub table Problem | explanation: Literal {
 
 pub fn compile(phrase: Str) -> Pattern fails Problem {
   var parts = List<Part>(), labels = Set<Text>()
-  for word in words_of(phrase) {
+  for written in unicode.words(phrase) {
     invariant every part in parts {
       if part is :slot(label, _) { labels.has(label) }
     }
 
     if parts.last() is some(:slot(_, :text)) { fail Problem.text_not_last }
-    if not is_slot(word) {
-      parts.push(:word(word.plain))
+    if not has_slot(written) {
+      for plain in wording.asked_for_by(written) { parts.push(:word(plain)) }
       continue
     }
 
-    (label, kind) = read_slot(word.written) else fail Problem.bad_slot
+    (label, kind) = read_slot(written) else fail Problem.bad_slot
     if not labels.add(label) { fail Problem.repeated_label }
     parts.push(:slot(label, kind))
   }
@@ -56,11 +56,8 @@ pub fn compile(phrase: Str) -> Pattern fails Problem {
   Pattern { parts }
 }
 
-// Returns the words, marks and slots that a phrase asks for.
-pub fn words_of(phrase: Str) -> List<Word> { wording.words(unicode.trim(phrase)) }
-
-// Whether a word in a phrase is meant as a slot, even a bad one.
-pub fn is_slot(word: Word) -> Bool { word.written.has('{') or word.written.has('}') }
+// Whether a phrase, or a word of it, has something that's meant as a slot, even a bad one.
+pub fn has_slot(written: Str) -> Bool { written.has('{') or written.has('}') }
 
 fn read_slot(written: Str) -> (Text, Kind)? {
   (label, kind_name) = (try (try written.strip_prefix("\{")).strip_suffix("}")).cut(':')
@@ -76,6 +73,10 @@ fn read_slot(written: Str) -> (Text, Kind)? {
 }
 
 pub fn Pattern.takes_dictation(self) -> Bool { @parts.last() is some(:slot(_, :text)) }
+
+pub fn Pattern.asks_for(self, word: Word) -> Bool {
+  @parts.any(part => part is :word(plain) and plain == word.plain)
+}
 
 // The most words that can fit it, apart from marks and dictation.
 pub fn Pattern.max_words(self) -> Int {
@@ -117,17 +118,18 @@ fn fit_parts(parts: [Part], words: [Word]) -> List<List<Slot>> {
       at = find_next(plain, words) else return []
       fit_parts(parts[1..], words[at + 1..])
     }
+    :slot(label, :text) => {
+      text = wording.as_dictated(words)
+      if text.is_empty() { [] } else { [[Slot { label, content: :value(:text(text)) }]] }
+    }
     :slot(label, kind) => {
-      var fits = List<List<Slot>>()
-      (fewest, most) = if kind is :text {
-        (words.size, words.size)
-      } else {
-        (1, min(words.size, max_slot_words))
-      }
-
-      for size in fewest..=most {
-        content = fill(kind, words[..size]) else continue
-        for rest in fit_parts(parts[1..], words[size..]) {
+      var fits = List<List<Slot>>(), plain = List<Str>()
+      for at, word in words {
+        if word.is_mark { continue }
+        if plain.size == max_slot_words { break }
+        plain.push(word.plain)
+        content = fill(kind, plain) else continue
+        for rest in fit_parts(parts[1..], words[at + 1..]) {
           var slots: List<Slot> = [Slot { label, content }]
           slots.extend(rest)
           fits.push(slots)
@@ -145,14 +147,12 @@ pub fn find_next(plain: Str, words: [Word]) -> Size? {
   if words[at].plain == plain { at } else { none }
 }
 
-fn fill(kind: Kind, words: [Word]) -> Content? {
-  plain = wording.without_marks(words)
+fn fill(kind: Kind, plain: [Str]) -> Content? {
   match kind {
-    :text => :value(:text(wording.as_dictated(words)))
-    _ if words.last() is some(last) and last.is_mark => none  // That's left for the next part.
-    :name if plain is ["that"] => :that
+    :name if wording.is_that(plain) => :that
     :name => :spoken_name(plain.map(word => copy word))
     :number => :value(:number(try numbers.parse_with_commas(plain)))
     :new_name(style) => :value(:text(try names.coin(plain, style)))
+    :text => panic("dictation isn't read word by word")
   }
 }

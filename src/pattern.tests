@@ -98,6 +98,13 @@ test "dictation keeps each mark, wherever it stands" {
   expect values(`type {words:text}`, "type {text}") == [[:text(text)]]
 }
 
+test "dictation leaves out the marks that belong to the word before, and keeps its own" {
+  (start, text) =
+    (each("type—", "type...", "(type),", "type: "), each("a", "(a)", "“a”", "# a", "-1", "\n"))
+  expect values(`type {words:text}`, start + text) == [[:text(text)]]
+  expect values(`type {words:text}`, start).is_empty()
+}
+
 test "a phrase still needs the marks that it has" {
   (phrase, without) = each(("ls -l", "ls l"), ("step i--", "step i"), ("#define it", "define it"))
   expect values(phrase, each(phrase, "“{phrase}.”")) == [[]]

@@ -2,6 +2,7 @@
 import unicode
 import ./names
 import ./numbers
+import ./wording
 
 // A choice is short, so more matches than this couldn't be offered.
 const max_matches = 5
@@ -93,7 +94,7 @@ pub fn Scope.find(self, words: [Text]) -> Matches {
 
   with_digits = spell_with_digits(words)
   exact = @first_few(entry => {
-    not with_digits.has_leading_point and sounds_like(entry, said, with_digits)
+    not with_digits.has_leading_mark and sounds_like(entry, said, with_digits)
   })
 
   if not exact.is_empty() { return Matches { names: exact, is_exact: true } }
@@ -103,12 +104,12 @@ pub fn Scope.find(self, words: [Text]) -> Matches {
 }
 
 // Whether a name sounds just like the words, as said or with their numbers in digits. If they
-// have digits, the name's own number words may be read as digits too. No name can show a point that
-// starts a number.
+// have digits, the name's own number words may be read as digits too. No name can show a point or a
+// minus that starts a number.
 pub spec fn fits(entry: Entry, words: [Text]) -> Bool {
   (said, with_digits) = (spell_as_said(words), spell_with_digits(words))
   not said.letters.is_empty()
-    and not with_digits.has_leading_point
+    and not with_digits.has_leading_mark
     and (has_spelling(entry, said)
       or has_spelling(entry, with_digits)
       or (not said.number_ends.is_empty()
@@ -162,14 +163,14 @@ fn Scope.first_few(self, is_match: fn(Entry) -> Bool) -> List<Text> {
 
 // What can be heard of some words. `number_ends` has the count of digits up to the end of each
 // number, so it's 2 and 4 for "x86 64". `points` has the count up to each point between two digits.
-// A leading point is one that starts a number, as in "alpha .5".
-data Spelling { letters: Text, number_ends: Set<Int>, points: Set<Int>, has_leading_point: Bool }
+// A leading mark is a point or a minus that starts a number, as in "alpha .5" or "offset -1".
+data Spelling { letters: Text, number_ends: Set<Int>, points: Set<Int>, has_leading_mark: Bool }
 
 fn Spelling.new(pieces: [Text]) -> Spelling {
-  var number_ends = Set<Int>(), points = Set<Int>(), has_leading_point = false, digits = 0
+  var number_ends = Set<Int>(), points = Set<Int>(), has_leading_mark = false, digits = 0
   for at, piece in pieces {
     if piece.starts_with(".") {
-      if ends_in_digit(pieces[..at]) { points.add(digits) } else { has_leading_point = true }
+      if ends_in_digit(pieces[..at]) { points.add(digits) } else { has_leading_mark = true }
     }
 
     for run in runs_of_digits(piece) {
@@ -178,7 +179,7 @@ fn Spelling.new(pieces: [Text]) -> Spelling {
     }
   }
 
-  Spelling { letters: names.letters(pieces.join("")), number_ends, points, has_leading_point }
+  Spelling { letters: names.letters(pieces.join("")), number_ends, points, has_leading_mark }
 }
 
 fn ends_in_digit(pieces: [Text]) -> Bool {
@@ -217,7 +218,9 @@ fn spell_with_digits(words: [Text]) -> Spelling {
     )
   }
 
-  Spelling(pieces)
+  var spelling = Spelling(pieces)
+  if words.any(word => wording.starts_with_minus(word)) { spelling.has_leading_mark = true }
+  spelling
 }
 
 inline fn sounds_like(entry: Entry, said: Spelling, with_digits: Spelling) -> Bool {
@@ -282,11 +285,11 @@ fn Query.new(words: [Text]) -> Query {
 
 inline fn Query.is_close(self, entry: Entry) -> Bool {
   // A close name has what she said as whole words, or has just her letters where she had a point,
-  // or would fit but for a point that starts her number, or is one letter off and keeps her digits.
+  // or would fit but for a mark that starts her number, or is one letter off and keeps her digits.
   claim if result {
     (not @with_digits.points.is_empty()
         and (entry.letters == @said.letters or entry.letters == @with_digits.letters))
-      or (@with_digits.has_leading_point
+      or (@with_digits.has_leading_mark
         and (has_spelling(entry, @said)
           or has_spelling(entry, @with_digits)
           or has_respelling(entry, @said)
@@ -304,7 +307,7 @@ inline fn Query.is_close(self, entry: Entry) -> Bool {
     or (@has_number_words and is_part_of(@with_digits, entry, keep_numbers_whole: false))
     or (not @with_digits.points.is_empty()
       and (@said.is_all_but_points_of(entry) or @with_digits.is_all_but_points_of(entry)))
-    or (@with_digits.has_leading_point and sounds_like(entry, @said, @with_digits))
+    or (@with_digits.has_leading_mark and sounds_like(entry, @said, @with_digits))
 }
 
 // Whether the two are the same but for at most one letter of each, in the same place.

@@ -319,7 +319,11 @@ test "punctuation finds just what spaces do, wherever it's attached" (
   spaced = "test {say_number(number, manner)}".replace("-", " ")
   mark = each("-", "/", "_", "\"", ")")
   for said in [mark, "{mark} ", " {mark}"].map(gap => spaced.replace(" ", gap)) + [spaced + mark] {
-    for name in names_around(number) { expect lookup(said, [name]) == lookup(spaced, [name]) }
+    is_minus = said == "test -{number}"
+    for name in names_around(number) {
+      found = lookup(spaced, [name])
+      expect lookup(said, [name]) == if is_minus { close(found.names) } else { found }
+    }
   }
 }
 

@@ -1,37 +1,128 @@
 // Divides a transcript into her words and the marks that a recognizer puts around them.
 import unicode
 
-// `plain` is for comparing. It lacks the capitals and the punctuation that a recognizer may add.
-// A mark is such punctuation standing by itself, and is compared as it's written.
-// `space` is the white space before it.
-pub data Word { space: Str, written: Str, plain: Text, is_mark: Bool }
+// A word, or a mark that's ignored unless a phrase or a joiner has it. In order, their `space` and
+// `written` make up the transcript.
+pub data Word {
+  space: Str = "",
+  written: Str,
+  plain: Text,  // This is for comparing. It's empty if nothing can ask for the mark.
+  is_mark: Bool,
+  is_joined: Bool = false,  // It's a mark that belongs to the word before it.
+}
 
 // White space at the very end, such as a line break, is kept by an empty mark.
 pub fn words(text: Str) -> List<Word> {
   var found = List<Word>(), rest = text.trim_chars(" ")
   while not rest.is_empty() {
-    space = take_while(edit rest, c => c.is_space())
-    written = take_while(edit rest, c => not c.is_space())
-    (_, unquoted) = unicode.split_prefix_where(written, is_quote)
-    (bare, _) = unicode.split_suffix_where(unquoted, c => is_quote(c) or ends_clause(c))
-    is_mark = bare.is_empty()
-    plain = unicode.lower(unicode.nfc(if is_mark { written } else { bare }))
-    found.push(Word { space, written, plain, is_mark })
+    (space, after) = unicode.split_prefix_where(rest, c => c.is_space())
+    (run, pause) = read_to_pause(after)
+    rest = after[run.size + pause.size..]
+    (first, is_apart) = (found.size, found.is_empty() or not space.is_empty())
+    if run.chars.any(is_letter_or_digit) {
+      add_word(edit found, run)
+    } else if not run.is_empty() or after.is_empty() {
+      found.push(read_symbols(run, is_apart))
+    }
+
+    if not pause.is_empty() { found.push(read_symbols(pause, is_apart and run.is_empty())) }
+    found[first].space = space
   }
 
   found
 }
 
-fn take_while(edit rest: Str, test: fn(Char) -> Bool) -> Str {
-  (start, after) = unicode.split_prefix_where(rest, test)
-  rest = after
-  start
+// Returns all that's before the first pause or white space, and then the pause if it was one.
+fn read_to_pause(text: Str) -> (Str, Str) {
+  for (at, c) in unicode.char_indices(text) {
+    if c.is_space() { return (text[..at], "") }
+    if c is not '.' | ',' | '…' and not is_dash(c) { continue }
+    (repeats, after) = unicode.split_prefix_where(text[at..], each => each == c)
+    if is_pause(c, repeats.char_count(), text[..at], after) { return (text[..at], repeats) }
+  }
+
+  (text, "")
 }
 
-// Returns the words just as the recognizer wrote them, less the plain spaces at their two ends.
+// Whether `count` of a mark in a row divide two words. `before` goes back to the last division.
+fn is_pause(mark: Char, count: Int, before: Str, after: Str) -> Bool {
+  may_be_in_number = count == 1 and starts_with_digit(after)
+  match mark {
+    '…' => true
+    '.' => count >= 3
+    ',' => not (may_be_in_number and before.bytes.last() is none | some('0'..='9'))
+    _ if is_hyphen(mark) => count >= 2
+    else => not (may_be_in_number and before.chars.all(may_lead))
+  }
+}
+
+// Adds a word, and any marks on each side of it.
+fn add_word(edit found: List<Word>, run: Str) {
+  from run
+
+  var rest = run
+  while rest.chars.first() is some(c) and may_lead(c) and not starts_with_minus(rest) {
+    rest = rest[c.utf8_size()..]
+  }
+
+  lead = run[..run.size - rest.size]
+  (written, trail) = unicode.split_suffix_where(rest, may_trail)
+  if not lead.is_empty() { found.push(Word { ..read_symbols(lead), is_joined: false }) }
+  found.push(Word { written, plain: to_plain(written), is_mark: false })
+  if not trail.is_empty() { found.push(read_symbols(trail)) }
+}
+
+// Symbols such as "->" are kept whole. Quotes and sentence punctuation can only be asked for if
+// they're apart from the word before.
+fn read_symbols(written: Str, is_apart: Bool = false) -> Word {
+  (_, unquoted) = unicode.split_prefix_where(written, is_quote)
+  (bare, _) = unicode.split_suffix_where(unquoted, c => is_quote(c) or ends_clause(c))
+  is_mark = written.chars.all(c => may_lead(c) or may_trail(c))
+  Word {
+    written,
+    plain: to_plain(if bare.is_empty() and is_apart { written } else { bare }),
+    is_mark,
+    is_joined: not is_apart and written.chars.all(may_trail),
+  }
+}
+
+fn to_plain(written: Str) -> Text { unicode.lower(unicode.nfc(written)) }
+
+fn may_lead(c: Char) -> Bool {
+  is_quote(c) or is_dash(c) or c == '#' or unicode.category(c) is :open_punctuation
+}
+
+fn may_trail(c: Char) -> Bool {
+  is_quote(c) or is_dash(c) or ends_clause(c) or unicode.category(c) is :close_punctuation
+}
+
+fn is_quote(c: Char) -> Bool { c is '"' | '\'' | '“' | '”' | '‘' | '’' | '«' | '»' }
+
+fn ends_clause(c: Char) -> Bool { c is '.' | ',' | ';' | ':' | '!' | '?' | '…' }
+
+fn is_hyphen(c: Char) -> Bool { c is '-' | '\u{2010}' | '\u{2011}' }
+
+fn is_dash(c: Char) -> Bool { is_hyphen(c) or c is '–' | '—' }
+
+fn is_letter_or_digit(c: Char) -> Bool { unicode.is_letter(c) or unicode.is_digit(c) }
+
+fn starts_with_digit(text: Str) -> Bool { text.get(0) is some('0'..='9') }
+
+pub fn starts_with_minus(word: Str) -> Bool {
+  word.chars.first() is some(c) and is_dash(c) and starts_with_digit(word[c.utf8_size()..])
+}
+
+// Whether some plain words are just "that", with any marks or symbols around it.
+pub fn is_that(plain: [Str]) -> Bool {
+  unicode.trim_where(plain.join(" "), c => not is_letter_or_digit(c)) == "that"
+}
+
+// Returns the words just as the recognizer wrote them, less the plain spaces at their two ends and
+// any marks that belong to the word before them.
 pub fn as_dictated(said: [Word]) -> Text {
+  start = said.find_where(word => not word.is_joined) else return ""
   var text = ""
-  for word in said {
+  for word in said[start..] {
     text.add(word.space)
     text.add(word.written)
   }
@@ -39,14 +130,16 @@ pub fn as_dictated(said: [Word]) -> Text {
   text.trim_chars(" ")
 }
 
-fn is_quote(c: Char) -> Bool { c is '"' | '\'' | '“' | '”' | '‘' | '’' | '«' | '»' }
-
-fn ends_clause(c: Char) -> Bool { c is '.' | ',' | ';' | ':' | '!' | '?' | '…' }
-
 // Returns the plain form of each word that isn't a mark.
 pub fn without_marks(said: [Word]) -> List<Str> {
   said.filter_map(word => if word.is_mark { none } else { word.plain[..] })
 }
 
-expect words(" Save,  FILE. ").map(word => copy word.plain) == ["save", "file"]
-expect words("line 1.5").map(word => copy word.plain) == ["line", "1.5"]
+// Returns the plain form of each word and mark that a phrase or a joiner asks for.
+pub fn asked_for_by(phrase: Str) -> List<Text> {
+  words(phrase).filter_map(word => if word.plain.is_empty() { none } else { copy word.plain })
+}
+
+expect without_marks(words(" Save,  FILE. ")) == ["save", "file"]
+expect without_marks(words("line 1.5")) == ["line", "1.5"]
+expect without_marks(words("a-b -c—5 (-6)...#7,8,d")) == ["a-b", "c", "5", "-6", "7,8", "d"]

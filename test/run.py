@@ -189,6 +189,21 @@ def joiners_fill_a_transcript():
         editor.expect(type="dropped", reason=reason)
 
 
+def pauses_fill_a_transcript():
+    editor = Editor()
+    words = ("rename a " + "to " * 12 + "end then save").split()
+    for done, pause in enumerate([" - ", "—", ",-,", "...(", " #"]):
+        room = (MAX_TRANSCRIPT - len("".join(words))) // len(words)
+        editor.say(*[(pause * (room // len(pause.encode()))).join(words)] * 32)
+        first = 2 * done + 1
+        editor.expect(type="chain", utterance=first, steps=2)
+        editor.expect(type="ask_for_names")
+        editor.send(type="names", utterance=first, names=["a"])
+        for number, action in [(first, "rename"), (first + 1, "save")]:
+            editor.expect(type="action", utterance=number, action=action)
+            editor.send(type="outcome", utterance=number, ok=True)
+
+
 def the_most_names_meet_the_most_faint_rivals():
     editor = Editor()
     faint = [f"rename w{i} " + "to " * 12 + "end" for i in range(30)] + ["delete user count"]
@@ -241,6 +256,7 @@ def main():
             the_longest_dictations_fill_the_backlog,
             the_longest_chain_runs_or_is_scratched,
             joiners_fill_a_transcript,
+            pauses_fill_a_transcript,
             the_most_names_meet_the_most_faint_rivals,
             the_longest_chains_are_faint,
             larger_input_is_refused,
