@@ -488,6 +488,31 @@ test "deleting on a guess is confirmed, even with only one reading" {
   })
 }
 
+test "a deletion is confirmed just if another transcript leads it by more than 0.05" {
+  (asks, deletes) = (which_to_delete(1, ["size"]), action(1, "delete", `{"name":"size"}`))
+  (confidence, reply) = each((0.46, asks), (0.849, asks), (0.85, deletes))
+  rival = each("don't delete size", "describe total", "the lead size")
+  with_server(() => {
+    expect send(utterance([("Delete size", confidence), (rival, 0.9)])) == [asks_for_names(1)]
+    expect give_names(1, ["size"]) == [reply]
+  })
+}
+
+test "a harmless command runs even if another transcript leads it" {
+  with_server(() => {
+    expect send(utterance([("Save", 0.5), ("safe", 0.9)])) == [action(1, "save")]
+  })
+}
+
+test "two chains don't mix into a deletion that neither asked for" {
+  heard = utterance([("Describe total then delete that", 0.9), ("describe size then save", 0.6)])
+  with_server(() => {
+    expect send(heard) == [chain(1, 2), asks_for_names(1)]
+    expect give_names(1, ["size"]) == [action(1, "describe", `{"name":"size"}`)]
+    expect report_subject(1, "size") == [which_to_delete(2, ["size"])]
+  })
+}
+
 test "scratch that cancels the latest unfinished utterance, and no other" {
   with_server(() => {
     _ = say("describe width")
