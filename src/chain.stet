@@ -14,10 +14,26 @@ data Piece { parses: List<Parse>, is_built_in: Bool }
 
 // Returns none if no transcript is understood.
 pub fn read(commands: Grammar, transcripts: [Transcript]) -> Chain? {
+  claim if result is some(chain) {
+    every step in chain.steps {
+      every parse in step { is_guess_if_led(parse, transcripts) }
+    }
+  }
+
   line_up(transcripts.map(transcript => cut(commands, transcript, transcripts)))
 }
 
+pub spec fn is_guess_if_led(parse: Parse, transcripts: [Transcript]) -> Bool {
+  parse.is_guess or every transcript in transcripts { transcript.score() <= parse.score + 50 }
+}
+
 fn cut(commands: Grammar, transcript: Transcript, rivals: [Transcript]) -> Candidate {
+  claim every piece in result.pieces {
+    every parse in piece.parses {
+      parse.score == transcript.score() and is_guess_if_led(parse, rivals)
+    }
+  }
+
   (words, score) = (wording.words(transcript.text), transcript.score())
   is_guess = speech.is_long_shot(score, rivals)
 

@@ -67,6 +67,14 @@ pub fn recognize(commands: Grammar, transcripts: [Transcript]) -> Intent {
     }
   }
 
+  // A parse that any transcript leads by more than 0.05 is a guess. The session claims that no
+  // guess destroys anything unasked, even through "that".
+  claim if result is :command(steps) {
+    every step in steps {
+      every parse in step.parses { chain.is_guess_if_led(parse, transcripts) }
+    }
+  }
+
   // It's too faint just if something is understood, and all of that is below the floor.
   claim (result is :too_faint)
     == (is_any_understood(commands, transcripts)
