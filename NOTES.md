@@ -25,6 +25,8 @@
 12. What I dictate arrives as the recognizer wrote it.
 13. Outside dictation, a pause between my words never changes what's done, whether it's written as a
     comma, a dash or an ellipsis. README.md says when such a mark isn't a pause.
+14. Nothing is destroyed unasked on a transcript that another leads by more than 0.05, even through
+    "that".
 
 ## Other rules that a user would notice
 - An utterance is finished once its action is sent or it's dropped, so "scratch that" is never an
@@ -60,9 +62,9 @@
 - A tie between harmless readings goes to the higher score, and then to the first transcript, the
   first command in the grammar and the editor's first name.
 - A destructive reading is confirmed even with no rival if it's a guess: a name is only close, some
-  transcript is more than twice as likely, a built-in phrase is about as likely, so is a transcript
-  that was set aside and whose first piece fits, or it takes a doubtful subject as "that". A doubtful
-  subject doesn't lower its score.
+  transcript leads its own by more than 0.05 or is more than twice as likely, a built-in phrase is
+  about as likely, so is a transcript that was set aside and whose first piece fits, or it takes a
+  doubtful subject as "that". A doubtful subject doesn't lower its score.
 - A rival piece that's a built-in phrase makes its step a guess, as it would an utterance.
 - A transcript is cut after a built-in phrase that a command's phrase also takes, and so isn't
   understood.

@@ -35,7 +35,7 @@ fn cut(commands: Grammar, transcript: Transcript, rivals: [Transcript]) -> Candi
   }
 
   (words, score) = (wording.words(transcript.text), transcript.score())
-  is_guess = speech.is_long_shot(score, rivals)
+  is_guess = speech.is_beaten(score, rivals) or speech.is_long_shot(score, rivals)
 
   // A built-in phrase is never cut, and is never also a command.
   built_in_piece = Piece { parses: [], is_built_in: true }

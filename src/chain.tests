@@ -37,7 +37,7 @@ test "the likeliest understood transcript, or the first of equals, sets the numb
 
 test "a step has the pieces at its place in each transcript of that length, understood or not" {
   expect steps_of([("undo then safe", 0.9), ("save then line two", 0.8), ("line one", 0.7)])
-    == ["undo 900, save 800", "go_to_line 800"]
+    == ["undo 900, save 800?", "go_to_line 800?"]
 }
 
 test "a reading is a guess unless it leads each set-aside transcript that starts with a command" {
@@ -51,6 +51,7 @@ test "a reading is a guess unless it leads each set-aside transcript that starts
 
 test "a long shot is a guess, even beside a transcript that's set aside" {
   expect steps_of([("save then undo", 0.44), ("good morning", 0.9)]) == ["save 440?", "undo 440?"]
+  expect steps_of([("save", 0.01), ("good morning", 0.03)]) == ["save 10?"]
 }
 
 test "a built-in phrase casts doubt on every step, and a built-in piece on its own step" {

@@ -472,6 +472,18 @@ test "if two chains tie, a step destroys something unasked only if both would ha
   }
 }
 
+test "beside a clearly less likely transcript, only what the leader asks for is destroyed unasked" {
+  commands = sample_with_floor(0)
+  leader = each(short_utterances(:top))
+  phrases: List<Phrase> = [leader.phrase] + leader.rest
+  for other in short_utterances(:beaten) + short_utterances(:half) {
+    for at in unasked_deletions(commands, [other, leader], "total") {
+      has_clear_subject = at > 0 and phrases[0] is :save | :move | :describe | :delete
+      expect phrases[at] is :delete or (phrases[at] is :delete_that and has_clear_subject)
+    }
+  }
+}
+
 // Returns each action that's sent or offered, with its step's number.
 fn proposals(commands: Grammar, said: [Candidate]) -> Set<(Int, Text)> {
   Set.of(replies_to(commands, said, "total").flat_map(reply => match reply {

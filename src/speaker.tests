@@ -146,10 +146,11 @@ fn meanings_of(
     + heard.set_aside.filter(each => each.is_command())
     + heard.faint.filter(each => heard.leaves_unknown(each.phrase))
   has_rival = rivals.any(other => other.likelihood.score >= score - 50)
+  is_led = said.any(other => other.likelihood.score - score > 50)
   actions.map(action => Meaning {
     action,
     score: if is_close { score - 150 } else { score },
-    is_guess: is_close or takes_doubt or has_rival or is_long_shot(score, said),
+    is_guess: is_close or takes_doubt or has_rival or is_led or is_long_shot(score, said),
   })
 }
 

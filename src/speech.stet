@@ -25,6 +25,11 @@ pub fn to_score(confidence: Confidence) -> Score {
 // Whether `score` is too close to `best` to say which is right.
 pub fn is_about_as_good(score: Int, best: Int) -> Bool { score >= best - tie_margin }
 
+// Whether some transcript, understood or not, is clearly likelier.
+pub fn is_beaten(score: Score, transcripts: [Transcript]) -> Bool {
+  transcripts.any(transcript => not is_about_as_good(score, transcript.score()))
+}
+
 // Whether the recognizer thought that some transcript was more than twice as likely.
 pub fn is_long_shot(score: Score, transcripts: [Transcript]) -> Bool {
   transcripts.any(transcript => transcript.score() > 2 * score)
