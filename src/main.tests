@@ -358,6 +358,35 @@ test "a new name keeps its number in words" {
   })
 }
 
+test "a rename keeps her decimal point" {
+  with_server(() => {
+    expect replies_among("Rename timeout 1.5 to delay 1.5", ["timeout1_5"])
+      == [action(1, "rename", `{"from":"timeout1_5","to":"delay1_5"}`)]
+  })
+}
+
+test "a new name keeps her points and the starts of her words" {
+  (said, name) = each(
+    ("Declare v 1.2.3", "v1_2_3"),
+    ("declare userCount", "userCount"),
+    ("new constant maxSize", "MAX_SIZE"),
+    ("declare HTTP server", "httpServer"),
+    ("declare sha 2 56", "sha256"),
+    ("Declare that one", "thatOne"),
+  )
+  with_server(() => {
+    expect say(said) == [action(1, "declare", "\{\"name\":\"{name}\"}")]
+  })
+}
+
+test "what can't be a new name isn't understood" {
+  said = each("Declare alpha .5", "declare offset -1", "declare 2 things", "rename size to that")
+  with_server(() => {
+    expect say(said) == [dropped(1, "not_understood")]
+    expect say("{said} then save") == [dropped(2, "not_understood")]
+  })
+}
+
 test "names are asked for concurrently, and the actions keep their order" {
   with_server(() => {
     expect say("describe width") == [asks_for_names(1)]
