@@ -117,3 +117,61 @@ test "a number with a minus is never taken for one without" (number: Size) {
   expect contents(`{it:name}`, "line{said}") is [[:spoken_name(words)]]
     and Scope(["line{number}"]).find(words) == Matches { names: ["line{number}"], is_exact: false }
 }
+
+// Something that she may say in a new name, and how it's written there if it can be.
+table Term         | said: Str        | in_snake: Str | in_pascal: Str {
+  plain            | "delay"          | "delay"       | "Delay"
+  capitals         | "HTTP"           | "http"        | "Http"
+  camel            | "userCount"      | "user_count"  | "UserCount"
+  accented         | "Cafe\u{301}Été" | "café_été"    | "CaféÉté"
+  ends_in_capitals | "toJSON"         | "to_json"     | "ToJson"
+  apostrophe       | "o'Brien"        | "obrien"      | "Obrien"
+  hyphenated       | "utf-8-bit"      | "utf_8_bit"   | "Utf8Bit"
+  that             | "(That)"         | "that"        | "That"
+  whole            | "56"             | "56"          | "56"
+  decimal          | "1.05"           | "1_05"        | "1_05"
+  version          | "v1.2.3"         | "v1_2_3"      | "V1_2_3"
+  fraction         | "alpha .5"       | ""            | ""
+  close_fraction   | "alpha.5"        | ""            | ""
+  negative         | "-1"             | ""            | ""
+  long_negative    | "–2.5"           | ""            | ""
+}
+
+fn new_names(said: Str, style: Style) -> List<List<Value>> { values("\{it:{style.name}}", said) }
+
+test "a new name has just her words and numbers, or else it's refused" (
+  first: Term,
+  rest: List<Term>,
+) {
+  var terms: List<Term> = [first]
+  terms.extend(rest.first_items(each(0, 2, 5)))
+  said = terms.map(term => term.said).join(" ")
+  if terms == [:that] or first is :whole | :decimal or terms.any(term => term.in_snake == "") {
+    expect Style.all.all(style => new_names(said, style).is_empty())
+    return
+  }
+
+  snake = terms.map(term => term.in_snake).join("_")
+  pascal = terms.map(term => term.in_pascal).join("")
+  for style in Style.all {
+    name = match style {
+      :snake => snake
+      :constant => unicode.upper(snake)
+      :pascal => pascal
+      :camel => pascal[..1].lower_ascii() + pascal[1..]
+    }
+
+    expect new_names(said, style) == [[:text(name)]]
+  }
+}
+
+test "the words that make a name with a point find it again" (
+  whole: u16,
+  fraction: u16,
+  style: Style,
+) {
+  said = "maxGain {whole}{each(".", " .", ".0")}{fraction}"
+  expect new_names(said, style) is [[:text(name)]]
+    and contents(`{it:name}`, said) is [[:spoken_name(words)]]
+    and Scope([name]).find(words).is_exact
+}
