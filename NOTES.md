@@ -1,11 +1,10 @@
 # Notes
 
 ## Open questions about the spec
-- **Can a faint transcript still make a toss-up?** Here it can, since rule 3 outranks the floor. With
-  a floor of 0.2, "delete size" at 0.21 beside "delete sizes" at 0.19 gets a choice of `size` alone, if
-  both names are in scope. "Choose one" at 0.21 beside "choose two" at 0.19 is still `unclear`. The
-  alternative is to ignore faint transcripts altogether, and then setting a floor would destroy things
-  unasked that she's asked about without one. It only matters within 0.05 of the floor.
+- **Should "rename size to that then save" be refused?** Here it's cut at "then" and isn't understood.
+  A new name's slot doesn't take "that" alone, so by the letter of the rule for cutting there would be
+  no cut, and `size` would be renamed to `thatThenSave` unasked. The cost is that no new name can start
+  with "that" and a joiner.
 
 ## Rules that must always hold
 1. My actions happen in the order that I spoke them, and none happens twice.
@@ -55,6 +54,8 @@
   before a digit. So "1 .5" is read as "1.5", but "1. 5" and "1 . 5" as "1 5".
 - Such a point starts her number unless it follows one, in digits or in words. So "alpha.5" is only
   close to `alpha5`, as "alpha .5" is, but "gain one .5" matches `gain1_5` exactly.
+- In a new name, such a point has to follow a digit. So "gain 1 .5" makes `gain1_5`, and "alpha.5" and
+  "gain one .5" are refused.
 - The separator in `gain_1_125` counts as the one for her point, so "gain 1.125" matches it exactly,
   as "gain 1,125" does.
 - Only a `number` slot takes commas, so "choose 1,000" isn't a built-in phrase.

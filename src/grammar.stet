@@ -123,7 +123,7 @@ fn Grammar.find_cut(self, words: [Word]) -> (Size, Size)? {
 
 // Dictation is never whole, since it runs to the end of the transcript.
 fn Grammar.is_whole_command(self, words: [Word]) -> Bool {
-  @rules.any(rule => not rule.pattern.takes_dictation() and not rule.pattern.fit(words).is_empty())
+  @rules.any(rule => not rule.pattern.takes_dictation() and rule.pattern.is_completed_by(words))
 }
 
 // One way in which a transcript matches a command. A guess is too doubtful to destroy anything on.

@@ -1,5 +1,6 @@
 // Converts between spoken words and the names that a program uses.
 import unicode
+import ./wording
 
 pub type Style = camel | pascal | snake | constant
 
@@ -16,17 +17,60 @@ pub fn pieces(text: Str) -> List<Str> {
   unicode.split_where(text, is_separator).filter(piece => not piece.is_empty())
 }
 
-// Makes up a name from words in lower case. Returns none if they have no letters or digits.
+pub fn ends_in_digit(said: [Text]) -> Bool {
+  said.last() is some(last) and last.bytes.last() is some('0'..='9')
+}
+
+// A recognizer may write several words as one, such as "utf-eight". A point stays with the digits
+// after it, so that they aren't read as a whole number: "1.05" is "1" and ".05".
+pub fn split_at_punctuation(words: [Text]) -> List<Text> {
+  var found = List<Text>()
+  for word in words {
+    for at, part in word.split('.') {
+      has_point = at > 0 and part.get(0) is some('0'..='9')
+      for place, piece in pieces(part) {
+        found.push(if has_point and place == 0 { ".{piece}" } else { piece })
+      }
+    }
+  }
+
+  found
+}
+
+// Makes up a name from words as they were written. Returns none if they have no letters or digits,
+// if it would start with a digit, or if it would lose a point or a minus that starts a number.
 pub fn coin(words: [Str], style: Style) -> Text? {
-  phrase = words.join(" ").replace("'", "").replace("‘", "").replace("’", "")
-  parts = pieces(phrase)
+  if words.any(wording.starts_with_minus) { return none }
+  var parts = List<Text>()
+  for piece in split_at_punctuation([to_lower_words(words.join(" "))]) {
+    if piece.strip_prefix(".") is some(fraction) {
+      if not ends_in_digit(parts) { return none }
+      parts[parts.size - 1].add("_{fraction}")
+    } else {
+      parts.push(piece)
+    }
+  }
+
   first = try parts.first()
+  if first.chars.first() is some(c) and unicode.is_digit(c) { return none }
   match style {
     :camel => first + parts[1..].map(capitalize).join("")
     :pascal => parts.map(capitalize).join("")
     :snake => parts.join("_")
     :constant => unicode.upper(parts.join("_"))
   }
+}
+
+// Leaves out apostrophes, and puts a space between a small letter and a capital.
+fn to_lower_words(written: Str) -> Text {
+  var spaced = "", previous = ' '
+  for c in unicode.nfc(written).chars {
+    if unicode.is_upper(c) and unicode.is_lower(previous) { spaced.push(' ') }
+    if c is not '\'' | '‘' | '’' { spaced.push_char(c) }
+    previous = c
+  }
+
+  unicode.lower(spaced)
 }
 
 fn capitalize(word: Str) -> Text {

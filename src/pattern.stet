@@ -100,7 +100,19 @@ pub spec fn are_labeled_apart(slots: [Slot]) -> Bool {
 pub fn Pattern.fit(self, words: [Word]) -> List<List<Slot>> {
   claim every slots in result { are_labeled_apart(slots) }
 
-  fit_parts(@parts, words)
+  var fits = fit_parts(@parts, words)
+  fits.retain(slots => not slots.any(slot => slot.content is :that and @is_new_name(slot.label)))
+  fits
+}
+
+// Like `fit`, but "that" counts as a new name. So "declare that then save" is cut and then refused,
+// and doesn't make thatThenSave.
+pub fn Pattern.is_completed_by(self, words: [Word]) -> Bool {
+  not fit_parts(@parts, words).is_empty()
+}
+
+fn Pattern.is_new_name(self, label: Str) -> Bool {
+  @parts.any(part => part is :slot(each, :new_name(_)) and each == label)
 }
 
 // allow(deep-input): it goes one level deep for each part of a phrase in the grammar.
@@ -123,12 +135,12 @@ fn fit_parts(parts: [Part], words: [Word]) -> List<List<Slot>> {
       if text.is_empty() { [] } else { [[Slot { label, content: :value(:text(text)) }]] }
     }
     :slot(label, kind) => {
-      var fits = List<List<Slot>>(), plain = List<Str>()
+      var fits = List<List<Slot>>(), taken = List<Str>()
       for at, word in words {
         if word.is_mark { continue }
-        if plain.size == max_slot_words { break }
-        plain.push(word.plain)
-        content = fill(kind, plain) else continue
+        if taken.size == max_slot_words { break }
+        taken.push(if kind is :new_name(_) { word.written } else { word.plain })
+        content = fill(kind, taken) else continue
         for rest in fit_parts(parts[1..], words[at + 1..]) {
           var slots: List<Slot> = [Slot { label, content }]
           slots.extend(rest)
@@ -147,12 +159,13 @@ pub fn find_next(plain: Str, words: [Word]) -> Size? {
   if words[at].plain == plain { at } else { none }
 }
 
-fn fill(kind: Kind, plain: [Str]) -> Content? {
+// Takes plain words, except for a new name, which needs their capitals.
+fn fill(kind: Kind, words: [Str]) -> Content? {
   match kind {
-    :name if wording.is_that(plain) => :that
-    :name => :spoken_name(plain.map(word => copy word))
-    :number => :value(:number(try numbers.parse_with_commas(plain)))
-    :new_name(style) => :value(:text(try names.coin(plain, style)))
+    :name | :new_name(_) if wording.is_that(words) => :that
+    :name => :spoken_name(words.map(word => copy word))
+    :number => :value(:number(try numbers.parse_with_commas(words)))
+    :new_name(style) => :value(:text(try names.coin(words, style)))
     :text => panic("dictation isn't read word by word")
   }
 }

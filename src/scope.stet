@@ -170,7 +170,7 @@ fn Spelling.new(pieces: [Text]) -> Spelling {
   var number_ends = Set<Int>(), points = Set<Int>(), has_leading_mark = false, digits = 0
   for at, piece in pieces {
     if piece.starts_with(".") {
-      if ends_in_digit(pieces[..at]) { points.add(digits) } else { has_leading_mark = true }
+      if names.ends_in_digit(pieces[..at]) { points.add(digits) } else { has_leading_mark = true }
     }
 
     for run in runs_of_digits(piece) {
@@ -182,37 +182,17 @@ fn Spelling.new(pieces: [Text]) -> Spelling {
   Spelling { letters: names.letters(pieces.join("")), number_ends, points, has_leading_mark }
 }
 
-fn ends_in_digit(pieces: [Text]) -> Bool {
-  pieces.last() is some(last) and last.bytes.last() is some('0'..='9')
-}
-
-// A recognizer may write several words as one, such as "utf-eight". A point stays with the digits
-// after it, so that they aren't read as a whole number: "1.05" is "1" and ".05".
-fn split_at_punctuation(words: [Text]) -> List<Text> {
-  var pieces = List<Text>()
-  for word in words {
-    for at, part in word.split('.') {
-      has_point = at > 0 and part.get(0) is some('0'..='9')
-      for place, piece in names.pieces(part) {
-        pieces.push(if has_point and place == 0 { ".{piece}" } else { piece })
-      }
-    }
-  }
-
-  pieces
-}
-
-fn spell_as_said(words: [Text]) -> Spelling { Spelling(split_at_punctuation(words)) }
+fn spell_as_said(words: [Text]) -> Spelling { Spelling(names.split_at_punctuation(words)) }
 
 // Takes words in lower case, and puts all of their numbers in digits.
 fn spell_with_digits(words: [Text]) -> Spelling {
   var pieces = List<Text>()
-  heard = split_at_punctuation(words)
+  heard = names.split_at_punctuation(words)
   for group in numbers.group(heard.map(piece => piece[..])) {
     written = group.join("")
 
     // After another number a leading zero counts, so that "20 07" isn't 207.
-    keeps_zero = written.starts_with("0") and ends_in_digit(pieces)
+    keeps_zero = written.starts_with("0") and names.ends_in_digit(pieces)
     pieces.push(
       if not keeps_zero and numbers.parse(group) is some(number) { "{number}" } else { written }
     )
@@ -372,7 +352,7 @@ fn Query.changes_number(self, entry: Entry) -> Bool {
 data Gap { before: Text, after: Text }
 
 fn gaps_for_numbers(words: [Text]) -> List<Gap> {
-  heard = split_at_punctuation(words).map(piece => names.letters(piece))
+  heard = names.split_at_punctuation(words).map(piece => names.letters(piece))
   var gaps = List<Gap>(), start: Size = 0
   for run in heard.chunks_by(word => numbers.is_spelled_out(word)) {
     end = start + run.size

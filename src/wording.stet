@@ -112,9 +112,9 @@ pub fn starts_with_minus(word: Str) -> Bool {
   word.chars.first() is some(c) and is_dash(c) and starts_with_digit(word[c.utf8_size()..])
 }
 
-// Whether some plain words are just "that", with any marks or symbols around it.
-pub fn is_that(plain: [Str]) -> Bool {
-  unicode.trim_where(plain.join(" "), c => not is_letter_or_digit(c)) == "that"
+// Whether some words are just "that", with any marks or symbols around it.
+pub fn is_that(said: [Str]) -> Bool {
+  unicode.trim_where(said.join(" "), c => not is_letter_or_digit(c)).equals_no_case_ascii("that")
 }
 
 // Returns the words just as the recognizer wrote them, less the plain spaces at their two ends and
