@@ -10,12 +10,18 @@ const sample_grammar: [u8] = embed "../grammar.json"
 fn with_server(scene: fn()) { with_grammar(sample_grammar, scene) }
 
 // The sample grammar, with a last command that takes any transcript as dictation.
-fn with_dictation(scene: fn()) {
+fn with_dictation(scene: fn()) { with_command("dictate", `{words:text}`, false, scene) }
+
+fn with_comments(destructive: Bool, scene: fn()) {
+  with_command("comment", `comment {name:name} {note:text}`, destructive, scene)
+}
+
+fn with_command(name: Str, phrase: Str, destructive: Bool, scene: fn()) {
   var source = json.decode_strict<grammar.Source>(sample_grammar)
   source.commands.push(grammar.Definition {
-    action: "dictate",
-    say: [`{words:text}`],
-    destructive: false,
+    action: name,
+    say: [phrase],
+    destructive,
     changes_context: true,
   })
 
@@ -216,6 +222,39 @@ test "a name's number ends with its slot" {
   with_server(() => {
     expect replies_among("rename read int thirty two to read word", ["readInt16", "readInt32"])
       == [action(1, "rename", `{"from":"readInt32","to":"readWord"}`)]
+  })
+}
+
+fn note_on(name: Str, note: Str) -> Text { "\{\"name\":\"{name}\",\"note\":\"{note}\"}" }
+
+fn which_comment(notes: [Text]) -> Text {
+  choice(1, notes.map(note => "\{\"action\":\"comment\",\"arguments\":{note}}"))
+}
+
+test "a number isn't cut in two where slots meet" {
+  names: List<Text> = each(["test20", "test21"], ["test21", "test20"])
+  with_comments(each(false, true), () => {
+    expect replies_among("comment test twenty one is flaky", names)
+      == [action(1, "comment", note_on("test21", "is flaky"))]
+  })
+}
+
+test "a name with half of her number is only close" {
+  (said, reply) = each(
+    ("comment test twenty one is flaky", which_comment([note_on("test20", "twenty one is flaky")])),
+    ("Comment test twenty is flaky", action(1, "comment", note_on("test20", "is flaky"))),
+  )
+  with_comments(true, () => { expect replies_among(said, ["test20"]) == [reply] })
+}
+
+test "a tie between two ways to fill a phrase goes to the editor's first name" {
+  names: List<Text> = each(["userCount", "user"], ["user", "userCount"])
+  notes =
+    names.map(name => note_on(name, if name == "user" { "count is stale" } else { "is stale" }))
+  destructive = each(false, true)
+  with_comments(destructive, () => {
+    expect replies_among("comment user count is stale", names)
+      == [if destructive { which_comment(notes) } else { action(1, "comment", notes[0]) }]
   })
 }
 
