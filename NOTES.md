@@ -61,7 +61,10 @@
 - Only a `number` slot takes commas, so "choose 1,000" isn't a built-in phrase.
 - Two transcripts that lead to the same action aren't a tie.
 - A tie between harmless readings goes to the higher score, and then to the first transcript, the
-  first command in the grammar and the editor's first name.
+  first command and phrase in the grammar and the editor's first name, comparing `name` slots from the
+  left. A choice lists them in that order too. "That" has its subject's place among the editor's names,
+  or comes last if that isn't listed.
+- "1 .5" and "one .5" are each one spoken number, which a `name` slot and its neighbor don't split.
 - A destructive reading is confirmed even with no rival if it's a guess: a name is only close, some
   transcript leads its own by more than 0.05 or is more than twice as likely, a built-in phrase is
   about as likely, so is a transcript that was set aside and whose first piece fits, or it takes a

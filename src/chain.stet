@@ -109,6 +109,7 @@ spec fn is_step_of(step: [Parse], candidates: [Candidate], at: Int, size: Int) -
     step[place].command == parse.command
       and step[place].slots == parse.slots
       and step[place].score == parse.score
+      and step[place].way == parse.way
       and step[place].is_guess
         == (parse.is_guess or has_hidden_rival(parse.score, candidates, at, size))
   }

@@ -131,6 +131,7 @@ pub type Parse {
   pub readonly command: Command,
   pub readonly slots: List<Slot>,
   pub readonly score: Score,
+  pub readonly way: Size,  // The ways in which one transcript fills one phrase are counted from 0.
   pub is_guess: Bool,
 }
   claim pattern.are_labeled_apart(@slots)
@@ -144,6 +145,12 @@ pub fn Parse.needs_context(self) -> Bool {
 }
 
 pub fn Grammar.parse(self, words: [Word], score: Score, is_guess: Bool) -> List<Parse> {
-  @rules.flat_map(rule => rule.pattern.fit(words)
-    .map(slots => { Parse { command: rule.command, slots, score, is_guess } }))
+  var parses = List<Parse>()
+  for rule in @rules {
+    for way, slots in take rule.pattern.fit(words) {
+      parses.push(Parse { command: rule.command, slots, score, way, is_guess })
+    }
+  }
+
+  parses
 }

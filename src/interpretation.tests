@@ -45,12 +45,18 @@ test "a number goes whole to a name or to the slot beside it" (number: Sayable) 
     halves.append(["test_{words[..at].join("_")}", "{words[at..].join("_")}_test"])
   }
 
-  whole = "test{number}"
-  expect outcomes([`{a:name} {b:text}`], ["test {spoken} fails"], halves + [whole])
-    == ["{whole}|fails"]
   expect outcomes([`{a:name} {b:text}`], ["test {spoken}"], halves + ["test"]) == ["test|{spoken}"]
-  expect outcomes([`{a:snake} {b:name}`], ["x {spoken} test"], halves + ["test"])
-    == ["x_{words.join("_")}|test"]
+  whole = "test{number}"
+  name_first = outcomes([`{a:name} {b:text}`], ["test {spoken} fails"], halves + [whole])
+  name_last = outcomes([`{a:snake} {b:name}`], ["x {spoken} test"], halves + ["test"])
+  if words.size < 12 {
+    expect name_first == ["{whole}|fails"]
+    expect name_last == ["x_{words.join("_").replace("-", "_")}|test"]
+  } else {
+    // Only dictation has room for the longest numbers and another word.
+    expect name_first.size == 5 and name_first.all(option => option.ends_with("|{spoken} fails"))
+    expect name_last.is_empty()
+  }
 }
 
 test "two numbers in a row may go to two slots, and the parts of one never do" {

@@ -13,7 +13,7 @@ const first_words: List<Text> = below_twenty + tens
 const number_words: List<Text> = first_words + ["hundred", "thousand", "and"]
 
 // The longest is "nine hundred and ninety nine thousand and nine hundred and ninety nine".
-const max_number_words = 12
+pub const max_number_words = 12
 
 // Divides words in lower case into groups, from the left. Each group is the most words that make
 // one number, or else a word by itself.
@@ -26,6 +26,22 @@ pub fn group(words: [Str]) -> List<[Str]> {
   }
 
   groups
+}
+
+// Whether the word at `at` carries on a number that started before it, as `group` reads them. So
+// does a point that follows a number, as in "1 .5".
+pub fn continues_at(words: [Str], at: Size) -> Bool {
+  word = words.get(at) else return false
+  var start: Size = 0, end: Size = 0
+  while end < at {
+    start = end
+    end += first_group_size(words[start..])
+  }
+
+  if end > at { return true }
+  previous = words[start..end]
+  word.starts_with(".")
+    and (parse(previous) is not none or previous.last()?.bytes.last() is some('0'..='9'))
 }
 
 fn first_group_size(words: [Str]) -> Size {

@@ -141,7 +141,10 @@ fn fit_parts(parts: [Part], words: [Word]) -> List<List<Slot>> {
         if taken.size == max_slot_words { break }
         taken.push(if kind is :new_name(_) { word.written } else { word.plain })
         content = fill(kind, taken) else continue
-        for rest in fit_parts(parts[1..], words[at + 1..]) {
+        endings = fit_parts(parts[1..], words[at + 1..])
+        if endings.is_empty() { continue }
+        if name_meets_slot(parts) and splits_number(words, at + 1) { continue }
+        for rest in endings {
           var slots: List<Slot> = [Slot { label, content }]
           slots.extend(rest)
           fits.push(slots)
@@ -151,6 +154,26 @@ fn fit_parts(parts: [Part], words: [Word]) -> List<List<Slot>> {
       fits
     }
   }
+}
+
+fn name_meets_slot(parts: [Part]) -> Bool {
+  parts is [:slot(_, left), :slot(_, right), ..] and (left is :name or right is :name)
+}
+
+// Whether a slot that took `size` of the words would end partway through a spoken number.
+fn splits_number(words: [Word], size: Size) -> Bool {
+  var pieces = words[..size].flat_map(pieces_of)
+  end = pieces.size
+  for word in words[size..] {
+    if pieces.size - end >= numbers.max_number_words { break }
+    pieces.append(pieces_of(word))
+  }
+
+  numbers.continues_at(pieces.map(piece => piece[..]), end)
+}
+
+fn pieces_of(word: Word) -> List<Text> {
+  if word.is_mark { [] } else { names.split_at_punctuation([word.plain]) }
 }
 
 // Returns where `plain` is in the words, if only marks come before it.

@@ -16,6 +16,7 @@ pub data Subject { name: Text, is_doubtful: Bool }
 pub type Arguments = SpecMap<Text, Value>
 
 // Returns a reading for each way to fill in each parse's names. An action may have several.
+// They're in the parses' order, except that the ways to fill one phrase are in the editor's.
 // `subject` is what "that" means, if it means anything.
 pub fn list(parses: [Parse], in_scope: Scope, subject: Subject?) -> List<Reading> {
   // Each reading comes from a parse, and has that parse's score and its warnings.
@@ -28,13 +29,54 @@ pub fn list(parses: [Parse], in_scope: Scope, subject: Subject?) -> List<Reading
   // No way to fill in a parse is left out.
   claim every parse in parses { has_all_readings(result, parse, in_scope, subject) }
 
-  var readings = List<Reading>()
+  var readings = List<Reading>(), ranks = List<Rank>()
   var meanings = Map<Content, Meaning>()  // Transcripts share words, and a search is slow.
-  for parse in parses {
-    readings.append(fill_in(parse, in_scope, subject, edit meanings))
+  var places = Map<Text, Size>()
+  for at, parse in parses {
+    invariant every done in parses[..at] { has_all_readings(readings, done, in_scope, subject) }
+
+    found = fill_in(parse, in_scope, subject, edit meanings)
+    for reading in found {
+      ranks.push((at - parse.way, places_of_names(reading.action, parse, in_scope, edit places)))
+    }
+
+    readings.append(found)
   }
 
-  readings
+  sort_by_rank(readings, ranks)
+}
+
+// The place of the first way to fill a reading's phrase, and then the places of its names.
+type Rank = (Int, List<Size>)
+
+fn sort_by_rank(readings: [Reading], ranks: [Rank]) -> List<Reading> {
+  require ranks.size == readings.size
+  claim every reading in result {
+    any each in readings { identical(each, reading) }
+  }
+
+  claim every reading in readings {
+    any each in result { identical(each, reading) }
+  }
+
+  List.filled_by(readings.size, at => at).sorted_by(at => ranks[at]).map(at => copy readings[at])
+}
+
+// Returns where the editor listed each name that fills a name slot. `places` remembers them.
+fn places_of_names(
+  action: Action,
+  parse: Parse,
+  in_scope: Scope,
+  edit places: Map<Text, Size>,
+) -> List<Size> {
+  var found = List<Size>()
+  for slot in parse.slots {
+    if slot.content is not :value(_) and action.arguments.get(slot.label) is some(:text(name)) {
+      found.push(places.get_or_insert_by(name, () => in_scope.place_of(name)))
+    }
+  }
+
+  found
 }
 
 pub spec fn has_all_readings(

@@ -57,6 +57,11 @@ pub spec fn Scope.lists(self, in_scope: [Text]) -> Bool {
   @entries.size == in_scope.size and every at, name in in_scope { @entries[at].name == name }
 }
 
+// A name that isn't listed, as the subject of "that" may not be, comes after them all.
+pub fn Scope.place_of(self, name: Str) -> Size {
+  @entries.find_where(entry => entry.name == name) else @entries.size
+}
+
 pub data Matches { names: List<Text>, is_exact: Bool }
 
 // Takes words in lower case. Returns the names that sound just like them, or else those that are

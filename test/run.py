@@ -204,6 +204,17 @@ def pauses_fill_a_transcript():
             editor.send(type="outcome", utterance=number, ok=True)
 
 
+def the_most_names_tie_where_slots_meet():
+    editor = Editor()
+    note = "\n\tone" * (MAX_TRANSCRIPT // 5 - 20)
+    editor.say(*["comment" + " twenty one" * 6 + note] * 32)
+    editor.expect(type="ask_for_names")
+    names = [f"someName{i:06}" for i in range(MAX_LINE // 17 - 100)]
+    tied = ["_" * lead + "21" * count for count in range(6, 0, -1) for lead in range(1, 6)]
+    editor.send(type="names", utterance=1, names=names + ["_20"] + tied)
+    editor.expect(type="action", arguments={"name": tied[0], "note": note})
+
+
 def the_most_names_meet_the_most_faint_rivals():
     editor = Editor()
     faint = [f"rename w{i} " + "to " * 12 + "end" for i in range(30)] + ["delete user count"]
@@ -238,7 +249,11 @@ def larger_input_is_refused():
 
 def main():
     bad_grammars_are_refused()
-    arguments = [PROGRAM, "--port", PORT, "--grammar", GRAMMAR]
+    grammar = json.loads(GRAMMAR.read_text())
+    comment = {"action": "comment", "say": ["comment {name:name} {note:text}"]}
+    grammar["commands"].append({**comment, "destructive": False, "changes_context": False})
+    Path("with_comment.json").write_text(json.dumps(grammar))
+    arguments = [PROGRAM, "--port", PORT, "--grammar", "with_comment.json"]
     server = subprocess.Popen(arguments, stdout=subprocess.PIPE, text=True)
     try:
         assert server.stdout.readline() == f"listening on 127.0.0.1:{PORT}\n"
@@ -257,6 +272,7 @@ def main():
             the_longest_chain_runs_or_is_scratched,
             joiners_fill_a_transcript,
             pauses_fill_a_transcript,
+            the_most_names_tie_where_slots_meet,
             the_most_names_meet_the_most_faint_rivals,
             the_longest_chains_are_faint,
             larger_input_is_refused,
