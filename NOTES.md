@@ -5,6 +5,9 @@
   A new name's slot doesn't take "that" alone, so by the letter of the rule for cutting there would be
   no cut, and `size` would be renamed to `thatThenSave` unasked. The cost is that no new name can start
   with "that" and a joiner.
+- **Should a refused new name still cast doubt on another way to divide the words?** Here it doesn't,
+  since it's no reading. With `time` and `timeToLive` in scope, "rename time to live to 2" renames `time`
+  to `liveTo2` unasked.
 
 ## Rules that must always hold
 1. My actions happen in the order that I spoke them, and none happens twice.
@@ -15,7 +18,8 @@
    it cancels never runs.
 5. Nothing that I say vanishes: chained or not, each number gets exactly one final reply.
 6. A command only names something that my editor told the server about.
-7. A number that I speak in a name means that number, and never another.
+7. A number that I speak in a name means that number, and never another. This has the limits that
+   README.md gives.
 8. If a spelled-out name and one with digits both fit, I'm asked before either is destroyed, whether
    the recognizer wrote my number in words or in digits. This has the limits that README.md gives.
 9. No step of a chain runs unless every step before it has worked.
@@ -38,20 +42,20 @@
 - A reading's score is its transcript's confidence, less 0.15 for each name that's only close.
 - A phrase needs each dash, bracket or "#" that it has, as in "ls -l" or "#define". It only needs a
   quote, an ellipsis or sentence punctuation that's apart from the word before it, and that isn't a
-  quote around a word. Symbols with no letter or digit, such as "->", are one word.
+  quote around a word.
 - Only pauses and closing marks are joined to the word before dictation. So "type—(a)" inserts "(a)",
   and "type—# a" inserts "# a".
-- A name matches exactly whatever its case, separators and spacing, unless a separator splits a
-  number, or is missing at her point. Curly quotes, long dashes and "…" are separators too, and are
-  left out of a new name.
+- A name matches exactly whatever its case (but for a Turkish ı), separators and spacing, unless a
+  separator splits a number, or is missing at her point. Curly quotes, long dashes and "…" are
+  separators too, and are left out of a new name.
 - Only if no name matches exactly, one is close if she said whole words from it ("count" for
   `userCount`), or four or more letters with one of them wrong, added or missing.
 - A wrong letter isn't forgiven in digits that she said, or if it turns one spelled-out number into
   another. So "item 2" doesn't find `item`, but "item for" finds `itemFour`.
 - A leading zero only counts after a point or another number: "agent 007" also matches `agent7`, but
   "20 07" is 2007 and never 207.
-- Punctuation in a spoken name counts as a space, as in "utf-eight", except for a point straight
-  before a digit. So "1 .5" is read as "1.5", but "1. 5" and "1 . 5" as "1 5".
+- Punctuation in a spoken name counts as a space, as in "utf-eight", except for a minus, or a point
+  straight before a digit. So "1 .5" is read as "1.5", but "1. 5" and "1 . 5" as "1 5".
 - Such a point starts her number unless it follows one, in digits or in words. So "alpha.5" is only
   close to `alpha5`, as "alpha .5" is, but "gain one .5" matches `gain1_5` exactly.
 - In a new name, such a point has to follow a digit. So "gain 1 .5" makes `gain1_5`, and "alpha.5" and
