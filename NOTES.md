@@ -6,8 +6,8 @@
   no cut, and `size` would be renamed to `thatThenSave` unasked. The cost is that no new name can start
   with "that" and a joiner.
 - **Should a refused new name still cast doubt on another way to divide the words?** Here it doesn't,
-  since it's no reading. With `time` and `timeToLive` in scope, "rename time to live to 2" renames `time`
-  to `liveTo2` unasked.
+  since it's no reading. With `time` and `timeToLive` in scope, "rename time to live to 2" renames
+  `time` to `liveTo2` unasked.
 
 ## Rules that must always hold
 1. My actions happen in the order that I spoke them, and none happens twice.
@@ -42,7 +42,7 @@
 - A reading's score is its transcript's confidence, less 0.15 for each name that's only close.
 - A phrase needs each dash, bracket or "#" that it has, as in "ls -l" or "#define". It only needs a
   quote, an ellipsis or sentence punctuation that's apart from the word before it, and that isn't a
-  quote around a word.
+  quote around a word. If the grammar has both "zoom" and "zoom -", then "zoom -" is a tie.
 - Only pauses and closing marks are joined to the word before dictation. So "type—(a)" inserts "(a)",
   and "type—# a" inserts "# a".
 - A name matches exactly whatever its case (but for a Turkish ı), separators and spacing, unless a
