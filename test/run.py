@@ -2,6 +2,7 @@
 """Tries the built server on real sockets, at the largest sizes and with many editors."""
 import json
 import os
+import re
 import socket
 import subprocess
 import time
@@ -9,7 +10,8 @@ from concurrent.futures import ThreadPoolExecutor
 from pathlib import Path
 
 PROGRAM, PORT = os.environ["PROGRAM"], os.environ["PORT"]
-GRAMMAR = Path(__file__).resolve().parent.parent / "grammar.json"
+PROJECT = Path(__file__).resolve().parent.parent
+GRAMMAR = PROJECT / "grammar.json"
 MAX_LINE = 1 << 20
 MAX_TRANSCRIPT = 8 << 10
 
@@ -51,6 +53,16 @@ def bad_grammars_are_refused():
         arguments = [PROGRAM, "--port", PORT, "--grammar", "bad.json"]
         ended = subprocess.run(arguments, capture_output=True, text=True, timeout=30)
         assert ended.returncode == 2 and complaint in ended.stderr, ended
+
+
+def the_readme_examples_run_as_shown():
+    readme = (PROJECT / "README.md").read_text(encoding="utf-8")
+    examples = re.findall(r"```sh\n([^`]*)```\s*```json\n([^`]*)```", readme)
+    assert examples
+    for command, replies in examples:
+        arguments = ["sh", "-c", command.replace("7300", PORT)]
+        ended = subprocess.run(arguments, capture_output=True, text=True, timeout=30)
+        assert ended.stdout == replies, ended
 
 
 def many_editors_answer_in_reverse():
@@ -258,6 +270,7 @@ def main():
     try:
         assert server.stdout.readline() == f"listening on 127.0.0.1:{PORT}\n"
         for check in [
+            the_readme_examples_run_as_shown,
             many_editors_answer_in_reverse,
             the_most_names_meet_the_most_readings,
             the_shortest_names_fill_a_line,
