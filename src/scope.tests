@@ -133,7 +133,7 @@ fn edit_distance(a: [Char], b: [Char]) -> Int {
   row[b.size]
 }
 
-// The rule in NOTES.md, for words with no numbers in them.
+// The rule in README.md, for words with no numbers in them.
 fn is_close_in_model(said: Str, name: [Text]) -> Bool {
   for first in 0..name.size {
     for end in first + 1..=name.size {

@@ -22,7 +22,7 @@ spec fn are_in_spoken_order(acts: [Act]) -> Bool {
   }
 }
 
-// Rule 2: a command waits for those that it depends on.
+// Rule 2: a command waits for those that it depends on, and a step for those before it.
 
 spec fn may_change_context(parses: [Parse]) -> Bool {
   any parse in parses { parse.command.changes_context }
@@ -92,6 +92,20 @@ spec fn are_released_in_order(running: [Running], released: [Utterance<Progress>
         done.number == sent.number
           and sent.changes_context == may_change_context(done.work.said.parses)
           and (sent.is_doubtful or done.work.stage is :ready(_, false))
+      }
+    }
+}
+
+// Whether the numbers that the editor was told of are that chain's, and none acted out of turn.
+spec fn runs_in_turn(chain: Chain, line: Sequence<Progress>) -> Bool {
+  end = chain.utterance + chain.steps
+  end <= line.spoken + 1
+    and (every queued in line.unfinished {
+      if chain.utterance <= queued.number < end { queued.first_step == chain.utterance }
+    })
+    and every done in line.acted {
+      if done.number < end {
+        every number in chain.utterance..done.number { line.worked.has(number) }
       }
     }
 }
@@ -213,7 +227,7 @@ spec fn awaits_only_open(
   }
 }
 
-// Rules 3, 6 and 8: an action names only what the editor gave, and she's asked if there's doubt.
+// Rules 3 and 6: an action names only what the editor gave, and she's asked if there's doubt.
 
 // Whether an utterance's stage follows from what she said and what the editor has answered.
 spec fn is_justified(
@@ -329,20 +343,4 @@ spec fn gives_answer(request: Request, answer: Request, commands: Grammar) -> Bo
   } else {
     identical(answer, request)
   }
-}
-
-// Rule 9: no step of a chain runs unless every step before it has worked.
-
-// Whether the numbers that the editor was told of are that chain's, and none acted out of turn.
-spec fn runs_in_turn(chain: Chain, line: Sequence<Progress>) -> Bool {
-  end = chain.utterance + chain.steps
-  end <= line.spoken + 1
-    and (every queued in line.unfinished {
-      if chain.utterance <= queued.number < end { queued.first_step == chain.utterance }
-    })
-    and every done in line.acted {
-      if done.number < end {
-        every number in chain.utterance..done.number { line.worked.has(number) }
-      }
-    }
 }
