@@ -1,14 +1,9 @@
-import json
+import ./grammar { Definition }
+import ./sample
 
-const sample_grammar: [u8] = embed "../grammar.json"
-
-// Describes each step by its parses' actions and scores, with a "?" after each guess. `phrases` are
-// more ways to say "save".
-fn steps_of(transcripts: [(Str, F64)], phrases: List<Text> = []) -> List<Text> {
-  var source = json.decode_strict<grammar.Source>(sample_grammar)
-  source.commands[0].say.extend(phrases)
-  heard = transcripts.map(((text, confidence)) => Transcript { text, confidence })
-  chain = read(grammar.compile(source), heard) else return []
+// Describes each step by its parses' actions and scores, with a "?" after each guess.
+fn steps_of(heard: [(Str, F64)], extra: [Definition] = []) -> List<Text> {
+  chain = read(sample.compiled(extra), sample.transcripts(heard)) else return []
   chain.steps.map(parses => parses.map(describe).join(", "))
 }
 
@@ -24,7 +19,7 @@ test "a transcript is understood only if every piece fits" {
 
 test "a piece that's a built-in phrase never fits" {
   said = each("save then scratch that", "save then choose two", "choose two then save")
-  expect steps_of([(said, 0.9)], [`{words:snake}`]).is_empty()
+  expect steps_of([(said, 0.9)], [sample.command("extra", `{words:snake}`)]).is_empty()
 }
 
 test "the likeliest understood transcript, or the first of equals, sets the number of steps" {

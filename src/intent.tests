@@ -1,17 +1,4 @@
-import json
-
-const sample_grammar: [u8] = embed "../grammar.json"
-
-// `phrases` are more ways to say the sample grammar's last command, which is destructive.
-fn hear(transcripts: [(Str, F64)], phrases: List<Text> = [], floor: F64 = 0.0) -> Intent {
-  var source = json.decode_strict<grammar.Source>(sample_grammar)
-  source.commands[source.commands.size - 1].say.extend(phrases)
-  source.min_confidence = floor
-  recognize(
-    grammar.compile(source),
-    transcripts.map(((text, confidence)) => Transcript { text, confidence }),
-  )
-}
+import ./sample { hear }
 
 expect hear([("Scratch that!", 0.9)]) is :scratch(false)
 expect hear([("scratch the", 0.9), ("scratch that", 0.1)]) is :scratch(true)
@@ -84,16 +71,18 @@ test "no phrase in the grammar changes what a built-in one means, or how it comp
     `scratch {words:text}`,
     `{verb:camel} that`,
   )
+  extra = sample.command("extra", phrase, destructive: true)
   for rival in built_in_phrases + ["save", "good morning"] {
     for confidence in [0.0, 0.39, 0.4, 0.45, 0.46, 0.9] {
       transcripts: List<(Str, F64)> = [(said, 0.4), (rival, confidence)]
-      expect hear(transcripts, [phrase]) == hear(transcripts)
+      expect hear(transcripts, [extra]) == hear(transcripts)
     }
   }
 }
 
 test "a catch-all phrase takes the other transcripts, and never a built-in one" {
-  (said, catch_all) = (each(built_in_phrases), each(`{words:text}`, `{name:name}`, `{name:snake}`))
+  (said, phrase) = (each(built_in_phrases), each(`{words:text}`, `{name:name}`, `{name:snake}`))
+  catch_all = sample.command("extra", phrase, destructive: true)
   expect hear([(said, 0.9)], [catch_all]) == hear([(said, 0.9)])
   expect hear([(said, 0.5), ("shoes too", 0.48)], [catch_all]) is :unclear | :scratch(true)
   expect hear([(said, 0.5), ("shoes too", 0.9)], [catch_all])
@@ -236,7 +225,7 @@ table Keystroke | text: Str {
 
 // Returns each text that the last step may insert. `phrase` is added to the grammar.
 fn dictations(said: Str, phrase: Str) -> List<Text> {
-  :command(steps) = hear([(said, 0.9)], [phrase]) else return []
+  :command(steps) = hear([(said, 0.9)], [sample.command("extra", phrase)]) else return []
   steps[steps.size - 1].parses.filter_map(parse => {
     slot = try parse.slots.last()
     if slot.label == "rest" and slot.content is :value(:text(text)) { copy text } else { none }

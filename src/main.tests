@@ -2,37 +2,27 @@
 import json
 import tasks
 import server/scenarios { checkpoint, send_sigterm, wait, write_bytes }
+import ./grammar { Definition }
+import ./sample
 
 with scenarios
 
-const sample_grammar: [u8] = embed "../grammar.json"
+fn with_server(scene: fn()) { with_grammar(sample.file, scene) }
 
-fn with_server(scene: fn()) { with_grammar(sample_grammar, scene) }
+fn with_commands(extra: [Definition], scene: fn()) {
+  with_grammar(json.encode(sample.source(extra)), scene)
+}
 
-// The sample grammar, with a last command that takes any transcript as dictation.
-fn with_dictation(scene: fn()) { with_command("dictate", `{words:text}`, false, scene) }
+// The last command takes any transcript as dictation.
+fn with_dictation(scene: fn()) {
+  with_commands([sample.command("dictate", `{words:text}`)], scene)
+}
 
 fn with_comments(destructive: Bool, scene: fn()) {
-  with_command("comment", `comment {name:name} {note:text}`, destructive, scene)
+  with_commands([sample.command("comment", `comment {name:name} {note:text}`, destructive)], scene)
 }
 
-fn with_command(name: Str, phrase: Str, destructive: Bool, scene: fn()) {
-  var source = json.decode_strict<grammar.Source>(sample_grammar)
-  source.commands.push(grammar.Definition {
-    action: name,
-    say: [phrase],
-    destructive,
-    changes_context: true,
-  })
-
-  with_grammar(json.encode(source), scene)
-}
-
-// The sample grammar with another floor, or with none.
-fn with_floor(floor: F64?, scene: fn()) {
-  field = if floor is some(value) { ",\"min_confidence\":{value}" } else { "" }
-  with_grammar(sample_grammar.utf8_lossy().replace(",\n  \"min_confidence\": 0.2", field), scene)
-}
+fn with_no_floor(scene: fn()) { with_grammar(sample.file_without("min_confidence"), scene) }
 
 fn with_grammar(contents: [u8], scene: fn()) {
   scenarios.run(
@@ -716,7 +706,7 @@ test "that doesn't reach back past a command that may have been taken for scratc
     [("describe hat", 0.52), ("scratch that", 0.48)],
     [("the scribe hat", 0.9), ("scratch that", 0.05)],
   )
-  with_floor(none, () => {
+  with_no_floor(() => {
     _ = say("declare width")
     _ = report_subject(1, "width")
     expect send(utterance(heard)) == [dropped(2, "nothing_to_scratch")]
@@ -908,8 +898,7 @@ test "a name may start with a joiner" {
 }
 
 test "a grammar with no joiners has no chains" {
-  sample = sample_grammar.utf8_lossy()
-  with_grammar(sample.cut_text(",\n  \"joiners\"").0 + "}", () => {
+  with_grammar(sample.file_without("joiners"), () => {
     expect say("declare total then save") == [action(1, "declare", `{"name":"totalThenSave"}`)]
   })
 }
@@ -1059,13 +1048,13 @@ test "a confidence is rounded before it's compared with the floor" {
 }
 
 test "with no floor, nothing is faint" {
-  with_floor(none, () => {
+  with_no_floor(() => {
     expect send(utterance([("save", 0.0)])) == [action(1, "save")]
   })
 }
 
 test "with a floor of 1, only a certain transcript counts" {
-  with_floor(1.0, () => {
+  with_grammar(json.encode(sample.source(floor: 1.0)), () => {
     expect send(utterance([("save", 1.0)])) == [action(1, "save")]
     expect say("save") == [dropped(2, "too_faint")]
   })

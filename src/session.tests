@@ -1,10 +1,8 @@
 // Random conversations, watched by a listener who knows only the rules and the messages.
-import json
 import random
 import ./actions { Value }
+import ./sample
 import ./speaker { Candidate, Heard, Likelihood, Phrase, Purpose, Verdict }
-
-const sample_grammar: [u8] = embed "../grammar.json"
 
 type Candidates = List<Candidate> where it.size <= 4
 
@@ -58,11 +56,7 @@ type Watcher {
   scratched_chains: Int = 0,
 }
 
-fn sample_with_floor(floor: Int) -> Grammar {
-  var source = json.decode_strict<grammar.Source>(sample_grammar)
-  source.min_confidence = F64(floor) / 1000.0
-  grammar.compile(source)
-}
+fn sample_with_floor(floor: Int) -> Grammar { sample.compiled(floor: F64(floor) / 1000.0) }
 
 fn Watcher.new(floor: Int = 0) -> Watcher {
   Watcher { commands: sample_with_floor(floor), floor, session: Session(), now: Clock.monotonic() }
@@ -398,7 +392,7 @@ fn runs_unasked(edit session: Session, commands: Grammar, said: [Candidate]) -> 
 
 // This doesn't rely on the model either. It asks a server in which every command is destructive.
 test "that is destroyed unasked just if the command before could have destroyed it unasked" {
-  var source = json.decode_strict<grammar.Source>(sample_grammar)
+  var source = sample.source()
   commands = grammar.compile(source)
   for edit definition in source.commands { definition.destructive = true }
   all_destructive = grammar.compile(source)
@@ -452,7 +446,7 @@ fn unasked_deletions(commands: Grammar, said: [Candidate], subject: Text? = none
 
 // This states the harm too.
 test "if two chains tie, a step destroys something unasked only if both would have it do so" {
-  commands = grammar.compile(json.decode_strict<grammar.Source>(sample_grammar))
+  commands = sample.compiled()
   var chains: List<List<Phrase>> = [[]]
   for at in 0..13 {
     for phrase in [Phrase.save, Phrase.delete, Phrase.delete_number] {
