@@ -2,6 +2,11 @@
 import json
 import tasks
 import server/scenarios { checkpoint, send_sigterm, wait, write_bytes }
+import ./editor {
+  action, asks_for_names, bad_choice, chain, choice, choose, chose, deletion, dropped, give_names,
+  insertion, listen, note_on, replies, replies_among, report, report_subject, say, say_at_choice,
+  scratched, send, send_at_choice, utterance, which_comment, which_to_delete,
+}
 import ./grammar { Definition }
 import ./sample
 
@@ -33,87 +38,16 @@ fn with_grammar(contents: [u8], scene: fn()) {
   )
 }
 
-// Sends a line as the named editor, and returns the lines that come back.
-fn send(line: Str, editor: Str = "editor") -> List<Text> {
-  replies(write_bytes(editor, "{line}\n", 200ms))
+fn open_choice_with_dictation() {
+  dictation = `{"action":"dictate","arguments":{"words":"delete size"}}`
+  expect replies_among("delete size", ["size", "SIZE"])
+    == [choice(1, [deletion("size"), deletion("SIZE"), dictation])]
 }
 
-// Returns the lines that the server sends by itself within this time.
-fn listen(limit: Duration) -> List<Text> { replies(write_bytes("editor", "", limit)) }
-
-fn replies(reply: scenarios.Reply) -> List<Text> {
-  reply.bytes().utf8_lossy().lines().map(line => copy line)
-}
-
-fn utterance(transcripts: [(Str, F64)]) -> Text {
-  list = transcripts.map(
-    ((text, confidence)) => "\{\"text\":{json.quote(text)},\"confidence\":{confidence}}"
-  )
-  `{"type":"utterance","transcripts":[` + list.join(",") + "]}"
-}
-
-fn say(text: Str) -> List<Text> { send(utterance([(text, 0.9)])) }
-
-// Speaks while the choice for utterance `showing` is on the screen.
-fn say_at_choice(showing: Int, text: Str) -> List<Text> { send_at_choice(showing, [(text, 0.9)]) }
-
-fn send_at_choice(showing: Int, transcripts: [(Str, F64)]) -> List<Text> {
-  send(utterance(transcripts).replace(`"transcripts"`, "\"showing\":{showing},\"transcripts\""))
-}
-
-fn give_names(number: Int, names: List<Text>) -> List<Text> {
-  send("\{\"type\":\"names\",\"utterance\":{number},\"names\":{json.encode(names)}}")
-}
-
-fn asks_for_names(number: Int) -> Text { "\{\"type\":\"ask_for_names\",\"utterance\":{number}}" }
-
-fn choose(number: Int, option: Int) -> List<Text> {
-  send("\{\"type\":\"choose\",\"utterance\":{number},\"option\":{option}}")
-}
-
-fn report(number: Int, ok: Bool) -> List<Text> {
-  send("\{\"type\":\"outcome\",\"utterance\":{number},\"ok\":{ok}}")
-}
-
-fn report_subject(number: Int, subject: Str) -> List<Text> {
-  send("\{\"type\":\"outcome\",\"utterance\":{number},\"ok\":true,\"subject\":\"{subject}\"}")
-}
-
-fn bad_choice(number: Int, option: Int) -> Text {
-  "\{\"type\":\"bad_choice\",\"utterance\":{number},\"option\":{option}}"
-}
-
-fn choice(number: Int, options: List<Text>) -> Text {
-  "\{\"type\":\"choice\",\"utterance\":{number},\"options\":[{options.join(",")}]}"
-}
-
-fn deletion(name: Str) -> Text {
-  "\{\"action\":\"delete\",\"arguments\":\{\"name\":\"{name}\"}}"
-}
-
-// A choice of which of these names to delete.
-fn which_to_delete(number: Int, names: [Str]) -> Text { choice(number, names.map(deletion)) }
-
-fn action(number: Int, name: Str, arguments: Str = "\{}") -> Text {
-  "\{\"type\":\"action\",\"utterance\":{number},\"action\":\"{name}\",\"arguments\":{arguments}}"
-}
-
-fn insertion(number: Int, text: Str) -> Text {
-  action(number, "insert", "\{\"text\":{json.quote(text)}}")
-}
-
-fn dropped(number: Int, reason: Str) -> Text {
-  "\{\"type\":\"dropped\",\"utterance\":{number},\"reason\":\"{reason}\"}"
-}
-
-fn chain(number: Int, steps: Int) -> Text {
-  "\{\"type\":\"chain\",\"utterance\":{number},\"steps\":{steps}}"
-}
-
-// The replies when utterance `number` cancels this many steps, from `canceled` on.
-fn scratched(number: Int, canceled: Int, steps: Int = 1) -> List<Text> {
-  List.filled_by(steps, at => dropped(canceled + at, "scratched"))
-    + ["\{\"type\":\"scratched\",\"utterance\":{number},\"canceled\":{canceled}}"]
+fn open_choice_in_chain() {
+  expect say("describe size then delete that then save") == [chain(1, 3), asks_for_names(1)]
+  expect give_names(1, ["size", "SIZE"]) == [action(1, "describe", `{"name":"size"}`)]
+  expect report_subject(1, "size") == [which_to_delete(2, ["size"])]
 }
 
 test "each utterance is numbered, whether or not it's understood" {
@@ -185,12 +119,6 @@ test "the names in scope settle which transcript was meant, and how it divides" 
   })
 }
 
-// Returns the replies to a connection's first utterance, once the editor has given these names.
-fn replies_among(text: Str, names: List<Text>) -> List<Text> {
-  expect say(text) == [asks_for_names(1)]
-  give_names(1, names)
-}
-
 test "twenty one in a name is 21" {
   with_server(() => {
     expect replies_among("delete test twenty one", ["test20", "test201", "test21"])
@@ -213,12 +141,6 @@ test "a name's number ends with its slot" {
     expect replies_among("rename read int thirty two to read word", ["readInt16", "readInt32"])
       == [action(1, "rename", `{"from":"readInt32","to":"readWord"}`)]
   })
-}
-
-fn note_on(name: Str, note: Str) -> Text { "\{\"name\":\"{name}\",\"note\":\"{note}\"}" }
-
-fn which_comment(notes: [Text]) -> Text {
-  choice(1, notes.map(note => "\{\"action\":\"comment\",\"arguments\":{note}}"))
 }
 
 test "a number isn't cut in two where slots meet" {
@@ -485,32 +407,21 @@ test "a choice can be answered by voice, but only the one that she saw" {
     expect say("choose two") == [dropped(2, "no_such_option")]
     expect say_at_choice(1, "choose three") == [dropped(3, "no_such_option")]
     expect say("delete width").is_empty()
-    expect say_at_choice(1, "choose two") == [
-      `{"type":"chose","utterance":5,"choice":1,"option":2}`,
-      action(1, "delete", `{"name":"SIZE"}`),
-    ]
+    expect say_at_choice(1, "choose two")
+      == [chose(5, 1, 2), action(1, "delete", `{"name":"SIZE"}`)]
 
     _ = report(1, true)
     expect give_names(4, ["width", "WIDTH"]) == [which_to_delete(4, ["width", "WIDTH"])]
     expect say_at_choice(1, "choose two") == [dropped(6, "no_such_option")]
-    expect say_at_choice(4, "choose none")
-      == [`{"type":"chose","utterance":7,"choice":4,"option":0}`, dropped(4, "declined")]
+    expect say_at_choice(4, "choose none") == [chose(7, 4, 0), dropped(4, "declined")]
   })
-}
-
-fn open_choice_with_dictation() {
-  dictation = `{"action":"dictate","arguments":{"words":"delete size"}}`
-  expect replies_among("delete size", ["size", "SIZE"])
-    == [choice(1, [deletion("size"), deletion("SIZE"), dictation])]
 }
 
 test "an option can be picked by voice when the grammar takes any words" {
   with_dictation(() => {
     open_choice_with_dictation()
-    expect say_at_choice(1, "choose two") == [
-      `{"type":"chose","utterance":2,"choice":1,"option":2}`,
-      action(1, "delete", `{"name":"SIZE"}`),
-    ]
+    expect say_at_choice(1, "choose two")
+      == [chose(2, 1, 2), action(1, "delete", `{"name":"SIZE"}`)]
   })
 }
 
@@ -951,19 +862,11 @@ test "after a chain, that means the subject of its last step" {
   })
 }
 
-fn open_choice_in_chain() {
-  expect say("describe size then delete that then save") == [chain(1, 3), asks_for_names(1)]
-  expect give_names(1, ["size", "SIZE"]) == [action(1, "describe", `{"name":"size"}`)]
-  expect report_subject(1, "size") == [which_to_delete(2, ["size"])]
-}
-
 test "doubt goes from one step to the next, and the chain goes on after her choice" {
   with_server(() => {
     open_choice_in_chain()
-    expect say_at_choice(2, "choose one") == [
-      `{"type":"chose","utterance":4,"choice":2,"option":1}`,
-      action(2, "delete", `{"name":"size"}`),
-    ]
+    expect say_at_choice(2, "choose one")
+      == [chose(4, 2, 1), action(2, "delete", `{"name":"size"}`)]
 
     expect report(2, true) == [action(3, "save")]
   })
@@ -1083,10 +986,8 @@ test "a faint built-in phrase leaves a choice open" {
     expect replies_among("Delete size", ["size", "SIZE"]) == [which_to_delete(1, ["size", "SIZE"])]
     expect send(utterance([("Scratch that", 0.1)])) == [dropped(2, "too_faint")]
     expect send_at_choice(1, [("choose one", 0.1)]) == [dropped(3, "too_faint")]
-    expect say_at_choice(1, "Choose two") == [
-      `{"type":"chose","utterance":4,"choice":1,"option":2}`,
-      action(1, "delete", `{"name":"SIZE"}`),
-    ]
+    expect say_at_choice(1, "Choose two")
+      == [chose(4, 1, 2), action(1, "delete", `{"name":"SIZE"}`)]
   })
 }
 
