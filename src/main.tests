@@ -1,4 +1,5 @@
 // These tests run the real main, with the sample grammar, on a simulated network and clock.
+// editor.tests plays the editor.
 import json
 import tasks
 import server/scenarios { checkpoint, send_sigterm, wait, write_bytes }
@@ -11,6 +12,8 @@ import ./grammar { Definition }
 import ./sample
 
 with scenarios
+
+// ---- Setting the scene ----
 
 fn with_server(scene: fn()) { with_grammar(sample.file, scene) }
 
@@ -49,6 +52,8 @@ fn open_choice_in_chain() {
   expect give_names(1, ["size", "SIZE"]) == [action(1, "describe", `{"name":"size"}`)]
   expect report_subject(1, "size") == [which_to_delete(2, ["size"])]
 }
+
+// ---- Commands and their slots ----
 
 test "each utterance is numbered, whether or not it's understood" {
   with_server(() => {
@@ -119,6 +124,8 @@ test "the names in scope settle which transcript was meant, and how it divides" 
   })
 }
 
+// ---- Numbers in names ----
+
 test "twenty one in a name is 21" {
   with_server(() => {
     expect replies_among("delete test twenty one", ["test20", "test201", "test21"])
@@ -157,17 +164,6 @@ test "a name with half of her number is only close" {
     ("Comment test twenty is flaky", action(1, "comment", note_on("test20", "is flaky"))),
   )
   with_comments(true, () => { expect replies_among(said, ["test20"]) == [reply] })
-}
-
-test "a tie between two ways to fill a phrase goes to the editor's first name" {
-  names: List<Text> = each(["userCount", "user"], ["user", "userCount"])
-  notes =
-    names.map(name => note_on(name, if name == "user" { "count is stale" } else { "is stale" }))
-  destructive = each(false, true)
-  with_comments(destructive, () => {
-    expect replies_among("comment user count is stale", names)
-      == [if destructive { which_comment(notes) } else { action(1, "comment", notes[0]) }]
-  })
 }
 
 test "a name's number can be said whole or in parts" {
@@ -289,19 +285,7 @@ test "part of a name with a number is a guess" {
   })
 }
 
-test "curly quotes and an ellipsis don't end up in a new name" {
-  with_server(() => {
-    expect replies_among("rename count to {each("“total”", "total…")}", ["count"])
-      == [action(1, "rename", `{"from":"count","to":"total"}`)]
-  })
-}
-
-test "a curly apostrophe or a long dash doesn't hide a name" {
-  (said, name) = each(("user’s count", "usersCount"), ("test twenty–one", "test21"))
-  with_server(() => {
-    expect replies_among("delete {said}", [name]) == [action(1, "delete", "\{\"name\":\"{name}\"}")]
-  })
-}
+// ---- New names ----
 
 test "a new name keeps its number in words" {
   with_server(() => {
@@ -338,6 +322,8 @@ test "what can't be a new name isn't understood" {
   })
 }
 
+// ---- Spoken order ----
+
 test "names are asked for concurrently, and the actions keep their order" {
   with_server(() => {
     expect say("describe width") == [asks_for_names(1)]
@@ -372,6 +358,8 @@ test "names that weren't asked for, or were already given, are ignored" {
   })
 }
 
+// ---- Ties and choices ----
+
 test "a destructive tie asks first, and later actions wait for the answer" {
   with_server(() => {
     expect say("delete user count") == [asks_for_names(1)]
@@ -397,6 +385,17 @@ test "transcripts that are just 0.05 apart tie, even with four decimal places" {
   with_server(() => {
     _ = send(utterance([("delete cash", 0.5505), ("delete cache", 0.5005)]))
     expect give_names(1, ["cash", "cache"]) == [which_to_delete(1, ["cash", "cache"])]
+  })
+}
+
+test "a tie between two ways to fill a phrase goes to the editor's first name" {
+  names: List<Text> = each(["userCount", "user"], ["user", "userCount"])
+  notes =
+    names.map(name => note_on(name, if name == "user" { "count is stale" } else { "is stale" }))
+  destructive = each(false, true)
+  with_comments(destructive, () => {
+    expect replies_among("comment user count is stale", names)
+      == [if destructive { which_comment(notes) } else { action(1, "comment", notes[0]) }]
   })
 }
 
@@ -446,6 +445,8 @@ test "a choice is shown in its turn, and can't be answered sooner" {
   })
 }
 
+// ---- Guesses ----
+
 test "deleting on a guess is confirmed, even with only one reading" {
   with_server(() => {
     _ = say("delete count")
@@ -482,6 +483,8 @@ test "two chains don't mix into a deletion that neither asked for" {
   })
 }
 
+// ---- Scratching ----
+
 test "scratch that cancels the latest unfinished utterance, and no other" {
   with_server(() => {
     _ = say("describe width")
@@ -512,6 +515,8 @@ test "one editor can't scratch another's utterance" {
     expect give_names(1, ["width"]) == [action(1, "describe", `{"name":"width"}`)]
   })
 }
+
+// ---- Waiting for earlier commands ----
 
 test "names aren't asked for until every earlier change has worked" {
   with_server(() => {
@@ -544,6 +549,8 @@ test "a command that's dropped takes those that depend on it along" {
     expect give_names(1, ["total"]) == [dropped(1, "unknown_name"), dropped(2, "dependency_failed")]
   })
 }
+
+// ---- "That" ----
 
 test "that waits for the command before, and means its subject" {
   with_server(() => {
@@ -644,6 +651,8 @@ test "a that which means nothing doesn't fall back on a less likely name" {
   })
 }
 
+// ---- Punctuation ----
+
 test "that isn't taken for a variable, whatever punctuation is around it" {
   said = each(
     "delete that .",
@@ -732,6 +741,22 @@ test "a negative number or a range isn't a line number" {
   })
 }
 
+test "curly quotes and an ellipsis don't end up in a new name" {
+  with_server(() => {
+    expect replies_among("rename count to {each("“total”", "total…")}", ["count"])
+      == [action(1, "rename", `{"from":"count","to":"total"}`)]
+  })
+}
+
+test "a curly apostrophe or a long dash doesn't hide a name" {
+  (said, name) = each(("user’s count", "usersCount"), ("test twenty–one", "test21"))
+  with_server(() => {
+    expect replies_among("delete {said}", [name]) == [action(1, "delete", "\{\"name\":\"{name}\"}")]
+  })
+}
+
+// ---- Time limits and the backlog ----
+
 test "an editor has five seconds to give the names" {
   with_server(() => {
     _ = say("describe width")
@@ -771,6 +796,8 @@ test "only a hundred utterances may be open" {
     expect say("scratch that") == scratched(103, 102)
   })
 }
+
+// ---- Chains ----
 
 test "each step of a chain has its own number, and waits until the one before has worked" {
   with_server(() => {
@@ -933,6 +960,8 @@ test "a chain that doesn't fit whole is turned away with one number" {
   })
 }
 
+// ---- The floor ----
+
 test "an utterance is too faint if all that's understood of it is below the floor" {
   with_server(() => {
     expect send(utterance([("good morning", 0.95), ("undo", 0.02)])) == [dropped(1, "too_faint")]
@@ -1059,6 +1088,8 @@ test "a toss-up with a faint rival leaves the subject doubtful" {
     expect say("delete that") == [which_to_delete(2, ["size"])]
   })
 }
+
+// ---- The connection ----
 
 test "editors that speak at once each have their own sequence" {
   with_server(() => {
