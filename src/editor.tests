@@ -78,6 +78,10 @@ pub fn deletion(name: Str) -> Text {
   "\{\"action\":\"delete\",\"arguments\":\{\"name\":\"{name}\"}}"
 }
 
+pub fn renaming(from: Str, to: Str) -> Text {
+  "\{\"action\":\"rename\",\"arguments\":\{\"from\":\"{from}\",\"to\":\"{to}\"}}"
+}
+
 // A choice of which of these names to delete.
 pub fn which_to_delete(number: Int, names: [Str]) -> Text { choice(number, names.map(deletion)) }
 
@@ -105,6 +109,6 @@ pub fn scratched(number: Int, canceled: Int, steps: Int = 1) -> List<Text> {
 
 pub fn note_on(name: Str, note: Str) -> Text { "\{\"name\":\"{name}\",\"note\":\"{note}\"}" }
 
-pub fn which_comment(notes: [Text]) -> Text {
-  choice(1, notes.map(note => "\{\"action\":\"comment\",\"arguments\":{note}}"))
+pub fn which_comment(number: Int, notes: [Text]) -> Text {
+  choice(number, notes.map(note => "\{\"action\":\"comment\",\"arguments\":{note}}"))
 }

@@ -5,8 +5,8 @@ import tasks
 import server/scenarios { checkpoint, send_sigterm, wait, write_bytes }
 import ./editor {
   action, asks_for_names, bad_choice, chain, choice, choose, chose, deletion, dropped, give_names,
-  insertion, listen, note_on, replies, replies_among, report, report_subject, say, say_at_choice,
-  scratched, send, send_at_choice, utterance, which_comment, which_to_delete,
+  insertion, listen, note_on, renaming, replies, replies_among, report, report_subject, say,
+  say_at_choice, scratched, send, send_at_choice, utterance, which_comment, which_to_delete,
 }
 import ./grammar { Definition }
 import ./sample
@@ -124,6 +124,17 @@ test "the names in scope settle which transcript was meant, and how it divides" 
   })
 }
 
+test "a name slot blocks a fixed phrase until there's a subject" {
+  extra = [sample.command("copy", "copy that"), sample.command("copy_name", `copy {name:name}`)]
+  with_commands(extra, () => {
+    expect say("copy that") == [dropped(1, "nothing_to_refer_to")]
+    expect say("describe size") == [asks_for_names(2)]
+    expect give_names(2, ["size"]) == [action(2, "describe", `{"name":"size"}`)]
+    expect report_subject(2, "size").is_empty()
+    expect say("copy that") == [action(3, "copy")]
+  })
+}
+
 // ---- Numbers in names ----
 
 test "twenty one in a name is 21" {
@@ -160,7 +171,10 @@ test "a number isn't cut in two where slots meet" {
 
 test "a name with half of her number is only close" {
   (said, reply) = each(
-    ("comment test twenty one is flaky", which_comment([note_on("test20", "twenty one is flaky")])),
+    (
+      "comment test twenty one is flaky",
+      which_comment(1, [note_on("test20", "twenty one is flaky")]),
+    ),
     ("Comment test twenty is flaky", action(1, "comment", note_on("test20", "is flaky"))),
   )
   with_comments(true, () => { expect replies_among(said, ["test20"]) == [reply] })
@@ -285,6 +299,23 @@ test "part of a name with a number is a guess" {
   })
 }
 
+test "a number that's partly in digits is two numbers" {
+  with_server(() => {
+    expect replies_among("delete test twenty 1", ["test21", "test201"])
+      == [action(1, "delete", `{"name":"test201"}`)]
+  })
+}
+
+test "an and that a name lacks hides a tie, which digits don't" {
+  (said, reply) = each(
+    ("delete item one hundred and one", action(1, "delete", `{"name":"item101"}`)),
+    ("delete item 101", which_to_delete(1, ["itemOneHundredOne", "item101"])),
+  )
+  with_server(() => {
+    expect replies_among(said, ["itemOneHundredOne", "item101"]) == [reply]
+  })
+}
+
 // ---- New names ----
 
 test "a new name keeps its number in words" {
@@ -308,6 +339,8 @@ test "a new name keeps her points and the starts of her words" {
     ("declare HTTP server", "httpServer"),
     ("declare sha 2 56", "sha256"),
     ("Declare that one", "thatOne"),
+    ("Declare gain 1 .5", "gain1_5"),
+    ("New constant limit 1,000", "LIMIT_1_000"),
   )
   with_server(() => {
     expect say(said) == [action(1, "declare", "\{\"name\":\"{name}\"}")]
@@ -315,10 +348,41 @@ test "a new name keeps her points and the starts of her words" {
 }
 
 test "what can't be a new name isn't understood" {
-  said = each("Declare alpha .5", "declare offset -1", "declare 2 things", "rename size to that")
+  said = each(
+    "Declare alpha .5",
+    "declare gain one .5",
+    "declare offset -1",
+    "declare 2 things",
+    "declare that",
+    "rename size to that",
+  )
   with_server(() => {
     expect say(said) == [dropped(1, "not_understood")]
     expect say("{said} then save") == [dropped(2, "not_understood")]
+  })
+}
+
+test "in a new name, a capital after a capital or a digit doesn't start a word" {
+  (said, name) = each(("HTTPServer", "httpserver"), ("utf8Decoder", "utf8decoder"))
+  with_server(() => {
+    expect say("declare {said}") == [action(1, "declare", "\{\"name\":\"{name}\"}")]
+  })
+}
+
+test "a new name that starts with that can be followed by another command" {
+  with_server(() => {
+    expect say("declare that one then save")
+      == [chain(1, 2), action(1, "declare", `{"name":"thatOne"}`)]
+    expect report(1, true) == [action(2, "save")]
+  })
+}
+
+test "a refused new name is no rival to another way of dividing the words" {
+  both = choice(1, [renaming("time", "liveToExpiry"), renaming("timeToLive", "expiry")])
+  (last, reply) =
+    each(("expiry", both), ("2", action(1, "rename", `{"from":"time","to":"liveTo2"}`)))
+  with_server(() => {
+    expect replies_among("rename time to live to {last}", ["time", "timeToLive"]) == [reply]
   })
 }
 
@@ -395,7 +459,23 @@ test "a tie between two ways to fill a phrase goes to the editor's first name" {
   destructive = each(false, true)
   with_comments(destructive, () => {
     expect replies_among("comment user count is stale", names)
-      == [if destructive { which_comment(notes) } else { action(1, "comment", notes[0]) }]
+      == [if destructive { which_comment(1, notes) } else { action(1, "comment", notes[0]) }]
+  })
+}
+
+test "a step's options are in the order of their transcripts, and then of the editor's names" {
+  start = "save then comment user count is"
+  heard = utterance([("{start} old", 0.1), ("{start} stale", 0.9), ("{start} whole", 0.9)])
+  notes = [
+    note_on("userCount", "is stale"),
+    note_on("user", "count is stale"),
+    note_on("userCount", "is whole"),
+    note_on("user", "count is whole"),
+  ]
+  with_comments(true, () => {
+    expect send(heard) == [chain(1, 2), action(1, "save")]
+    expect report(1, true) == [asks_for_names(2)]
+    expect give_names(2, ["userCount", "user"]) == [which_comment(2, notes)]
   })
 }
 
@@ -468,6 +548,16 @@ test "a deletion is confirmed just if another transcript leads it by more than 0
   })
 }
 
+test "a deletion is confirmed if a transcript is over twice as likely, however small its lead" {
+  (asks, deletes) = (which_to_delete(1, ["size"]), action(1, "delete", `{"name":"size"}`))
+  (confidence, reply) = each((0.019, asks), (0.02, deletes))
+  with_no_floor(() => {
+    expect send(utterance([("good morning", 0.04), ("delete size", confidence)]))
+      == [asks_for_names(1)]
+    expect give_names(1, ["size"]) == [reply]
+  })
+}
+
 test "a harmless command runs even if another transcript leads it" {
   with_server(() => {
     expect send(utterance([("Save", 0.5), ("safe", 0.9)])) == [action(1, "save")]
@@ -513,6 +603,21 @@ test "one editor can't scratch another's utterance" {
     _ = say("describe width")
     expect send(utterance([("scratch that", 0.9)]), "other") == [dropped(1, "nothing_to_scratch")]
     expect give_names(1, ["width"]) == [action(1, "describe", `{"name":"width"}`)]
+  })
+}
+
+test "scratch that cancels nothing if it shares a breath with a command" {
+  with_server(() => {
+    expect say("delete size") == [asks_for_names(1)]
+    expect say("scratch that then delete sizes") == [dropped(2, "not_understood")]
+    expect give_names(1, ["size"]) == [action(1, "delete", `{"name":"size"}`)]
+  })
+}
+
+test "scratch that may end up in a new name" {
+  with_server(() => {
+    expect replies_among("Rename size to total scratch that", ["size"])
+      == [action(1, "rename", `{"from":"size","to":"totalScratchThat"}`)]
   })
 }
 
@@ -590,8 +695,7 @@ test "doubt outlasts a pause and a harmless command, and ends when she picks an 
     expect say("describe that") == [action(2, "describe", `{"name":"userCount"}`)]
     _ = report_subject(2, "userCount")
     wait(2h)
-    rename = `{"action":"rename","arguments":{"from":"userCount","to":"total"}}`
-    expect say("rename that to total") == [choice(3, [rename])]
+    expect say("rename that to total") == [choice(3, [renaming("userCount", "total")])]
     expect choose(3, 1) == [action(3, "rename", `{"from":"userCount","to":"total"}`)]
     _ = report_subject(3, "total")
     expect say("delete that") == [action(4, "delete", `{"name":"total"}`)]
@@ -752,6 +856,21 @@ test "a curly apostrophe or a long dash doesn't hide a name" {
   (said, name) = each(("user’s count", "usersCount"), ("test twenty–one", "test21"))
   with_server(() => {
     expect replies_among("delete {said}", [name]) == [action(1, "delete", "\{\"name\":\"{name}\"}")]
+  })
+}
+
+test "a minus straight after a pause is still a minus" {
+  with_server(() => {
+    expect replies_among("delete offset…-1", ["offset1"]) == [which_to_delete(1, ["offset1"])]
+  })
+}
+
+test "a phrase with a mark ties with the same phrase without it" {
+  (zoom_in, zoom_out) = (sample.command("zoom_in", "zoom"), sample.command("zoom_out", "zoom -"))
+  extra = each([zoom_in, zoom_out], [zoom_out, zoom_in])
+  with_commands(extra, () => {
+    expect say("Zoom -") == [action(1, extra[0].action)]
+    expect say("zoom") == [action(2, "zoom_in")]
   })
 }
 
@@ -932,11 +1051,10 @@ test "a piece of a transcript that isn't understood is still a rival" {
 }
 
 test "a rename is confirmed if it's unclear whether she said a joiner" {
-  rename_to = `{"action":"rename","arguments":{"from":"userCount","to":"_"}}`
   (confidence, is_chain, reply) = each(
-    (0.85, true, choice(1, [rename_to.replace("_", "total")])),
+    (0.85, true, choice(1, [renaming("userCount", "total")])),
     (0.84, true, action(1, "rename", `{"from":"userCount","to":"total"}`)),
-    (0.92, false, choice(1, [rename_to.replace("_", "totalThanSave")])),
+    (0.92, false, choice(1, [renaming("userCount", "totalThanSave")])),
   )
   with_server(() => {
     heard = utterance([

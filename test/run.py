@@ -41,12 +41,14 @@ def bad_grammars_are_refused():
     command = {"action": "go", "say": ["go {to:place}"], "destructive": False, "changes_context": True}
     misspelled = {**command, "say": ["go"], "need_context": True}
     sample = json.loads(GRAMMAR.read_text())
+    zooms = [{**command, "action": phrase, "say": [phrase]} for phrase in ["zoom", "zoom -"]]
     for bad, complaint in [
         ({"commands": [command]}, "has a slot that isn't"),
         ({"commands": [misspelled]}, "need_context"),
         ({**sample, "joiners": [" "]}, "has no words"),
         ({**sample, "joiners": ["after {n:number}"]}, "has a slot"),
         ({**sample, "joiners": ["to"]}, "go to line"),
+        ({**sample, "commands": sample["commands"] + zooms, "joiners": ["-"]}, "zoom -"),
         *[({**sample, "min_confidence": bad}, "min_confidence") for bad in [1.5, -0.1, "low", None]],
     ]:
         Path("bad.json").write_text(json.dumps(bad))
