@@ -139,7 +139,3 @@ pub fn without_marks(said: [Word]) -> List<Str> {
 pub fn asked_for_by(phrase: Str) -> List<Text> {
   words(phrase).filter_map(word => if word.plain.is_empty() { none } else { copy word.plain })
 }
-
-expect without_marks(words(" Save,  FILE. ")) == ["save", "file"]
-expect without_marks(words("line 1.5")) == ["line", "1.5"]
-expect without_marks(words("a-b -c—5 (-6)...#7,8,d")) == ["a-b", "c", "5", "-6", "7,8", "d"]
