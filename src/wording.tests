@@ -4,57 +4,44 @@ expect without_marks(words(" Save,  FILE. ")) == ["save", "file"]
 expect without_marks(words("line 1.5")) == ["line", "1.5"]
 expect without_marks(words("a-b -c—5 (-6)...#7,8,d")) == ["a-b", "c", "5", "-6", "7,8", "d"]
 
-// The ways in which a recognizer may dress up some words.
-fn punctuated(plain: Str) -> List<Text> {
-  var forms: List<Text> = ["\"{plain}.\"", "“{plain}”", "'{plain}'", "« {plain} »"]
-  for mark in [".", ",", ";", ":", "!", "?", "...", "…"] {
-    for gap in [mark, " {mark}"] {
-      forms.append([plain + gap, plain.replace(" ", "{gap} "), "{mark} {plain}"])
-    }
-  }
-
-  forms
-}
-
-test "a recognizer's punctuation never changes what's meant, outside dictation" {
-  plain = each(
-    "scratch that",
-    "choose two",
-    "save file",
-    "undo that",
-    "go to line forty two",
-    "declare user count",
-    "describe that",
-    "rename time to live to expiry",
-    "delete line 5",
-    "good morning",
-  )
-  for form in punctuated(plain) { expect hear([(form, 0.9)]) == hear([(plain, 0.9)]) }
-}
-
 const sayings: List<Text> = [
   "scratch that",
   "choose two",
+  "save file",
+  "undo that",
+  "go to line forty two",
+  "declare user count",
+  "describe that",
   "delete that",
+  "delete line 5",
   "delete line twenty-one",
   "delete line 1,204 then undo that",
+  "rename time to live to expiry",
   "rename time to live to expiry and then save file",
   "describe if-then-save",
   "declare a b c d e f g h i j k l then save",
   "good morning",
 ]
 
-table Pause | mark: Str {
-  no_mark   | " "
-  comma     | ","
-  em_dash   | "—"
-  en_dash   | "–"
-  hyphen    | "-"
-  hyphens   | "--"
-  rule      | "----"
-  ellipsis  | "…"
-  points    | "..."
-  more      | "....."
+fn means_the_same(said: Str, plain: Str) -> Bool { hear([(said, 0.9)]) == hear([(plain, 0.9)]) }
+
+// What a recognizer may write between two words. Only a pause divides them without a space.
+table Punctuation | mark: Str | is_pause: Bool {
+  space           | " "       | true
+  comma           | ","       | true
+  em_dash         | "—"       | true
+  en_dash         | "–"       | true
+  hyphen          | "-"       | true
+  hyphens         | "--"      | true
+  rule            | "----"    | true
+  ellipsis        | "…"       | true
+  points          | "..."     | true
+  more            | "....."   | true
+  period          | "."       | false
+  semicolon       | ";"       | false
+  colon           | ":"       | false
+  exclamation     | "!"       | false
+  question        | "?"       | false
 }
 
 table Spacing | form: Str {
@@ -64,38 +51,54 @@ table Spacing | form: Str {
   tight       | "_"
 }
 
-// Writes a pause before `next`, unless it would be a hyphen inside a word, or start a number.
-fn write_pause(pause: Pause, spacing: Spacing, next: Str) -> Text {
-  joins_words = pause is :hyphen and spacing is :tight
-  starts_number = pause is :hyphen | :em_dash | :en_dash | :comma
-    and spacing is :leading
+data Gap { punctuation: Punctuation, spacing: Spacing }
+
+// Writes the gap before `next`. It's only a space if its mark would be part of a word or a number.
+fn Gap.before(self, next: Str) -> Text {
+  sticks = not @punctuation.is_pause and @spacing is :leading | :tight and next != ""
+  joins_words = @punctuation is :hyphen and @spacing is :tight
+  starts_number = @punctuation is :hyphen | :em_dash | :en_dash | :comma
+    and @spacing is :leading
     and next.get(0) is some('0'..='9')
-  if joins_words or starts_number { " " } else { spacing.form.replace("_", pause.mark) }
+  if sticks or joins_words or starts_number { return " " }
+  @spacing.form.replace("_", @punctuation.mark)
 }
 
-// Puts the pauses before each word in turn, and after the last.
-fn with_pauses(plain: Str, pauses: [(Pause, Spacing)]) -> Text {
+type Place = everywhere | at_start | between_words | at_end
+
+// Puts the gaps in turn before each word and after the last, or at just some of those places.
+fn punctuate(plain: Str, gaps: [Gap], places: Place = :everywhere) -> Text {
   var text = ""
   for at, word in "{plain} ".split(' ') {
-    (pause, spacing) = pauses[at % pauses.size]
-    text.add(write_pause(pause, spacing, word) + word)
+    place: Place = if at == 0 { :at_start } else if word == "" { :at_end } else { :between_words }
+    if places is :everywhere or places == place {
+      text.add(gaps[at % gaps.size].before(word))
+    } else if place is :between_words {
+      text.add(" ")
+    }
+
+    text.add(word)
   }
 
   text
 }
 
-test "no way to write a pause changes what's meant" {
-  pause = (each(Pause.all), each(Spacing.all))
+test "no pause or sentence punctuation changes what's meant, outside dictation" {
+  gap = Gap { punctuation: each(Punctuation.all), spacing: each(Spacing.all) }
+  places = each(Place.all)
   for plain in sayings {
-    expect hear([(with_pauses(plain, [pause]), 0.9)]) == hear([(plain, 0.9)])
+    expect means_the_same(punctuate(plain, [gap], places), plain)
   }
 }
 
-test "no mix of pauses changes what's meant" (pauses: List<(Pause, Spacing)>) {
-  if pauses.is_empty() { return }
-  for plain in sayings {
-    expect hear([(with_pauses(plain, pauses), 0.9)]) == hear([(plain, 0.9)])
-  }
+test "no mix of pauses and sentence punctuation changes what's meant" (gaps: List<Gap>) {
+  if gaps.is_empty() { return }
+  for plain in sayings { expect means_the_same(punctuate(plain, gaps), plain) }
+}
+
+test "quotes around all of her words are ignored" {
+  form = each("\"_.\"", "“_”", "'_'", "« _ »")
+  for plain in sayings { expect means_the_same(form.replace("_", plain), plain) }
 }
 
 test "brackets and a number sign are ignored as quotes are, even beside a pause" {
@@ -103,7 +106,7 @@ test "brackets and a number sign are ignored as quotes are, even beside a pause"
   gap = each(" ", "—", "...", "- ", ",")
   for plain in sayings {
     said = plain.words().map(word => form.replace("_", word)).join(gap)
-    expect hear([(said, 0.9)]) == hear([(plain, 0.9)])
+    expect means_the_same(said, plain)
   }
 }
 
@@ -112,7 +115,7 @@ test "that is never a variable, whatever marks surround it" {
   before = each(marks.char_list())
   for after in marks.chars {
     for said in ["delete {before}that{after}", "delete {before} that {after}"] {
-      expect hear([(said, 0.9)]) == hear([("delete that", 0.9)])
+      expect means_the_same(said, "delete that")
     }
   }
 }
