@@ -1,21 +1,8 @@
 // Converts between spoken words and the names that a program uses.
 import unicode
-import ./wording
+import ./marks
 
 pub type Style = camel | pascal | snake | constant
-
-// Outside ASCII, only the punctuation of prose separates. An accent or a symbol stays in its word.
-fn is_separator(c: Char) -> Bool {
-  if Int(c) < 128 { return not (c.is_digit() or unicode.is_letter(c)) }
-  c == '…'
-    or unicode.category(c) is :dash_punctuation | :open_punctuation | :close_punctuation
-      | :initial_punctuation | :final_punctuation
-}
-
-// Returns the runs of letters and digits.
-pub fn pieces(text: Str) -> List<Str> {
-  unicode.split_where(text, is_separator).filter(piece => not piece.is_empty())
-}
 
 pub fn ends_in_digit(said: [Text]) -> Bool {
   said.last() is some(last) and last.bytes.last() is some('0'..='9')
@@ -27,8 +14,8 @@ pub fn split_at_punctuation(words: [Text]) -> List<Text> {
   var found = List<Text>()
   for word in words {
     for at, part in word.split('.') {
-      has_point = at > 0 and part.get(0) is some('0'..='9')
-      for place, piece in pieces(part) {
+      has_point = at > 0 and marks.starts_with_digit(part)
+      for place, piece in marks.unmarked_runs(part) {
         found.push(if has_point and place == 0 { ".{piece}" } else { piece })
       }
     }
@@ -40,7 +27,7 @@ pub fn split_at_punctuation(words: [Text]) -> List<Text> {
 // Makes up a name from words as they were written. Returns none if they have no letters or digits,
 // if it would start with a digit, or if it would lose a point or a minus that starts a number.
 pub fn coin(words: [Str], style: Style) -> Text? {
-  if words.any(wording.starts_with_minus) { return none }
+  if words.any(marks.starts_with_minus) { return none }
   var parts = List<Text>()
   for piece in split_at_punctuation([to_lower_words(words.join(" "))]) {
     if piece.strip_prefix(".") is some(fraction) {
@@ -66,7 +53,7 @@ fn to_lower_words(written: Str) -> Text {
   var spaced = "", previous = ' '
   for c in unicode.nfc(written).chars {
     if unicode.is_upper(c) and unicode.is_lower(previous) { spaced.push(' ') }
-    if c is not '\'' | '‘' | '’' { spaced.push_char(c) }
+    if marks.kind_of(c) is not :apostrophe { spaced.push_char(c) }
     previous = c
   }
 
@@ -79,13 +66,13 @@ fn capitalize(word: Str) -> Text {
 }
 
 // Returns what can be heard of a name: its letters and digits, without case.
-pub fn letters(name: Str) -> Text { unicode.name_key(pieces(name).join("")) }
+pub fn letters(name: Str) -> Text { unicode.name_key(marks.unmarked_runs(name).join("")) }
 
 // Splits a name in any style into its words.
 pub fn split(name: Str) -> List<Text> {
   var words = List<Text>()
-  for piece in pieces(name) {
-    chars = piece.char_list()
+  for run in marks.unmarked_runs(name) {
+    chars = run.char_list()
     var word = ""
     for at, c in chars {
       if at > 0 and starts_word(chars[at - 1], c, chars.get(at + 1)) {

@@ -10,19 +10,15 @@ expect split("_MAX_SIZE") == ["MAX", "SIZE"]
 expect split("$").is_empty()
 
 test "a typographic mark counts as its plain form does" {
-  (marks, plain) = each(("‘’", "'"), ("“”„«»", "\""), ("‐‑–—", "-"), ("…", "..."), ("（）", "("))
-  for mark in marks.chars {
+  (typographic, plain) =
+    each(("‘’", "'"), ("“”„«»", "\""), ("‐‑–—", "-"), ("…", "..."), ("（）", "("))
+  for mark in typographic.chars {
     for place in ["_user count", "user_s count", "user _ count", "user count_", "_"] {
       (fancy, simple) = (place.replace("_", "{mark}"), place.replace("_", plain))
       expect letters(fancy) == letters(simple) and split(fancy) == split(simple)
       expect Style.all.all(style => coin([fancy], style) == coin([simple], style))
     }
   }
-}
-
-test "an accent, a prime or a symbol outside ASCII stays in its name" {
-  name = each("é", "x\u{302}", "x′", "∑", "数")
-  expect pieces(name) == [name]
 }
 
 test "the quick test misses no word of a name" (start: Text) {

@@ -1,8 +1,8 @@
 // The names that the editor says are in scope, and which of them some spoken words may mean.
 import unicode
+import ./marks
 import ./names
 import ./numbers
-import ./wording
 
 // A choice is short, so more matches than this couldn't be offered.
 const max_matches = 5
@@ -204,7 +204,7 @@ fn spell_with_digits(words: [Text]) -> Spelling {
   }
 
   var spelling = Spelling(pieces)
-  if words.any(word => wording.starts_with_minus(word)) { spelling.has_leading_mark = true }
+  if words.any(word => marks.starts_with_minus(word)) { spelling.has_leading_mark = true }
   spelling
 }
 

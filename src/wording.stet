@@ -1,5 +1,6 @@
 // Divides a transcript into her words and the marks that a recognizer puts around them.
 import unicode
+import ./marks { ends_clause, is_quote, may_lead, may_trail }
 
 // A word, or a mark that's ignored unless a phrase or a joiner has it. In order, their `space` and
 // `written` make up the transcript.
@@ -36,23 +37,25 @@ pub fn words(text: Str) -> List<Word> {
 fn read_to_pause(text: Str) -> (Str, Str) {
   for (at, c) in unicode.char_indices(text) {
     if c.is_space() { return (text[..at], "") }
-    if c is not '.' | ',' | '…' and not is_dash(c) { continue }
+    kind = marks.kind_of(c)
+    if kind is not :point | :comma | :ellipsis | :hyphen | :long_dash { continue }
     (repeats, after) = unicode.split_prefix_where(text[at..], each => each == c)
-    if is_pause(c, repeats.char_count(), text[..at], after) { return (text[..at], repeats) }
+    if is_pause(kind, repeats.char_count(), text[..at], after) { return (text[..at], repeats) }
   }
 
   (text, "")
 }
 
 // Whether `count` of a mark in a row divide two words. `before` goes back to the last division.
-fn is_pause(mark: Char, count: Int, before: Str, after: Str) -> Bool {
-  may_be_in_number = count == 1 and starts_with_digit(after)
+fn is_pause(mark: marks.Kind, count: Int, before: Str, after: Str) -> Bool {
+  may_be_in_number = count == 1 and marks.starts_with_digit(after)
   match mark {
-    '…' => true
-    '.' => count >= 3
-    ',' => not (may_be_in_number and before.bytes.last() is none | some('0'..='9'))
-    _ if is_hyphen(mark) => count >= 2
-    else => not (may_be_in_number and before.chars.all(may_lead))
+    :ellipsis => true
+    :point => count >= 3
+    :comma => not (may_be_in_number and before.bytes.last() is none | some('0'..='9'))
+    :hyphen => count >= 2
+    :long_dash => not (may_be_in_number and before.chars.all(may_lead))
+    else => false
   }
 }
 
@@ -61,7 +64,7 @@ fn add_word(edit found: List<Word>, run: Str) {
   from run
 
   var rest = run
-  while rest.chars.first() is some(c) and may_lead(c) and not starts_with_minus(rest) {
+  while rest.chars.first() is some(c) and may_lead(c) and not marks.starts_with_minus(rest) {
     rest = rest[c.utf8_size()..]
   }
 
@@ -88,29 +91,7 @@ fn read_symbols(written: Str, is_apart: Bool = false) -> Word {
 
 fn to_plain(written: Str) -> Text { unicode.lower(unicode.nfc(written)) }
 
-fn may_lead(c: Char) -> Bool {
-  is_quote(c) or is_dash(c) or c == '#' or unicode.category(c) is :open_punctuation
-}
-
-fn may_trail(c: Char) -> Bool {
-  is_quote(c) or is_dash(c) or ends_clause(c) or unicode.category(c) is :close_punctuation
-}
-
-fn is_quote(c: Char) -> Bool { c is '"' | '\'' | '“' | '”' | '‘' | '’' | '«' | '»' }
-
-fn ends_clause(c: Char) -> Bool { c is '.' | ',' | ';' | ':' | '!' | '?' | '…' }
-
-fn is_hyphen(c: Char) -> Bool { c is '-' | '\u{2010}' | '\u{2011}' }
-
-fn is_dash(c: Char) -> Bool { is_hyphen(c) or c is '–' | '—' }
-
 fn is_letter_or_digit(c: Char) -> Bool { unicode.is_letter(c) or unicode.is_digit(c) }
-
-fn starts_with_digit(text: Str) -> Bool { text.get(0) is some('0'..='9') }
-
-pub fn starts_with_minus(word: Str) -> Bool {
-  word.chars.first() is some(c) and is_dash(c) and starts_with_digit(word[c.utf8_size()..])
-}
 
 // Whether some words are just "that", with any marks or symbols around it.
 pub fn is_that(said: [Str]) -> Bool {
