@@ -1,11 +1,11 @@
 // The phrases that control the server itself.
 import ./numbers
-import ./wording { Word }
+import ./wording { Token }
 
 pub type Control = scratch | choose(option: Int)
 
-pub fn read(words: [Word]) -> Control? {
-  match wording.without_marks(words) {
+pub fn read(tokens: [Token]) -> Control? {
+  match wording.without_marks(tokens) {
     ["scratch", "that"] => :scratch
     ["choose", option] => :choose(try read_option(option))
     else => none

@@ -34,13 +34,13 @@ fn cut(commands: Grammar, transcript: Transcript, rivals: [Transcript]) -> Candi
     }
   }
 
-  (words, score) = (wording.words(transcript.text), transcript.score())
+  (tokens, score) = (wording.tokens(transcript.text), transcript.score())
   is_guess = speech.is_beaten(score, rivals) or speech.is_long_shot(score, rivals)
 
   // A built-in phrase is never cut, and is never also a command.
   built_in_piece = Piece { parses: [], is_built_in: true }
-  if built_in.read(words) is not none { return Candidate { score, pieces: [built_in_piece] } }
-  pieces = commands.cut(words).map(piece => {
+  if built_in.read(tokens) is not none { return Candidate { score, pieces: [built_in_piece] } }
+  pieces = commands.cut(tokens).map(piece => {
     if built_in.read(piece) is not none { return built_in_piece }
     Piece { parses: commands.parse(piece, score, is_guess), is_built_in: false }
   })

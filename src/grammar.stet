@@ -3,7 +3,7 @@ import json { Json }
 import ./joiner { Joiner }
 import ./pattern { Pattern, Slot }
 import ./speech { Confidence, Score }
-import ./wording { Word }
+import ./wording { Token }
 
 // The grammar file, as the user wrote it.
 pub data Source is Json {
@@ -85,12 +85,12 @@ fn compile_joiner(written: Str, commands: [Definition]) -> Joiner {
   compiled
 }
 
-// Divides a transcript's words into pieces, and leaves out the joiners between them.
-pub fn Grammar.cut(self, words: [Word]) -> List<[Word]> {
+// Divides a transcript's tokens into pieces, and leaves out the joiners between them.
+pub fn Grammar.cut(self, tokens: [Token]) -> List<[Token]> {
   claim not result.is_empty()
-  claim if @joiners.is_empty() { result is [only] and only == words }
+  claim if @joiners.is_empty() { result is [only] and only == tokens }
 
-  var pieces = List<[Word]>(), rest = words
+  var pieces = List<[Token]>(), rest = tokens
   while @find_cut(rest) is some((start, end)) {
     pieces.push(rest[..start])
     rest = rest[end..]
@@ -101,20 +101,20 @@ pub fn Grammar.cut(self, words: [Word]) -> List<[Word]> {
 }
 
 // Returns the start and the end of the first joiner that follows a whole command.
-fn Grammar.find_cut(self, words: [Word]) -> (Size, Size)? {
+fn Grammar.find_cut(self, tokens: [Token]) -> (Size, Size)? {
   // Fitting is slow, so give up once there are more words than any phrase takes, and don't try
   // again after marks that every phrase ignores.
   var words_left = try @rules.map(rule => rule.pattern.max_words()).max()
   var has_tried = false
-  for at, word in words {
+  for at, token in tokens {
     if not has_tried
-        and @joiners.filter_map(each => each.size_at_start(words[at..])).max() is some(size) {
-      if @is_whole_command(words[..at]) { return (at, at + size) }
+        and @joiners.filter_map(each => each.size_at_start(tokens[at..])).max() is some(size) {
+      if @is_whole_command(tokens[..at]) { return (at, at + size) }
       has_tried = true
     }
 
-    if not word.is_mark or @rules.any(rule => rule.pattern.asks_for(word)) { has_tried = false }
-    if not word.is_mark { words_left -= 1 }
+    if token.is_word() or @rules.any(rule => rule.pattern.asks_for(token)) { has_tried = false }
+    if token.is_word() { words_left -= 1 }
     if words_left < 0 { break }
   }
 
@@ -122,8 +122,8 @@ fn Grammar.find_cut(self, words: [Word]) -> (Size, Size)? {
 }
 
 // Dictation is never whole, since it runs to the end of the transcript.
-fn Grammar.is_whole_command(self, words: [Word]) -> Bool {
-  @rules.any(rule => not rule.pattern.takes_dictation() and rule.pattern.is_completed_by(words))
+fn Grammar.is_whole_command(self, tokens: [Token]) -> Bool {
+  @rules.any(rule => not rule.pattern.takes_dictation() and rule.pattern.is_completed_by(tokens))
 }
 
 // One way in which a transcript matches a command. A guess is too doubtful to destroy anything on.
@@ -144,10 +144,10 @@ pub fn Parse.needs_context(self) -> Bool {
   @command.needs_context or @needs_names() or @says_that()
 }
 
-pub fn Grammar.parse(self, words: [Word], score: Score, is_guess: Bool) -> List<Parse> {
+pub fn Grammar.parse(self, tokens: [Token], score: Score, is_guess: Bool) -> List<Parse> {
   var parses = List<Parse>()
   for rule in @rules {
-    for way, slots in take rule.pattern.fit(words) {
+    for way, slots in take rule.pattern.fit(tokens) {
       parses.push(Parse { command: rule.command, slots, score, way, is_guess })
     }
   }

@@ -33,9 +33,9 @@ test "part of a joiner may be in a command's phrase" {
 const phrases: List<Text> = ["save", "press .", `show {name:name}`, `type {words:text}`]
 
 fn pieces_of(said: Str, joiners: List<Text> = ["then", "and then"]) -> List<Text> {
-  words = wording.words(said)
+  tokens = wording.tokens(said)
   commands = with_joiners(joiners, phrases)
-  commands.cut(words).map(wording.as_dictated)
+  commands.cut(tokens).map(wording.as_dictated)
 }
 
 test "a transcript is cut at each joiner that follows a whole command" {
@@ -80,20 +80,20 @@ test "the longest command can be followed by another, however many marks are aro
     == if size <= 12 { 2 } else { 1 }
 }
 
-type Token = save | show | x | also | then
+type Term = save | show | x | also | then
 
 // The rule in README.md, for "save" and "show {name:name}", with the joiners "then" and "also
 // then".
-fn cut_in_model(said: [Token]) -> List<Text> {
+fn cut_in_model(said: [Term]) -> List<Text> {
   var pieces: List<List<Text>> = [[]], rest = said
-  while rest.first() is some(token) {
+  while rest.first() is some(term) {
     piece = copy pieces[pieces.size - 1]
     is_whole = piece == ["save"] or (piece.size is 2..=13 and piece[0] == "show")
     if is_whole and rest is [:then, ..] | [:also, :then, ..] {
       pieces.push([])
-      rest = rest[if token is :also { 2 } else { 1 }..]
+      rest = rest[if term is :also { 2 } else { 1 }..]
     } else {
-      pieces[pieces.size - 1].push(token.name)
+      pieces[pieces.size - 1].push(term.name)
       rest = rest[1..]
     }
   }
@@ -101,8 +101,8 @@ fn cut_in_model(said: [Token]) -> List<Text> {
   pieces.map(piece => piece.join(" "))
 }
 
-test "the cuts are those that a plain model makes" (said: List<Token>) {
-  expect pieces_of(said.map(token => token.name).join(" "), ["then", "also then"])
+test "the cuts are those that a plain model makes" (said: List<Term>) {
+  expect pieces_of(said.map(term => term.name).join(" "), ["then", "also then"])
     == cut_in_model(said)
 }
 

@@ -149,5 +149,5 @@ spec fn has_no_rival_above(
 }
 
 fn read_control(transcript: Transcript) -> Heard? {
-  Heard { control: try built_in.read(wording.words(transcript.text)), score: transcript.score() }
+  Heard { control: try built_in.read(wording.tokens(transcript.text)), score: transcript.score() }
 }

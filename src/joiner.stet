@@ -1,6 +1,6 @@
 // A phrase such as "and then", which may come between two commands in one utterance.
 import ./pattern
-import ./wording { Word }
+import ./wording { Token }
 
 pub type Joiner { words: List<Text> } where not words.is_empty()
 
@@ -16,19 +16,19 @@ pub fn compile(phrase: Str) -> Joiner fails Problem {
   Joiner { words }
 }
 
-// Returns how many of the words it takes, if they start with it. A mark inside it is passed over,
+// Returns how many of the tokens it takes, if they start with it. A mark inside it is passed over,
 // but one before it isn't, since that may be the end of a command.
-pub fn Joiner.size_at_start(self, said: [Word]) -> Size? {
-  if (try said.first()).plain != @words[0] { return none }
+pub fn Joiner.size_at_start(self, said: [Token]) -> Size? {
+  if not (try said.first()).matches(@words[0]) { return none }
   var size: Size = 0
   for plain in @words { size += 1 + (try pattern.find_next(plain, said[size..])) }
   size
 }
 
 pub fn Joiner.occurs_in(self, phrase: Str) -> Bool {
-  words = wording.words(phrase)
-  for at in 0..words.size {
-    if @size_at_start(words[at..]) is not none { return true }
+  tokens = wording.tokens(phrase)
+  for at in 0..tokens.size {
+    if @size_at_start(tokens[at..]) is not none { return true }
   }
 
   false

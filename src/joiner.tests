@@ -1,4 +1,4 @@
-fn size_of(phrase: Str, said: Str) -> Size? { compile(phrase).size_at_start(wording.words(said)) }
+fn size_of(phrase: Str, said: Str) -> Size? { compile(phrase).size_at_start(wording.tokens(said)) }
 
 expect size_of("and then", "And then, save") == 2
 expect size_of("And then,", "and … “then” , save") == 4

@@ -3,7 +3,7 @@ import unicode
 import ./actions { Value }
 import ./names { Style }
 import ./numbers
-import ./wording { Word }
+import ./wording { Token }
 
 // These keep down the number of ways to divide a transcript among the slots.
 const max_slots = 4
@@ -74,8 +74,8 @@ fn read_slot(written: Str) -> (Text, Kind)? {
 
 pub fn Pattern.takes_dictation(self) -> Bool { @parts.last() is some(:slot(_, :text)) }
 
-pub fn Pattern.asks_for(self, word: Word) -> Bool {
-  @parts.any(part => part is :word(plain) and plain == word.plain)
+pub fn Pattern.asks_for(self, token: Token) -> Bool {
+  @parts.any(part => part is :word(plain) and token.matches(plain))
 }
 
 // The most words that can fit it, apart from marks and dictation.
@@ -97,18 +97,18 @@ pub spec fn are_labeled_apart(slots: [Slot]) -> Bool {
 
 // Returns the slots' contents for each way in which all of the words fit the pattern. A mark is
 // passed over, unless the pattern has it or it's in a text slot.
-pub fn Pattern.fit(self, words: [Word]) -> List<List<Slot>> {
+pub fn Pattern.fit(self, tokens: [Token]) -> List<List<Slot>> {
   claim every slots in result { are_labeled_apart(slots) }
 
-  var fits = fit_parts(@parts, words)
+  var fits = fit_parts(@parts, tokens)
   fits.retain(slots => not slots.any(slot => slot.content is :that and @is_new_name(slot.label)))
   fits
 }
 
 // Like `fit`, but "that" counts as a new name. So "declare that then save" is cut and then refused,
 // and doesn't make thatThenSave.
-pub fn Pattern.is_completed_by(self, words: [Word]) -> Bool {
-  not fit_parts(@parts, words).is_empty()
+pub fn Pattern.is_completed_by(self, tokens: [Token]) -> Bool {
+  not fit_parts(@parts, tokens).is_empty()
 }
 
 fn Pattern.is_new_name(self, label: Str) -> Bool {
@@ -116,34 +116,34 @@ fn Pattern.is_new_name(self, label: Str) -> Bool {
 }
 
 // allow(deep-input): it goes one level deep for each part of a phrase in the grammar.
-fn fit_parts(parts: [Part], words: [Word]) -> List<List<Slot>> {
+fn fit_parts(parts: [Part], tokens: [Token]) -> List<List<Slot>> {
   proved require has_no_repeated_label(parts)
   claim terminates
   claim every slots in result {
     are_labeled_apart(slots) and every slot in slots { has_label(parts, slot.label) }
   }
 
-  part = parts.first() else return if words.all(word => word.is_mark) { [[]] } else { [] }
-  if words.is_empty() { return [] }
+  part = parts.first() else return if tokens.any(token => token.is_word()) { [] } else { [[]] }
+  if tokens.is_empty() { return [] }
   match part {
     :word(plain) => {
-      at = find_next(plain, words) else return []
-      fit_parts(parts[1..], words[at + 1..])
+      at = find_next(plain, tokens) else return []
+      fit_parts(parts[1..], tokens[at + 1..])
     }
     :slot(label, :text) => {
-      text = wording.as_dictated(words)
+      text = wording.as_dictated(tokens)
       if text.is_empty() { [] } else { [[Slot { label, content: :value(:text(text)) }]] }
     }
     :slot(label, kind) => {
       var fits = List<List<Slot>>(), taken = List<Str>()
-      for at, word in words {
-        if word.is_mark { continue }
+      for at, token in tokens {
+        :word(plain) = token.kind else continue
         if taken.size == max_slot_words { break }
-        taken.push(if kind is :new_name(_) { word.written } else { word.plain })
+        taken.push(if kind is :new_name(_) { token.written } else { plain[..] })
         content = fill(kind, taken) else continue
-        endings = fit_parts(parts[1..], words[at + 1..])
+        endings = fit_parts(parts[1..], tokens[at + 1..])
         if endings.is_empty() { continue }
-        if name_meets_slot(parts) and splits_number(words, at + 1) { continue }
+        if name_meets_slot(parts) and splits_number(tokens, at + 1) { continue }
         for rest in endings {
           var slots: List<Slot> = [Slot { label, content }]
           slots.extend(rest)
@@ -160,26 +160,26 @@ fn name_meets_slot(parts: [Part]) -> Bool {
   parts is [:slot(_, left), :slot(_, right), ..] and (left is :name or right is :name)
 }
 
-// Whether a slot that took `size` of the words would end partway through a spoken number.
-fn splits_number(words: [Word], size: Size) -> Bool {
-  var pieces = words[..size].flat_map(pieces_of)
+// Whether a slot that took `size` of the tokens would end partway through a spoken number.
+fn splits_number(tokens: [Token], size: Size) -> Bool {
+  var pieces = tokens[..size].flat_map(pieces_of)
   end = pieces.size
-  for word in words[size..] {
+  for token in tokens[size..] {
     if pieces.size - end >= numbers.max_number_words { break }
-    pieces.append(pieces_of(word))
+    pieces.append(pieces_of(token))
   }
 
   numbers.continues_at(pieces.map(piece => piece[..]), end)
 }
 
-fn pieces_of(word: Word) -> List<Text> {
-  if word.is_mark { [] } else { names.split_at_punctuation([word.plain]) }
+fn pieces_of(token: Token) -> List<Text> {
+  if token.kind is :word(plain) { names.split_at_punctuation([plain]) } else { [] }
 }
 
-// Returns where `plain` is in the words, if only marks come before it.
-pub fn find_next(plain: Str, words: [Word]) -> Size? {
-  at = try words.find_where(word => word.plain == plain or not word.is_mark)
-  if words[at].plain == plain { at } else { none }
+// Returns where `plain` is in the tokens, if only marks come before it.
+pub fn find_next(plain: Str, tokens: [Token]) -> Size? {
+  at = try tokens.find_where(token => token.is_word() or token.matches(plain))
+  if tokens[at].matches(plain) { at } else { none }
 }
 
 // Takes plain words, except for a new name, which needs their capitals.

@@ -1,7 +1,7 @@
 import ./scope { Matches, Scope }
 
 fn contents(phrase: Str, said: Str) -> List<List<Content>> {
-  compile(phrase).fit(wording.words(said)).map(slots => slots.map(slot => copy slot.content))
+  compile(phrase).fit(wording.tokens(said)).map(slots => slots.map(slot => copy slot.content))
 }
 
 fn values(phrase: Str, said: Str) -> List<List<Value>> {

@@ -2,27 +2,46 @@
 import unicode
 import ./marks { ends_clause, is_quote, may_lead, may_trail }
 
-// A word, or a mark that's ignored unless a phrase or a joiner has it. In order, their `space` and
-// `written` make up the transcript.
-pub data Word {
-  space: Str = "",
-  written: Str,
-  plain: Text,  // This is for comparing. It's empty if nothing can ask for the mark.
-  is_mark: Bool,
-  is_joined: Bool = false,  // It's a mark that belongs to the word before it.
+// In order, the tokens' `space` and `written` make up the transcript.
+pub data Token { space: Str = "", written: Str, kind: Kind }
+
+// `plain` is for comparing. A mark is ignored unless a phrase or a joiner asks for it, and has no
+// plain form if none can.
+pub type Kind =
+  | word(plain: Text)
+  | mark(plain: Text?)
+  | joined_mark(plain: Text?)  // It belongs to the word before it.
+  | final_space                // White space at the very end, such as a line break, for dictation.
+
+pub fn Token.is_word(self) -> Bool { @kind is :word(_) }
+
+// Whether it's the word or the mark that a phrase or a joiner asks for.
+pub fn Token.matches(self, asked_for: Str) -> Bool {
+  @plain() is some(plain) and plain == asked_for
 }
 
-// White space at the very end, such as a line break, is kept by an empty mark.
-pub fn words(text: Str) -> List<Word> {
-  var found = List<Word>(), rest = text.trim_chars(" ")
+fn Token.plain(self) -> Str? {
+  match @kind {
+    :word(plain) | :mark(some(plain)) | :joined_mark(some(plain)) => plain[..]
+    :mark(none) | :joined_mark(none) | :final_space => none
+  }
+}
+
+pub fn tokens(text: Str) -> List<Token> {
+  var found = List<Token>(), rest = text.trim_chars(" ")
   while not rest.is_empty() {
     (space, after) = unicode.split_prefix_where(rest, c => c.is_space())
+    if after.is_empty() {
+      found.push(Token { written: space, kind: :final_space })
+      break
+    }
+
     (run, pause) = read_to_pause(after)
     rest = after[run.size + pause.size..]
     (first, is_apart) = (found.size, found.is_empty() or not space.is_empty())
     if run.chars.any(is_letter_or_digit) {
       add_word(edit found, run)
-    } else if not run.is_empty() or after.is_empty() {
+    } else if not run.is_empty() {
       found.push(read_symbols(run, is_apart))
     }
 
@@ -60,7 +79,7 @@ fn is_pause(mark: marks.Kind, count: Int, before: Str, after: Str) -> Bool {
 }
 
 // Adds a word, and any marks on each side of it.
-fn add_word(edit found: List<Word>, run: Str) {
+fn add_word(edit found: List<Token>, run: Str) {
   from run
 
   var rest = run
@@ -70,23 +89,43 @@ fn add_word(edit found: List<Word>, run: Str) {
 
   lead = run[..run.size - rest.size]
   (written, trail) = unicode.split_suffix_where(rest, may_trail)
-  if not lead.is_empty() { found.push(Word { ..read_symbols(lead), is_joined: false }) }
-  found.push(Word { written, plain: to_plain(written), is_mark: false })
-  if not trail.is_empty() { found.push(read_symbols(trail)) }
+  if not lead.is_empty() {
+    found.push(Token { written: lead, kind: :mark(plain_marks(lead)) })
+  }
+
+  found.push(Token { written, kind: :word(to_plain(written)) })
+  if not trail.is_empty() {
+    found.push(Token { written: trail, kind: :joined_mark(plain_marks(trail)) })
+  }
 }
 
-// Symbols such as "->" are kept whole. Quotes and sentence punctuation can only be asked for if
-// they're apart from the word before.
-fn read_symbols(written: Str, is_apart: Bool = false) -> Word {
-  (_, unquoted) = unicode.split_prefix_where(written, is_quote)
-  (bare, _) = unicode.split_suffix_where(unquoted, c => is_quote(c) or ends_clause(c))
-  is_mark = written.chars.all(c => may_lead(c) or may_trail(c))
-  Word {
-    written,
-    plain: to_plain(if bare.is_empty() and is_apart { written } else { bare }),
-    is_mark,
-    is_joined: not is_apart and written.chars.all(may_trail),
+// Reads a run that has no letter or digit. Symbols such as "->" are kept whole, and count as a
+// word. Quotes and sentence punctuation can only be asked for if they're apart from the word
+// before.
+fn read_symbols(written: Str, is_apart: Bool) -> Token {
+  kind: Kind = if not written.chars.all(c => may_lead(c) or may_trail(c)) {
+    :word(to_plain(bare(written)))
+  } else if is_apart {
+    :mark(plain_marks(written) else to_plain(written))
+  } else if written.chars.all(may_trail) {
+    :joined_mark(plain_marks(written))
+  } else {
+    :mark(plain_marks(written))
   }
+
+  Token { written, kind }
+}
+
+// Returns none if they're nothing but quotes and sentence punctuation.
+fn plain_marks(written: Str) -> Text? {
+  kept = bare(written)
+  if kept.is_empty() { none } else { to_plain(kept) }
+}
+
+// Leaves out the quotes around some symbols, and the sentence punctuation after them.
+fn bare(written: Str) -> Str {
+  (_, unquoted) = unicode.split_prefix_where(written, is_quote)
+  unicode.split_suffix_where(unquoted, c => is_quote(c) or ends_clause(c)).0
 }
 
 fn to_plain(written: Str) -> Text { unicode.lower(unicode.nfc(written)) }
@@ -100,23 +139,23 @@ pub fn is_that(said: [Str]) -> Bool {
 
 // Returns the words just as the recognizer wrote them, less the plain spaces at their two ends and
 // any marks that belong to the word before them.
-pub fn as_dictated(said: [Word]) -> Text {
-  start = said.find_where(word => not word.is_joined) else return ""
+pub fn as_dictated(said: [Token]) -> Text {
+  start = said.find_where(token => token.kind is not :joined_mark(_)) else return ""
   var text = ""
-  for word in said[start..] {
-    text.add(word.space)
-    text.add(word.written)
+  for token in said[start..] {
+    text.add(token.space)
+    text.add(token.written)
   }
 
   text.trim_chars(" ")
 }
 
-// Returns the plain form of each word that isn't a mark.
-pub fn without_marks(said: [Word]) -> List<Str> {
-  said.filter_map(word => if word.is_mark { none } else { word.plain[..] })
+// Returns the plain form of each word.
+pub fn without_marks(said: [Token]) -> List<Str> {
+  said.filter_map(token => if token.kind is :word(plain) { plain[..] } else { none })
 }
 
 // Returns the plain form of each word and mark that a phrase or a joiner asks for.
 pub fn asked_for_by(phrase: Str) -> List<Text> {
-  words(phrase).filter_map(word => if word.plain.is_empty() { none } else { copy word.plain })
+  tokens(phrase).filter_map(token => copy try token.plain())
 }

@@ -1,8 +1,22 @@
 import ./sample { hear }
 
-expect without_marks(words(" Save,  FILE. ")) == ["save", "file"]
-expect without_marks(words("line 1.5")) == ["line", "1.5"]
-expect without_marks(words("a-b -c—5 (-6)...#7,8,d")) == ["a-b", "c", "5", "-6", "7,8", "d"]
+expect without_marks(tokens(" Save,  FILE. ")) == ["save", "file"]
+expect without_marks(tokens("line 1.5")) == ["line", "1.5"]
+expect without_marks(tokens("a-b -c—5 (-6)...#7,8,d")) == ["a-b", "c", "5", "-6", "7,8", "d"]
+
+fn kinds(text: Str) -> List<Kind> { tokens(text).map(token => copy token.kind) }
+
+test "a mark's kind says whether it belongs to the word before, and what can ask for it" {
+  expect kinds("(Go).") == [:mark("("), :word("go"), :joined_mark(")")]
+  expect kinds("“Go”.") == [:mark(none), :word("go"), :joined_mark(none)]
+  expect kinds("go—( . “->”")
+    == [:word("go"), :joined_mark("—"), :mark("("), :mark("."), :word("->")]
+  expect kinds("go\n") == [:word("go"), :final_space]
+}
+
+test "the tokens make up the transcript" (text: Text) {
+  expect tokens(text).map(token => token.space + token.written).join("") == text.trim_chars(" ")
+}
 
 const sayings: List<Text> = [
   "scratch that",
