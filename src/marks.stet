@@ -47,6 +47,8 @@ fn look_up(c: Char) -> Kind {
   }
 }
 
+pub fn separates(c: Char) -> Bool { kind_of(c) is not :unmarked }
+
 pub fn may_lead(c: Char) -> Bool { kind_of(c).may_lead }
 
 pub fn may_trail(c: Char) -> Bool { kind_of(c).may_trail }
@@ -65,5 +67,5 @@ pub fn starts_with_minus(word: Str) -> Bool {
 
 // Returns the runs of letters and digits between the marks.
 pub fn unmarked_runs(text: Str) -> List<Str> {
-  unicode.split_where(text, c => kind_of(c) is not :unmarked).filter(run => not run.is_empty())
+  unicode.split_where(text, separates).filter(run => not run.is_empty())
 }

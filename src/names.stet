@@ -1,40 +1,21 @@
 // Converts between spoken words and the names that a program uses.
 import unicode
+import ./fragments { Fragment }
 import ./marks
 
 pub type Style = camel | pascal | snake | constant
 
-pub fn ends_in_digit(said: [Text]) -> Bool {
-  said.last() is some(last) and last.bytes.last() is some('0'..='9')
-}
-
-// A recognizer may write several words as one, such as "utf-eight". A point stays with the digits
-// after it, so that they aren't read as a whole number: "1.05" is "1" and ".05".
-pub fn split_at_punctuation(words: [Text]) -> List<Text> {
-  var found = List<Text>()
-  for word in words {
-    for at, part in word.split('.') {
-      has_point = at > 0 and marks.starts_with_digit(part)
-      for place, piece in marks.unmarked_runs(part) {
-        found.push(if has_point and place == 0 { ".{piece}" } else { piece })
-      }
-    }
-  }
-
-  found
-}
-
 // Makes up a name from words as they were written. Returns none if they have no letters or digits,
 // if it would start with a digit, or if it would lose a point or a minus that starts a number.
 pub fn coin(words: [Str], style: Style) -> Text? {
-  if words.any(marks.starts_with_minus) { return none }
-  var parts = List<Text>()
-  for piece in split_at_punctuation([to_lower_words(words.join(" "))]) {
-    if piece.strip_prefix(".") is some(fraction) {
-      if not ends_in_digit(parts) { return none }
-      parts[parts.size - 1].add("_{fraction}")
+  var said = List<Fragment>(), parts = List<Text>()
+  for word in to_lower_words(words.join(" ")).split(' ') { fragments.add_word(edit said, word) }
+  if fragments.has_leading_mark(said) { return none }
+  for fragment in take said {
+    if fragment.prefix is some(:point) {
+      parts[parts.size - 1].add("_{fragment.text}")
     } else {
-      parts.push(piece)
+      parts.push(take fragment.text)
     }
   }
 

@@ -1,4 +1,5 @@
 // Reads a whole number that's written in digits or spoken in English.
+import ./fragments { Fragment }
 
 const below_twenty: List<Text> = [
   "zero", "one", "two", "three", "four", "five", "six", "seven", "eight", "nine", "ten", "eleven",
@@ -28,10 +29,11 @@ pub fn group(words: [Str]) -> List<[Str]> {
   groups
 }
 
-// Whether the word at `at` carries on a number that started before it, as `group` reads them. So
-// does a point that follows a number, as in "1 .5".
-pub fn continues_at(words: [Str], at: Size) -> Bool {
-  word = words.get(at) else return false
+// Whether the fragment at `at` carries on a number that started before it, as `group` reads them.
+// So does a point that follows a number, as in "1 .5".
+pub fn continues_at(said: [Fragment], at: Size) -> Bool {
+  next = said.get(at) else return false
+  words = fragments.texts(said)
   var start: Size = 0, end: Size = 0
   while end < at {
     start = end
@@ -39,9 +41,8 @@ pub fn continues_at(words: [Str], at: Size) -> Bool {
   }
 
   if end > at { return true }
-  previous = words[start..end]
-  word.starts_with(".")
-    and (parse(previous) is not none or previous.last()?.bytes.last() is some('0'..='9'))
+  next.prefix is some(:point)
+    and (parse(words[start..end]) is not none or fragments.ends_in_digit(said[..at]))
 }
 
 fn first_group_size(words: [Str]) -> Size {

@@ -1,6 +1,7 @@
 // A phrase with slots, such as "go to line {line:number}", and the ways in which words can fill it.
 import unicode
 import ./actions { Value }
+import ./fragments { Fragment }
 import ./names { Style }
 import ./numbers
 import ./wording { Token }
@@ -162,18 +163,19 @@ fn name_meets_slot(parts: [Part]) -> Bool {
 
 // Whether a slot that took `size` of the tokens would end partway through a spoken number.
 fn splits_number(tokens: [Token], size: Size) -> Bool {
-  var pieces = tokens[..size].flat_map(pieces_of)
-  end = pieces.size
+  var said = List<Fragment>()
+  for token in tokens[..size] { add_fragments(edit said, token) }
+  end = said.size
   for token in tokens[size..] {
-    if pieces.size - end >= numbers.max_number_words { break }
-    pieces.append(pieces_of(token))
+    if said.size - end >= numbers.max_number_words { break }
+    add_fragments(edit said, token)
   }
 
-  numbers.continues_at(pieces.map(piece => piece[..]), end)
+  numbers.continues_at(said, end)
 }
 
-fn pieces_of(token: Token) -> List<Text> {
-  if token.kind is :word(plain) { names.split_at_punctuation([plain]) } else { [] }
+fn add_fragments(edit said: List<Fragment>, token: Token) {
+  if token.kind is :word(plain) { fragments.add_word(edit said, plain) }
 }
 
 // Returns where `plain` is in the tokens, if only marks come before it.

@@ -1,6 +1,6 @@
 // The names that the editor says are in scope, and which of them some spoken words may mean.
 import unicode
-import ./marks
+import ./fragments { Fragment }
 import ./names
 import ./numbers
 
@@ -94,14 +94,10 @@ pub fn Scope.find(self, words: [Text]) -> Matches {
     are_first_few(result.names, @entries, entry => nearly_fits(entry, words))
   }
 
-  said = spell_as_said(words)
-  if said.letters.is_empty() { return Matches { names: [], is_exact: false } }
+  spoken = SpokenName(words)
+  if spoken.as_said.letters.is_empty() { return Matches { names: [], is_exact: false } }
 
-  with_digits = spell_with_digits(words)
-  exact = @first_few(entry => {
-    not with_digits.has_leading_mark and sounds_like(entry, said, with_digits)
-  })
-
+  exact = @first_few(entry => not spoken.has_leading_mark and spoken.sounds_like(entry))
   if not exact.is_empty() { return Matches { names: exact, is_exact: true } }
 
   query = Query(words)
@@ -112,9 +108,10 @@ pub fn Scope.find(self, words: [Text]) -> Matches {
 // have digits, the name's own number words may be read as digits too. No name can show a point or a
 // minus that starts a number.
 pub spec fn fits(entry: Entry, words: [Text]) -> Bool {
-  (said, with_digits) = (spell_as_said(words), spell_with_digits(words))
+  spoken = SpokenName(words)
+  (said, with_digits) = (spoken.as_said, spoken.with_digits)
   not said.letters.is_empty()
-    and not with_digits.has_leading_mark
+    and not spoken.has_leading_mark
     and (has_spelling(entry, said)
       or has_spelling(entry, with_digits)
       or (not said.number_ends.is_empty()
@@ -136,7 +133,7 @@ spec fn has_respelling(entry: Entry, spelling: Spelling) -> Bool {
 }
 
 spec fn nearly_fits(entry: Entry, words: [Text]) -> Bool {
-  not spell_as_said(words).letters.is_empty() and Query(words).is_close(entry)
+  not SpokenName(words).as_said.letters.is_empty() and Query(words).is_close(entry)
 }
 
 // Whether `found` has the first five names that match, each once, in the editor's order.
@@ -166,53 +163,72 @@ fn Scope.first_few(self, is_match: fn(Entry) -> Bool) -> List<Text> {
   found
 }
 
+// Her words for a name, in the two spellings that may match. A leading mark is a point or a minus
+// that starts a number, as in "alpha .5" or "offset -1".
+data SpokenName { as_said: Spelling, with_digits: Spelling, has_leading_mark: Bool }
+
+// Takes words in lower case.
+fn SpokenName.new(words: [Text]) -> SpokenName {
+  said = fragments.split(words)
+  with_digits = spell_with_digits(said)
+  SpokenName {
+    as_said: Spelling(said),
+    with_digits: Spelling(with_digits),
+    // This reads the digits, since the point in "one .5" follows a number.
+    has_leading_mark: fragments.has_leading_mark(with_digits),
+  }
+}
+
 // What can be heard of some words. `number_ends` has the count of digits up to the end of each
 // number, so it's 2 and 4 for "x86 64". `points` has the count up to each point between two digits.
-// A leading mark is a point or a minus that starts a number, as in "alpha .5" or "offset -1".
-data Spelling { letters: Text, number_ends: Set<Int>, points: Set<Int>, has_leading_mark: Bool }
+data Spelling { letters: Text, number_ends: Set<Int>, points: Set<Int> }
 
-fn Spelling.new(pieces: [Text]) -> Spelling {
-  var number_ends = Set<Int>(), points = Set<Int>(), has_leading_mark = false, digits = 0
-  for at, piece in pieces {
-    if piece.starts_with(".") {
-      if names.ends_in_digit(pieces[..at]) { points.add(digits) } else { has_leading_mark = true }
+fn Spelling.new(said: [Fragment]) -> Spelling {
+  var number_ends = Set<Int>(), points = Set<Int>(), digits = 0
+  for at, fragment in said {
+    if fragment.prefix is some(:point) and fragments.ends_in_digit(said[..at]) {
+      points.add(digits)
     }
 
-    for run in runs_of_digits(piece) {
+    for run in runs_of_digits(fragment.text) {
       digits += run.size
       number_ends.add(digits)
     }
   }
 
-  Spelling { letters: names.letters(pieces.join("")), number_ends, points, has_leading_mark }
+  Spelling { letters: letters_of(said), number_ends, points }
 }
 
-fn spell_as_said(words: [Text]) -> Spelling { Spelling(names.split_at_punctuation(words)) }
+fn letters_of(said: [Fragment]) -> Text { names.letters(fragments.texts(said).join("")) }
 
-// Takes words in lower case, and puts all of their numbers in digits.
-fn spell_with_digits(words: [Text]) -> Spelling {
-  var pieces = List<Text>()
-  heard = names.split_at_punctuation(words)
-  for group in numbers.group(heard.map(piece => piece[..])) {
-    written = group.join("")
+// Takes fragments in lower case, and puts all of their numbers in digits.
+fn spell_with_digits(said: [Fragment]) -> List<Fragment> {
+  var found = List<Fragment>(), start: Size = 0
+  for group in numbers.group(fragments.texts(said)) {
+    (written, prefix) = (group.join(""), said[start].prefix)
+    start += group.size
 
-    // After another number a leading zero counts, so that "20 07" isn't 207.
-    keeps_zero = written.starts_with("0") and names.ends_in_digit(pieces)
-    pieces.push(
-      if not keeps_zero and numbers.parse(group) is some(number) { "{number}" } else { written }
-    )
+    // After a point or another number a leading zero counts, so that "20 07" isn't 207.
+    keeps_zero =
+      written.starts_with("0") and (prefix is some(:point) or fragments.ends_in_digit(found))
+    text = if not keeps_zero and numbers.parse(group) is some(number) {
+      "{number}"
+    } else {
+      written
+    }
+
+    found.push(Fragment { text, prefix })
   }
 
-  var spelling = Spelling(pieces)
-  if words.any(word => marks.starts_with_minus(word)) { spelling.has_leading_mark = true }
-  spelling
+  found
 }
 
-inline fn sounds_like(entry: Entry, said: Spelling, with_digits: Spelling) -> Bool {
-  has_digits = not said.number_ends.is_empty()
-  said.is_all_of(entry)
-    or with_digits.is_all_of(entry)
-    or (has_digits and (said.is_respelling_of(entry) or with_digits.is_respelling_of(entry)))
+// Whether a name sounds just like it, if any leading mark is left aside.
+inline fn SpokenName.sounds_like(self, entry: Entry) -> Bool {
+  has_digits = not @as_said.number_ends.is_empty()
+  @as_said.is_all_of(entry)
+    or @with_digits.is_all_of(entry)
+    or (has_digits and (@as_said.is_respelling_of(entry) or @with_digits.is_respelling_of(entry)))
 }
 
 inline fn Spelling.is_all_of(self, entry: Entry) -> Bool {
@@ -256,14 +272,13 @@ fn Spelling.is_split_by(self, words: [Text]) -> Bool {
 }
 
 // What a search for close names needs to know of her words. It's worked out once for all the names.
-data Query { said: Spelling, with_digits: Spelling, has_number_words: Bool, gaps: List<Gap> }
+data Query { spoken: SpokenName, has_number_words: Bool, gaps: List<Gap> }
 
 fn Query.new(words: [Text]) -> Query {
-  (said, with_digits) = (spell_as_said(words), spell_with_digits(words))
+  spoken = SpokenName(words)
   Query {
-    has_number_words: with_digits.letters != said.letters,
-    said,
-    with_digits,
+    has_number_words: spoken.with_digits.letters != spoken.as_said.letters,
+    spoken,
     gaps: gaps_for_numbers(words),
   }
 }
@@ -272,27 +287,29 @@ inline fn Query.is_close(self, entry: Entry) -> Bool {
   // A close name has what she said as whole words, or has just her letters where she had a point,
   // or would fit but for a mark that starts her number, or is one letter off and keeps her digits.
   claim if result {
-    (not @with_digits.points.is_empty()
-        and (entry.letters == @said.letters or entry.letters == @with_digits.letters))
-      or (@with_digits.has_leading_mark
-        and (has_spelling(entry, @said)
-          or has_spelling(entry, @with_digits)
-          or has_respelling(entry, @said)
-          or has_respelling(entry, @with_digits)))
-      or spells_run(@said.letters, words_of(entry.name))
-      or spells_run(@with_digits.letters, words_of(entry.name))
-      or (is_one_letter_off(@said.letters, entry.letters)
-        and @said.letters.char_count() >= 4
-        and (runs_of_digits(@said.letters).is_empty()
-          or runs_of_digits(@said.letters) == runs_of_digits(entry.letters)))
+    (not @spoken.with_digits.points.is_empty()
+        and (entry.letters == @spoken.as_said.letters
+          or entry.letters == @spoken.with_digits.letters))
+      or (@spoken.has_leading_mark
+        and (has_spelling(entry, @spoken.as_said)
+          or has_spelling(entry, @spoken.with_digits)
+          or has_respelling(entry, @spoken.as_said)
+          or has_respelling(entry, @spoken.with_digits)))
+      or spells_run(@spoken.as_said.letters, words_of(entry.name))
+      or spells_run(@spoken.with_digits.letters, words_of(entry.name))
+      or (is_one_letter_off(@spoken.as_said.letters, entry.letters)
+        and @spoken.as_said.letters.char_count() >= 4
+        and (runs_of_digits(@spoken.as_said.letters).is_empty()
+          or runs_of_digits(@spoken.as_said.letters) == runs_of_digits(entry.letters)))
   }
 
-  (is_misheard(@said.letters, entry.letters) and not @changes_number(entry))
-    or is_part_of(@said, entry, keep_numbers_whole: @has_number_words)
-    or (@has_number_words and is_part_of(@with_digits, entry, keep_numbers_whole: false))
-    or (not @with_digits.points.is_empty()
-      and (@said.is_all_but_points_of(entry) or @with_digits.is_all_but_points_of(entry)))
-    or (@with_digits.has_leading_mark and sounds_like(entry, @said, @with_digits))
+  (is_misheard(@spoken.as_said.letters, entry.letters) and not @changes_number(entry))
+    or is_part_of(@spoken.as_said, entry, keep_numbers_whole: @has_number_words)
+    or (@has_number_words and is_part_of(@spoken.with_digits, entry, keep_numbers_whole: false))
+    or (not @spoken.with_digits.points.is_empty()
+      and (@spoken.as_said.is_all_but_points_of(entry)
+        or @spoken.with_digits.is_all_but_points_of(entry)))
+    or (@spoken.has_leading_mark and @spoken.sounds_like(entry))
 }
 
 // Whether the two are the same but for at most one letter of each, in the same place.
@@ -337,10 +354,10 @@ fn is_misheard(said: Str, letters: Str) -> Bool {
 // Whether the one letter by which a name differs changes a number that she said, as it does from
 // "test 21" to test201, or from "item eight" to itemEighty.
 fn Query.changes_number(self, entry: Entry) -> Bool {
-  said_digits = runs_of_digits(@said.letters)
+  said_digits = runs_of_digits(@spoken.as_said.letters)
   if not said_digits.is_empty()
       and (said_digits != runs_of_digits(entry.letters)
-        or @said.is_split_by(words_of(entry.name))) {
+        or @spoken.as_said.is_split_by(words_of(entry.name))) {
     return true
   }
 
@@ -349,15 +366,15 @@ fn Query.changes_number(self, entry: Entry) -> Bool {
   // A name such as itemeighty doesn't show where its number starts, but her words do.
   if @gaps.any(gap => gap.holds_number(entry.letters)) { return true }
 
-  name = spell_with_digits(words_of(entry.name))
-  without_digits(name.letters) == without_digits(@with_digits.letters)
+  name = spell_with_digits(fragments.split(words_of(entry.name)))
+  without_digits(letters_of(name)) == without_digits(@spoken.with_digits.letters)
 }
 
 // The letters that she said on each side of a number that she spelled out.
 data Gap { before: Text, after: Text }
 
 fn gaps_for_numbers(words: [Text]) -> List<Gap> {
-  heard = names.split_at_punctuation(words).map(piece => names.letters(piece))
+  heard = fragments.split(words).map(fragment => names.letters(fragment.text))
   var gaps = List<Gap>(), start: Size = 0
   for run in heard.chunks_by(word => numbers.is_spelled_out(word)) {
     end = start + run.size
