@@ -16,14 +16,24 @@ const number_words: List<Text> = first_words + ["hundred", "thousand", "and"]
 // The longest is "nine hundred and ninety nine thousand and nine hundred and ninety nine".
 pub const max_number_words = 12
 
-// Divides words in lower case into groups, from the left. Each group is the most words that make
-// one number, or else a word by itself.
-pub fn group(words: [Str]) -> List<[Str]> {
-  var groups = List<[Str]>(), rest = words
+// The most words that make one number, or else a word by itself. `spelled_out` is that number if
+// they're its words, and none if it's in digits or there isn't one.
+pub data Group { words: [Str], spelled_out: Int? }
+
+pub fn Group.as_written(self) -> Text { @words.join("") }
+
+// Digits that are already there stay as they are.
+pub fn Group.in_digits(self) -> Text {
+  if @spelled_out is some(number) { "{number}" } else { @as_written() }
+}
+
+// Divides words in lower case into groups, from the left.
+pub fn group(words: [Str]) -> List<Group> {
+  var groups = List<Group>(), rest = words
   while not rest.is_empty() {
-    size = first_group_size(rest)
-    groups.push(rest[..size])
-    rest = rest[size..]
+    next = first_group(rest)
+    rest = rest[next.words.size..]
+    groups.push(next)
   }
 
   groups
@@ -34,29 +44,31 @@ pub fn group(words: [Str]) -> List<[Str]> {
 pub fn continues_at(said: [Fragment], at: Size) -> Bool {
   next = said.get(at) else return false
   words = fragments.texts(said)
-  var start: Size = 0, end: Size = 0
+  var end: Size = 0, follows_spelled_number = false
   while end < at {
-    start = end
-    end += first_group_size(words[start..])
+    previous = first_group(words[end..])
+    end += previous.words.size
+    follows_spelled_number = previous.spelled_out is not none
   }
 
   if end > at { return true }
-  next.prefix is some(:point)
-    and (parse(words[start..end]) is not none or fragments.ends_in_digit(said[..at]))
+  next.prefix is some(:point) and (follows_spelled_number or fragments.ends_in_digit(said[..at]))
 }
 
-fn first_group_size(words: [Str]) -> Size {
-  var size: Size = 1
+fn first_group(words: [Str]) -> Group {
+  require not words.is_empty()
+
+  var found = Group { words: words[..1], spelled_out: none }
   for end in 1..=min(words.size, max_number_words) {
     // The start of a number is a number too, unless it ends in "and".
-    if parse(words[..end]) is not none {
-      size = end
+    if parse_words(words[..end]) is some(number) {
+      found = Group { words: words[..end], spelled_out: number }
     } else if not words[end - 1].ends_with("and") {
       break
     }
   }
 
-  size
+  found
 }
 
 // Whether some letters are nothing but the words of numbers, run together, as "sixtyfour" is.
@@ -92,7 +104,10 @@ pub fn parse_with_commas(words: [Str]) -> Int? {
 // Takes words in lower case, and returns none unless all of them make up one number.
 pub fn parse(words: [Str]) -> Int? {
   if words is [digits] and digits.parse_digits(10) is some(number) { return Int.of(number) }
+  parse_words(words)
+}
 
+fn parse_words(words: [Str]) -> Int? {
   // A recognizer may write "twenty-one" as one word.
   parts = words.flat_map(word => word.split('-').list())
   if parts == ["zero"] { return 0 }

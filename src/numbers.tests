@@ -36,7 +36,7 @@ test "what isn't exactly one number is refused" {
 }
 
 fn groups(text: Str) -> Text {
-  group(text.words().list()).map(words => words.join(" ")).join("|")
+  group(text.words().list()).map(each => each.words.join(" ")).join("|")
 }
 
 expect groups("sha two fifty six") == "sha|two|fifty six"
@@ -46,6 +46,11 @@ expect groups("one and two") == "one|and|two"
 expect groups("twenty one two") == "twenty one|two"
 expect groups("twenty twenty-one") == "twenty|twenty-one"
 expect groups("") == ""
+
+test "a group that spells out a number can be put in digits" {
+  expect group(["agent", "007", "twenty", "one", "zero"]).map(each => each.in_digits())
+    == ["agent", "007", "21", "0"]
+}
 
 test "the longest number is one group" {
   longest = "nine hundred and ninety nine thousand and nine hundred and ninety nine"
@@ -78,14 +83,14 @@ test "any four words are grouped as the plain rule says" {
       vocabulary[code / 10 % 10],
       vocabulary[code % 10],
     ]
-    expect group(words) == plain_groups(words)
+    expect group(words).map(each => each.words) == plain_groups(words)
   }
 }
 
 test "numbers in a row are grouped as the plain rule says" (said: List<(Sayable, Manner)>) {
   text = said.first_items(4).map(((number, manner)) => say_number(number, manner)).join(" ")
   words = text.words().list()
-  expect group(words) == plain_groups(words)
+  expect group(words).map(each => each.words) == plain_groups(words)
 }
 
 test "each spoken number reads back" {

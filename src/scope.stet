@@ -1,6 +1,9 @@
 // The names that the editor says are in scope, and which of them some spoken words may mean.
-import unicode
 import ./fragments { Fragment }
+import ./name_numbers {
+  is_digits, join_number_words, put_in_digits, put_speech_in_digits, runs_of_digits, without_digits,
+  words_joining_thousands, words_splitting_thousands,
+}
 import ./names
 import ./numbers
 
@@ -36,20 +39,9 @@ fn respell(name: Str) -> Box<Respelled>? {
   // Splitting a name is slow, so rule out most of them first.
   if not names.may_have_word(name, numbers.starts_spelled_out) { return none }
 
-  as_written = words_of(name)
+  as_written = words_joining_thousands(name)
   words = put_in_digits(as_written)
   if words == as_written { none } else { Box.of(Respelled { letters: words.join(""), words }) }
-}
-
-// Each number stays a word of its own, and digits that are already there stay as they are.
-fn put_in_digits(words: [Text]) -> List<Text> {
-  numbers.group(words.map(word => word[..])).map(group => {
-    if not is_digits(group[0]) and numbers.parse(group) is some(number) {
-      "{number}"
-    } else {
-      group.join("")
-    }
-  })
 }
 
 // Whether it has just these names, in this order.
@@ -119,17 +111,20 @@ pub spec fn fits(entry: Entry, words: [Text]) -> Bool {
 }
 
 spec fn has_spelling(entry: Entry, spelling: Spelling) -> Bool {
-  splits_number = not spelling.number_ends.is_empty() and spelling.is_split_by(words_of(entry.name))
+  splits_number = not spelling.number_ends.is_empty()
+    and spelling.is_split_by(words_joining_thousands(entry.name))
   entry.letters == spelling.letters
     and not splits_number
-    and (spelling.points.is_empty() or spelling.has_points_in(parts_of(entry.name)))
+    and (spelling.points.is_empty()
+      or spelling.has_points_in(words_splitting_thousands(entry.name)))
 }
 
 spec fn has_respelling(entry: Entry, spelling: Spelling) -> Bool {
   name = entry.in_digits else return false
   name.letters == spelling.letters
     and not spelling.is_split_by(name.words)
-    and (spelling.points.is_empty() or spelling.has_points_in(put_in_digits(parts_of(entry.name))))
+    and (spelling.points.is_empty()
+      or spelling.has_points_in(put_in_digits(words_splitting_thousands(entry.name))))
 }
 
 spec fn nearly_fits(entry: Entry, words: [Text]) -> Bool {
@@ -170,7 +165,7 @@ data SpokenName { as_said: Spelling, with_digits: Spelling, has_leading_mark: Bo
 // Takes words in lower case.
 fn SpokenName.new(words: [Text]) -> SpokenName {
   said = fragments.split(words)
-  with_digits = spell_with_digits(said)
+  with_digits = put_speech_in_digits(said)
   SpokenName {
     as_said: Spelling(said),
     with_digits: Spelling(with_digits),
@@ -201,28 +196,6 @@ fn Spelling.new(said: [Fragment]) -> Spelling {
 
 fn letters_of(said: [Fragment]) -> Text { names.letters(fragments.texts(said).join("")) }
 
-// Takes fragments in lower case, and puts all of their numbers in digits.
-fn spell_with_digits(said: [Fragment]) -> List<Fragment> {
-  var found = List<Fragment>(), start: Size = 0
-  for group in numbers.group(fragments.texts(said)) {
-    (written, prefix) = (group.join(""), said[start].prefix)
-    start += group.size
-
-    // After a point or another number a leading zero counts, so that "20 07" isn't 207.
-    keeps_zero =
-      written.starts_with("0") and (prefix is some(:point) or fragments.ends_in_digit(found))
-    text = if not keeps_zero and numbers.parse(group) is some(number) {
-      "{number}"
-    } else {
-      written
-    }
-
-    found.push(Fragment { text, prefix })
-  }
-
-  found
-}
-
 // Whether a name sounds just like it, if any leading mark is left aside.
 inline fn SpokenName.sounds_like(self, entry: Entry) -> Bool {
   has_digits = not @as_said.number_ends.is_empty()
@@ -232,18 +205,20 @@ inline fn SpokenName.sounds_like(self, entry: Entry) -> Bool {
 }
 
 inline fn Spelling.is_all_of(self, entry: Entry) -> Bool {
-  @is_all_but_points_of(entry) and (@points.is_empty() or @has_points_in(parts_of(entry.name)))
+  @is_all_but_points_of(entry)
+    and (@points.is_empty() or @has_points_in(words_splitting_thousands(entry.name)))
 }
 
 inline fn Spelling.is_all_but_points_of(self, entry: Entry) -> Bool {
-  entry.letters == @letters and (@number_ends.is_empty() or not @is_split_by(words_of(entry.name)))
+  entry.letters == @letters
+    and (@number_ends.is_empty() or not @is_split_by(words_joining_thousands(entry.name)))
 }
 
 inline fn Spelling.is_respelling_of(self, entry: Entry) -> Bool {
   entry.in_digits is some(name)
     and name.letters == @letters
     and not @is_split_by(name.words)
-    and (@points.is_empty() or @has_points_in(put_in_digits(parts_of(entry.name))))
+    and (@points.is_empty() or @has_points_in(put_in_digits(words_splitting_thousands(entry.name))))
 }
 
 // Takes the parts of a name with the same letters. Returns whether one ends at each of her points.
@@ -295,8 +270,8 @@ inline fn Query.is_close(self, entry: Entry) -> Bool {
           or has_spelling(entry, @spoken.with_digits)
           or has_respelling(entry, @spoken.as_said)
           or has_respelling(entry, @spoken.with_digits)))
-      or spells_run(@spoken.as_said.letters, words_of(entry.name))
-      or spells_run(@spoken.with_digits.letters, words_of(entry.name))
+      or spells_run(@spoken.as_said.letters, words_joining_thousands(entry.name))
+      or spells_run(@spoken.with_digits.letters, words_joining_thousands(entry.name))
       or (is_one_letter_off(@spoken.as_said.letters, entry.letters)
         and @spoken.as_said.letters.char_count() >= 4
         and (runs_of_digits(@spoken.as_said.letters).is_empty()
@@ -357,7 +332,7 @@ fn Query.changes_number(self, entry: Entry) -> Bool {
   said_digits = runs_of_digits(@spoken.as_said.letters)
   if not said_digits.is_empty()
       and (said_digits != runs_of_digits(entry.letters)
-        or @spoken.as_said.is_split_by(words_of(entry.name))) {
+        or @spoken.as_said.is_split_by(words_joining_thousands(entry.name))) {
     return true
   }
 
@@ -366,7 +341,7 @@ fn Query.changes_number(self, entry: Entry) -> Bool {
   // A name such as itemeighty doesn't show where its number starts, but her words do.
   if @gaps.any(gap => gap.holds_number(entry.letters)) { return true }
 
-  name = spell_with_digits(fragments.split(words_of(entry.name)))
+  name = put_speech_in_digits(fragments.split(words_joining_thousands(entry.name)))
   without_digits(letters_of(name)) == without_digits(@spoken.with_digits.letters)
 }
 
@@ -393,33 +368,6 @@ fn Gap.holds_number(self, letters: Str) -> Bool {
     and numbers.is_spelled_out(middle)
 }
 
-fn runs_of_digits(text: Str) -> List<Str> {
-  unicode.split_where(text, c => not c.is_digit()).filter(run => not run.is_empty())
-}
-
-fn without_digits(text: Str) -> List<u8> { text.bytes.filter(byte => not byte.is_digit()) }
-
-fn is_digits(word: Str) -> Bool {
-  not word.is_empty() and word.bytes.all(byte => byte.is_digit())
-}
-
-fn parts_of(name: Str) -> List<Text> { names.split(name).map(part => names.letters(part)) }
-
-// A number is one word, even if its thousands are set apart as in limit_1_000.
-fn words_of(name: Str) -> List<Text> {
-  var words = List<Text>(), may_have_thousands = false
-  for written in names.split(name) {
-    if may_have_thousands and written.size == 3 and is_digits(written) {
-      words[words.size - 1].add(written)
-    } else {
-      words.push(names.letters(written))
-      may_have_thousands = written.size <= 3 and is_digits(written)
-    }
-  }
-
-  words
-}
-
 // Whether what was said is one or more whole words in a row, as "count" is in userCount.
 fn is_part_of(said: Spelling, entry: Entry, keep_numbers_whole: Bool) -> Bool {
   // Splitting a name is slow, so rule out most of them first.
@@ -427,7 +375,7 @@ fn is_part_of(said: Spelling, entry: Entry, keep_numbers_whole: Bool) -> Bool {
     return false
   }
 
-  words = words_of(entry.name)
+  words = words_joining_thousands(entry.name)
   is_run_of(said, words) and (not keep_numbers_whole or is_run_of(said, join_number_words(words)))
 }
 
@@ -445,17 +393,4 @@ fn is_run_of(said: Spelling, words: [Text]) -> Bool {
   }
 
   false
-}
-
-// Makes one word of each number that's spelled out, so that "twenty" isn't part of twentyOne.
-fn join_number_words(words: [Text]) -> List<Text> {
-  var joined = List<Text>(), follows_number = false
-  for group in numbers.group(words.map(word => word[..])) {
-    word = group.join("")
-    is_number = numbers.parse(group) is not none and runs_of_digits(word).is_empty()
-    if is_number and follows_number { joined[joined.size - 1].add(word) } else { joined.push(word) }
-    follows_number = is_number
-  }
-
-  joined
 }
