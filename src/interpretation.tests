@@ -2,7 +2,7 @@ import random
 import ./grammar { Definition, Source }
 import ./intent
 import ./speech { Transcript }
-import ./spelling { Manner, Sayable, say_number }
+import ./number_speaker { Manner, Sayable, say_number }
 
 // Returns the arguments of the action or of each option. The transcripts are equally likely.
 fn outcomes(

@@ -1,4 +1,4 @@
-import ./spelling { Manner, Sayable, say_number, spell }
+import ./number_speaker { Manner, Sayable, say_number, spell }
 
 fn read(text: Str) -> Int? { parse(text.words().list()) }
 

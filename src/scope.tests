@@ -1,4 +1,4 @@
-import ./spelling { Manner, Sayable, say_number }
+import ./number_speaker { Manner, Sayable, say_number }
 
 fn words_in(said: Str) -> List<Text> { said.words().map(word => copy word) }
 
