@@ -100,7 +100,7 @@ pub fn Grammar.cut(self, tokens: [Token]) -> List<[Token]> {
   pieces
 }
 
-// Returns the start and the end of the first joiner that follows a whole command.
+// Returns the start and the end of the first joiner that follows a whole phrase.
 fn Grammar.find_cut(self, tokens: [Token]) -> (Size, Size)? {
   // Fitting is slow, so give up once there are more words than any phrase takes, and don't try
   // again after marks that every phrase ignores.
@@ -109,7 +109,7 @@ fn Grammar.find_cut(self, tokens: [Token]) -> (Size, Size)? {
   for at, token in tokens {
     if not has_tried
         and @joiners.filter_map(each => each.size_at_start(tokens[at..])).max() is some(size) {
-      if @is_whole_command(tokens[..at]) { return (at, at + size) }
+      if @may_cut_after(tokens[..at]) { return (at, at + size) }
       has_tried = true
     }
 
@@ -121,9 +121,10 @@ fn Grammar.find_cut(self, tokens: [Token]) -> (Size, Size)? {
   none
 }
 
-// Dictation is never whole, since it runs to the end of the transcript.
-fn Grammar.is_whole_command(self, tokens: [Token]) -> Bool {
-  @rules.any(rule => not rule.pattern.takes_dictation() and rule.pattern.is_completed_by(tokens))
+// Whether they fit a phrase, even in a way that's refused. So "declare that then save" is cut and
+// isn't understood, and doesn't make thatThenSave. Dictation runs to the end of the transcript.
+fn Grammar.may_cut_after(self, tokens: [Token]) -> Bool {
+  @rules.any(rule => not rule.pattern.takes_dictation() and not rule.pattern.fit(tokens).is_empty())
 }
 
 // One way in which a transcript matches a command. A guess is too doubtful to destroy anything on.
@@ -147,8 +148,11 @@ pub fn Parse.needs_context(self) -> Bool {
 pub fn Grammar.parse(self, tokens: [Token], score: Score, is_guess: Bool) -> List<Parse> {
   var parses = List<Parse>()
   for rule in @rules {
-    for way, slots in take rule.pattern.fit(tokens) {
+    var way: Size = 0
+    for fit in take rule.pattern.fit(tokens) {
+      :filled(slots) = take fit else continue
       parses.push(Parse { command: rule.command, slots, score, way, is_guess })
+      way += 1
     }
   }
 

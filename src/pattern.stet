@@ -10,8 +10,11 @@ import ./wording { Token }
 const max_slots = 4
 const max_slot_words = 12
 
-type Kind = name | number | new_name(Style) | text
 type Part = word(Text) | slot(label: Text, kind: Kind)
+
+// A text slot takes the rest of the transcript as it was written. The others take a few words.
+type Kind = text | words(Wanted)
+type Wanted = name | number | new_name(Style)
 
 pub type Pattern { parts: List<Part> }
   claim has_no_repeated_label(@parts)
@@ -64,10 +67,10 @@ fn read_slot(written: Str) -> (Text, Kind)? {
   (label, kind_name) = (try (try written.strip_prefix("\{")).strip_suffix("}")).cut(':')
   if label.is_empty() { return none }
   kind: Kind = match try kind_name {
-    "name" => :name
-    "number" => :number
+    "name" => :words(:name)
+    "number" => :words(:number)
     "text" => :text
-    style => :new_name(try Style.from_name(style))
+    style => :words(:new_name(try Style.from_name(style)))
   }
 
   (label, kind)
@@ -96,35 +99,32 @@ pub spec fn are_labeled_apart(slots: [Slot]) -> Bool {
   }
 }
 
-// Returns the slots' contents for each way in which all of the words fit the pattern. A mark is
-// passed over, unless the pattern has it or it's in a text slot.
-pub fn Pattern.fit(self, tokens: [Token]) -> List<List<Slot>> {
-  claim every slots in result { are_labeled_apart(slots) }
+// One way to divide some words among a pattern's slots. It's refused if a new name is only "that".
+// That's no command, but it shows where the words that were meant as one end.
+pub type Way = filled(List<Slot>) | refused
 
-  var fits = fit_parts(@parts, tokens)
-  fits.retain(slots => not slots.any(slot => slot.content is :that and @is_new_name(slot.label)))
-  fits
-}
+// Returns each way in which all of the words fit the pattern. A mark is passed over, unless the
+// pattern has it or it's in a text slot.
+pub fn Pattern.fit(self, tokens: [Token]) -> List<Way> {
+  claim every way in result {
+    if way is :filled(slots) { are_labeled_apart(slots) }
+  }
 
-// Like `fit`, but "that" counts as a new name. So "declare that then save" is cut and then refused,
-// and doesn't make thatThenSave.
-pub fn Pattern.is_completed_by(self, tokens: [Token]) -> Bool {
-  not fit_parts(@parts, tokens).is_empty()
-}
-
-fn Pattern.is_new_name(self, label: Str) -> Bool {
-  @parts.any(part => part is :slot(each, :new_name(_)) and each == label)
+  fit_parts(@parts, tokens)
 }
 
 // allow(deep-input): it goes one level deep for each part of a phrase in the grammar.
-fn fit_parts(parts: [Part], tokens: [Token]) -> List<List<Slot>> {
+fn fit_parts(parts: [Part], tokens: [Token]) -> List<Way> {
   proved require has_no_repeated_label(parts)
   claim terminates
-  claim every slots in result {
-    are_labeled_apart(slots) and every slot in slots { has_label(parts, slot.label) }
+  claim every way in result {
+    if way is :filled(slots) {
+      are_labeled_apart(slots) and every slot in slots { has_label(parts, slot.label) }
+    }
   }
 
-  part = parts.first() else return if tokens.any(token => token.is_word()) { [] } else { [[]] }
+  part = parts.first()
+    else return if tokens.any(token => token.is_word()) { [] } else { [:filled([])] }
   if tokens.is_empty() { return [] }
   match part {
     :word(plain) => {
@@ -133,32 +133,38 @@ fn fit_parts(parts: [Part], tokens: [Token]) -> List<List<Slot>> {
     }
     :slot(label, :text) => {
       text = wording.as_dictated(tokens)
-      if text.is_empty() { [] } else { [[Slot { label, content: :value(:text(text)) }]] }
+      if text.is_empty() { [] } else { [:filled([Slot { label, content: :value(:text(text)) }])] }
     }
-    :slot(label, kind) => {
-      var fits = List<List<Slot>>(), taken = List<Str>()
+    :slot(label, :words(wanted)) => {
+      var ways = List<Way>(), taken = List<Word>()
       for at, token in tokens {
         :word(plain) = token.kind else continue
         if taken.size == max_slot_words { break }
-        taken.push(if kind is :new_name(_) { token.written } else { plain[..] })
-        content = fill(kind, taken) else continue
+        taken.push(Word { written: token.written, plain })
+        filling = fill(wanted, taken) else continue
         endings = fit_parts(parts[1..], tokens[at + 1..])
         if endings.is_empty() { continue }
         if name_meets_slot(parts) and splits_number(tokens, at + 1) { continue }
-        for rest in endings {
-          var slots: List<Slot> = [Slot { label, content }]
-          slots.extend(rest)
-          fits.push(slots)
-        }
+        for ending in endings { ways.push(join(label, filling, ending)) }
       }
 
-      fits
+      ways
     }
   }
 }
 
+// Puts a slot in front of one way to fill the rest.
+fn join(label: Str, filling: Filling, ending: Way) -> Way {
+  :accepted(content) = filling else return :refused
+  :filled(rest) = ending else return :refused
+  var slots: List<Slot> = [Slot { label, content }]
+  slots.extend(rest)
+  :filled(slots)
+}
+
 fn name_meets_slot(parts: [Part]) -> Bool {
-  parts is [:slot(_, left), :slot(_, right), ..] and (left is :name or right is :name)
+  parts is [:slot(_, left), :slot(_, right), ..]
+    and (left is :words(:name) or right is :words(:name))
 }
 
 // Whether a slot that took `size` of the tokens would end partway through a spoken number.
@@ -184,13 +190,26 @@ pub fn find_next(plain: Str, tokens: [Token]) -> Size? {
   if tokens[at].matches(plain) { at } else { none }
 }
 
-// Takes plain words, except for a new name, which needs their capitals.
-fn fill(kind: Kind, words: [Str]) -> Content? {
-  match kind {
-    :name | :new_name(_) if wording.is_that(words) => :that
-    :name => :spoken_name(words.map(word => copy word))
-    :number => :value(:number(try numbers.parse_with_commas(words)))
-    :new_name(style) => :value(:text(try names.coin(words, style)))
-    :text => panic("dictation isn't read word by word")
+// A new name is made from its words as they were written, since it needs their capitals.
+data Word { written: Str, plain: Str }
+
+type Filling = accepted(Content) | refused
+
+// Returns none if the words aren't what the slot wants.
+fn fill(wanted: Wanted, words: [Word]) -> Filling? {
+  match wanted {
+    :name => {
+      plain = words.map(word => word.plain)
+      :accepted(
+        if wording.is_that(plain) { :that } else { :spoken_name(plain.map(word => copy word)) }
+      )
+    }
+    :number =>
+      :accepted(:value(:number(try numbers.parse_with_commas(words.map(word => word.plain)))))
+    :new_name(style) => {
+      written = words.map(word => word.written)
+      if wording.is_that(written) { return :refused }
+      :accepted(:value(:text(try names.coin(written, style))))
+    }
   }
 }

@@ -1,7 +1,9 @@
 import ./scope { Matches, Scope }
 
 fn contents(phrase: Str, said: Str) -> List<List<Content>> {
-  compile(phrase).fit(wording.tokens(said)).map(slots => slots.map(slot => copy slot.content))
+  compile(phrase).fit(wording.tokens(said)).filter_map(way => {
+    if way is :filled(slots) { slots.map(slot => copy slot.content) } else { none }
+  })
 }
 
 fn values(phrase: Str, said: Str) -> List<List<Value>> {
@@ -60,6 +62,13 @@ test "commas don't make a number of anything else" {
 test "every way to divide the words is found" {
   expect values(`map {a:camel} to {b:snake}`, "map time to live to ttl")
     == [[:text("time"), :text("live_to_ttl")], [:text("timeToLive"), :text("ttl")]]
+}
+
+test "a way is refused if any of its new names is only that" {
+  ways = compile(`{a:camel} {b:camel}`).fit(wording.tokens("that one that"))
+  expect ways == [:refused, :refused]
+  expect compile(`{a:camel} {b:camel}`).fit(wording.tokens("that one x")) is [:refused, :filled(_)]
+  expect compile(`{a:camel} now`).fit(wording.tokens("that")).is_empty()
 }
 
 test "only a text slot takes more than twelve words" {
