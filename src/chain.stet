@@ -20,29 +20,30 @@ pub fn read(commands: Grammar, transcripts: [Transcript]) -> Chain? {
     }
   }
 
-  line_up(transcripts.map(transcript => cut(commands, transcript, transcripts)))
+  line_up(List.filled_by(transcripts.size, at => cut(commands, transcripts, at)))
 }
 
 pub spec fn is_guess_if_led(parse: Parse, transcripts: [Transcript]) -> Bool {
   parse.is_guess or every transcript in transcripts { transcript.score() <= parse.score + 50 }
 }
 
-fn cut(commands: Grammar, transcript: Transcript, rivals: [Transcript]) -> Candidate {
+fn cut(commands: Grammar, transcripts: [Transcript], at: Size) -> Candidate {
+  require at < transcripts.size
   claim every piece in result.pieces {
     every parse in piece.parses {
-      parse.score == transcript.score() and is_guess_if_led(parse, rivals)
+      parse.score == transcripts[at].score() and is_guess_if_led(parse, transcripts)
     }
   }
 
-  (tokens, score) = (wording.tokens(transcript.text), transcript.score())
-  is_guess = speech.is_beaten(score, rivals) or speech.is_long_shot(score, rivals)
+  (tokens, score) = (wording.tokens(transcripts[at].text), transcripts[at].score())
+  is_guess = speech.is_beaten(score, transcripts) or speech.is_long_shot(score, transcripts)
 
   // A built-in phrase is never cut, and is never also a command.
   built_in_piece = Piece { parses: [], is_built_in: true }
   if built_in.read(tokens) is not none { return Candidate { score, pieces: [built_in_piece] } }
   pieces = commands.cut(tokens).map(piece => {
     if built_in.read(piece) is not none { return built_in_piece }
-    Piece { parses: commands.parse(piece, score, is_guess), is_built_in: false }
+    Piece { parses: commands.parse(piece, at, score, is_guess), is_built_in: false }
   })
 
   Candidate { score, pieces }
@@ -109,7 +110,7 @@ spec fn is_step_of(step: [Parse], candidates: [Candidate], at: Int, size: Int) -
     step[place].command == parse.command
       and step[place].slots == parse.slots
       and step[place].score == parse.score
-      and step[place].way == parse.way
+      and step[place].origin == parse.origin
       and step[place].is_guess
         == (parse.is_guess or has_hidden_rival(parse.score, candidates, at, size))
   }

@@ -1,7 +1,11 @@
+import ./grammar { Origin }
+import ./readings { Rank }
+
 fn named(name: Str) -> Action { Action { name, arguments: Map() } }
 
 fn harmless(name: Str, score: Int) -> Reading {
-  Reading { action: named(name), score, is_destructive: false, is_guess: false }
+  rank = Rank { origin: Origin { transcript: 0, phrase: 0 }, name_places: [] }
+  Reading { action: named(name), score, is_destructive: false, is_guess: false, rank }
 }
 
 fn destructive(name: Str, score: Int) -> Reading {

@@ -132,10 +132,14 @@ pub type Parse {
   pub readonly command: Command,
   pub readonly slots: List<Slot>,
   pub readonly score: Score,
-  pub readonly way: Size,  // The ways in which one transcript fills one phrase are counted from 0.
+  pub readonly origin: Origin,
   pub is_guess: Bool,
 }
   claim pattern.are_labeled_apart(@slots)
+
+// The places of a parse's transcript in the utterance, and of its phrase in the grammar. Ties go to
+// the lower, in that order.
+pub data Origin is Ordered { transcript: Size, phrase: Size }
 
 pub fn Parse.needs_names(self) -> Bool { @slots.any(slot => slot.content is :spoken_name(_)) }
 
@@ -145,14 +149,20 @@ pub fn Parse.needs_context(self) -> Bool {
   @command.needs_context or @needs_names() or @says_that()
 }
 
-pub fn Grammar.parse(self, tokens: [Token], score: Score, is_guess: Bool) -> List<Parse> {
+// `transcript` is the place of the one that the tokens come from.
+pub fn Grammar.parse(
+  self,
+  tokens: [Token],
+  transcript: Size,
+  score: Score,
+  is_guess: Bool,
+) -> List<Parse> {
   var parses = List<Parse>()
-  for rule in @rules {
-    var way: Size = 0
-    for fit in take rule.pattern.fit(tokens) {
-      :filled(slots) = take fit else continue
-      parses.push(Parse { command: rule.command, slots, score, way, is_guess })
-      way += 1
+  for phrase, rule in @rules {
+    origin = Origin { transcript, phrase }
+    for way in take rule.pattern.fit(tokens) {
+      :filled(slots) = take way else continue
+      parses.push(Parse { command: rule.command, slots, score, origin, is_guess })
     }
   }
 

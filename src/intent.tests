@@ -86,6 +86,6 @@ test "a catch-all phrase takes the other transcripts, and never a built-in one" 
   expect hear([(said, 0.9)], [catch_all]) == hear([(said, 0.9)])
   expect hear([(said, 0.5), ("shoes too", 0.48)], [catch_all]) is :unclear | :scratch(true)
   expect hear([(said, 0.5), ("shoes too", 0.9)], [catch_all])
-    == hear([("shoes too", 0.9)], [catch_all])
+    == hear([("", 0.0), ("shoes too", 0.9)], [catch_all])
   expect hear([("{said} again", 0.9)], [catch_all]) is :command([Sifted { parses: [_], .. }])
 }

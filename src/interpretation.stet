@@ -157,7 +157,7 @@ proof fn lone_reading_has_sure_names(
   claim has_only_sure_names(action, parse, in_scope)
 
   prove every slot in parse.slots {
-    every value in look_up(slot.content, in_scope, subject).values {
+    every value in look_up(slot.content, in_scope, subject).values() {
       action.arguments.get(slot.label) == value
     }
   } by {

@@ -89,6 +89,18 @@ test "the first transcript and the first phrase come before the editor's first n
   expect outcomes([`a {x:name}`, `{x:name} b`], ["a b"], ["a", "b"]) == ["b", "a"]
 }
 
+test "the order of ties doesn't depend on the order of the parses" (seed: u32) {
+  say: List<Text> = [`{x:name} {y:text}`, `a {x:name} {y:text}`]
+  definition = Definition { action: "act", say, destructive: true, changes_context: false }
+  commands = grammar.compile(Source { commands: [definition] })
+  transcripts = ["a b c", "a b d"].map(text => Transcript { text, confidence: 0.9 })
+  :command([step]) = intent.recognize(commands, transcripts) else panic("it's a command")
+  var parses = copy step.parses, rng = random.new(seed)
+  rng.shuffle(edit parses)
+  in_scope = Scope(["b", "aB", "a"])
+  expect readings.list(parses, in_scope, none) == readings.list(step.parses, in_scope, none)
+}
+
 test "that has its subject's place among the editor's names, and a new name has none" {
   phrases: List<Text> = [`{x:name} {y:text}`]
   expect outcomes(phrases, ["that one x"], ["size", "thatOne"]) == ["size|one x", "thatOne|x"]

@@ -1,4 +1,4 @@
-import ./scope { Matches, Scope }
+import ./scope { Match, Matches, Scope }
 
 fn contents(phrase: Str, said: Str) -> List<List<Content>> {
   compile(phrase).fit(wording.tokens(said)).filter_map(way => {
@@ -124,7 +124,8 @@ test "a number with a minus is never taken for one without" (number: Size) {
   said = each(" _", " (_)", "..._", ", #_").replace("_", "{each("-", "–", "—")}{number}")
   expect values(`line {n:number}`, "line{said}").is_empty()
   expect contents(`{it:name}`, "line{said}") is [[:spoken_name(words)]]
-    and Scope(["line{number}"]).find(words) == Matches { names: ["line{number}"], is_exact: false }
+    and Scope(["line{number}"]).find(words)
+      == Matches { found: [Match { name: "line{number}", place: 0 }], is_exact: false }
 }
 
 // Something that she may say in a new name, and how it's written there if it can be.

@@ -1,13 +1,17 @@
 // Turns the ways in which an utterance matches the grammar into the actions that it may mean.
 import ./actions { Action, Value }
-import ./grammar { Parse }
+import ./grammar { Origin, Parse }
 import ./pattern { Content, Slot, are_labeled_apart }
 import ./scope { Scope }
 
 // What a reading loses for each name that's only close to what was said.
 const close_name_penalty = 150
 
-pub data Reading { action: Action, score: Int, is_destructive: Bool, is_guess: Bool }
+pub data Reading { action: Action, score: Int, is_destructive: Bool, is_guess: Bool, rank: Rank }
+
+// Of equally likely readings, the one with the lower rank comes first. `name_places` says where the
+// editor listed the name in each name slot, from the left.
+pub data Rank is Ordered { origin: Origin, name_places: List<Size> }
 
 // What "that" means. It's doubtful if the command that it comes from was.
 pub data Subject { name: Text, is_doubtful: Bool }
@@ -16,7 +20,7 @@ pub data Subject { name: Text, is_doubtful: Bool }
 pub type Arguments = SpecMap<Text, Value>
 
 // Returns a reading for each way to fill in each parse's names. An action may have several.
-// They're in the parses' order, except that the ways to fill one phrase are in the editor's.
+// They're in order of rank, and equals keep the order of their parses.
 // `subject` is what "that" means, if it means anything.
 pub fn list(parses: [Parse], in_scope: Scope, subject: Subject?) -> List<Reading> {
   // Each reading comes from a parse, and has that parse's score and its warnings.
@@ -29,54 +33,16 @@ pub fn list(parses: [Parse], in_scope: Scope, subject: Subject?) -> List<Reading
   // No way to fill in a parse is left out.
   claim every parse in parses { has_all_readings(result, parse, in_scope, subject) }
 
-  var readings = List<Reading>(), ranks = List<Rank>()
+  var readings = List<Reading>()
   var meanings = Map<Content, Meaning>()  // Transcripts share words, and a search is slow.
-  var places = Map<Text, Size>()
   for at, parse in parses {
     invariant every done in parses[..at] { has_all_readings(readings, done, in_scope, subject) }
 
-    found = fill_in(parse, in_scope, subject, edit meanings)
-    for reading in found {
-      ranks.push((at - parse.way, places_of_names(reading.action, parse, in_scope, edit places)))
-    }
-
-    readings.append(found)
+    readings.append(fill_in(parse, in_scope, subject, edit meanings))
   }
 
-  sort_by_rank(readings, ranks)
-}
-
-// The place of the first way to fill a reading's phrase, and then the places of its names.
-type Rank = (Int, List<Size>)
-
-fn sort_by_rank(readings: [Reading], ranks: [Rank]) -> List<Reading> {
-  require ranks.size == readings.size
-  claim every reading in result {
-    any each in readings { identical(each, reading) }
-  }
-
-  claim every reading in readings {
-    any each in result { identical(each, reading) }
-  }
-
-  List.filled_by(readings.size, at => at).sorted_by(at => ranks[at]).map(at => copy readings[at])
-}
-
-// Returns where the editor listed each name that fills a name slot. `places` remembers them.
-fn places_of_names(
-  action: Action,
-  parse: Parse,
-  in_scope: Scope,
-  edit places: Map<Text, Size>,
-) -> List<Size> {
-  var found = List<Size>()
-  for slot in parse.slots {
-    if slot.content is not :value(_) and action.arguments.get(slot.label) is some(:text(name)) {
-      found.push(places.get_or_insert_by(name, () => in_scope.place_of(name)))
-    }
-  }
-
-  found
+  readings.sort_with((a, b) => a.rank < b.rank)
+  readings
 }
 
 pub spec fn has_all_readings(
@@ -125,7 +91,7 @@ pub spec fn count_close(slots: [Slot], in_scope: Scope, subject: Subject?) -> In
 pub spec fn fills(arguments: Arguments, slots: [Slot], in_scope: Scope, subject: Subject?) -> Bool {
   every slot in slots {
     arguments.get(slot.label) is some(value)
-      and look_up(slot.content, in_scope, subject).values.has(value)
+      and look_up(slot.content, in_scope, subject).values().has(value)
   }
 }
 
@@ -191,7 +157,7 @@ fn fill_in(
         }
       }
     } by {
-      keeps_agreeing(parse.slots, at, meaning.values, before, partial, arguments)
+      keeps_agreeing(parse.slots, at, meaning.values(), before, partial, arguments)
     }
   }
 
@@ -211,6 +177,7 @@ fn without_arguments(parse: Parse, subject: Subject?) -> Reading {
     score: parse.score,
     is_destructive: parse.command.is_destructive,
     is_guess: parse.is_guess or takes_doubt(parse, subject),
+    rank: Rank { origin: parse.origin, name_places: [] },
   }
 }
 
@@ -219,20 +186,27 @@ fn takes_doubt(parse: Parse, subject: Subject?) -> Bool {
 }
 
 // What a slot may mean, and whether that's exactly what was said.
-pub data Meaning { values: List<Value>, is_exact: Bool }
+pub data Meaning { fillers: List<Filler>, is_exact: Bool }
+
+// A value for a slot. If it's a name slot, `place` is where the editor listed the name.
+pub data Filler { value: Value, place: Size? }
+
+pub spec fn Meaning.values(self) -> [Value] { @fillers.map(filler => filler.value) }
 
 pub fn look_up(content: Content, in_scope: Scope, subject: Subject?) -> Meaning {
   claim is_true_to(result, content, in_scope, subject)
 
   match content {
-    :value(value) => Meaning { values: [value], is_exact: true }
-    :that => Meaning {
-      values: if subject is some(that) { [:text(that.name)] } else { [] },
-      is_exact: true,
+    :value(value) => Meaning { fillers: [Filler { value, place: none }], is_exact: true }
+    :that => {
+      that = subject else return Meaning { fillers: [], is_exact: true }
+      filler = Filler { value: :text(that.name), place: in_scope.place_of(that.name) }
+      Meaning { fillers: [filler], is_exact: true }
     }
     :spoken_name(words) => {
       matches = in_scope.find(words)
-      Meaning { values: matches.names.map(name => Value.text(name)), is_exact: matches.is_exact }
+      fillers = matches.found.map(each => Filler { value: :text(each.name), place: each.place })
+      Meaning { fillers, is_exact: matches.is_exact }
     }
   }
 }
@@ -246,36 +220,37 @@ pub spec fn is_true_to(
 ) -> Bool {
   opaque
   match content {
-    :value(value) => meaning.is_exact and meaning.values == [value]
-    :that => meaning.is_exact and every value in meaning.values {
+    :value(value) => meaning.is_exact and meaning.values() == [value]
+    :that => meaning.is_exact and every value in meaning.values() {
       value is :text(name) and subject is some(that) and that.name == name
     }
-    :spoken_name(words) => (every value in meaning.values {
+    :spoken_name(words) => (every value in meaning.values() {
       value is :text(name) and any entry in in_scope.entries { entry.name == name }
     })
       and meaning.is_exact == (any entry in in_scope.entries { scope.fits(entry, words) })
       and every entry in in_scope.entries {
         if scope.fits(entry, words) {
-          (any value in meaning.values { value is :text(name) and name == entry.name })
-            or (meaning.values.size == 5 and meaning.values[0] != meaning.values[1])
+          (any value in meaning.values() { value is :text(name) and name == entry.name })
+            or (meaning.values().size == 5 and meaning.values()[0] != meaning.values()[1])
         }
       }
   }
 }
 
 fn with_each_value(partial: [Reading], label: Text, meaning: Meaning) -> List<Reading> {
-  claim has_each_value(result, partial, label, meaning.values)
+  claim has_each_value(result, partial, label, meaning.values())
   claim every next in result {
     any reading in partial { adds_argument(next, reading, label, meaning) }
   }
 
-  partial.flat_map(reading => meaning.values.map(value => {
-    with_argument(reading, label, value, meaning.is_exact)
+  partial.flat_map(reading => meaning.fillers.map(filler => {
+    with_argument(reading, label, filler, meaning.is_exact)
   }))
 }
 
-fn with_argument(take reading: Reading, label: Str, value: Value, is_exact: Bool) -> Reading {
-  reading.action.arguments[label] = value
+fn with_argument(take reading: Reading, label: Str, filler: Filler, is_exact: Bool) -> Reading {
+  reading.action.arguments[label] = filler.value
+  if filler.place is some(place) { reading.rank.name_places.push(place) }
   if not is_exact {
     reading.score -= close_name_penalty
     reading.is_guess = true
@@ -291,7 +266,7 @@ spec fn adds_argument(after: Reading, before: Reading, label: Text, meaning: Mea
     and after.is_destructive == before.is_destructive
     and after.score == before.score - (if meaning.is_exact { 0 } else { 150 })
     and after.is_guess == (before.is_guess or not meaning.is_exact)
-    and any value in meaning.values {
+    and any value in meaning.values() {
       is_extended(after.action.arguments, before.action.arguments, label, value)
     }
 }

@@ -32,7 +32,10 @@ pub fn Scope.place_of(self, name: Str) -> Size {
   @entries.find_where(entry => entry.name == name) else @entries.size
 }
 
-pub data Matches { names: List<Text>, is_exact: Bool }
+// A name that was found, and the first place where the editor listed it.
+pub data Match { name: Text, place: Size }
+
+pub data Matches { found: List<Match>, is_exact: Bool }
 
 // Takes words in lower case. Returns the names that sound just like them, or else those that are
 // close, in the editor's order.
@@ -40,21 +43,21 @@ pub fn Scope.find(self, words: [Text]) -> Matches {
   // It returns the editor's first five names that fit, or else its first five that are close.
   claim result.is_exact == any entry in @entries { fits(entry, words) }
   claim if result.is_exact {
-    are_first_few(result.names, @entries, entry => fits(entry, words))
+    are_first_few(result.found, @entries, entry => fits(entry, words))
   }
 
   claim if not result.is_exact {
-    are_first_few(result.names, @entries, entry => nearly_fits(entry, words))
+    are_first_few(result.found, @entries, entry => nearly_fits(entry, words))
   }
 
   spoken = SpokenName(words)
-  if spoken.as_said.letters.is_empty() { return Matches { names: [], is_exact: false } }
+  if spoken.as_said.letters.is_empty() { return Matches { found: [], is_exact: false } }
 
   exact = @first_few(entry => not spoken.has_leading_mark and spoken.sounds_like(entry))
-  if not exact.is_empty() { return Matches { names: exact, is_exact: true } }
+  if not exact.is_empty() { return Matches { found: exact, is_exact: true } }
 
   query = Query(words)
-  Matches { names: @first_few(entry => query.is_close(entry)), is_exact: false }
+  Matches { found: @first_few(entry => query.is_close(entry)), is_exact: false }
 }
 
 // Whether a name sounds just like the words, as said or with their numbers in digits. If they
@@ -76,27 +79,35 @@ spec fn nearly_fits(entry: Entry, words: [Text]) -> Bool {
 }
 
 // Whether `found` has the first five names that match, each once, in the editor's order.
-spec fn are_first_few(found: [Text], entries: [Entry], is_match: fn(Entry) -> Bool) -> Bool {
+spec fn are_first_few(found: [Match], entries: [Entry], is_match: fn(Entry) -> Bool) -> Bool {
   found.size <= 5
     and (every entry in entries {
-      not is_match(entry) or found.has(entry.name) or found.size == 5
+      not is_match(entry) or has_name(found, entry.name) or found.size == 5
     })
-    and every place, name in found {
-      not found[..place].has(name) and any at, entry in entries {
-        entry.name == name and is_match(entry) and every nearer in entries[..at] {
-          not is_match(nearer) or found[..place].has(nearer.name)
+    and every at, each in found {
+      not has_name(found[..at], each.name)
+        and entries.get(each.place) is some(entry)
+        and entry.name == each.name
+        and is_match(entry)
+        and every nearer in entries[..each.place] {
+          not is_match(nearer) or has_name(found[..at], nearer.name)
         }
-      }
     }
 }
 
-fn Scope.first_few(self, is_match: fn(Entry) -> Bool) -> List<Text> {
+spec fn has_name(found: [Match], name: Str) -> Bool {
+  any each in found { each.name == name }
+}
+
+fn Scope.first_few(self, is_match: fn(Entry) -> Bool) -> List<Match> {
   claim are_first_few(result, @entries, is_match)
 
-  var found = List<Text>()
-  for entry in @entries {
+  var found = List<Match>()
+  for place, entry in @entries {
     if found.size == max_matches { break }
-    if is_match(entry) { found.push_unique(entry.name) }
+    if is_match(entry) and not found.any(each => each.name == entry.name) {
+      found.push(Match { name: entry.name, place })
+    }
   }
 
   found

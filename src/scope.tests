@@ -2,11 +2,19 @@ import ./number_speaker { Manner, Sayable, say_number }
 
 fn words_in(said: Str) -> List<Text> { said.words().map(word => copy word) }
 
-fn lookup(said: Str, in_scope: List<Text>) -> Matches { Scope(in_scope).find(words_in(said)) }
+// What a search finds, without the names' places.
+data Found { names: List<Text>, is_exact: Bool }
 
-fn exact(found: List<Text>) -> Matches { Matches { names: found, is_exact: true } }
+fn search(in_scope: Scope, said: Str) -> Found {
+  matches = in_scope.find(words_in(said))
+  Found { names: matches.found.map(each => copy each.name), is_exact: matches.is_exact }
+}
 
-fn close(found: List<Text>) -> Matches { Matches { names: found, is_exact: false } }
+fn lookup(said: Str, in_scope: List<Text>) -> Found { search(Scope(in_scope), said) }
+
+fn exact(found: List<Text>) -> Found { Found { names: found, is_exact: true } }
+
+fn close(found: List<Text>) -> Found { Found { names: found, is_exact: false } }
 
 test "words match a name in any style, however they were spaced" {
   styles: List<Text> = ["userCount", "user_count", "USER_COUNT", "_UserCount", "user-count"]
@@ -185,7 +193,7 @@ test "each number up to 1100 finds its own name among them all" {
   in_scope = Scope(List.filled_by(1101, number => "v{number}"))
   manner = each(Manner.all)
   for number in 0..=1100 {
-    expect in_scope.find(words_in("v {say_number(number, manner)}")) == exact(["v{number}"])
+    expect search(in_scope, "v {say_number(number, manner)}") == exact(["v{number}"])
   }
 }
 

@@ -37,7 +37,7 @@ spec fn keeps_the_rest(sifted: Sifted, audible: [Parse]) -> Bool {
     sifted.parses[at].command == parse.command
       and sifted.parses[at].slots == parse.slots
       and sifted.parses[at].score == parse.score
-      and sifted.parses[at].way == parse.way
+      and sifted.parses[at].origin == parse.origin
       and sifted.parses[at].is_guess == (parse.is_guess or has_unknown_rival)
   }
 }
