@@ -2,6 +2,7 @@
 // one.
 import ./built_in
 import ./grammar { Grammar, Parse }
+import ./guesses
 import ./speech { Score, Transcript }
 import ./wording
 
@@ -24,7 +25,7 @@ pub fn read(commands: Grammar, transcripts: [Transcript]) -> Chain? {
 }
 
 pub spec fn is_guess_if_led(parse: Parse, transcripts: [Transcript]) -> Bool {
-  parse.is_guess or every transcript in transcripts { transcript.score() <= parse.score + 50 }
+  parse.is_guess() or every transcript in transcripts { transcript.score() <= parse.score + 50 }
 }
 
 fn cut(commands: Grammar, transcripts: [Transcript], at: Size) -> Candidate {
@@ -36,14 +37,14 @@ fn cut(commands: Grammar, transcripts: [Transcript], at: Size) -> Candidate {
   }
 
   (tokens, score) = (wording.tokens(transcripts[at].text), transcripts[at].score())
-  is_guess = speech.is_beaten(score, transcripts) or speech.is_long_shot(score, transcripts)
+  guess = guesses.by_confidence(score, transcripts)
 
   // A built-in phrase is never cut, and is never also a command.
   built_in_piece = Piece { parses: [], is_built_in: true }
   if built_in.read(tokens) is not none { return Candidate { score, pieces: [built_in_piece] } }
   pieces = commands.cut(tokens).map(piece => {
     if built_in.read(piece) is not none { return built_in_piece }
-    Piece { parses: commands.parse(piece, at, score, is_guess), is_built_in: false }
+    Piece { parses: commands.parse(piece, at, score, guess), is_built_in: false }
   })
 
   Candidate { score, pieces }
@@ -75,7 +76,7 @@ fn line_up(candidates: [Candidate]) -> Chain? {
     every rival in candidates {
       if all_pieces_fit(rival) and rival.pieces.size != chain.steps.size {
         every step in chain.steps {
-          every parse in step { parse.is_guess or parse.score > rival.score + 50 }
+          every parse in step { parse.is_guess() or parse.score > rival.score + 50 }
         }
       }
     }
@@ -111,8 +112,8 @@ spec fn is_step_of(step: [Parse], candidates: [Candidate], at: Int, size: Int) -
       and step[place].slots == parse.slots
       and step[place].score == parse.score
       and step[place].origin == parse.origin
-      and step[place].is_guess
-        == (parse.is_guess or has_hidden_rival(parse.score, candidates, at, size))
+      and step[place].is_guess()
+        == (parse.is_guess() or has_hidden_rival(parse.score, candidates, at, size))
   }
 }
 
@@ -145,7 +146,7 @@ fn read_step(candidates: [Candidate], at: Size, size: Size) -> List<Parse> {
     if candidates.any(
       rival => rival.casts_doubt(at, size) and speech.is_about_as_good(rival.score, parse.score)
     ) {
-      parse.is_guess = true
+      parse.guess = :hidden_rival
     }
   }
 

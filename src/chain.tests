@@ -8,7 +8,7 @@ fn steps_of(heard: [(Str, F64)], extra: [Definition] = []) -> List<Text> {
 }
 
 fn describe(parse: Parse) -> Text {
-  "{parse.command.action} {parse.score}{if parse.is_guess { "?" } else { "" }}"
+  "{parse.command.action} {parse.score}{if parse.is_guess() { "?" } else { "" }}"
 }
 
 test "a transcript is understood only if every piece fits" {

@@ -1,5 +1,6 @@
 // Decides whether an utterance is clear enough to act on.
 import ./actions { Action }
+import ./guesses { Cause }
 import ./readings { Reading }
 import ./speech
 
@@ -17,7 +18,7 @@ pub fn decide(readings: [Reading], faint: [Reading] = []) -> Decision {
       identical(best.action, action)
         and (every other in readings { other.score <= best.score })
         and is_doubtful
-          != (not best.is_guess
+          != (not best.is_guess()
             and every other in readings { other.action == action or other.score < best.score - 50 }
             and every other in faint { other.action == action or other.score < best.score - 50 })
         and not (best.is_destructive and is_doubtful)
@@ -71,10 +72,7 @@ pub fn decide(readings: [Reading], faint: [Reading] = []) -> Decision {
 
   is_risky = contenders.any(reading => reading.is_destructive)
   has_rival = contenders.any(reading => reading.action != best.action)
-  is_guess = best.is_guess
-    or faint.any(
-      rival => rival.action != best.action and speech.is_about_as_good(rival.score, best.score)
-    )
+  is_guess = why_guess(best, faint) is not none
   if (is_risky and has_rival) or (best.is_destructive and is_guess) {
     options = shortlist(contenders)
     prove every option in options {
@@ -93,6 +91,13 @@ pub fn decide(readings: [Reading], faint: [Reading] = []) -> Decision {
   } else {
     :act(best.action, has_rival or is_guess)
   }
+}
+
+fn why_guess(best: Reading, faint: [Reading]) -> Cause? {
+  has_faint_rival = faint.any(
+    rival => rival.action != best.action and speech.is_about_as_good(rival.score, best.score)
+  )
+  if has_faint_rival { :faint_rival } else { best.guess }
 }
 
 spec fn is_among_best(reading: Reading, readings: [Reading]) -> Bool {

@@ -5,7 +5,7 @@ fn named(name: Str) -> Action { Action { name, arguments: Map() } }
 
 fn harmless(name: Str, score: Int) -> Reading {
   rank = Rank { origin: Origin { transcript: 0, phrase: 0 }, name_places: [] }
-  Reading { action: named(name), score, is_destructive: false, is_guess: false, rank }
+  Reading { action: named(name), score, is_destructive: false, guess: none, rank }
 }
 
 fn destructive(name: Str, score: Int) -> Reading {
@@ -37,8 +37,8 @@ test "two ways to the same action aren't a tie" {
 }
 
 test "a guess is confirmed only if it's destructive" {
-  expect decide([Reading { ..destructive("a", 500), is_guess: true }]) == asks(["a"])
-  expect decide([Reading { ..harmless("a", 500), is_guess: true }]) == :act(named("a"), true)
+  expect decide([Reading { ..destructive("a", 500), guess: :close_name }]) == asks(["a"])
+  expect decide([Reading { ..harmless("a", 500), guess: :close_name }]) == :act(named("a"), true)
 }
 
 test "a faint reading casts doubt on a different action, and is never offered" {

@@ -1,5 +1,6 @@
 // The user's commands, and the ways in which a transcript can match them.
 import json { Json }
+import ./guesses { Cause }
 import ./joiner { Joiner }
 import ./pattern { Pattern, Slot }
 import ./speech { Confidence, Score }
@@ -127,19 +128,21 @@ fn Grammar.may_cut_after(self, tokens: [Token]) -> Bool {
   @rules.any(rule => not rule.pattern.takes_dictation() and not rule.pattern.fit(tokens).is_empty())
 }
 
-// One way in which a transcript matches a command. A guess is too doubtful to destroy anything on.
+// One way in which a transcript matches a command.
 pub type Parse {
   pub readonly command: Command,
   pub readonly slots: List<Slot>,
   pub readonly score: Score,
   pub readonly origin: Origin,
-  pub is_guess: Bool,
+  pub guess: Cause?,  // why it's a guess, if it is one
 }
   claim pattern.are_labeled_apart(@slots)
 
 // The places of a parse's transcript in the utterance, and of its phrase in the grammar. Ties go to
 // the lower, in that order.
 pub data Origin is Ordered { transcript: Size, phrase: Size }
+
+pub fn Parse.is_guess(self) -> Bool { @guess is not none }
 
 pub fn Parse.needs_names(self) -> Bool { @slots.any(slot => slot.content is :spoken_name(_)) }
 
@@ -155,14 +158,14 @@ pub fn Grammar.parse(
   tokens: [Token],
   transcript: Size,
   score: Score,
-  is_guess: Bool,
+  guess: Cause?,
 ) -> List<Parse> {
   var parses = List<Parse>()
   for phrase, rule in @rules {
     origin = Origin { transcript, phrase }
     for way in take rule.pattern.fit(tokens) {
       :filled(slots) = take way else continue
-      parses.push(Parse { command: rule.command, slots, score, origin, is_guess })
+      parses.push(Parse { command: rule.command, slots, score, origin, guess })
     }
   }
 

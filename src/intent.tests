@@ -9,14 +9,14 @@ test "scratch that wins unless a command is clearly likelier" {
   expect hear([("delete hat", 0.5), ("scratch that", 0.45)]) is :scratch(true)
   expect hear([("delete hat", 0.5), ("scratch that", 0.44)])
       is :command([Sifted { parses: [parse], .. }])
-    and not parse.is_guess
+    and not parse.is_guess()
 }
 
 test "a command that's no likelier than scratch that is a guess" {
   heard = hear([("delete hat", 0.4), ("delete cat", 0.3), ("scratch that", 0.3)])
   expect heard is :command([Sifted { parses: [hat, cat], .. }])
-    and not hat.is_guess
-    and cat.is_guess
+    and not hat.is_guess()
+    and cat.is_guess()
 }
 
 test "a built-in phrase competes with a chain's likeliest understood transcript" {
@@ -47,7 +47,7 @@ test "a faint built-in phrase is never carried out, and never stops a command" {
   expect hear([(said, 0.19), ("good morning", 0.3)], floor: 0.2) is :too_faint
   expect hear([(said, 0.19), ("delete hat", 0.2)], floor: 0.2)
       is :command([Sifted { parses: [parse], .. }])
-    and parse.is_guess
+    and parse.is_guess()
 }
 
 test "a faint transcript is still a rival to a built-in phrase" {

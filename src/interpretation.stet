@@ -44,7 +44,7 @@ pub fn interpret(said: Sifted, in_scope: Scope, subject: Subject?) -> Decision {
   prove every best in found {
     every parse in said.parses {
       if is_reading_of(best, parse, parse.slots, in_scope, subject)
-          and not best.is_guess
+          and not best.is_guess()
           and leads(best, found)
           and leads(best, faint) {
         is_beyond_doubt(best.action, said, in_scope, subject)
@@ -93,7 +93,7 @@ spec fn is_beyond_doubt(action: Action, said: Sifted, in_scope: Scope, subject: 
   opaque
   any parse in said.parses {
     carries_out(action, parse, in_scope, subject)
-      and not parse.is_guess
+      and not parse.is_guess()
       and (every slot in parse.slots {
         if slot.content is :that { subject is some(that) and not that.is_doubtful }
       })
@@ -187,7 +187,7 @@ proof fn clear_lead_is_beyond_doubt(
   require is_reading_of(best, parse, parse.slots, in_scope, subject)
   require every each in said.parses { has_all_readings(found, each, in_scope, subject) }
   require every each in said.faint { has_all_readings(faint, each, in_scope, subject) }
-  require not best.is_guess
+  require not best.is_guess()
   require leads(best, found) and leads(best, faint)
 
   claim is_beyond_doubt(best.action, said, in_scope, subject)

@@ -1,13 +1,16 @@
 // Turns the ways in which an utterance matches the grammar into the actions that it may mean.
 import ./actions { Action, Value }
 import ./grammar { Origin, Parse }
+import ./guesses { Cause }
 import ./pattern { Content, Slot, are_labeled_apart }
 import ./scope { Scope }
 
 // What a reading loses for each name that's only close to what was said.
 const close_name_penalty = 150
 
-pub data Reading { action: Action, score: Int, is_destructive: Bool, is_guess: Bool, rank: Rank }
+pub data Reading { action: Action, score: Int, is_destructive: Bool, guess: Cause?, rank: Rank }
+
+pub fn Reading.is_guess(self) -> Bool { @guess is not none }
 
 // Of equally likely readings, the one with the lower rank comes first. `name_places` says where the
 // editor listed the name in each name slot, from the left.
@@ -80,7 +83,7 @@ pub spec fn is_reading_of(
     })
     and reading.score == parse.score - 150 * close_names
     and reading.is_destructive == parse.command.is_destructive
-    and reading.is_guess == (parse.is_guess or takes_doubt(parse, subject) or close_names > 0)
+    and reading.is_guess() == (parse.is_guess() or takes_doubt(parse, subject) or close_names > 0)
 }
 
 pub spec fn count_close(slots: [Slot], in_scope: Scope, subject: Subject?) -> Int {
@@ -176,7 +179,7 @@ fn without_arguments(parse: Parse, subject: Subject?) -> Reading {
     action: Action { name: parse.command.action, arguments: Map() },
     score: parse.score,
     is_destructive: parse.command.is_destructive,
-    is_guess: parse.is_guess or takes_doubt(parse, subject),
+    guess: if takes_doubt(parse, subject) { :doubtful_subject } else { parse.guess },
     rank: Rank { origin: parse.origin, name_places: [] },
   }
 }
@@ -253,7 +256,7 @@ fn with_argument(take reading: Reading, label: Str, filler: Filler, is_exact: Bo
   if filler.place is some(place) { reading.rank.name_places.push(place) }
   if not is_exact {
     reading.score -= close_name_penalty
-    reading.is_guess = true
+    reading.guess = :close_name
   }
 
   reading
@@ -265,7 +268,7 @@ spec fn adds_argument(after: Reading, before: Reading, label: Text, meaning: Mea
   after.action.name == before.action.name
     and after.is_destructive == before.is_destructive
     and after.score == before.score - (if meaning.is_exact { 0 } else { 150 })
-    and after.is_guess == (before.is_guess or not meaning.is_exact)
+    and after.is_guess() == (before.is_guess() or not meaning.is_exact)
     and any value in meaning.values() {
       is_extended(after.action.arguments, before.action.arguments, label, value)
     }

@@ -20,7 +20,9 @@ pub fn sift(heard: [Parse], floor: Score) -> Sifted {
   faint = heard.filter(parse => parse.score < floor)
   unknown = faint.filter(rival => not can_resolve(rival, parses)).map(rival => rival.score)
   for edit parse in parses {
-    if unknown.any(score => speech.is_about_as_good(score, parse.score)) { parse.is_guess = true }
+    if unknown.any(score => speech.is_about_as_good(score, parse.score)) {
+      parse.guess = :unknown_faint_rival
+    }
   }
 
   Sifted { parses, faint }
@@ -38,7 +40,7 @@ spec fn keeps_the_rest(sifted: Sifted, audible: [Parse]) -> Bool {
       and sifted.parses[at].slots == parse.slots
       and sifted.parses[at].score == parse.score
       and sifted.parses[at].origin == parse.origin
-      and sifted.parses[at].is_guess == (parse.is_guess or has_unknown_rival)
+      and sifted.parses[at].is_guess() == (parse.is_guess() or has_unknown_rival)
   }
 }
 
