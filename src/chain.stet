@@ -21,14 +21,14 @@ pub fn read(commands: Grammar, transcripts: [Transcript]) -> Chain? {
     }
   }
 
-  line_up(List.filled_by(transcripts.size, at => cut(commands, transcripts, at)))
+  line_up(List.filled_by(transcripts.size, at => read_candidate(commands, transcripts, at)))
 }
 
 pub spec fn is_guess_if_led(parse: Parse, transcripts: [Transcript]) -> Bool {
   parse.is_guess() or every transcript in transcripts { transcript.score() <= parse.score + 50 }
 }
 
-fn cut(commands: Grammar, transcripts: [Transcript], at: Size) -> Candidate {
+fn read_candidate(commands: Grammar, transcripts: [Transcript], at: Size) -> Candidate {
   require at < transcripts.size
   claim every piece in result.pieces {
     every parse in piece.parses {

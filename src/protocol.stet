@@ -26,7 +26,7 @@ pub data Outcome { utterance: Int, ok: Bool, subject: Text? = none }
 
 // In a reply, `utterance` is a place in the spoken sequence, counted from 1 on each connection.
 pub type Reply =
-  | chain(Chain)
+  | chain(Chained)
   | ask_for_names(AskForNames)
   | action(Act)
   | choice(Choice)
@@ -39,7 +39,7 @@ pub type Reply =
 pub Reply is Json { tag = :member("type") }
 
 // The steps have `utterance` and the numbers that follow it.
-pub data Chain { utterance: Int, steps: Int }
+pub data Chained { utterance: Int, steps: Int }
 
 pub data AskForNames { utterance: Int }
 pub data Act { utterance: Int, action: Text, arguments: Map<Text, Value> }

@@ -68,7 +68,7 @@ pub spec fn is_in_or_before<Work>(utterance: Utterance<Work>, first_step: Int) -
 pub fn Sequence.new() -> Sequence<Work> { Sequence {} }
 
 // Numbers an utterance that has no action to wait for.
-pub fn Sequence.count(edit self) -> Int {
+pub fn Sequence.take_number(edit self) -> Int {
   claim result == old @spoken + 1
   claim identical(self, Sequence { ..old self, spoken: @spoken }) and @spoken == result
 

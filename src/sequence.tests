@@ -1,7 +1,7 @@
 test "an utterance acts only when all that came before it have finished" {
   var line = Sequence<Text>.new()
   expect line.add("a", [], 1) == 1
-    and line.count() == 2
+    and line.take_number() == 2
     and line.add("b", [], 3) == 3
     and line.add("c", [], 4) == 4
   expect line.release(2) is none

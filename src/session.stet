@@ -7,7 +7,7 @@ import ./intent
 import ./interpretation
 import ./outbox { Outbox }
 import ./protocol {
-  Act, AskForNames, Chain, Choice, Choose, Chose, DropReason, Dropped, Names, Outcome, Reply,
+  Act, AskForNames, Chained, Choice, Choose, Chose, DropReason, Dropped, Names, Outcome, Reply,
   Request, Scratched, Spoken,
 }
 import ./readings { Subject }
@@ -244,7 +244,7 @@ fn Session.enqueue_steps(edit self, steps: [Sifted]) {
   }
 
   if steps.size > 1 {
-    @outbox.post(:chain(Chain { utterance: first_step, steps: steps.size }))
+    @outbox.post(:chain(Chained { utterance: first_step, steps: steps.size }))
   }
 }
 
@@ -347,12 +347,12 @@ fn Session.scratch(edit self, may_be_command: Bool) {
     @outbox.post(:dropped(Dropped { utterance: number, reason: :scratched }))
   }
 
-  @outbox.post(:scratched(Scratched { utterance: @line.count(), canceled: canceled[0] }))
+  @outbox.post(:scratched(Scratched { utterance: @line.take_number(), canceled: canceled[0] }))
 }
 
 fn Session.choose_by_voice(edit self, showing: Int?, option: Int) {
   if showing is some(choice) and @choose(Choose { utterance: choice, option }) {
-    @outbox.post(:chose(Chose { utterance: @line.count(), choice, option }))
+    @outbox.post(:chose(Chose { utterance: @line.take_number(), choice, option }))
   } else {
     @turn_away(:no_such_option)
   }
@@ -365,7 +365,7 @@ fn Session.lose_command(edit self, reason: DropReason) {
 }
 
 fn Session.turn_away(edit self, reason: DropReason) {
-  @outbox.post(:dropped(Dropped { utterance: @line.count(), reason }))
+  @outbox.post(:dropped(Dropped { utterance: @line.take_number(), reason }))
 }
 
 // An answer that isn't awaited is ignored, since it may have crossed with a `dropped`.

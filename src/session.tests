@@ -201,7 +201,7 @@ fn Watcher.say(edit self, said: List<Candidate>, screen: Screen) {
   if record.purpose is :command and record.refusal is none {
     @add_steps(record, steps)
     if steps.size > 1 {
-      expect replies.remove(0) == :chain(Chain { utterance: number, steps: steps.size })
+      expect replies.remove(0) == :chain(Chained { utterance: number, steps: steps.size })
     }
   }
 

@@ -97,7 +97,7 @@ spec fn are_released_in_order(running: [Running], released: [Utterance<Progress>
 }
 
 // Whether the numbers that the editor was told of are that chain's, and none acted out of turn.
-spec fn runs_in_turn(chain: Chain, line: Sequence<Progress>) -> Bool {
+spec fn runs_in_turn(chain: Chained, line: Sequence<Progress>) -> Bool {
   end = chain.utterance + chain.steps
   end <= line.spoken + 1
     and (every queued in line.unfinished {
