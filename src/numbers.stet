@@ -109,7 +109,11 @@ pub fn parse(words: [Str]) -> Int? {
 
 fn parse_words(words: [Str]) -> Int? {
   // A recognizer may write "twenty-one" as one word.
-  parts = words.flat_map(word => word.split('-').list())
+  var parts = List<Str>()
+  for word in words {
+    for part in word.split('-') { parts.push(part) }
+  }
+
   if parts == ["zero"] { return 0 }
   if parts.has("thousand") { thousands(parts) } else { hundreds(parts, 100) }
 }

@@ -53,8 +53,10 @@ pub fn Scope.find(self, words: [Text]) -> Matches {
   spoken = SpokenName(words)
   if spoken.as_said.letters.is_empty() { return Matches { found: [], is_exact: false } }
 
-  exact = @first_few(entry => not spoken.has_leading_mark and spoken.sounds_like(entry))
-  if not exact.is_empty() { return Matches { found: exact, is_exact: true } }
+  if not spoken.has_leading_mark {
+    exact = @first_few(entry => spoken.sounds_like(entry))
+    if not exact.is_empty() { return Matches { found: exact, is_exact: true } }
+  }
 
   query = Query(words)
   Matches { found: @first_few(entry => query.is_close(entry)), is_exact: false }

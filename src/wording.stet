@@ -39,7 +39,7 @@ pub fn tokens(text: Str) -> List<Token> {
     (run, pause) = read_to_pause(after)
     rest = after[run.size + pause.size..]
     (first, is_apart) = (found.size, found.is_empty() or not space.is_empty())
-    if run.chars.any(is_letter_or_digit) {
+    if has_letter_or_digit(run) {
       add_word(edit found, run)
     } else if not run.is_empty() {
       found.push(read_symbols(run, is_apart))
@@ -103,11 +103,12 @@ fn add_word(edit found: List<Token>, run: Str) {
 // word. Quotes and sentence punctuation can only be asked for if they're apart from the word
 // before.
 fn read_symbols(written: Str, is_apart: Bool) -> Token {
-  kind: Kind = if not written.chars.all(c => may_lead(c) or may_trail(c)) {
+  may_join = written.chars.all(may_trail)
+  kind: Kind = if not may_join and not written.chars.all(c => may_lead(c) or may_trail(c)) {
     :word(to_plain(bare(written)))
   } else if is_apart {
     :mark(plain_marks(written) else to_plain(written))
-  } else if written.chars.all(may_trail) {
+  } else if may_join {
     :joined_mark(plain_marks(written))
   } else {
     :mark(plain_marks(written))
@@ -132,9 +133,13 @@ fn to_plain(written: Str) -> Text { unicode.lower(unicode.nfc(written)) }
 
 fn is_letter_or_digit(c: Char) -> Bool { unicode.is_letter(c) or unicode.is_digit(c) }
 
+fn has_letter_or_digit(text: Str) -> Bool { text.chars.any(is_letter_or_digit) }
+
 // Whether some words are just "that", with any marks or symbols around it.
 pub fn is_that(said: [Str]) -> Bool {
-  unicode.trim_where(said.join(" "), c => not is_letter_or_digit(c)).equals_no_case_ascii("that")
+  at = said.find_where(has_letter_or_digit) else return false
+  unicode.trim_where(said[at], c => not is_letter_or_digit(c)).equals_no_case_ascii("that")
+    and not said[at + 1..].any(has_letter_or_digit)
 }
 
 // Returns the words just as the recognizer wrote them, less the plain spaces at their two ends and
