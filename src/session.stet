@@ -220,6 +220,16 @@ fn Session.hear(edit self, commands: Grammar, spoken: Spoken) {
       and announces(@outbox.posted[(old @outbox.posted).size..], old @line.spoken + 1, steps.size)
   }
 
+  // These are its part of the claims of `receive`, which need a long search without them.
+  claim adds_only_answer(Request.utterance(spoken), commands, old @answers, @answers)
+  claim if intent.recognize(commands, spoken.transcripts) is :scratch(_) {
+    answers_scratch(
+      @outbox.posted[(old @outbox.posted).size..],
+      old @line.unfinished,
+      @line.unfinished,
+    )
+  }
+
   match intent.recognize(commands, spoken.transcripts) {
     :command(steps) if @line.unfinished.size + @running.size + steps.size > max_open_utterances =>
       @lose_command(:too_many_open)
@@ -350,7 +360,17 @@ fn Session.scratch(edit self, may_be_command: Bool) {
   @outbox.post(:scratched(Scratched { utterance: @line.take_number(), canceled: canceled[0] }))
 }
 
+// This and the next two have claims so that the proof of `hear` needn't look inside them, which
+// takes a long search.
 fn Session.choose_by_voice(edit self, showing: Int?, option: Int) {
+  claim @line.spoken == old @line.spoken + 1
+  claim identical(@answers, old @answers)
+    or (showing is some(choice)
+      and identical(
+        @answers,
+        old @answers + [Request.choose(Choose { utterance: choice, option })],
+      ))
+
   if showing is some(choice) and @choose(Choose { utterance: choice, option }) {
     @outbox.post(:chose(Chose { utterance: @line.take_number(), choice, option }))
   } else {
@@ -360,11 +380,15 @@ fn Session.choose_by_voice(edit self, showing: Int?, option: Int) {
 
 // She may go on to say "that" for this command, so it mustn't mean the one before.
 fn Session.lose_command(edit self, reason: DropReason) {
+  claim @line.spoken == old @line.spoken + 1
+
   @that = :nothing
   @turn_away(reason)
 }
 
 fn Session.turn_away(edit self, reason: DropReason) {
+  claim @line.spoken == old @line.spoken + 1
+
   @outbox.post(:dropped(Dropped { utterance: @line.take_number(), reason }))
 }
 
