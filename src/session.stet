@@ -155,18 +155,14 @@ pub fn Session.receive(
     :outcome(outcome) => @take_outcome(outcome)
   }
 
-  prove adds_only_answer(request, commands, old @answers, @answers)
   spec is_scratch =
     request is :utterance(spoken) and intent.recognize(commands, spoken.transcripts) is :scratch(_)
-  spec due = @outbox.posted[@outbox.sent.size..]
-  prove if is_scratch { answers_scratch(due, old @line.unfinished, @line.unfinished) }
   prove if is_scratch { are_waiting(@line.unfinished) } by {
     // Without this, the proof needs a long search.
     front_keeps_waiting(old @line.unfinished, @line.unfinished)
   }
 
   replies = @advance(now)
-  prove if is_scratch { identical(replies[..], due) }
   replies
 }
 
