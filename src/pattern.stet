@@ -100,7 +100,7 @@ pub spec fn are_labeled_apart(slots: [Slot]) -> Bool {
 }
 
 // One way to divide some words among a pattern's slots. It's refused if a new name is only "that".
-// That's no command, but it shows where the words that were meant as one end.
+// That's no command, but the grammar still cuts a transcript after it.
 pub type Way = filled(List<Slot>) | refused
 
 // Returns each way in which all of the words fit the pattern. A mark is passed over, unless the
