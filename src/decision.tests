@@ -1,11 +1,7 @@
-import ./grammar { Origin }
-import ./readings { Rank }
-
 fn named(name: Str) -> Action { Action { name, arguments: Map() } }
 
 fn harmless(name: Str, score: Int) -> Reading {
-  rank = Rank { origin: Origin { transcript: 0, phrase: 0 }, name_places: [] }
-  Reading { action: named(name), score, is_destructive: false, guess: none, rank }
+  Reading { action: named(name), score, is_destructive: false, guess: none }
 }
 
 fn destructive(name: Str, score: Int) -> Reading {

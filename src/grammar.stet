@@ -140,7 +140,7 @@ pub type Parse {
 
 // The places of a parse's transcript in the utterance, and of its phrase in the grammar. Ties go to
 // the lower, in that order.
-pub data Origin is Ordered { transcript: Size, phrase: Size }
+pub data Origin is Ordered { transcript: u32, phrase: u32 }
 
 pub fn Parse.is_guess(self) -> Bool { @guess is not none }
 
@@ -162,7 +162,7 @@ pub fn Grammar.parse(
 ) -> List<Parse> {
   var parses = List<Parse>()
   for phrase, rule in @rules {
-    origin = Origin { transcript, phrase }
+    origin = Origin { transcript: u32(transcript), phrase: u32(phrase) }
     for way in take rule.pattern.fit(tokens) {
       :filled(slots) = take way else continue
       parses.push(Parse { command: rule.command, slots, score, origin, guess })

@@ -8,13 +8,19 @@ import ./scope { Scope }
 // What a reading loses for each name that's only close to what was said.
 const close_name_penalty = 150
 
-pub data Reading { action: Action, score: Int, is_destructive: Bool, guess: Cause?, rank: Rank }
+pub data Reading { action: Action, score: Int, is_destructive: Bool, guess: Cause? }
 
 pub fn Reading.is_guess(self) -> Bool { @guess is not none }
 
 // Of equally likely readings, the one with the lower rank comes first. `name_places` says where the
 // editor listed the name in each name slot, from the left.
-pub data Rank is Ordered { origin: Origin, name_places: List<Size> }
+data Rank is Ordered { origin: Origin, name_places: List<Size> }
+
+// A reading only has its rank until it's sorted, since there may be very many and `decide` copies
+// them.
+data Ranked { reading: Reading, rank: Rank }
+
+spec fn readings_in(ranked: [Ranked]) -> [Reading] { ranked.map(each => each.reading) }
 
 // What "that" means. It's doubtful if the command that it comes from was.
 pub data Subject { name: Text, is_doubtful: Bool }
@@ -36,15 +42,43 @@ pub fn list(parses: [Parse], in_scope: Scope, subject: Subject?) -> List<Reading
   // No way to fill in a parse is left out.
   claim every parse in parses { has_all_readings(result, parse, in_scope, subject) }
 
-  var readings = List<Reading>()
+  var ranked = List<Ranked>()
   var meanings = Map<Content, Meaning>()  // Transcripts share words, and a search is slow.
   for at, parse in parses {
-    invariant every done in parses[..at] { has_all_readings(readings, done, in_scope, subject) }
+    invariant every each in ranked {
+      any done in parses {
+        is_reading_of(each.reading, done, done.slots, in_scope, subject)
+      }
+    }
 
-    readings.append(fill_in(parse, in_scope, subject, edit meanings))
+    invariant every done in parses[..at] {
+      has_all_readings(readings_in(ranked), done, in_scope, subject)
+    }
+
+    ranked.append(fill_in(parse, in_scope, subject, edit meanings))
   }
 
-  readings.sort_with((a, b) => a.rank < b.rank)
+  in_order_of_rank(ranked)
+}
+
+fn in_order_of_rank(take ranked: List<Ranked>) -> List<Reading> {
+  claim every reading in result {
+    any each in old ranked { identical(each.reading, reading) }
+  }
+
+  claim every each in old ranked {
+    any reading in result { identical(each.reading, reading) }
+  }
+
+  ranked.sort_with((a, b) => a.rank < b.rank)
+  spec sorted = readings_in(ranked)
+  var readings = List<Reading>()
+  for at, each in take ranked {
+    invariant identical(readings[..], sorted[..at])
+
+    readings.push(take each.reading)
+  }
+
   readings
 }
 
@@ -108,29 +142,31 @@ fn fill_in(
   in_scope: Scope,
   subject: Subject?,
   edit meanings: Map<Content, Meaning>,
-) -> List<Reading> {
+) -> List<Ranked> {
   proved require are_current(meanings, in_scope, subject)
   claim are_current(meanings, in_scope, subject)
-  claim every reading in result {
-    is_reading_of(reading, parse, parse.slots, in_scope, subject)
+  claim every each in result {
+    is_reading_of(each.reading, parse, parse.slots, in_scope, subject)
   }
 
   claim every arguments: Arguments {
     if fills(arguments, parse.slots, in_scope, subject) {
-      any reading in result { agree_on(parse.slots, reading.action.arguments, arguments) }
+      any reading in readings_in(result) {
+        agree_on(parse.slots, reading.action.arguments, arguments)
+      }
     }
   }
 
-  var partial: List<Reading> = [without_arguments(parse, subject)]
+  var partial: List<Ranked> = [without_arguments(parse, subject)]
   for at, slot in parse.slots {
     invariant are_current(meanings, in_scope, subject)
-    invariant every reading in partial {
-      is_reading_of(reading, parse, parse.slots[..at], in_scope, subject)
+    invariant every each in partial {
+      is_reading_of(each.reading, parse, parse.slots[..at], in_scope, subject)
     }
 
     invariant every arguments: Arguments {
       if fills(arguments, parse.slots, in_scope, subject) {
-        any reading in partial {
+        any reading in readings_in(partial) {
           agree_on(parse.slots[..at], reading.action.arguments, arguments)
         }
       }
@@ -140,27 +176,33 @@ fn fill_in(
     meaning =
       meanings.get_or_insert_by(slot.content, () => look_up(slot.content, in_scope, subject))
     spec before = partial
-    prove meaning == look_up(slot.content, in_scope, subject)
     partial = with_each_value(partial, slot.label, meaning)
-    prove is_true_to(meaning, slot.content, in_scope, subject)
+    prove is_current(meaning, slot.content, in_scope, subject)
     prove every next in partial {
-      every reading in before {
-        if adds_argument(next, reading, slot.label, meaning) {
-          is_reading_of(next, parse, parse.slots[..at + 1], in_scope, subject)
+      every each in before {
+        if adds_argument(next.reading, each.reading, slot.label, meaning) {
+          is_reading_of(next.reading, parse, parse.slots[..at + 1], in_scope, subject)
         }
       }
     } by {
-      stays_reading(next, reading, parse, at, meaning, in_scope, subject)
+      stays_reading(next.reading, each.reading, parse, at, meaning, in_scope, subject)
     }
 
     prove every arguments: Arguments {
       if fills(arguments, parse.slots, in_scope, subject) {
-        any next in partial {
+        any next in readings_in(partial) {
           agree_on(parse.slots[..at + 1], next.action.arguments, arguments)
         }
       }
     } by {
-      keeps_agreeing(parse.slots, at, meaning.values(), before, partial, arguments)
+      keeps_agreeing(
+        parse.slots,
+        at,
+        meaning.values(),
+        readings_in(before),
+        readings_in(partial),
+        arguments,
+      )
     }
   }
 
@@ -168,20 +210,22 @@ fn fill_in(
 }
 
 spec fn are_current(meanings: Map<Content, Meaning>, in_scope: Scope, subject: Subject?) -> Bool {
-  every content, meaning in meanings {
-    meaning == look_up(content, in_scope, subject)
-      and is_true_to(meaning, content, in_scope, subject)
-  }
+  every content, meaning in meanings { is_current(meaning, content, in_scope, subject) }
 }
 
-fn without_arguments(parse: Parse, subject: Subject?) -> Reading {
-  Reading {
+spec fn is_current(meaning: Meaning, content: Content, in_scope: Scope, subject: Subject?) -> Bool {
+  meaning == look_up(content, in_scope, subject) and is_true_to(meaning, content, in_scope, subject)
+}
+
+fn without_arguments(parse: Parse, subject: Subject?) -> Ranked {
+  reading = Reading {
     action: Action { name: parse.command.action, arguments: Map() },
     score: parse.score,
     is_destructive: parse.command.is_destructive,
     guess: if takes_doubt(parse, subject) { :doubtful_subject } else { parse.guess },
-    rank: Rank { origin: parse.origin, name_places: [] },
   }
+
+  Ranked { reading, rank: Rank { origin: parse.origin, name_places: [] } }
 }
 
 fn takes_doubt(parse: Parse, subject: Subject?) -> Bool {
@@ -240,26 +284,31 @@ pub spec fn is_true_to(
   }
 }
 
-fn with_each_value(partial: [Reading], label: Text, meaning: Meaning) -> List<Reading> {
-  claim has_each_value(result, partial, label, meaning.values())
+fn with_each_value(partial: [Ranked], label: Text, meaning: Meaning) -> List<Ranked> {
+  claim has_each_value(readings_in(result), readings_in(partial), label, meaning.values())
   claim every next in result {
-    any reading in partial { adds_argument(next, reading, label, meaning) }
+    any each in partial { adds_argument(next.reading, each.reading, label, meaning) }
   }
 
-  partial.flat_map(reading => meaning.fillers.map(filler => {
-    with_argument(reading, label, filler, meaning.is_exact)
+  partial.flat_map(each => meaning.fillers.map(filler => Ranked {
+    reading: with_argument(each.reading, label, filler.value, meaning.is_exact),
+    rank: with_place(each.rank, filler.place),
   }))
 }
 
-fn with_argument(take reading: Reading, label: Str, filler: Filler, is_exact: Bool) -> Reading {
-  reading.action.arguments[label] = filler.value
-  if filler.place is some(place) { reading.rank.name_places.push(place) }
+fn with_argument(take reading: Reading, label: Str, value: Value, is_exact: Bool) -> Reading {
+  reading.action.arguments[label] = value
   if not is_exact {
     reading.score -= close_name_penalty
     reading.guess = :close_name
   }
 
   reading
+}
+
+fn with_place(take rank: Rank, place: Size?) -> Rank {
+  if place is some(listed) { rank.name_places.push(listed) }
+  rank
 }
 
 // Whether `after` is `before` with one of the things that a slot may mean.
@@ -304,8 +353,7 @@ proof fn stays_reading(
   subject: Subject?,
 ) {
   require at < parse.slots.size
-  require meaning == look_up(parse.slots[at].content, in_scope, subject)
-  require is_true_to(meaning, parse.slots[at].content, in_scope, subject)
+  require is_current(meaning, parse.slots[at].content, in_scope, subject)
   require is_reading_of(before, parse, parse.slots[..at], in_scope, subject)
   require adds_argument(after, before, parse.slots[at].label, meaning)
   claim is_reading_of(after, parse, parse.slots[..at + 1], in_scope, subject)

@@ -229,6 +229,15 @@ def the_most_names_tie_where_slots_meet():
     editor.expect(type="action", arguments={"name": tied[0], "note": note})
 
 
+def four_name_slots_nearly_fill_the_memory():
+    editor = Editor()
+    editor.say(*["group" + " a" * 6] * 32)
+    editor.expect(type="ask_for_names")
+    names = ["_" * lead + "a" * count for count in range(1, 4) for lead in range(5)]
+    editor.send(type="names", utterance=1, names=names)
+    editor.expect(type="action", arguments={"a": "a", "b": "a", "c": "a", "d": "aaa"})
+
+
 def the_most_names_meet_the_most_faint_rivals():
     editor = Editor()
     faint = [f"rename w{i} " + "to " * 12 + "end" for i in range(30)] + ["delete user count"]
@@ -264,10 +273,11 @@ def larger_input_is_refused():
 def main():
     bad_grammars_are_refused()
     grammar = json.loads(GRAMMAR.read_text())
-    comment = {"action": "comment", "say": ["comment {name:name} {note:text}"]}
-    grammar["commands"].append({**comment, "destructive": False, "changes_context": False})
-    Path("with_comment.json").write_text(json.dumps(grammar))
-    arguments = [PROGRAM, "--port", PORT, "--grammar", "with_comment.json"]
+    for phrase in ["comment {name:name} {note:text}", "group {a:name} {b:name} {c:name} {d:name}"]:
+        command = {"action": phrase.split()[0], "say": [phrase]}
+        grammar["commands"].append({**command, "destructive": False, "changes_context": False})
+    Path("extended.json").write_text(json.dumps(grammar))
+    arguments = [PROGRAM, "--port", PORT, "--grammar", "extended.json"]
     server = subprocess.Popen(arguments, stdout=subprocess.PIPE, text=True)
     try:
         assert server.stdout.readline() == f"listening on 127.0.0.1:{PORT}\n"
@@ -288,6 +298,7 @@ def main():
             joiners_fill_a_transcript,
             pauses_fill_a_transcript,
             the_most_names_tie_where_slots_meet,
+            four_name_slots_nearly_fill_the_memory,
             the_most_names_meet_the_most_faint_rivals,
             the_longest_chains_are_faint,
             larger_input_is_refused,
